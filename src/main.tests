@@ -1,0 +1,77 @@
+// These tests run the real server on a simulated network, disk and clock.
+import tasks
+import server/access_test { Customer }
+import server/request_search
+import server/scenarios { Reply, TestClient, anonymous, as_user, day, kill, start, wait }
+
+fn with_server(scenario: fn()) {
+  scenarios.run(main, settings: ["ADMIN_NAME=boss", "ADMIN_PASSWORD=boss password"], scenario)
+}
+
+fn sign_up(name: Str) -> TestClient {
+  as_user(name).with_login(anonymous().post("/join", "name={name}&password={name}+password", :form))
+}
+
+fn log_in(name: Str) -> TestClient {
+  as_user(name)
+    .with_login(anonymous().post("/login", "name={name}&password={name}+password", :form))
+}
+
+const clothes = `{"name": "Giyim"}`
+
+fn with_clothes(scenario: fn()) {
+  with_server(() => {
+    expect log_in("boss").put("/categories/giyim", clothes).status() == 201
+    scenario()
+  })
+}
+
+test "only staff publish a category, and it survives a crash" with scenarios {
+  with_server(() => {
+    boss = log_in("boss")
+    expect anonymous().put("/categories/giyim", clothes).status() == 401
+    expect sign_up("ann").put("/categories/giyim", clothes).status() == 403
+    expect boss.put("/categories/giyim", clothes).status() == 201
+
+    kill()
+    start([])
+    expect boss.put("/categories/giyim", clothes).status() == 409
+    expect boss.put("/categories/giyim?replaces=1", clothes).int_at("version") == 2
+  })
+}
+
+test "when two managers replace the same version, only one succeeds" with scenarios {
+  with_clothes(() => {
+    boss = log_in("boss")
+    statuses = simulate(only: [], () => {
+      tasks.map_index(2, _ => boss.put("/categories/giyim?replaces=1", clothes).status())
+    })
+
+    expect statuses.sorted() == [200, 409]
+  })
+}
+
+// The tests that use this find each route by themselves.
+fn set_up_customer(name: Str) -> Customer {
+  Customer { people: [sign_up(name)], staff: [log_in("boss")], staff_only: ["PUT /categories/:id"] }
+}
+
+test "each route keeps sellers apart" with scenarios {
+  set_time_limit(5m)
+  access_test.run(with_clothes, set_up_customer)
+}
+
+// This sends thousands of generated requests, and fails if one breaks a rule in state.stet, causes
+// a panic or gets a 500.
+test "no sequence of requests breaks a rule" (seed: request_search.Seed) with scenarios {
+  request_search.run(with_clothes, seed, set_up_customer)
+}
+
+test "an old session needs the password to delete the account" with scenarios {
+  with_server(() => {
+    ann = sign_up("ann")
+    wait(day)
+    expect ann.delete("/me").status() == 403
+    expect ann.call("DELETE", "/me", `{"password":"ann password"}`).status() == 204
+  })
+}

@@ -1,0 +1,101 @@
+// Splits a title, or a phrase of a definition, into the words that are compared.
+import unicode
+import ./turkish
+
+// The positions from `start` up to but not including `end`.
+pub data Span { start: Size, end: Size } where start < end
+
+pub fn Span.overlaps(self, other: Span) -> Bool { @start < other.end and other.start < @end }
+
+pub type Kind = letters | number | symbol
+
+// `text` is folded, and `chars` counts the code points of the text that was split. A word is glued
+// if it continues the one before it with no space, as "ml" does in "500ml" and "lü" in "3'lü".
+pub data Word { text: Text, kind: Kind, chars: Span, is_glued: Bool }
+
+pub fn split(text: Str) -> List<Word> {
+  chars = text.char_list()
+  var words = List<Word>(), start = 0
+  while start < chars.size {
+    kind = kind_of(chars[start]) else {
+      start += 1
+      continue
+    }
+
+    end = end_of_word(chars, start, kind)
+    words.push(Word {
+      text: turkish.fold(Text.from_chars(chars[start..end].filter(c => not is_apostrophe(c)))),
+      kind,
+      chars: Span { start, end },
+      is_glued: words.last() is some(last) and continues(last, chars[last.chars.end..start], kind),
+    })
+
+    start = end
+  }
+
+  unglue_times_signs(edit words)
+  words
+}
+
+// Two phrases are the same if they have the same key.
+pub fn key_of(phrase: Str) -> Text { split(phrase).map(word => word.text).join(" ") }
+
+// Returns none for what only separates words. A symbol is a word of its own, so that "A++" isn't
+// "A+", "%" can be a unit, and a phrase isn't read across a comma.
+fn kind_of(c: Char) -> Kind? {
+  if is_apostrophe(c) { return none }
+  if c.is_digit() { return :number }
+  if unicode.is_letter(c) { return :letters }
+  if c is '%' | '+' | '"' | '°' | '*' | '×' | ',' | ';' | '|' { :symbol } else { none }
+}
+
+fn is_apostrophe(c: Char) -> Bool { c is '\'' | '’' | '‘' | 'ʼ' | '`' | '´' }
+
+fn end_of_word(chars: [Char], start: Size, kind: Kind) -> Size {
+  var end = start + 1
+  while end < chars.size {
+    if is_part_of(kind, chars[end]) {
+      end += 1
+    } else if joins(kind, chars[end])
+        and chars.get(end + 1) is some(next)
+        and kind_of(next) == kind {
+      end += 2
+    } else {
+      break
+    }
+  }
+
+  end
+}
+
+fn is_part_of(kind: Kind, c: Char) -> Bool {
+  match kind {
+    :letters => kind_of(c) == :letters or unicode.category(c) is :nonspacing_mark | :spacing_mark
+    :number => c.is_digit()
+    :symbol => false
+  }
+}
+
+// What may stand inside a word. Otherwise "Levi's" would have the size S in it, and "1/2 lt" would
+// have two liters.
+fn joins(kind: Kind, c: Char) -> Bool {
+  match kind {
+    :letters => is_apostrophe(c)
+    :number => c is '.' | ',' | '/' | '-'
+    :symbol => false
+  }
+}
+
+fn continues(last: Word, gap: [Char], kind: Kind) -> Bool {
+  last.kind != :symbol and kind != :symbol and gap.all(is_apostrophe)
+}
+
+// "6x200ml" is read as "6 x 200ml", and not as one code such as "M31".
+fn unglue_times_signs(edit words: List<Word>) {
+  for at in 1..words.size - 1 {
+    if words[at].text == "x" and words[at - 1].kind == :number and words[at + 1].kind == :number {
+      words[at].is_glued = false
+      words[at + 1].is_glued = false
+    }
+  }
+}
