@@ -4,6 +4,7 @@ import json { Json }
 import server/http { Request, Response, Staff }
 import server/verbs { Verbs }
 import ./definition { Definition, Slug }
+import ./matcher { Matcher }
 import ./state { database, Category }
 
 pub fn add_routes(edit router: http.Router<Text>) { router.write("PUT /categories/:id", publish) }
@@ -21,6 +22,7 @@ fn publish(
   base: Base,
   definition: Definition,
 ) -> Response {
+  _ = request.compute(() => Matcher.new(definition))
   database.write(request, caller, (state, _) => {
     current = state.categories.get(id)?.version else 0
     if base.replaces != current {

@@ -3,11 +3,24 @@ import json { Json }
 
 pub type Name = Text where 1 <= it.char_count() <= 80
 
-// A category's id.
+// A category's id, or an attribute's key.
 pub type Slug = Text where is_slug(it), "must be 1 to 60 of a-z, 0-9, _ and -"
 
 fn is_slug(text: Str) -> Bool {
   1 <= text.size <= 60 and text.bytes.all(byte => byte is 'a'..='z' | '0'..='9' | '_' | '-')
 }
 
-pub data Definition is Json { name: Name }
+pub type Phrase = Text where 1 <= it.char_count() <= 80
+
+pub type Attributes = List<Attribute> where it.size <= 100
+pub type Endings = List<Phrase> where it.size <= 200
+
+pub data Definition is Json { name: Name, attributes: Attributes }
+
+// An ending may follow any of the attribute's phrases, as in "kırmızılı" or "Nike'ın".
+pub data Attribute { key: Slug, values: List<Term> = [], endings: Endings = [] }
+
+// The name and each synonym are read as the name.
+pub data Term { name: Phrase, synonyms: List<Phrase> = [] }
+
+pub fn Term.phrases(self) -> List<Phrase> { [@name] + @synonyms }

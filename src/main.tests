@@ -3,6 +3,7 @@ import tasks
 import server/access_test { Customer }
 import server/request_search
 import server/scenarios { Reply, TestClient, anonymous, as_user, day, kill, start, wait }
+import ./samples { clothes }
 
 fn with_server(scenario: fn()) {
   scenarios.run(main, settings: ["ADMIN_NAME=boss", "ADMIN_PASSWORD=boss password"], scenario)
@@ -16,8 +17,6 @@ fn log_in(name: Str) -> TestClient {
   as_user(name)
     .with_login(anonymous().post("/login", "name={name}&password={name}+password", :form))
 }
-
-const clothes = `{"name": "Giyim"}`
 
 fn with_clothes(scenario: fn()) {
   with_server(() => {
@@ -37,6 +36,13 @@ test "only staff publish a category, and it survives a crash" with scenarios {
     start([])
     expect boss.put("/categories/giyim", clothes).status() == 409
     expect boss.put("/categories/giyim?replaces=1", clothes).int_at("version") == 2
+  })
+}
+
+test "a flawed definition is refused, with the place of the flaw" with scenarios {
+  with_server(() => {
+    reply = log_in("boss").put("/categories/giyim", clothes.replace(`"Beyaz"`, `"SİYAH"`))
+    expect reply.status() == 400 and reply.text_at("field") == "attributes[1].values[1]"
   })
 }
 

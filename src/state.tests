@@ -11,7 +11,7 @@ fn is_allowed(user_id: Str, role: Role, make_edit: fn(edit State)) -> Bool {
 }
 
 test "only a manager changes a category" {
-  category = Category { version: 1, definition: Definition { name: "Giyim" } }
+  category = Category { version: 1, definition: Definition { name: "Giyim", attributes: [] } }
   expect is_allowed("meral", :manager, state => state.categories.put("giyim", category))
   expect not is_allowed("ann", :seller, state => state.categories.put("giyim", category))
 }

@@ -1,0 +1,98 @@
+// Finds every phrase of a title that could be read as an attribute's value.
+import error
+import ./definition { Attribute, Definition, Phrase }
+import ./phrasebook { Match, Phrasebook }
+import ./values { Value }
+import ./words { Span, Word }
+
+// A definition that has been checked, with its phrases ready to look up.
+pub type Matcher { pub readonly attributes: List<AttributeMatcher> }
+
+pub type AttributeMatcher { pub readonly key: Text, names: Phrasebook<Value>, endings: List<Text> }
+
+// One way to read some of a title. `attribute` is a position in the definition, and `words` counts
+// the title's words.
+pub data Candidate { attribute: Size, value: Value, words: Span, ending_size: Size }
+
+// Fails with a 400 that says where the definition is flawed.
+pub fn Matcher.new(definition: Definition) -> Matcher {
+  var attributes = List<AttributeMatcher>()
+  for at, attribute in definition.attributes {
+    field = "attributes[{at}]"
+    if attributes.any(earlier => earlier.key == attribute.key) {
+      fail flaw("{field}.key", "is used by an earlier attribute")
+    }
+
+    attributes.push(AttributeMatcher.new(attribute, field))
+  }
+
+  Matcher { attributes }
+}
+
+fn AttributeMatcher.new(attribute: Attribute, field: Str) -> AttributeMatcher {
+  if attribute.values.is_empty() { fail flaw(field, "needs values") }
+
+  var names = Phrasebook<Value>.new()
+  for at, term in attribute.values {
+    add_all(edit names, term.phrases(), Value { text: term.name }, "{field}.values[{at}]")
+  }
+
+  var endings = List<Text>()
+  for at, ending in attribute.endings {
+    parts = words.split(ending)
+    if parts.size != 1 or parts[0].kind != :letters {
+      fail flaw("{field}.endings[{at}]", "must be only letters")
+    }
+
+    endings.push_unique(parts[0].text)
+  }
+
+  AttributeMatcher { key: attribute.key, names, endings }
+}
+
+fn add_all<T: Equal + Copy + Owned>(
+  edit book: Phrasebook<T>,
+  phrases: [Phrase],
+  meaning: T,
+  field: Str,
+) {
+  for phrase in phrases {
+    book.add(phrase, meaning) catch refusal {
+      fail match refusal {
+        :no_word => flaw(field, "has a phrase with no word in it")
+        :other_meaning => flaw(field, "has a phrase that already means something else")
+      }
+    }
+  }
+}
+
+fn flaw(field: Str, take reason: error.Sentence) -> error.Error {
+  error.with_field(error.bad_request(reason, code: "bad_definition"), field)
+}
+
+pub fn Matcher.candidates(self, title: [Word]) -> List<Candidate> {
+  var found = List<Candidate>()
+  for attribute, matcher in @attributes {
+    for start, first in title {
+      if first.is_glued { continue }
+      for opened in matcher.names.matches_at(title, start, matcher.endings) {
+        Match { meaning, end, ending_size } = matcher.close(title, opened) else continue
+        found.push(Candidate { attribute, value: meaning, words: Span { start, end }, ending_size })
+      }
+    }
+  }
+
+  found
+}
+
+// A phrase can't stop partway through a code, as "M" would in "M31". But what's glued to it may be
+// an ending, as in "Forever 21'in".
+fn AttributeMatcher.close(self, title: [Word], opened: Match<Value>) -> Match<Value>? {
+  if not is_glued(title, opened.end) { return opened }
+
+  ending = title[opened.end].text
+  if not @endings.has(ending) or is_glued(title, opened.end + 1) { return none }
+  Match { ..opened, end: opened.end + 1, ending_size: ending.size }
+}
+
+fn is_glued(title: [Word], at: Int) -> Bool { title.get(at) is some(word) and word.is_glued }

@@ -1,0 +1,61 @@
+import json
+import ./samples { clothes }
+
+// Shows each candidate, with the characters that it covers.
+fn found(definition: Str, title: Str) -> List<Text> {
+  matcher = Matcher.new(json.decode_strict<Definition>(definition))
+  (chars, split) = (title.char_list(), words.split(title))
+  matcher.candidates(split).map(it => {
+    typed =
+      Text.from_chars(chars[split[it.words.start].chars.start..split[it.words.end - 1].chars.end])
+    "{matcher.attributes[it.attribute].key}={it.value.text} <{typed}>"
+  })
+}
+
+// Returns where a definition with these attributes is flawed.
+fn flaw_in(attributes: Str) -> Text {
+  definition = json.decode_strict<Definition>(`{"name": "x", "attributes": [` + attributes + "]}")
+  _ = Matcher.new(definition) catch e { return error.field_of(e) }
+  "nowhere"
+}
+
+test "names and synonyms are found in any Turkish case" {
+  expect found(clothes, "NİKE KIRMIZI al")
+    == ["brand=Nike <NİKE>", "color=Kırmızı <KIRMIZI>", "color=Kırmızı <al>"]
+  expect found(clothes, "NIKE KİRMİZİ kirmizi").is_empty()
+}
+
+test "phrases that overlap are all candidates" {
+  expect found(clothes, "açık-mavi jeans") == [
+    "brand=Mavi <mavi>",
+    "brand=Mavi <mavi jeans>",
+    "color=Açık Mavi <açık-mavi>",
+    "color=Mavi <mavi>",
+  ]
+}
+
+test "a phrase isn't read across a comma, or inside a word or a code" {
+  expect found(clothes, "Forever, 21").is_empty()
+  expect found(clothes, "Alarm Samsung M31 5S Men's L'Oréal 90's").is_empty()
+  expect found(clothes, "2 xl LEVİS") == ["brand=Levi's <LEVİS>", "size=2XL <2 xl>"]
+}
+
+test "only the attribute's own endings are allowed, and they're part of what's covered" {
+  expect found(clothes, "Nike'ın KIRMIZILI")
+    == ["brand=Nike <Nike'ın>", "color=Kırmızı <KIRMIZILI>"]
+  expect found(clothes, "Forever 21'in") == ["brand=Forever 21 <Forever 21'in>"]
+  expect found(clothes, "Nike'li Siyahın Siyahlar Siyahlılı Forever 21'de lı").is_empty()
+}
+
+test "a flawed definition is refused" {
+  size = `{"key": "size", "values": [{"name": "S", "synonyms": ["s"]}]}`
+  expect flaw_in(size) == "nowhere"
+  expect flaw_in("{size}, {size}") == "attributes[1].key"
+  expect flaw_in(`{"key": "a"}`) == "attributes[0]"
+  expect flaw_in(`{"key": "a", "values": [{"name": "--"}]}`) == "attributes[0].values[0]"
+  expect flaw_in(`{"key": "a", "values": [{"name": "I"}, {"name": "ı"}]}`)
+    == "attributes[0].values[1]"
+  expect flaw_in(`{"key": "a", "values": [{"name": "I"}, {"name": "i"}]}`) == "nowhere"
+  expect flaw_in(`{"key": "a", "values": [{"name": "S"}], "endings": ["a b"]}`)
+    == "attributes[0].endings[0]"
+}

@@ -1,0 +1,47 @@
+// Looks up phrases of one or more words in a title.
+import ./words { Word }
+
+// `openings` has the first words of each longer phrase, so that a search knows when to stop.
+pub type Phrasebook<T> { meanings: Map<Text, T> = Map(), openings: Set<Text> = Set() }
+
+pub type Refusal = no_word | other_meaning
+
+// `end` is the position after the phrase's last word, and `ending_size` is how many bytes of that
+// word were an ending.
+pub data Match<T> { meaning: T, end: Size, ending_size: Size }
+
+pub fn Phrasebook.new<T>() -> Phrasebook<T> { Phrasebook {} }
+
+pub fn Phrasebook.add<T: Equal + Copy + Owned>(edit self, phrase: Str, meaning: T) {
+  parts = words.split(phrase).map(word => word.text)
+  if parts.is_empty() { fail Refusal.no_word }
+  if @meanings.get_or_insert(parts.join(" "), meaning) != meaning { fail Refusal.other_meaning }
+  for size in 1..parts.size { @openings.add(parts[..size].join(" ")) }
+}
+
+// Returns each phrase that begins at the word `start`. Its last word may have one of the endings.
+pub fn Phrasebook.matches_at<T: Copy>(
+  self,
+  title: [Word],
+  start: Size,
+  endings: [Text],
+) -> List<Match<T>> {
+  var found = List<Match<T>>(), key = ""
+  for at in start..title.size {
+    key += title[at].text
+    if @meanings.get(key) is some(meaning) {
+      found.push(Match { meaning, end: at + 1, ending_size: 0 })
+    }
+
+    for ending in endings {
+      if key.strip_suffix(ending) is some(stem) and @meanings.get(stem) is some(meaning) {
+        found.push(Match { meaning, end: at + 1, ending_size: ending.size })
+      }
+    }
+
+    if not @openings.has(key) { break }
+    key += " "
+  }
+
+  found
+}

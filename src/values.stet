@@ -1,0 +1,2 @@
+// What an attribute is filled with.
+pub data Value { text: Text }
