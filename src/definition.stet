@@ -13,14 +13,28 @@ fn is_slug(text: Str) -> Bool {
 pub type Phrase = Text where 1 <= it.char_count() <= 80
 
 pub type Attributes = List<Attribute> where it.size <= 100
+pub type Cues = List<Cue> where it.size <= 20
 pub type Endings = List<Phrase> where it.size <= 200
 
 pub data Definition is Json { name: Name, attributes: Attributes }
 
-// An ending may follow any of the attribute's phrases, as in "kırmızılı" or "Nike'ın".
-pub data Attribute { key: Slug, values: List<Term> = [], endings: Endings = [] }
+pub data Attribute {
+  key: Slug,
+  values: List<Term> = [],
+  endings: Endings = [],  // One may follow any phrase, as in "kırmızılı" or "Nike'ın".
+  nearby: Cues = [],
+  only_if_confirmed: Bool = false,  // A phrase is ignored unless a nearby word confirms it.
+}
 
 // The name and each synonym are read as the name.
 pub data Term { name: Phrase, synonyms: List<Phrase> = [] }
 
 pub fn Term.phrases(self) -> List<Phrase> { [@name] + @synonyms }
+
+// Words that confirm or cancel a reading. They have to be on the given side of it, and `within`
+// that many words, where 1 is right next to it.
+pub data Cue { effect: Effect, words: List<Phrase>, side: Side = :either, within: Reach = 1 }
+
+pub type Effect = confirm | cancel
+pub type Side = before | after | either
+pub type Reach = Int where 1 <= it <= 1_000

@@ -1,6 +1,7 @@
 // Finds every phrase of a title that could be read as an attribute's value.
 import error
 import ./definition { Attribute, Definition, Phrase }
+import ./nearby { CueMatcher, Standing }
 import ./phrasebook { Match, Phrasebook }
 import ./values { Value }
 import ./words { Span, Word }
@@ -8,11 +9,23 @@ import ./words { Span, Word }
 // A definition that has been checked, with its phrases ready to look up.
 pub type Matcher { pub readonly attributes: List<AttributeMatcher> }
 
-pub type AttributeMatcher { pub readonly key: Text, names: Phrasebook<Value>, endings: List<Text> }
+pub type AttributeMatcher {
+  pub readonly key: Text,
+  names: Phrasebook<Value>,
+  endings: List<Text>,
+  cues: List<CueMatcher>,
+  only_if_confirmed: Bool,
+}
 
 // One way to read some of a title. `attribute` is a position in the definition, and `words` counts
 // the title's words.
-pub data Candidate { attribute: Size, value: Value, words: Span, ending_size: Size }
+pub data Candidate {
+  attribute: Size,
+  value: Value,
+  words: Span,
+  ending_size: Size,
+  standing: Standing,
+}
 
 // Fails with a 400 that says where the definition is flawed.
 pub fn Matcher.new(definition: Definition) -> Matcher {
@@ -31,6 +44,10 @@ pub fn Matcher.new(definition: Definition) -> Matcher {
 
 fn AttributeMatcher.new(attribute: Attribute, field: Str) -> AttributeMatcher {
   if attribute.values.is_empty() { fail flaw(field, "needs values") }
+  if attribute.only_if_confirmed
+      and not attribute.nearby.any(cue => cue.effect is :confirm and not cue.words.is_empty()) {
+    fail flaw("{field}.only_if_confirmed", "needs a nearby word that confirms")
+  }
 
   var names = Phrasebook<Value>.new()
   for at, term in attribute.values {
@@ -47,7 +64,20 @@ fn AttributeMatcher.new(attribute: Attribute, field: Str) -> AttributeMatcher {
     endings.push_unique(parts[0].text)
   }
 
-  AttributeMatcher { key: attribute.key, names, endings }
+  var cues = List<CueMatcher>()
+  for at, cue in attribute.nearby {
+    var phrases = Phrasebook<()>.new()
+    add_all(edit phrases, cue.words, (), "{field}.nearby[{at}]")
+    cues.push(CueMatcher { effect: cue.effect, side: cue.side, within: cue.within, phrases })
+  }
+
+  AttributeMatcher {
+    key: attribute.key,
+    names,
+    endings,
+    cues,
+    only_if_confirmed: attribute.only_if_confirmed,
+  }
 }
 
 fn add_all<T: Equal + Copy + Owned>(
@@ -73,11 +103,14 @@ fn flaw(field: Str, take reason: error.Sentence) -> error.Error {
 pub fn Matcher.candidates(self, title: [Word]) -> List<Candidate> {
   var found = List<Candidate>()
   for attribute, matcher in @attributes {
+    sightings = nearby.sightings(matcher.cues, title)
     for start, first in title {
       if first.is_glued { continue }
       for opened in matcher.names.matches_at(title, start, matcher.endings) {
         Match { meaning, end, ending_size } = matcher.close(title, opened) else continue
-        found.push(Candidate { attribute, value: meaning, words: Span { start, end }, ending_size })
+        span = Span { start, end }
+        standing = nearby.standing(span, sightings, matcher.only_if_confirmed)
+        found.push(Candidate { attribute, value: meaning, words: span, ending_size, standing })
       }
     }
   }

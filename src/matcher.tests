@@ -8,7 +8,8 @@ fn found(definition: Str, title: Str) -> List<Text> {
   matcher.candidates(split).map(it => {
     typed =
       Text.from_chars(chars[split[it.words.start].chars.start..split[it.words.end - 1].chars.end])
-    "{matcher.attributes[it.attribute].key}={it.value.text} <{typed}>"
+    standing = if it.standing is :plain { "" } else { " {it.standing.name}" }
+    "{matcher.attributes[it.attribute].key}={it.value.text} <{typed}>{standing}"
   })
 }
 
@@ -47,6 +48,31 @@ test "only the attribute's own endings are allowed, and they're part of what's c
   expect found(clothes, "Nike'li Siyahın Siyahlar Siyahlılı Forever 21'de lı").is_empty()
 }
 
+test "a nearby word counts only on its side, within its reach, and for its attribute" {
+  expect found(clothes, "Mavi RENK") == ["brand=Mavi <Mavi>", "color=Mavi <Mavi> favored"]
+  expect found(clothes, "renk Siyah düz renk") == ["color=Siyah <Siyah>"]
+  expect found(clothes, "Marka: Nike") == ["brand=Nike <Nike> favored"]
+  expect found(clothes, "Nike marka") == ["brand=Nike <Nike> favored"]
+  expect found(clothes, "marka yeni Nike, marka") == ["brand=Nike <Nike>"]
+  expect found(clothes, "Nike Air ile aynı") == ["brand=Nike <Nike> canceled"]
+  expect found(clothes, "uyumlu Nike Air Max uyumlu") == ["brand=Nike <Nike>"]
+}
+
+test "a word that cancels beats one that confirms" {
+  expect found(clothes, "marka Nike uyumlu") == ["brand=Nike <Nike> canceled"]
+}
+
+test "an attribute can need a confirming word, which can't be part of the phrase itself" {
+  sizes = """
+    \{"name": "x", "attributes": [\{"key": "size", "only_if_confirmed": true,
+      "values": [\{"name": "L"}, \{"name": "Tek Beden"}],
+      "nearby": [\{"effect": "confirm", "words": ["beden"]}]}]}
+    """
+  expect found(sizes, "L beden") == ["size=L <L> favored"]
+  expect found(sizes, "L koltuk") == ["size=L <L> canceled"]
+  expect found(sizes, "tek beden") == ["size=Tek Beden <tek beden> canceled"]
+}
+
 test "a flawed definition is refused" {
   size = `{"key": "size", "values": [{"name": "S", "synonyms": ["s"]}]}`
   expect flaw_in(size) == "nowhere"
@@ -58,4 +84,6 @@ test "a flawed definition is refused" {
   expect flaw_in(`{"key": "a", "values": [{"name": "I"}, {"name": "i"}]}`) == "nowhere"
   expect flaw_in(`{"key": "a", "values": [{"name": "S"}], "endings": ["a b"]}`)
     == "attributes[0].endings[0]"
+  expect flaw_in(`{"key": "a", "values": [{"name": "S"}], "only_if_confirmed": true}`)
+    == "attributes[0].only_if_confirmed"
 }
