@@ -1,5 +1,6 @@
 // A category's definition, as managers write it and as it's stored.
 import json { Json }
+import ./amounts { Amount }
 
 pub type Name = Text where 1 <= it.char_count() <= 80
 
@@ -18,9 +19,11 @@ pub type Endings = List<Phrase> where it.size <= 200
 
 pub data Definition is Json { name: Name, attributes: Attributes }
 
+// An attribute has either `values` or a `quantity`.
 pub data Attribute {
   key: Slug,
   values: List<Term> = [],
+  quantity: Quantity? = none,
   endings: Endings = [],  // One may follow any phrase, as in "kırmızılı" or "Nike'ın".
   nearby: Cues = [],
   only_if_confirmed: Bool = false,  // A phrase is ignored unless a nearby word confirms it.
@@ -30,6 +33,31 @@ pub data Attribute {
 pub data Term { name: Phrase, synonyms: List<Phrase> = [] }
 
 pub fn Term.phrases(self) -> List<Phrase> { [@name] + @synonyms }
+
+// Amounts are given in the first unit, and so are `min`, `max` and the named ones.
+pub data Quantity {
+  units: List<Unit>,
+  named: List<NamedAmount> = [],
+  min: Amount = 0,
+  max: Amount = 1_000_000_000,
+  whole: Bool = false,  // Only whole amounts are read.
+  bare: Bool = false,   // A number with no unit is read too.
+}
+
+// `factor` is how many of the first unit make one of these.
+pub data Unit {
+  name: Phrase,
+  synonyms: List<Phrase> = [],
+  factor: Factor = 1,
+  before_number: Bool = false,
+}
+
+pub type Factor = Amount where it > 0
+
+pub fn Unit.phrases(self) -> List<Phrase> { [@name] + @synonyms }
+
+// Phrases that stand for an amount by themselves, such as "ikili" or "yarım litre".
+pub data NamedAmount { amount: Amount, phrases: List<Phrase> }
 
 // Words that confirm or cancel a reading. They have to be on the given side of it, and `within`
 // that many words, where 1 is right next to it.

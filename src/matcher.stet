@@ -1,8 +1,9 @@
 // Finds every phrase of a title that could be read as an attribute's value.
 import error
-import ./definition { Attribute, Definition, Phrase }
+import ./definition { Attribute, Definition, Factor, Phrase, Quantity }
 import ./nearby { CueMatcher, Standing }
 import ./phrasebook { Match, Phrasebook }
+import ./quantities { QuantityMatcher }
 import ./values { Value }
 import ./words { Span, Word }
 
@@ -12,6 +13,7 @@ pub type Matcher { pub readonly attributes: List<AttributeMatcher> }
 pub type AttributeMatcher {
   pub readonly key: Text,
   names: Phrasebook<Value>,
+  quantity: QuantityMatcher?,
   endings: List<Text>,
   cues: List<CueMatcher>,
   only_if_confirmed: Bool,
@@ -43,7 +45,10 @@ pub fn Matcher.new(definition: Definition) -> Matcher {
 }
 
 fn AttributeMatcher.new(attribute: Attribute, field: Str) -> AttributeMatcher {
-  if attribute.values.is_empty() { fail flaw(field, "needs values") }
+  if attribute.values.is_empty() == (attribute.quantity is none) {
+    fail flaw(field, "needs either values or a quantity")
+  }
+
   if attribute.only_if_confirmed
       and not attribute.nearby.any(cue => cue.effect is :confirm and not cue.words.is_empty()) {
     fail flaw("{field}.only_if_confirmed", "needs a nearby word that confirms")
@@ -52,6 +57,11 @@ fn AttributeMatcher.new(attribute: Attribute, field: Str) -> AttributeMatcher {
   var names = Phrasebook<Value>.new()
   for at, term in attribute.values {
     add_all(edit names, term.phrases(), Value { text: term.name }, "{field}.values[{at}]")
+  }
+
+  quantity: QuantityMatcher? = match attribute.quantity {
+    some(given) => quantity_matcher(given, edit names, "{field}.quantity")
+    none => none
   }
 
   var endings = List<Text>()
@@ -74,10 +84,38 @@ fn AttributeMatcher.new(attribute: Attribute, field: Str) -> AttributeMatcher {
   AttributeMatcher {
     key: attribute.key,
     names,
+    quantity,
     endings,
     cues,
     only_if_confirmed: attribute.only_if_confirmed,
   }
+}
+
+// Adds the named amounts to `names`.
+fn quantity_matcher(
+  quantity: Quantity,
+  edit names: Phrasebook<Value>,
+  field: Str,
+) -> QuantityMatcher {
+  Quantity { units, named, min, max, whole, bare } = quantity
+  first = units.first() else fail flaw("{field}.units", "can't be empty")
+  if first.factor != 1 { fail flaw("{field}.units[0].factor", "must be 1") }
+  if min > max { fail flaw("{field}.min", "can't be over max") }
+
+  var after_number = Phrasebook<Factor>.new(), before_number = Phrasebook<Factor>.new()
+  for at, unit in units {
+    edit book = if unit.before_number { before_number } else { after_number }
+    add_all(edit book, unit.phrases(), unit.factor, "{field}.units[{at}]")
+  }
+
+  matcher = QuantityMatcher { unit: first.name, after_number, before_number, min, max, whole, bare }
+  for at, entry in named {
+    value = matcher.value_of(entry.amount, 1)
+      else fail flaw("{field}.named[{at}].amount", "isn't allowed by min, max and whole")
+    add_all(edit names, entry.phrases, value, "{field}.named[{at}]")
+  }
+
+  matcher
 }
 
 fn add_all<T: Equal + Copy + Owned>(
@@ -106,7 +144,7 @@ pub fn Matcher.candidates(self, title: [Word]) -> List<Candidate> {
     sightings = nearby.sightings(matcher.cues, title)
     for start, first in title {
       if first.is_glued { continue }
-      for opened in matcher.names.matches_at(title, start, matcher.endings) {
+      for opened in matcher.matches_at(title, start) {
         Match { meaning, end, ending_size } = matcher.close(title, opened) else continue
         span = Span { start, end }
         standing = nearby.standing(span, sightings, matcher.only_if_confirmed)
@@ -116,6 +154,15 @@ pub fn Matcher.candidates(self, title: [Word]) -> List<Candidate> {
   }
 
   found
+}
+
+fn AttributeMatcher.matches_at(self, title: [Word], start: Size) -> List<Match<Value>> {
+  named = @names.matches_at(title, start, @endings)
+  if @quantity is some(quantity) {
+    named + quantity.matches_at(title, start, @endings)
+  } else {
+    named
+  }
 }
 
 // A phrase can't stop partway through a code, as "M" would in "M31". But what's glued to it may be

@@ -73,6 +73,49 @@ test "an attribute can need a confirming word, which can't be part of the phrase
   expect found(sizes, "tek beden") == ["size=Tek Beden <tek beden> canceled"]
 }
 
+test "an amount is converted to the first unit" {
+  expect found(clothes, "500ML 1,5 LİTRELİK 250 ml'lik")
+    == ["volume=500 <500ML>", "volume=1500 <1,5 LİTRELİK>", "volume=250 <250 ml'lik>"]
+  expect found(clothes, "3'lü 2 düzine İKİLİ x6")
+    == ["pack=3 <3'lü>", "pack=24 <2 düzine>", "pack=2 <İKİLİ>", "pack=6 <x6>"]
+  expect found(clothes, "6x200ml") == ["pack=6 <6x>", "volume=200 <200ml>"]
+}
+
+test "an amount has to be one that the attribute allows" {
+  expect found(clothes, "0 adet 101 adet 2,5 adet 4 ml 999999999 lt").is_empty()
+  expect found(clothes, "100 adet 0,5 düzine 5 ml")
+    == ["pack=100 <100 adet>", "pack=6 <0,5 düzine>", "volume=5 <5 ml>"]
+  expect found(clothes, "1.500 ml") == ["volume=1500 <1.500 ml>"]
+  expect found(clothes, "1.500 lt") == ["volume=1500000 <1.500 lt>", "volume=1500 <1.500 lt>"]
+}
+
+test "part of a code, a fraction or a range isn't an amount" {
+  expect found(clothes, "A52 ml 1/2 lt 3-4 adet 500ml2 500, ml 42").is_empty()
+}
+
+test "a bare number is read only if it has no unit of the attribute's after it" {
+  screens = """
+    \{"name": "x", "attributes": [\{"key": "screen", "endings": ["lik"], "quantity":
+      \{"bare": true, "max": 100, "units": [\{"name": "cm"}, \{"name": "inç", "factor": 2.54}]}}]}
+    """
+  expect found(screens, "42 55'lik 10 inç 50 inç 4K")
+    == ["screen=42 <42>", "screen=55 <55'lik>", "screen=25.4 <10 inç>"]
+}
+
+test "a flawed quantity is refused" {
+  (quantity, place) = each(
+    (`"units": []`, "units"),
+    (`"units": [{"name": "lt", "factor": 1000}]`, "units[0].factor"),
+    (`"units": [{"name": "g"}, {"name": "G", "factor": 2}]`, "units[1]"),
+    (`"units": [{"name": "g"}], "min": 2, "max": 1`, "min"),
+    (
+      `"units": [{"name": "g"}], "max": 1, "named": [{"amount": 2, "phrases": []}]`,
+      "named[0].amount",
+    ),
+  )
+  expect flaw_in(`{"key": "a", "quantity": {` + quantity + "}}") == "attributes[0].quantity.{place}"
+}
+
 test "a flawed definition is refused" {
   size = `{"key": "size", "values": [{"name": "S", "synonyms": ["s"]}]}`
   expect flaw_in(size) == "nowhere"

@@ -11,6 +11,13 @@ pub const clothes = """
       \{"name": "Siyah"}, \{"name": "Beyaz"}, \{"name": "Kırmızı", "synonyms": ["al"]},
       \{"name": "Mavi"}, \{"name": "Açık Mavi"}],
       "nearby": [\{"effect": "confirm", "words": ["renk"], "side": "after"}]},
-    \{"key": "size", "values": [\{"name": "S"}, \{"name": "M"}, \{"name": "L"}, \{"name": "2XL"}]}
+    \{"key": "size", "values": [\{"name": "S"}, \{"name": "M"}, \{"name": "L"}, \{"name": "2XL"}]},
+    \{"key": "pack", "quantity": \{"min": 1, "max": 100, "whole": true,
+      "units": [\{"name": "adet", "synonyms": ["li", "lı", "lu", "lü", "x"]},
+        \{"name": "düzine", "factor": 12}, \{"name": "x", "before_number": true}],
+      "named": [\{"amount": 2, "phrases": ["ikili"]}]}},
+    \{"key": "volume", "endings": ["lik"], "quantity": \{"min": 5,
+      "units": [\{"name": "ml"}, \{"name": "lt", "synonyms": ["l", "litre"], "factor": 1000}]},
+      "nearby": [\{"effect": "cancel", "words": ["beden"], "side": "after"}]}
   ]}
   """

@@ -1,2 +1,2 @@
-// What an attribute is filled with.
-pub data Value { text: Text }
+// What an attribute is filled with: a name, or an amount and its unit.
+pub data Value { text: Text, unit: Text? = none }

@@ -1,0 +1,62 @@
+// Reads an amount with its unit, such as "1,5 lt", "3'lü" or "x6".
+import ./amounts { Amount }
+import ./definition { Factor }
+import ./phrasebook { Match, Phrasebook }
+import ./values { Value }
+import ./words { Word }
+
+// Values are given in `unit`. Each phrasebook says how many of those another unit is.
+pub data QuantityMatcher {
+  unit: Text,
+  after_number: Phrasebook<Factor>,
+  before_number: Phrasebook<Factor>,
+  min: Amount,
+  max: Amount,
+  whole: Bool,
+  bare: Bool,
+}
+
+// Returns none if the attribute doesn't allow that much.
+pub fn QuantityMatcher.value_of(self, count: Amount, factor: Factor) -> Value? {
+  amount = try Amount.of(try count.mul(factor, :half_even))
+  if not (@min <= amount <= @max) or (@whole and amount.round(0, :down) != amount) { return none }
+  Value { text: amounts.text(amount), unit: @unit }
+}
+
+// Returns each amount that begins at the word `start`.
+pub fn QuantityMatcher.matches_at(
+  self,
+  title: [Word],
+  start: Size,
+  endings: [Text],
+) -> List<Match<Value>> {
+  var found = List<Match<Value>>()
+  for count in counts_at(title, start) {
+    units = @after_number.matches_at(title, start + 1, endings)
+    for unit in units {
+      meaning = @value_of(count, unit.meaning) else continue
+      found.push(Match { meaning, end: unit.end, ending_size: unit.ending_size })
+    }
+
+    if @bare and units.is_empty() and @value_of(count, 1) is some(meaning) {
+      found.push(Match { meaning, end: start + 1, ending_size: 0 })
+    }
+  }
+
+  for unit in @before_number.matches_at(title, start, []) {
+    for count in counts_at(title, unit.end) {
+      meaning = @value_of(count, unit.meaning) else continue
+      found.push(Match { meaning, end: unit.end + 1, ending_size: 0 })
+    }
+  }
+
+  found
+}
+
+fn counts_at(title: [Word], at: Int) -> List<Amount> {
+  if title.get(at) is some(word) and word.kind is :number {
+    amounts.readings(word.text)
+  } else {
+    []
+  }
+}
