@@ -1,0 +1,17 @@
+// The characters of a title that support a value.
+import ./words { Span }
+
+// `span` counts code points from 0. Only `cite` makes one, so the text can't be a folded form.
+pub type Evidence { pub readonly span: Span, pub readonly text: Text }
+
+pub fn cite(title: [Char], span: Span) -> Evidence {
+  require span.end <= title.size
+  claim result.span == span and result.is_exact(title)
+
+  Evidence { span, text: Text.from_chars(title[span.start..span.end]) }
+}
+
+pub spec fn Evidence.is_exact(self, title: [Char]) -> Bool {
+  @span.end <= title.size
+    and utf8_chars(@text) == title[@span.start..@span.end].map(c => Int(u32(c)))
+}

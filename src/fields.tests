@@ -1,0 +1,157 @@
+import json
+import random
+import ./definition { Definition }
+import ./samples { clothes }
+
+fn matcher_of(definition: Str) -> Matcher {
+  Matcher.new(json.decode_strict<Definition>(definition))
+}
+
+// Shows each field that isn't empty. A tie's options follow a question mark.
+fn shown(fields: Map<Text, Field>) -> Text {
+  parts = fields.filter_map((key, field) => match field {
+    :empty => none
+    :filled(reading) => some("{key}={reading.value.text}")
+    :tied(options) => some("{key}?{options.map(it => it.value.text).sorted().join("|")}")
+  })
+
+  parts.join(" ")
+}
+
+fn read(title: Title) -> Text { shown(extract(matcher_of(clothes), title)) }
+
+test "a crammed title fills its fields, each with the characters that were typed" {
+  fields = extract(matcher_of(clothes), "🔥NİKE'IN 3'lü AÇIK  MAVİ Çorap 2xl")
+  expect shown(fields) == "brand=Nike color=Açık Mavi size=2XL pack=3"
+  expect fields["color"] is :filled(color)
+    and color.evidence.text == "AÇIK  MAVİ"
+    and color.evidence.span == Span { start: 14, end: 24 }
+  expect fields["brand"] is :filled(brand) and brand.evidence.text == "NİKE'IN"
+}
+
+test "a word that two attributes could use goes to the one that has no other" {
+  expect read("Nike Mavi Tişört") == "brand=Nike color=Mavi"
+  expect read("Mavi Siyah Tişört") == "brand=Mavi color=Siyah"
+  expect read("Mavi Tişört Mavi") == "brand=Mavi color=Mavi"
+  expect read("6 x 50 ml") == "pack=6 volume=50"
+}
+
+test "readings that are equally good are tied" {
+  expect read("Mavi Tişört") == "brand?Mavi color?Mavi"
+  expect read("Nike Siyah Beyaz") == "brand=Nike color?Beyaz|Siyah"
+  expect read("S M 2XL") == "size?2XL|M|S"
+  expect read("1.500 lt") == "volume?1500|1500000"
+}
+
+test "the same value twice isn't a tie" {
+  expect read("Kırmızı al 0,5 lt 500ml") == "color=Kırmızı volume=500"
+}
+
+test "nearby words break a tie, or cancel a reading" {
+  expect read("Mavi renk Tişört") == "color=Mavi"
+  expect read("Siyah logolu Mavi renk") == "color=Mavi"
+  expect read("Mavi marka") == "brand=Mavi"
+  expect read("Nike uyumlu kayış") == ""
+}
+
+test "a longer phrase beats those inside it, unless it's canceled" {
+  expect read("Mavi Jeans H&M") == "brand?H&M|Mavi"
+  expect read("Siyah Açık Mavi") == "color?Açık Mavi|Siyah"
+  expect read("42 L") == "volume=42000"
+  expect read("42 L beden") == "size=L"
+}
+
+test "a whole word beats a shorter one with an ending" {
+  fabrics = matcher_of("""
+    \{"name": "x", "attributes": [\{"key": "fabric", "endings": ["lu", "tan"],
+      "values": [\{"name": "Pamuk"}, \{"name": "Pamuklu"}]}]}
+    """)
+  expect shown(extract(fabrics, "pamuklu")) == "fabric=Pamuklu"
+  expect shown(extract(fabrics, "pamuktan")) == "fabric=Pamuk"
+}
+
+test "the check refuses fields that share a character" {
+  chars = "abc".char_list()
+  fields = [(0, 2), (2, 3), (1, 3)].map(((start, end)) => {
+    Field.filled(Reading {
+      value: Value { text: "x" },
+      evidence: evidence.cite(chars, Span { start, end }),
+    })
+  })
+
+  expect are_apart(fields[..2]) and not are_apart([fields[0], :empty, fields[2]])
+}
+
+const pieces: List<Text> = [
+  "Mavi",
+  "MAVİ",
+  "MAVI\u{307}",
+  "AÇIK",
+  "Jeans",
+  "Nike'ın",
+  "H&M",
+  "Siyah",
+  "KIRMIZILI",
+  "M",
+  "L",
+  "2XL",
+  "6",
+  "x",
+  "50",
+  "1.500",
+  "ml",
+  "3'lü",
+  "renk",
+  "marka",
+  "uyumlu",
+  "beden",
+  "🔥",
+  "İ",
+]
+
+fn messy_title(edit rng: random.Rng) -> Title {
+  gaps = [" ", " ", " ", "  ", "-", ", ", ""]
+  List
+    .filled_by(1 + rng.below(12), _ => pieces[rng.below(pieces.size)] + gaps[rng.below(gaps.size)])
+    .join("")
+}
+
+// Checks that each citation is exact, and that no character supports two fields.
+fn check_citations(title: Title, fields: Map<Text, Field>) {
+  chars = title.char_list()
+  var is_used = List.filled(chars.size, false)
+  for _, field in fields {
+    (cited, is_support) = match field {
+      :empty => continue
+      :filled(reading) => (List.filled(1, reading.evidence), true)
+      :tied(options) => (options.map(it => it.evidence), false)
+    }
+
+    for it in cited {
+      expect it.text.char_list() == chars[it.span.start..it.span.end]
+      if not is_support { continue }
+      for at in it.span.start..it.span.end { expect not replace(edit is_used[at], true) }
+    }
+  }
+}
+
+test "in a messy title, each value is what its characters say, and none share any" (seed: u64) {
+  var rng = random.new(seed)
+  matcher = matcher_of(clothes)
+  for _ in 0..20 {
+    title = messy_title(edit rng)
+    fields = extract(matcher, title)
+    check_citations(title, fields)
+    for at, attribute in matcher.attributes {
+      :filled(reading) = fields[attribute.key] else continue
+      split = words.split(reading.evidence.text)
+      whole = Span { start: 0, end: split.size }
+      expect matcher.candidates(split)
+        .any(it => it.attribute == at and it.value == reading.value and it.words == whole)
+    }
+  }
+}
+
+test "any text can be a title" (title: Title) {
+  check_citations(title, extract(matcher_of(clothes), title))
+}
