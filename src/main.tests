@@ -1,8 +1,11 @@
 // These tests run the real server on a simulated network, disk and clock.
+import json
 import tasks
 import server/access_test { Customer }
 import server/request_search
-import server/scenarios { Reply, TestClient, anonymous, as_user, day, kill, start, wait }
+import server/scenarios {
+  Reply, TestClient, anonymous, as_user, day, kill, set_disk_fault, start, wait,
+}
 import ./samples { clothes }
 
 fn with_server(scenario: fn()) {
@@ -46,6 +49,57 @@ test "a flawed definition is refused, with the place of the flaw" with scenarios
   })
 }
 
+fn extract(client: TestClient, title: Str) -> Reply {
+  client.post("/categories/giyim/extractions", json.object().put("title", title).finish())
+}
+
+test "a title is read by the published definition, also after a restart" with scenarios {
+  with_clothes(() => {
+    ann = sign_up("ann")
+    for _ in 0..2 {
+      reply = extract(ann, "🔥MAVİ 1,5 LT'LİK")
+      expect reply.json_at("fields.volume")
+        == `{"status":"filled","value":"1500","unit":"ml","evidence":{"start":6,"end":16,"text":"1,5 LT'LİK"}}`
+      expect reply.json_at("fields.color")
+        == `{"status":"tied","options":[{"value":"Mavi","evidence":{"start":1,"end":5,"text":"MAVİ"}}]}`
+      expect reply.json_at("fields.size") == `{"status":"empty"}`
+      kill()
+      start([])
+    }
+
+    expect extract(ann, each("", "a".repeat(501))).status() == 400
+    expect ann.post("/categories/yok/extractions", `{"title":"a"}`).status() == 404
+  })
+}
+
+test "a definition can be read, edited and sent back, and a refused one has no effect"
+    with scenarios {
+  with_clothes(() => {
+    boss = log_in("boss")
+    edited = boss.get("/categories/giyim").json_at("definition").replace("Beyaz", "Ekru")
+    expect boss.put("/categories/giyim?replaces=7", edited).status() == 409
+    set_disk_fault(:full)
+    expect boss.put("/categories/giyim?replaces=1", edited).status() == 507
+    set_disk_fault(:ok)
+    expect extract(boss, "ekru").text_at("fields.color.status") == "empty"
+
+    expect boss.put("/categories/giyim?replaces=1", edited).status() == 200
+    expect extract(boss, "ekru").text_at("fields.color.value") == "Ekru"
+    expect boss.get("/categories").body
+      == `{"categories":[{"id":"giyim","name":"Giyim","version":2}],"next":null}`
+  })
+}
+
+test "the server starts and reads titles on a full disk" with scenarios {
+  with_clothes(() => {
+    ann = sign_up("ann")
+    set_disk_fault(:full)
+    kill()
+    start([])
+    expect extract(ann, "Nike").text_at("fields.brand.value") == "Nike"
+  })
+}
+
 test "when two managers replace the same version, only one succeeds" with scenarios {
   with_clothes(() => {
     boss = log_in("boss")
@@ -64,7 +118,7 @@ fn set_up_customer(name: Str) -> Customer {
 
 test "each route keeps sellers apart" with scenarios {
   set_time_limit(5m)
-  access_test.run(with_clothes, set_up_customer)
+  access_test.run(with_clothes, set_up_customer, [:shared("GET POST /categories/*")])
 }
 
 // This sends thousands of generated requests, and fails if one breaks a rule in state.stet, causes
