@@ -7,16 +7,23 @@ import server/auth
 import server/config
 import server/http
 import server/members
+import server/private_rows
 import server/rules
 import server/saved_state
+import ./access
 import ./accounts
 import ./categories
+import ./listings
 import ./roles { Role }
 import ./state { database }
+
+// A listing can only be read for its seller. That takes this claim and those in access.stet.
+claim never uses private_rows.read_as except [access.viewer_for, access.writer_for]
 
 fn add_routes(edit router: http.Router<Text>) {
   accounts.add_routes(edit router)
   categories.add_routes(edit router)
+  listings.add_routes(edit router)
   router.health("/healthz", () => true)
 }
 

@@ -6,6 +6,7 @@ import server/request_search
 import server/scenarios {
   Reply, TestClient, anonymous, as_user, day, kill, set_disk_fault, start, wait,
 }
+import server/two_worlds
 import ./samples { clothes }
 
 fn with_server(scenario: fn()) {
@@ -111,9 +112,75 @@ test "when two managers replace the same version, only one succeeds" with scenar
   })
 }
 
+fn add_listing(seller: TestClient, title: Str) -> Reply {
+  seller.post("/listings", json.object().put("category", "giyim").put("title", title).finish())
+}
+
+// Adds a listing, and returns its path.
+fn listed(seller: TestClient, title: Str) -> Text {
+  "/listings/{add_listing(seller, title).text_at("id")}"
+}
+
+test "a listing's fields follow its title and the current definition" with scenarios {
+  with_clothes(() => {
+    ann = sign_up("ann")
+    path = listed(ann, "Nike Ekru")
+    expect ann.get(path).text_at("fields.color.status") == "empty"
+
+    expect log_in("boss")
+        .put("/categories/giyim?replaces=1", clothes.replace("Beyaz", "Ekru"))
+        .status()
+      == 200
+    expect ann.get(path).text_at("fields.color.value") == "Ekru"
+    expect ann.patch(path, `{"title":"Siyah"}`).text_at("fields.color.value") == "Siyah"
+    expect ann.get("/listings").json_at("listings.0") == ann.get(path).body
+
+    expect ann.delete(path).status() == 204 and ann.get(path).status() == 404
+    expect ann.post("/listings", `{"category":"yok","title":"a"}`).status() == 400
+  })
+}
+
+test "a seller's listings come in pages, oldest first" with scenarios {
+  with_clothes(() => {
+    ann = sign_up("ann")
+    for title in ["a", "b", "c"] { _ = listed(ann, title) }
+
+    first = ann.get("/listings?limit=2")
+    second = ann.get("/listings?limit=2&from={first.text_at("next")}")
+    expect first.int_at("listings.size") == 2 and second.text_at("listings.0.title") == "c"
+    expect second.json_at("next") == "null"
+  })
+}
+
+// This runs many times, each with a different fault: a crash, a power loss, a full disk or a
+// failed sync.
+test "whatever fails, an acknowledged listing is kept and a retry doesn't save it twice"
+    with scenarios {
+  with_clothes(() => {
+    ann = sign_up("ann")
+    clients = [0, 1].map(i => ann.with_header("idempotency-key", "key-{i}"))
+    replies = simulate(() => tasks.map_index(2, i => add_listing(clients[i], "Nike")))
+
+    saved = ann.get("/listings")
+    for reply in replies {
+      if reply.end is :status(201) { expect saved.contains(reply.text_at("id")) }
+    }
+
+    for client in clients { expect add_listing(client, "Nike").status() == 201 }
+    expect ann.get("/listings").int_at("listings.size") == 2
+  })
+}
+
 // The tests that use this find each route by themselves.
 fn set_up_customer(name: Str) -> Customer {
-  Customer { people: [sign_up(name)], staff: [log_in("boss")], staff_only: ["PUT /categories/:id"] }
+  (seller, spare) = (sign_up(name), log_in(name))
+  _ = listed(seller, "{name} Mavi Çorap")
+  Customer {
+    people: [seller],
+    staff: [log_in("boss")],
+    staff_only: ["PUT /categories/:id"],
+    leavers: [(spare, spare.new_request("POST", "/logout", ""))],
+  }
 }
 
 test "each route keeps sellers apart" with scenarios {
@@ -125,6 +192,15 @@ test "each route keeps sellers apart" with scenarios {
 // a panic or gets a 500.
 test "no sequence of requests breaks a rule" (seed: request_search.Seed) with scenarios {
   request_search.run(with_clothes, seed, set_up_customer)
+}
+
+// Ann adds her listing in only one of two worlds. Bo and a guest then try every route, and the test
+// fails if they're sent anything different.
+test "no other seller can tell that Ann has a listing" with scenarios {
+  two_worlds.run(with_clothes, worlds => {
+    (ann, bo) = (set_up_customer("ann").people[0], set_up_customer("bo").people[0])
+    _ = worlds.secretly(owner: ann, outsiders: [bo, anonymous()], () => add_listing(ann, "Nike"))
+  })
 }
 
 test "an old session needs the password to delete the account" with scenarios {

@@ -1,19 +1,23 @@
 // The stored data, and the rules that it follows. Rows are kept in memory, and each change is
 // synced to a log on disk before its response is sent.
+import server/private_rows { Private }
 import server/saved_state { Tx }
 import server/store
 import ./definition { Definition }
+import ./listing { Listing }
 import ./matcher { Matcher }
 import ./roles { Role }
 
 // The version starts at 1, and goes up by one each time that the definition is replaced.
 pub data Category { version: Int, definition: Definition }
 
-// Each category has a matcher, which is made from its definition. They aren't saved, so that a
-// release which splits words differently doesn't find stale ones.
 pub type State {
   pub readonly categories: store.Table<Text, Category> = store.Table(),
+  // Each category has a matcher, which is made from its definition. They aren't saved, so that a
+  // release which splits words differently doesn't find stale ones.
   matchers: store.Table<Text, Frozen<Matcher>, store.Unsaved> = store.Table(),
+  // By seller and id.
+  pub listings: store.Table<(Text, Text), Private<Listing>> = store.Table(),
 }
 
 pub State is store.Tables
@@ -36,15 +40,37 @@ pub fn State.make_matchers(edit self) {
 // Returns none if there's no such category.
 pub fn State.matcher(self, category: Str) -> Frozen<Matcher>? { @matchers.get(category) }
 
+// Deletes a removed member's listings. The library calls it as that member.
+pub fn State.remove_member(edit self, edit tx: Tx, _member_id: Str) {
+  // A new table won't compile until it's listed here.
+  State { categories: _, matchers: _, listings: _ } = self
+  _ = @listings.remove_range(:under(tx.user_id))
+}
+
 pub State is saved_state.Stored {
   keeps_members = true
 
   // This runs after every change, whichever route made it. If a rule is broken, nothing is saved.
   fn rules(before: State, after: State, edit tx: Tx) {
-    State { categories, matchers: _ } = after  // A new table won't compile until it's listed here.
+    // A new table won't compile until it's listed here.
+    State { categories, matchers: _, listings } = after
 
     by_manager =
       categories.all_changes(before.categories, (_, _, _) => tx.role >= Role.manager.rank)
     tx.guard_rule("only a manager changes a category", by_manager)
+
+    only_own = listings.all_changes(before.listings, ((seller, _), _, now) => {
+      seller == tx.user_id and (now is none or now?.owner == seller)
+    })
+
+    tx.guard_rule("a seller changes only their own listings", only_own)
+
+    // A request may break this rule. It has a message, so that gets 409 and not 500.
+    count = listings.count_under(tx.user_id)
+    tx.guard_rule(
+      "a seller has at most 10,000 listings",
+      count <= 10_000 or count <= before.listings.count_under(tx.user_id),
+      message: "You have too many listings.",
+    )
   }
 }

@@ -1,17 +1,47 @@
 // These tests break each rule in `State.rules` on purpose. The routes never do, so nothing else
 // would notice if a rule were weakened or removed.
 
-// Returns whether the rules let this member make this edit.
+// Returns whether the rules let this member make this edit, when Ann has one listing.
 fn is_allowed(user_id: Str, role: Role, make_edit: fn(edit State)) -> Bool {
-  before = State {}
+  var before = State {}
+  save(edit before, "ann", 0)
   var after = copy before, tx = saved_state.fake_tx(user_id, Moment.epoch(), role.rank)
   make_edit(edit after)
   saved_state.run_rules(before, after, edit tx)
   tx.broken_rule is none
 }
 
+fn socks() -> Listing { Listing { category: "giyim", title: "Siyah Çorap" } }
+
+fn save(edit state: State, seller: Str, number: Int, listing: Listing = socks()) {
+  state.listings.put((seller, "{number}"), Private(seller, listing))
+}
+
 test "only a manager changes a category" {
   category = Category { version: 1, definition: Definition { name: "Giyim", attributes: [] } }
   expect is_allowed("meral", :manager, state => state.categories.put("giyim", category))
   expect not is_allowed("ann", :seller, state => state.categories.put("giyim", category))
+}
+
+test "a seller changes only their own listings" {
+  expect is_allowed("ann", :seller, state => state.listings.remove(("ann", "0")))
+  expect not is_allowed("bo", each(Role.all), state => state.listings.remove(("ann", "0")))
+  expect not is_allowed("bo", :seller, state => save(edit state, "ann", 1))
+  expect not is_allowed(
+    "bo",
+    :seller,
+    state => state.listings.put(("bo", "1"), Private("ann", socks())),
+  )
+}
+
+test "a seller has at most 10,000 listings" {
+  expect is_allowed("ann", :seller, state => for i in 1..10_000 { save(edit state, "ann", i) })
+  expect not is_allowed("ann", :seller, state => for i in 1..10_001 { save(edit state, "ann", i) })
+}
+
+test "a removed member's listings are deleted, and nobody else's are" {
+  var state = State {}, tx = saved_state.fake_tx("ann", Moment.epoch())
+  for seller in ["ann", "bo"] { save(edit state, seller, 0) }
+  state.remove_member(edit tx, "ann")
+  expect state.listings.size() == 1 and state.listings.has(("bo", "0"))
 }
