@@ -13,7 +13,9 @@ fn is_slug(text: Str) -> Bool {
 
 pub type Phrase = Text where 1 <= it.char_count() <= 80
 
-pub type Attributes = List<Attribute> where it.size <= 100
+pub const max_attributes = 100
+
+pub type Attributes = List<Attribute> where it.size <= max_attributes
 pub type Cues = List<Cue> where it.size <= 20
 pub type Endings = List<Phrase> where it.size <= 200
 

@@ -1,8 +1,10 @@
 // Turns a title into a field for each attribute.
+import ./definition { max_attributes }
 import ./evidence { Evidence }
 import ./matcher { Candidate, Matcher }
-import ./selection { Bid, Place, Score }
-import ./values { Value }
+import ./nearby { Standing }
+import ./selection { Bid, Score }
+import ./values { Answer, Value }
 import ./words { Span, Word }
 
 pub type Title = Text where 1 <= it.char_count() <= 500
@@ -10,40 +12,64 @@ pub type Title = Text where 1 <= it.char_count() <= 500
 pub data Reading { value: Value, evidence: Evidence }
 
 // A tie has just one option if the question is whether those words belong to this attribute at all.
-pub type Field = empty | filled(Reading) | tied(List<Reading>)
+// A confirmed value has no evidence if it can't be read from the title.
+pub type Field = empty | filled(Reading) | tied(List<Reading>) | confirmed(Answer, Evidence?)
 
-// Returns the fields by attribute, in the definition's order.
-pub fn extract(matcher: Matcher, title: Title) -> Map<Text, Field> {
-  chars = title.char_list()
-  split = words.split(title)
-  candidates = longest(matcher.candidates(split).filter(it => it.standing is not :canceled))
-  picked = selection.select(candidates.map(it => {
-    Bid { attribute: it.attribute, words: it.words, score: score(it) }
-  }))
-
-  // Each attribute's readings that are in some best set, with the chosen one first.
-  var best = List.filled(matcher.attributes.size, List<Reading>())
-  for place in [Place.chosen, Place.contender] {
-    for at, candidate in candidates {
-      if picked.places[at] != place { continue }
-      cited = evidence.cite(chars, chars_of(split, candidate.words))
-      best[candidate.attribute].push(Reading { value: candidate.value, evidence: cited })
-    }
-  }
+// Returns the fields by attribute, in the definition's order. After them come the confirmed values
+// of attributes that it no longer has.
+pub fn extract(
+  matcher: Matcher,
+  title: Title,
+  confirmed: Map<Text, Answer> = Map(),
+) -> Map<Text, Field> {
+  outcomes = contest(matcher, title, matcher.attributes.map(it => confirmed.get(it.key)))
 
   var fields = Map<Text, Field>()
-  for at, attribute in matcher.attributes {
-    fields[attribute.key] = decide(best[at], picked.certain.has(at))
+  for at, attribute in matcher.attributes { fields[attribute.key] = outcomes[at].field() }
+  for key, answer in confirmed {
+    at = matcher.attributes.find_where(it => it.key == key)
+    cited = if at is some(position) { outcomes[position].chosen?.evidence } else { none }
+    fields[key] = :confirmed(answer, cited)
   }
 
   if not are_apart(fields.values()) { panic("two fields cite the same characters") }
   fields
 }
 
+// How one attribute's readings did. `best` has each that's in some best set, and the attribute is
+// certain if every best set has one. All attributes' `chosen` readings come from the same set.
+data Outcome { best: List<Reading> = [], chosen: Reading? = none, is_certain: Bool }
+
+// `answers` and the result have an item for each attribute.
+fn contest(matcher: Matcher, title: Title, answers: [Answer?]) -> List<Outcome> {
+  chars = title.char_list()
+  split = words.split(title)
+
+  // A phrase that the seller has ruled out still hides those inside it. Otherwise, correcting the
+  // brand of "H&M" would fill in the size M.
+  candidates = longest(matcher.candidates(split).filter(it => it.standing is not :canceled))
+    .filter(it => answers[it.attribute]?.agrees_with(it.value) else true)
+  picked = selection.select(candidates.map(it => {
+    is_confirmed = answers[it.attribute] is not none
+    Bid { attribute: it.attribute, words: it.words, score: score(it.standing, is_confirmed) }
+  }))
+
+  var outcomes = List.filled_by(answers.size, at => Outcome { is_certain: picked.certain.has(at) })
+  for at, candidate in candidates {
+    if picked.places[at] is :beaten { continue }
+    cited = evidence.cite(chars, chars_of(split, candidate.words))
+    reading = Reading { value: candidate.value, evidence: cited }
+    if picked.places[at] is :chosen { outcomes[candidate.attribute].chosen = reading }
+    outcomes[candidate.attribute].best.push(reading)
+  }
+
+  outcomes
+}
+
 // Every reading fills one field, so each counts the same. One that a nearby word confirms counts
-// for more than two others.
-fn score(candidate: Candidate) -> Score {
-  if candidate.standing is :favored { 3 } else { 1 }
+// for more than two others, and one that the seller has confirmed for more than all of the rest.
+fn score(standing: Standing, is_confirmed: Bool) -> Score {
+  (if standing is :favored { 3 } else { 1 }) + (if is_confirmed { 3 * max_attributes } else { 0 })
 }
 
 // Leaves out each phrase that's inside a longer one, as "Mavi" is in "Açık Mavi", and "Pamuk" with
@@ -72,12 +98,14 @@ fn chars_of(split: [Word], span: Span) -> Span {
 }
 
 // A field is filled only if every best set gives it the same value.
-fn decide(best: [Reading], is_certain: Bool) -> Field {
-  first = best.first() else return :empty
-  if is_certain and best.all(it => it.value == first.value) { return :filled(first) }
+fn Outcome.field(self) -> Field {
+  if @best.is_empty() { return :empty }
+  if @is_certain and @chosen is some(chosen) and @best.all(it => it.value == chosen.value) {
+    return :filled(chosen)
+  }
 
   var options = List<Reading>()
-  for reading in best {
+  for reading in @best {
     if not options.any(it => it.value == reading.value) { options.push(reading) }
   }
 
@@ -88,6 +116,7 @@ fn decide(best: [Reading], is_certain: Bool) -> Field {
 pub fn Field.support(self) -> Span? {
   match self {
     :filled(reading) => reading.evidence.span
+    :confirmed(_, cited) => cited?.span
     :empty | :tied(_) => none
   }
 }

@@ -7,12 +7,15 @@ fn matcher_of(definition: Str) -> Matcher {
   Matcher.new(json.decode_strict<Definition>(definition))
 }
 
-// Shows each field that isn't empty. A tie's options follow a question mark.
+// Shows each field that isn't empty. A tie's options follow a question mark, and a confirmed
+// value follows an exclamation mark.
 fn shown(fields: Map<Text, Field>) -> Text {
   parts = fields.filter_map((key, field) => match field {
     :empty => none
     :filled(reading) => some("{key}={reading.value.text}")
     :tied(options) => some("{key}?{options.map(it => it.value.text).sorted().join("|")}")
+    :confirmed(:no_value, _) => some("{key}!")
+    :confirmed(:value(value), cited) => some("{key}!{value.text}<{cited?.text else ""}>")
   })
 
   parts.join(" ")
@@ -70,6 +73,36 @@ test "a whole word beats a shorter one with an ending" {
   expect shown(extract(fabrics, "pamuktan")) == "fabric=Pamuk"
 }
 
+fn read_with(title: Title, answers: [(Text, Text?)]) -> Text {
+  var confirmed = Map<Text, Answer>()
+  for (key, given) in answers {
+    confirmed[key] = if given is some(text) { :value(Value { text }) } else { :no_value }
+  }
+
+  shown(extract(matcher_of(clothes), title, confirmed))
+}
+
+test "the seller's choice settles a tie for the other attribute too" {
+  expect read_with("MAVİ Tişört", [("brand", "Mavi")]) == "brand!Mavi<MAVİ>"
+  expect read_with("MAVİ Tişört", [("brand", none)]) == "brand! color=Mavi"
+  expect read_with("MAVİ Tişört", [("color", "Siyah")]) == "brand=Mavi color!Siyah<>"
+}
+
+test "a confirmed value takes its words from any other reading" {
+  expect read_with("Mavi renk", [("brand", "mavi")]) == "brand!mavi<Mavi>"
+  expect read_with("Mavi", [("brand", "Mavi"), ("color", "Mavi")])
+    == "brand!Mavi<Mavi> color!Mavi<>"
+}
+
+test "a correction doesn't break up a longer phrase" {
+  expect read_with("H&M", [("brand", "Zara")]) == "brand!Zara<>"
+  expect read_with("H&M", [("size", "M")]) == "brand=H&M size!M<>"
+}
+
+test "a confirmed value outlasts its attribute" {
+  expect read_with("Nike", [("season", "Yaz")]) == "brand=Nike season!Yaz<>"
+}
+
 test "the check refuses fields that share a character" {
   chars = "abc".char_list()
   fields = [(0, 2), (2, 3), (1, 3)].map(((start, end)) => {
@@ -125,6 +158,7 @@ fn check_citations(title: Title, fields: Map<Text, Field>) {
       :empty => continue
       :filled(reading) => (List.filled(1, reading.evidence), true)
       :tied(options) => (options.map(it => it.evidence), false)
+      :confirmed(_, cited) => (List.filled(1, cited else continue), true)
     }
 
     for it in cited {
@@ -148,6 +182,30 @@ test "in a messy title, each value is what its characters say, and none share an
       whole = Span { start: 0, end: split.size }
       expect matcher.candidates(split)
         .any(it => it.attribute == at and it.value == reading.value and it.words == whole)
+    }
+  }
+}
+
+test "any option can be chosen, and confirming a filled field changes no other" (seed: u64) {
+  var rng = random.new(seed)
+  matcher = matcher_of(clothes)
+  for _ in 0..10 {
+    title = messy_title(edit rng)
+    before = extract(matcher, title)
+    for key, field in before {
+      offered = match field {
+        :filled(reading) => List.filled(1, reading)
+        :tied(options) => options
+        :empty | :confirmed(_, _) => continue
+      }
+
+      for reading in offered {
+        var after = extract(matcher, title, Map.of_pairs([(copy key, Answer.value(reading.value))]))
+        check_citations(title, after)
+        expect after[key] is :confirmed(:value(value), some(_)) and value == reading.value
+        after[key] = field
+        if field is :filled(_) { expect after == before }
+      }
     }
   }
 }

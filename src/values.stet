@@ -1,2 +1,30 @@
+import ./words
+
 // What an attribute is filled with: a name, or an amount and its unit.
 pub data Value { text: Text, unit: Text? = none }
+
+// Case and spacing don't count, since a seller may have typed a name before a manager defined it.
+pub fn Value.is_same(self, other: Value) -> Bool {
+  self == other
+    or (words.key_of(@text) == words.key_of(other.text)
+      and @unit.map(words.key_of) == other.unit.map(words.key_of))
+}
+
+// What a seller has confirmed about an attribute.
+pub type Answer = value(Value) | no_value
+
+pub fn Answer.agrees_with(self, value: Value) -> Bool { self is :value(own) and own.is_same(value) }
+
+pub fn Answer.is_same(self, other: Answer) -> Bool {
+  match other {
+    :value(value) => @agrees_with(value)
+    :no_value => self is :no_value
+  }
+}
+
+test "values are compared in Turkish casing, and with their units" {
+  expect Value { text: "AÇIK-MAVİ" }.is_same(Value { text: "Açık Mavi" })
+  expect not Value { text: "KIR" }.is_same(Value { text: "Kir" })
+  expect not Value { text: "1.5", unit: "lt" }.is_same(Value { text: "15", unit: "lt" })
+  expect not Value { text: "5", unit: "lt" }.is_same(Value { text: "5", unit: "ml" })
+}

@@ -5,11 +5,11 @@ import ./fields { Field, Reading }
 
 data EvidenceView { start: Int, end: Int, text: Text }
 data OptionView { value: Text, unit: Text?, evidence: EvidenceView }
-type Status = empty | filled | tied
+type Status = empty | filled | tied | confirmed
 
 pub data FieldView is Json {
   status: Status,
-  value: Text? = none,
+  value: Text?? = none,  // It's null if the seller has confirmed that there's none.
   unit: Text? = none,
   evidence: EvidenceView? = none,
   options: List<OptionView>? = none,
@@ -24,11 +24,18 @@ fn of_field(field: Field) -> FieldView {
     :empty => FieldView { status: :empty }
     :filled(Reading { value, evidence }) => FieldView {
       status: :filled,
-      value: value.text,
+      value: some(some(value.text)),
       unit: value.unit,
       evidence: of_evidence(evidence),
     }
     :tied(options) => FieldView { status: :tied, options: options.map(of_option) }
+    :confirmed(:no_value, _) => FieldView { status: :confirmed, value: some(none) }
+    :confirmed(:value(value), evidence) => FieldView {
+      status: :confirmed,
+      value: some(some(value.text)),
+      unit: value.unit,
+      evidence: evidence.map(of_evidence),
+    }
   }
 }
 
