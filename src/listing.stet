@@ -1,5 +1,28 @@
+// A listing, and the ways in which it can change.
+import server/store
 import ./fields { Title }
+import ./values { Answer }
 
-// Its fields aren't stored. They're read from the title each time, by the category's current
-// definition.
-pub data Listing { category: Text, title: Title }
+// Only what the seller has said is stored. The other fields are read from the title each time, by
+// the category's current definition, so no reading is ever saved over a confirmed value.
+pub type Listing {
+  pub readonly category: Text,
+  pub title: Title,
+  pub readonly confirmed: Map<Text, Answer> = Map(),
+}
+
+pub Listing is store.Row
+
+pub fn Listing.new(category: Str, title: Title) -> Listing { Listing { category, title } }
+
+// Returns false if the attribute already has another answer.
+pub fn Listing.confirm(edit self, attribute: Str, answer: Answer) -> Bool {
+  if @confirmed.get(attribute) is some(earlier) { return earlier.is_same(answer) }
+  @confirmed[attribute] = answer
+  true
+}
+
+// Returns false if the attribute has no answer.
+pub fn Listing.withdraw(edit self, attribute: Str) -> Bool {
+  @confirmed.swap_remove(attribute) is not none
+}

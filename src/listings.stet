@@ -4,12 +4,14 @@ import json { Json }
 import server/http { Request, Response, SignedIn }
 import server/private_rows { Private }
 import server/verbs { Verbs }
-import ./access
-import ./definition { Slug }
+import ./access { Viewer }
+import ./definition { Phrase, Slug }
 import ./fields { Title }
 import ./listing { Listing }
+import ./matcher { Matcher }
 import ./paging { Paging }
 import ./state { database, State }
+import ./values { Answer }
 import ./views { FieldView }
 
 pub fn add_routes(edit router: http.Router<Text>) {
@@ -18,14 +20,24 @@ pub fn add_routes(edit router: http.Router<Text>) {
   router.read("GET /listings/:id", show)
   router.write("PATCH /listings/:id", retitle)
   router.write("DELETE /listings/:id", delete)
+  router.write("POST /listings/:id/confirmations", confirm)
+  router.write("DELETE /listings/:id/confirmations/:attribute", withdraw)
 }
 
 data ListingView is Json { id: Text, category: Text, title: Text, fields: Map<Text, FieldView> }
 
 fn view(state: State, id: Str, listing: Listing) -> ListingView {
-  Listing { category, title } = listing
-  matcher = state.matcher(category) else panic("a category is never removed")
-  ListingView { id, category, title, fields: views.of_fields(fields.extract(matcher.value, title)) }
+  extracted = fields.extract(matcher_for(state, listing).value, listing.title, listing.confirmed)
+  ListingView {
+    id,
+    category: listing.category,
+    title: listing.title,
+    fields: views.of_fields(extracted),
+  }
+}
+
+fn matcher_for(state: State, listing: Listing) -> Frozen<Matcher> {
+  state.matcher(listing.category) else panic("a category is never removed")
 }
 
 data ListingViews { listings: List<ListingView>, next: Text? }
@@ -59,7 +71,7 @@ fn create(caller: SignedIn<Text>, request: Request, new: NewListing) -> Response
     }
 
     id = tx.new_id()
-    listing = Listing { category: new.category, title: new.title }
+    listing = Listing(new.category, new.title)
     state.listings.insert(access.writer_for(tx).key(id), Private(tx.user_id, listing))
     http.json_of(201, view(state, id, listing))
   })
@@ -70,9 +82,59 @@ data NewTitle is Json { title: Title }
 fn retitle(caller: SignedIn<Text>, request: Request, id: Str, new: NewTitle) -> Response {
   database.write(request, caller, (state, tx) => {
     viewer = access.writer_for(tx)
-    listing = Listing { ..access.own_listing(state, viewer, id), title: new.title }
-    state.listings.put(viewer.key(id), Private(tx.user_id, listing))
-    http.json_of(200, view(state, id, listing))
+    var listing = access.own_listing(state, viewer, id)
+    listing.title = new.title
+    save(edit state, viewer, id, listing)
+  })
+}
+
+fn save(edit state: State, viewer: Viewer, id: Str, listing: Listing) -> Response {
+  state.listings.put(viewer.key(id), Private(viewer.seller(), listing))
+  http.json_of(200, view(state, id, listing))
+}
+
+// A null value says that the product has none. It can't be left out, so that isn't said by
+// accident.
+data GivenAnswer { value: Phrase??, unit: Phrase? }
+type GivenAnswers = Map<Text, GivenAnswer> where not it.is_empty(), "can't be empty"
+data Confirmations is Json { fields: GivenAnswers }
+
+// Confirming a reading, choosing from a tie and correcting a field are all done by naming the
+// value. So what's saved is what the seller saw, even if the definition has changed since.
+fn confirm(caller: SignedIn<Text>, request: Request, id: Str, given: Confirmations) -> Response {
+  database.write(request, caller, (state, tx) => {
+    viewer = access.writer_for(tx)
+    var listing = access.own_listing(state, viewer, id)
+    matcher = matcher_for(state, listing)
+    for key, field in given.fields {
+      answer = answer_to(matcher.value, key, field) catch e {
+        fail error.with_field(e, "fields.{key}")
+      }
+
+      if not listing.confirm(key, answer) {
+        refusal = error.conflict("already has another confirmed value", code: "already_confirmed")
+        fail error.with_field(refusal, "fields.{key}")
+      }
+    }
+
+    save(edit state, viewer, id, listing)
+  })
+}
+
+fn answer_to(matcher: Matcher, key: Str, given: GivenAnswer) -> Answer {
+  attribute = matcher.attributes.first_where(it => it.key == key)
+    else fail error.bad_request("isn't an attribute of this category", code: "no_attribute")
+  value = given.value else fail error.bad_request("needs a value, or null", code: "bad_value")
+  text = value else return :no_value
+  :value(attribute.value_from_seller(text, given.unit))
+}
+
+fn withdraw(caller: SignedIn<Text>, request: Request, id: Str, attribute: Slug) -> Response {
+  database.write(request, caller, (state, tx) => {
+    viewer = access.writer_for(tx)
+    var listing = access.own_listing(state, viewer, id)
+    if not listing.withdraw(attribute) { fail error.not_found() }
+    save(edit state, viewer, id, listing)
   })
 }
 

@@ -18,7 +18,11 @@ import ./roles { Role }
 import ./state { database }
 
 // A listing can only be read for its seller. That takes this claim and those in access.stet.
-claim never uses private_rows.read_as except [access.viewer_for, access.writer_for]
+claim never uses private_rows.read_as except [
+  access.viewer_for,
+  access.writer_for,
+  state.State.rules,
+]
 
 fn add_routes(edit router: http.Router<Text>) {
   accounts.add_routes(edit router)

@@ -4,7 +4,7 @@ import tasks
 import server/access_test { Customer }
 import server/request_search
 import server/scenarios {
-  Reply, TestClient, anonymous, as_user, day, kill, set_disk_fault, start, wait,
+  Reply, TestClient, anonymous, as_user, day, kill, power_loss, set_disk_fault, start, wait,
 }
 import server/two_worlds
 import ./samples { clothes }
@@ -152,6 +152,93 @@ test "a seller's listings come in pages, oldest first" with scenarios {
   })
 }
 
+fn confirm(seller: TestClient, path: Str, fields: Str) -> Reply {
+  seller.post("{path}/confirmations", `{"fields": {` + fields + "}}")
+}
+
+test "a confirmed value outlasts a new title, a new definition and a power loss" with scenarios {
+  with_clothes(() => {
+    ann = sign_up("ann")
+    path = listed(ann, "MAVİ 1.500 lt")
+    _ = confirm(ann, path, `"brand": {"value": "mavi"}, "size": {"value": null}`)
+    reply = confirm(ann, path, `"volume": {"value": "1500", "unit": "ml"}`)
+    expect reply.json_at("fields.brand")
+      == `{"status":"confirmed","value":"Mavi","evidence":{"start":0,"end":4,"text":"MAVİ"}}`
+    expect reply.text_at("fields.volume.evidence.text") == "1.500 lt"
+    expect reply.text_at("fields.color.status") == "empty"
+
+    expect ann.patch(path, `{"title":"Nike M 2 lt"}`).status() == 200
+    changed = clothes.replace(`"ml"`, `"cc"`).replace(`"brand"`, `"maker"`)
+    expect log_in("boss").put("/categories/giyim?replaces=1", changed).status() == 200
+    power_loss()
+    start([])
+
+    later = ann.get(path)
+    expect later.json_at("fields.brand") == `{"status":"confirmed","value":"Mavi"}`
+    expect later.json_at("fields.volume") == `{"status":"confirmed","value":"1500","unit":"ml"}`
+    expect later.json_at("fields.size") == `{"status":"confirmed","value":null}`
+    expect later.text_at("fields.maker.value") == "Nike"
+  })
+}
+
+test "a seller has to withdraw a confirmed value before giving another" with scenarios {
+  with_clothes(() => {
+    ann = sign_up("ann")
+    path = listed(ann, "Nike Kırmızı")
+    expect confirm(ann, path, `"color": {"value": "Al"}`).text_at("fields.color.value") == "Al"
+    expect confirm(ann, path, `"color": {"value": "AL"}`).text_at("fields.color.value") == "Al"
+    expect confirm(ann, path, `"brand": {"value": "Nike"}, "color": {"value": null}`).status()
+      == 409
+    expect ann.get(path).text_at("fields.brand.status") == "filled"
+
+    expect ann.delete("{path}/confirmations/color").text_at("fields.color.value") == "Kırmızı"
+    expect ann.delete("{path}/confirmations/color").status() == 404
+    expect confirm(ann, path, `"color": {"value": null}`).status() == 200
+  })
+}
+
+test "an answer that doesn't suit its attribute is refused" with scenarios {
+  with_clothes(() => {
+    ann = sign_up("ann")
+    path = listed(ann, "Nike")
+    for fields in [
+      "",
+      `"season": {"value": "Yaz"}`,
+      `"brand": {}`,
+      `"brand": {"value": " - "}`,
+      `"brand": {"value": "Nike", "unit": "ml"}`,
+      `"brand": {"value": "Nike"}, "brand": {"value": "Mavi"}`,
+      `"volume": {"value": "500"}`,
+      `"volume": {"value": "5", "unit": "lt"}`,
+      `"volume": {"value": "15.500", "unit": "ml"}`,
+      `"volume": {"value": "-7", "unit": "ml"}`,
+      `"pack": {"value": "2.5", "unit": "adet"}`,
+      `"pack": {"value": "101", "unit": "adet"}`,
+    ] {
+      expect confirm(ann, path, fields).status() == 400
+    }
+  })
+}
+
+test "of two answers sent at once, the accepted one stays while the title and definition change"
+    with scenarios {
+  with_clothes(() => {
+    (ann, boss) = (sign_up("ann"), log_in("boss"))
+    path = listed(ann, "Siyah Beyaz")
+    statuses = simulate(only: [], () => tasks.map_index(4, i => match i {
+      0 => confirm(ann, path, `"color": {"value": "Siyah"}`).status()
+      1 => confirm(ann, path, `"color": {"value": "Beyaz"}`).status()
+      2 => ann.patch(path, `{"title":"Kırmızı"}`).status()
+      else => boss.put("/categories/giyim?replaces=1", clothes.replace("Siyah", "Kara")).status()
+    }))
+
+    expect statuses[..2].sorted() == [200, 409] and statuses[2..] == [200, 200]
+    saved = ann.get(path)
+    expect saved.text_at("title") == "Kırmızı"
+    expect saved.text_at("fields.color.value") == if statuses[0] == 200 { "Siyah" } else { "Beyaz" }
+  })
+}
+
 // This runs many times, each with a different fault: a crash, a power loss, a full disk or a
 // failed sync.
 test "whatever fails, an acknowledged listing is kept and a retry doesn't save it twice"
@@ -174,7 +261,9 @@ test "whatever fails, an acknowledged listing is kept and a retry doesn't save i
 // The tests that use this find each route by themselves.
 fn set_up_customer(name: Str) -> Customer {
   (seller, spare) = (sign_up(name), log_in(name))
-  _ = listed(seller, "{name} Mavi Çorap")
+  path = listed(seller, "{name} Mavi Çorap")
+  _ = confirm(seller, path, `"size": {"value": null}, "color": {"value": "Mavi"}`)
+  _ = seller.delete("{path}/confirmations/size")
   Customer {
     people: [seller],
     staff: [log_in("boss")],

@@ -1,5 +1,6 @@
 // Finds every phrase of a title that could be read as an attribute's value.
 import error
+import unicode
 import ./definition { Attribute, Definition, Factor, Phrase, Quantity }
 import ./nearby { CueMatcher, Standing }
 import ./phrasebook { Match, Phrasebook }
@@ -136,6 +137,18 @@ fn add_all<T: Equal + Copy + Owned>(
 
 fn flaw(field: Str, take reason: error.Sentence) -> error.Error {
   error.with_field(error.bad_request(reason, code: "bad_definition"), field)
+}
+
+// Returns the value that a seller means by this, or fails with a 400. A name needn't be in the
+// definition, and one that is gets its spelling from there. A synonym isn't replaced, or a seller
+// couldn't correct "Kırmızı" to "Bordo".
+pub fn AttributeMatcher.value_from_seller(self, text: Str, unit: Text?) -> Value {
+  if @quantity is some(quantity) { return quantity.value_from_seller(text, unit) }
+
+  error.check(unit is none, "can't have a unit", code: "bad_value")
+  error.check(not words.split(text).is_empty(), "has no word in it", code: "bad_value")
+  typed = Value { text: unicode.trim(text) }
+  if @names.meaning_of(text) is some(defined) and defined.is_same(typed) { defined } else { typed }
 }
 
 pub fn Matcher.candidates(self, title: [Word]) -> List<Candidate> {

@@ -19,6 +19,10 @@ pub fn Phrasebook.add<T: Equal + Copy + Owned>(edit self, phrase: Str, meaning: 
   for size in 1..parts.size { @openings.add(parts[..size].join(" ")) }
 }
 
+pub fn Phrasebook.meaning_of<T: Copy>(self, phrase: Str) -> T? {
+  @meanings.get(words.key_of(phrase))
+}
+
 // Returns each phrase that begins at the word `start`. Its last word may have one of the endings.
 pub fn Phrasebook.matches_at<T: Copy>(
   self,

@@ -1,5 +1,6 @@
 // Reads an amount with its unit, such as "1,5 lt", "3'lü" or "x6".
-import ./amounts { Amount }
+import error
+import ./amounts { Amount, Number }
 import ./definition { Factor }
 import ./phrasebook { Match, Phrasebook }
 import ./values { Value }
@@ -21,6 +22,20 @@ pub fn QuantityMatcher.value_of(self, count: Amount, factor: Factor) -> Value? {
   amount = try Amount.of(try count.mul(factor, :half_even))
   if not (@min <= amount <= @max) or (@whole and amount.round(0, :down) != amount) { return none }
   Value { text: amounts.text(amount), unit: @unit }
+}
+
+// The amount has to be written as a field shows it, so that "1.500" can't be misread. The unit is
+// needed because a manager may have changed it since the seller looked.
+pub fn QuantityMatcher.value_from_seller(self, text: Str, unit: Text?) -> Value {
+  error.check(unit == @unit, "needs the attribute's first unit", code: "bad_value")
+  amount = plain_amount(text)
+    else fail error.bad_request("must be written like 1500 or 1.5", code: "bad_value")
+  @value_of(amount, 1) else fail error.bad_request("isn't an allowed amount", code: "bad_value")
+}
+
+fn plain_amount(text: Str) -> Amount? {
+  amount = try Amount.of(try Number.read(text))
+  if amounts.text(amount) == text { amount } else { none }
 }
 
 // Returns each amount that begins at the word `start`.

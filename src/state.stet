@@ -65,6 +65,14 @@ pub State is saved_state.Stored {
 
     tx.guard_rule("a seller changes only their own listings", only_own)
 
+    answers_kept = listings.all_changes(before.listings, (_, was, now) => {
+      (some(earlier), some(later)) = (was, now) else return true
+      reader = private_rows.read_as(earlier.owner)
+      earlier.read(reader) is some(a) and later.read(reader) is some(b) and keeps_answers(a, b)
+    })
+
+    tx.guard_rule("a confirmed value is never overwritten", answers_kept)
+
     // A request may break this rule. It has a message, so that gets 409 and not 500.
     count = listings.count_under(tx.user_id)
     tx.guard_rule(
@@ -72,5 +80,13 @@ pub State is saved_state.Stored {
       count <= 10_000 or count <= before.listings.count_under(tx.user_id),
       message: "You have too many listings.",
     )
+  }
+}
+
+// An answer can only be withdrawn, by a change that does nothing else.
+fn keeps_answers(was: Listing, now: Listing) -> Bool {
+  is_withdrawal = now.title == was.title and now.confirmed.size == was.confirmed.size - 1
+  every attribute, answer in was.confirmed {
+    if now.confirmed.get(attribute) is some(kept) { kept == answer } else { is_withdrawal }
   }
 }

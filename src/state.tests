@@ -1,5 +1,6 @@
 // These tests break each rule in `State.rules` on purpose. The routes never do, so nothing else
 // would notice if a rule were weakened or removed.
+import ./values { Value }
 
 // Returns whether the rules let this member make this edit, when Ann has one listing.
 fn is_allowed(user_id: Str, role: Role, make_edit: fn(edit State)) -> Bool {
@@ -11,7 +12,11 @@ fn is_allowed(user_id: Str, role: Role, make_edit: fn(edit State)) -> Bool {
   tx.broken_rule is none
 }
 
-fn socks() -> Listing { Listing { category: "giyim", title: "Siyah Çorap" } }
+fn socks() -> Listing {
+  var listing = Listing("giyim", "Siyah Çorap")
+  for attribute in ["color", "size"] { _ = listing.confirm(attribute, :value(Value { text: "a" })) }
+  listing
+}
 
 fn save(edit state: State, seller: Str, number: Int, listing: Listing = socks()) {
   state.listings.put((seller, "{number}"), Private(seller, listing))
@@ -32,6 +37,28 @@ test "a seller changes only their own listings" {
     :seller,
     state => state.listings.put(("bo", "1"), Private("ann", socks())),
   )
+}
+
+fn may_edit(make_edit: fn(edit Listing)) -> Bool {
+  var listing = socks()
+  make_edit(edit listing)
+  is_allowed("ann", :seller, state => save(edit state, "ann", 0, listing))
+}
+
+test "a confirmed value is never overwritten" {
+  expect may_edit(listing => listing.title = "Beyaz")
+  expect may_edit(listing => _ = listing.confirm("brand", :no_value))
+  expect may_edit(listing => _ = listing.withdraw("color"))
+  expect not may_edit(listing => listing = Listing("giyim", listing.title))
+  expect not may_edit(listing => {
+    _ = listing.withdraw("color")
+    _ = listing.confirm("color", :no_value)
+  })
+
+  expect not may_edit(listing => {
+    _ = listing.withdraw("color")
+    listing.title = "Beyaz"
+  })
 }
 
 test "a seller has at most 10,000 listings" {
