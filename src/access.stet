@@ -40,3 +40,11 @@ pub fn own_listing(state: State, viewer: Viewer, id: Str) -> Listing {
   stored = error.found(state.listings.get(viewer.key(id)))
   error.found(read_listing(viewer, stored))
 }
+
+// Managers test definitions against every seller's confirmed listings, and see no others.
+pub fn read_for_trial(_manager: http.Staff<Text>, stored: Private<Listing>) -> Listing? {
+  claim if result is some(listing) { not listing.confirmed.is_empty() }
+
+  listing = try stored.read(private_rows.read_as(stored.owner))
+  if listing.confirmed.is_empty() { none } else { listing }
+}

@@ -1,23 +1,29 @@
-// The routes by which managers define categories, and everyone reads them.
+// The routes by which managers define and test categories, and everyone reads them.
 import error
 import json { Json }
 import server/http { Request, Response, SignedIn, Staff }
 import server/verbs { Verbs }
+import ./access
 import ./definition { Definition, Slug }
 import ./fields { Title }
+import ./matcher { Matcher }
 import ./paging { Paging }
 import ./state { database, Category }
+import ./trial { Report }
 import ./views { FieldView }
 
 pub fn add_routes(edit router: http.Router<Text>) {
   router.read("GET /categories", list)
   router.read("GET /categories/:id", show)
   router.read("POST /categories/:id/extractions", extract)
-  router.with(definition_limits, group => group.write("PUT /categories/:id", publish))
+  router.with(definition_limits, group => {
+    group.write("PUT /categories/:id", publish)
+    group.read("POST /categories/:id/trials", try_out)
+  })
 }
 
 // A definition may list tens of thousands of brands.
-pub const definition_limits = http.Options { max_body: 2_000_000, cpu: 5s }
+const definition_limits = http.Options { max_body: 2_000_000, cpu: 5s }
 
 data Summary { id: Text, name: Text, version: Int }
 data Summaries { categories: List<Summary>, next: Text? }
@@ -78,5 +84,42 @@ fn publish(
     version = current + 1
     state.publish(id, Category { version, definition })
     http.json_of(if current == 0 { 201 } else { 200 }, Published { id, version })
+  })
+}
+
+type BatchSize = Int where 1 <= it <= 10_000
+data Batch is http.Query { from: Text = "", limit: BatchSize = 10_000 }
+
+// The report is on one batch of the category's confirmed listings. `next` leads to the others.
+data Trial { version: Int, confirmed_listings: Int, report: Report, next: Text? }
+Trial is Json { writes_null = true }
+
+// This is a `read` route, so the compiler checks that it saves nothing.
+fn try_out(
+  caller: Staff<Text>,
+  request: Request,
+  id: Slug,
+  batch: Batch,
+  definition: Definition,
+) -> Trial {
+  database.read(request, state => {
+    version = error.found(state.categories.get(id)).version
+    current = state.matcher(id) else panic("each category has a matcher")
+    rows = state.listings.all_with_key(it => it.confirmed_in, id)
+    page = rows.page(
+      batch.from,
+      batch.limit,
+      max_bytes: 32_000_000,
+      to_item: ((_, listing_id), stored) => {
+        (copy listing_id, try access.read_for_trial(caller, stored))
+      },
+    )
+
+    Trial {
+      version,
+      confirmed_listings: state.listings.count_by(it => it.confirmed_in, id),
+      report: trial.compare(current.value, Matcher.new(definition), page.items),
+      next: page.next,
+    }
   })
 }

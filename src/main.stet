@@ -17,10 +17,12 @@ import ./listings
 import ./roles { Role }
 import ./state { database }
 
-// A listing can only be read for its seller. That takes this claim and those in access.stet.
+// A listing can only be read for its seller, or for a manager once it has a confirmed value. That
+// takes this claim and those in access.stet.
 claim never uses private_rows.read_as except [
   access.viewer_for,
   access.writer_for,
+  access.read_for_trial,
   state.State.rules,
 ]
 

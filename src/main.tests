@@ -239,6 +239,41 @@ test "of two answers sent at once, the accepted one stays while the title and de
   })
 }
 
+test "a trial uses every seller's confirmed listings in the category, and changes nothing"
+    with scenarios {
+  with_clothes(() => {
+    (ann, bo, boss) = (sign_up("ann"), sign_up("bo"), log_in("boss"))
+    (gray, white, draft) = (listed(ann, "Gri"), listed(bo, "Beyaz"), listed(bo, "Gri taslak"))
+    _ = confirm(ann, gray, `"color": {"value": "Gri"}`)
+    _ = confirm(bo, white, `"color": {"value": "Beyaz"}`)
+    _ = confirm(bo, draft, `"color": {"value": "Gri"}`)
+    _ = bo.delete("{draft}/confirmations/color")
+
+    proposed = clothes.replace("Beyaz", "Gri")
+    expect anonymous().post("/categories/giyim/trials", proposed).status() == 401
+    expect ann.post("/categories/giyim/trials", proposed).status() == 403
+    reply = boss.post("/categories/giyim/trials", proposed)
+    expect reply.int_at("confirmed_listings") == 2 and reply.json_at("next") == "null"
+    expect reply.text_at("report.better.examples.0.title") == "Gri"
+    expect reply.json_at("report.worse.examples.0.proposed")
+      == `{"verdict":"missed","field":{"status":"empty"}}`
+    expect not reply.contains("taslak")
+
+    expect boss.get("/categories/giyim").int_at("version") == 1
+    expect bo.get(draft).text_at("fields.color.status") == "empty"
+
+    first = boss.post("/categories/giyim/trials?limit=1", proposed)
+    second = boss.post("/categories/giyim/trials?limit=1&from={first.text_at("next")}", proposed)
+    expect first.int_at("report.worse.count") + second.int_at("report.worse.count") == 1
+    expect second.int_at("report.listings") == 1 and second.json_at("next") == "null"
+
+    expect boss.put("/categories/ev", clothes).status() == 201
+    expect boss.post("/categories/ev/trials", proposed).int_at("report.listings") == 0
+    expect boss.post("/categories/yok/trials", proposed).status() == 404
+    expect boss.post("/categories/giyim/trials", clothes.replace("Beyaz", "SİYAH")).status() == 400
+  })
+}
+
 // This runs many times, each with a different fault: a crash, a power loss, a full disk or a
 // failed sync.
 test "whatever fails, an acknowledged listing is kept and a retry doesn't save it twice"
@@ -262,33 +297,46 @@ test "whatever fails, an acknowledged listing is kept and a retry doesn't save i
 fn set_up_customer(name: Str) -> Customer {
   (seller, spare) = (sign_up(name), log_in(name))
   path = listed(seller, "{name} Mavi Çorap")
-  _ = confirm(seller, path, `"size": {"value": null}, "color": {"value": "Mavi"}`)
+  _ = confirm(seller, path, `"size": {"value": null}, "pack": {"value": "3", "unit": "adet"}`)
   _ = seller.delete("{path}/confirmations/size")
   Customer {
     people: [seller],
     staff: [log_in("boss")],
-    staff_only: ["PUT /categories/:id"],
+    staff_only: ["PUT /categories/:id", "POST /categories/:id/trials"],
     leavers: [(spare, spare.new_request("POST", "/logout", ""))],
   }
 }
 
 test "each route keeps sellers apart" with scenarios {
   set_time_limit(5m)
-  access_test.run(with_clothes, set_up_customer, [:shared("GET POST /categories/*")])
+  access_test.run(with_clothes, set_up_customer, [
+    :shared("GET /categories/*"),
+    :shared("POST /categories/:id/extractions"),
+  ])
 }
 
 // This sends thousands of generated requests, and fails if one breaks a rule in state.stet, causes
 // a panic or gets a 500.
 test "no sequence of requests breaks a rule" (seed: request_search.Seed) with scenarios {
+  set_time_limit(5m)
   request_search.run(with_clothes, seed, set_up_customer)
 }
 
 // Ann adds her listing in only one of two worlds. Bo and a guest then try every route, and the test
-// fails if they're sent anything different.
+// fails if they're sent anything different. The definition is small, because each word in the scene
+// is tried in each of a trial's many inputs.
 test "no other seller can tell that Ann has a listing" with scenarios {
-  two_worlds.run(with_clothes, worlds => {
-    (ann, bo) = (set_up_customer("ann").people[0], set_up_customer("bo").people[0])
-    _ = worlds.secretly(owner: ann, outsiders: [bo, anonymous()], () => add_listing(ann, "Nike"))
+  set_time_limit(120s)
+  two_worlds.run(with_server, worlds => {
+    _ = log_in("boss").put(
+      "/categories/giyim",
+      `{"name":"Nike","attributes":[{"key":"brand","values":[{"name":"Nike"}]}]}`,
+    )
+    (ann, bo) = (sign_up("ann"), sign_up("bo"))
+    _ = listed(bo, "Nike")
+    _ = worlds.secretly(owner: ann, outsiders: [bo, anonymous()], () => {
+      confirm(ann, listed(ann, "Nike"), `"brand": {"value": "Nike"}`)
+    })
   })
 }
 

@@ -11,13 +11,24 @@ import ./roles { Role }
 // The version starts at 1, and goes up by one each time that the definition is replaced.
 pub data Category { version: Int, definition: Definition }
 
+// `confirmed_in` has, by category, the listings that have any confirmed value.
+pub data ListingIndexes { confirmed_in: store.Index<Text> }
+
+pub ListingIndexes is store.Indexes<(Text, Text), Private<Listing>> {
+  fn add_keys(edit self, _key: (Text, Text), stored: Private<Listing>) {
+    listing = stored.read_for_index(@confirmed_in)
+    if not listing.confirmed.is_empty() { @confirmed_in.add(listing.category) }
+  }
+}
+
 pub type State {
   pub readonly categories: store.Table<Text, Category> = store.Table(),
   // Each category has a matcher, which is made from its definition. They aren't saved, so that a
   // release which splits words differently doesn't find stale ones.
   matchers: store.Table<Text, Frozen<Matcher>, store.Unsaved> = store.Table(),
   // By seller and id.
-  pub listings: store.Table<(Text, Text), Private<Listing>> = store.Table(),
+  pub listings: store.Table<(Text, Text), Private<Listing>, store.InMemory, ListingIndexes> =
+    store.Table(),
 }
 
 pub State is store.Tables

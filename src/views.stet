@@ -19,7 +19,7 @@ pub fn of_fields(fields: Map<Text, Field>) -> Map<Text, FieldView> {
   Map.of_pairs(fields.map((key, field) => (copy key, of_field(field))))
 }
 
-fn of_field(field: Field) -> FieldView {
+pub fn of_field(field: Field) -> FieldView {
   match field {
     :empty => FieldView { status: :empty }
     :filled(Reading { value, evidence }) => FieldView {
