@@ -1,12 +1,16 @@
-// Signing up, logging in and leaving.
+// Signing up, logging in, leaving, and appointing managers.
+import error
+import json { Json }
 import server/account
 import server/http { Anyone, NoLimit, Request, Response, SignedIn }
 import server/members
-import server/verbs { Verbs }
+import server/verbs { HasRole, Verbs }
+import ./roles { admin_rank, Role }
 import ./state { database, State }
 
 pub fn add_routes(edit router: http.Router<Text>) {
   router.write("POST /logout", log_out)
+  router.write("PUT /members/:id/role", set_role)
 
   // These hash a password, so they get a longer time limit.
   router.with(members.slow, group => {
@@ -35,4 +39,20 @@ fn log_out(caller: SignedIn<Text>, request: Request) -> Response {
 fn leave(caller: SignedIn<Text>, request: Request) -> Response {
   password = account.password_if_sent(request)
   members.delete_account(request, caller, password, database, password_grace: 600s)
+}
+
+// An admin only comes from the server's settings.
+type GivenRole = seller | manager
+data NewRole is Json { role: GivenRole }
+
+fn set_role(admin: HasRole<Text, admin_rank>, request: Request, id: Str, new: NewRole) -> Response {
+  database.write(request, admin.caller, (_, tx) => {
+    if error.found(tx.members.get(id)).role == admin_rank {
+      fail error.conflict("an admin's role can't be changed", code: "is_admin")
+    }
+
+    role = if new.role is :manager { Role.manager } else { Role.seller }
+    members.set_role(edit tx, id, role.rank, members.allowed_by_app(), database)
+    http.empty(204)
+  })
 }

@@ -43,6 +43,30 @@ test "only staff publish a category, and it survives a crash" with scenarios {
   })
 }
 
+fn id_of(name: Str) -> Text {
+  anonymous().post("/login", "name={name}&password={name}+password", :form).text_at("id")
+}
+
+test "only an admin appoints and dismisses managers" with scenarios {
+  with_server(() => {
+    (boss, meral) = (log_in("boss"), sign_up("meral"))
+    path = "/members/{id_of("meral")}/role"
+    (manager, seller) = (`{"role":"manager"}`, `{"role":"seller"}`)
+    expect meral.put(path, manager).status() == 403
+    expect boss.put(path, manager).status() == 204
+    expect meral.put("/categories/giyim", clothes).status() == 201
+    expect meral.put(path, manager).status() == 403
+
+    expect boss.put(path, seller).status() == 204
+    expect meral.put("/categories/ev", clothes).status() == 403
+    expect meral.post("/categories/giyim/trials", clothes).status() == 403
+
+    expect boss.put(path, `{"role":"admin"}`).status() == 400
+    expect boss.put("/members/nobody/role", manager).status() == 404
+    expect boss.put("/members/{id_of("boss")}/role", seller).status() == 409
+  })
+}
+
 test "a flawed definition is refused, with the place of the flaw" with scenarios {
   with_server(() => {
     reply = log_in("boss").put("/categories/giyim", clothes.replace(`"Beyaz"`, `"SİYAH"`))
@@ -302,7 +326,7 @@ fn set_up_customer(name: Str) -> Customer {
   Customer {
     people: [seller],
     staff: [log_in("boss")],
-    staff_only: ["PUT /categories/:id", "POST /categories/:id/trials"],
+    staff_only: ["PUT /categories/:id", "POST /categories/:id/trials", "PUT /members/:id/role"],
     leavers: [(spare, spare.new_request("POST", "/logout", ""))],
   }
 }
