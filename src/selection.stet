@@ -102,7 +102,9 @@ fn Search.new(bids: [Bid], rivals: [Size]) -> Search {
 
 fn Search.start(self) -> Point { Point { word: 0, free: @all_free } }
 
-fn Search.total(self, point: Point) -> Int { @totals[point.word * (@all_free + 1) + point.free] }
+fn Search.place_of(self, point: Point) -> Int { point.word * (@all_free + 1) + point.free }
+
+fn Search.total(self, point: Point) -> Int { @totals[@place_of(point)] }
 
 fn Point.after(self, move: Move) -> Point { Point { word: move.end, free: @free ^ move.bit } }
 
@@ -132,17 +134,19 @@ fn Search.first_best_set(self) -> List<Size> {
 }
 
 // Follows every path that loses no score.
-fn Search.bids_in_any_best_set(self) -> Set<Size> {
-  var taken = Set<Size>(), reached = List.filled(@moves.size + 1, Set<Int>())
-  reached[0].add(@all_free)
+fn Search.bids_in_any_best_set(self) -> List<Size> {
+  var taken = List<Size>(), is_reached = List.filled(@totals.size, false)
+  is_reached[@place_of(@start())] = true
   for word, moves in @moves {
-    for free in reached[word].keys() {
+    var is_taken = List.filled(moves.size, false)
+    for free in 0..=@all_free {
       point = Point { word, free }
-      if @total(point.skipped()) == @total(point) { reached[word + 1].add(free) }
-      for move in moves {
+      if not is_reached[@place_of(point)] { continue }
+      if @total(point.skipped()) == @total(point) { is_reached[@place_of(point.skipped())] = true }
+      for at, move in moves {
         if not @is_best(point, move) { continue }
-        taken.add(move.bid)
-        reached[move.end].add(point.after(move).free)
+        is_reached[@place_of(point.after(move))] = true
+        if not replace(edit is_taken[at], true) { taken.push(move.bid) }
       }
     }
   }
