@@ -22,6 +22,13 @@ pub fn extract(
   title: Title,
   confirmed: Map<Text, Answer> = Map(),
 ) -> Map<Text, Field> {
+  claim every key, answer in confirmed {
+    result.get(key) is some(:confirmed(shown, _)) and shown == answer
+  }
+
+  claim every _, field in result { field.cites_exactly(title.char_list()) }
+  claim are_apart(result.values())
+
   outcomes = contest(matcher, title, matcher.attributes.map(it => confirmed.get(it.key)))
 
   var fields = Map<Text, Field>()
@@ -42,6 +49,8 @@ data Outcome { best: List<Reading> = [], chosen: Reading? = none, is_certain: Bo
 
 // `answers` and the result have an item for each attribute.
 fn contest(matcher: Matcher, title: Title, answers: [Answer?]) -> List<Outcome> {
+  claim every outcome in result { outcome.cites_exactly(title.char_list()) }
+
   chars = title.char_list()
   split = words.split(title)
 
@@ -99,6 +108,19 @@ fn chars_of(split: [Word], span: Span) -> Span {
 
 // A field is filled only if every best set gives it the same value.
 fn Outcome.field(self) -> Field {
+  claim (result is :filled(_))
+    == (@is_certain
+      and @chosen is some(chosen)
+      and not @best.is_empty()
+      and every it in @best { it.value == chosen.value })
+  claim if result is :filled(reading) { @chosen == reading }
+  claim (result is :empty) == @best.is_empty()
+  claim if result is :tied(options) {
+    (every it in @best {
+      any option in options { option.value == it.value }
+    }) and (every option in options { @best.has(option) })
+  }
+
   if @best.is_empty() { return :empty }
   if @is_certain and @chosen is some(chosen) and @best.all(it => it.value == chosen.value) {
     return :filled(chosen)
@@ -122,6 +144,16 @@ pub fn Field.support(self) -> Span? {
 }
 
 fn are_apart(fields: [Field]) -> Bool {
+  claim if result {
+    every i in 0..fields.size {
+      every j in 0..i {
+        if fields[i].support() is some(a) and fields[j].support() is some(b) {
+          a.end <= b.start or b.end <= a.start
+        }
+      }
+    }
+  }
+
   for i, field in fields {
     span = field.support() else continue
     for j in 0..i {
@@ -130,4 +162,18 @@ fn are_apart(fields: [Field]) -> Bool {
   }
 
   true
+}
+
+spec fn Field.cites_exactly(self, title: [Char]) -> Bool {
+  match self {
+    :empty | :confirmed(_, none) => true
+    :filled(reading) => reading.evidence.is_exact(title)
+    :tied(options) => every option in options { option.evidence.is_exact(title) }
+    :confirmed(_, some(cited)) => cited.is_exact(title)
+  }
+}
+
+spec fn Outcome.cites_exactly(self, title: [Char]) -> Bool {
+  (every reading in @best { reading.evidence.is_exact(title) })
+    and (if @chosen is some(reading) { reading.evidence.is_exact(title) })
 }

@@ -106,7 +106,10 @@ fn confirm(caller: SignedIn<Text>, request: Request, id: Str, given: Confirmatio
     viewer = access.writer_for(tx)
     var listing = access.own_listing(state, viewer, id)
     matcher = matcher_for(state, listing)
+    spec earlier = listing.confirmed
     for key, field in given.fields {
+      invariant every attribute, kept in earlier { listing.confirmed.get(attribute) == kept }
+
       answer = answer_to(matcher.value, key, field) catch e {
         fail error.with_field(e, "fields.{key}")
       }

@@ -68,21 +68,25 @@ pub State is saved_state.Stored {
 
     by_manager =
       categories.all_changes(before.categories, (_, _, _) => tx.role >= Role.manager.rank)
-    tx.guard_rule("only a manager changes a category", by_manager)
+    kept_by_manager = tx.keeps_rule("only a manager changes a category", by_manager)
+    proved require kept_by_manager
 
     only_own = listings.all_changes(before.listings, ((seller, _), _, now) => {
       seller == tx.user_id and (now is none or now?.owner == seller)
     })
 
-    tx.guard_rule("a seller changes only their own listings", only_own)
+    kept_only_own = tx.keeps_rule("a seller changes only their own listings", only_own)
+    proved require kept_only_own
 
-    answers_kept = listings.all_changes(before.listings, (_, was, now) => {
+    never_overwritten = listings.all_changes(before.listings, (_, was, now) => {
       (some(earlier), some(later)) = (was, now) else return true
       reader = private_rows.read_as(earlier.owner)
       earlier.read(reader) is some(a) and later.read(reader) is some(b) and keeps_answers(a, b)
     })
 
-    tx.guard_rule("a confirmed value is never overwritten", answers_kept)
+    kept_never_overwritten =
+      tx.keeps_rule("a confirmed value is never overwritten", never_overwritten)
+    proved require kept_never_overwritten
 
     // A request may break this rule. It has a message, so that gets 409 and not 500.
     count = listings.count_under(tx.user_id)
