@@ -44,7 +44,8 @@ pub fn extract(
 }
 
 // How one attribute's readings did. `best` has each that's in some best set, and the attribute is
-// certain if every best set has one. All attributes' `chosen` readings come from the same set.
+// certain if every best set has one. All attributes' `chosen` values come from the same set, and
+// their evidence doesn't overlap.
 data Outcome { best: List<Reading> = [], chosen: Reading? = none, is_certain: Bool }
 
 // `answers` and the result have an item for each attribute.
@@ -58,18 +59,21 @@ fn contest(matcher: Matcher, title: Title, answers: [Answer?]) -> List<Outcome> 
   // brand of "H&M" would fill in the size M.
   candidates = longest(matcher.candidates(split).filter(it => it.standing is not :canceled))
     .filter(it => answers[it.attribute]?.agrees_with(it.value) else true)
-  picked = selection.select(candidates.map(it => {
+  bids = candidates.map(it => {
     is_confirmed = answers[it.attribute] is not none
     Bid { attribute: it.attribute, words: it.words, score: score(it.standing, is_confirmed) }
-  }))
+  })
 
+  picked = selection.select(bids)
   var outcomes = List.filled_by(answers.size, at => Outcome { is_certain: picked.certain.has(at) })
-  for at, candidate in candidates {
-    if picked.places[at] is :beaten { continue }
+  for at in picked.in_citing_order(bids) {
+    candidate = candidates[at]
+    edit outcome = outcomes[candidate.attribute]
     cited = evidence.cite(chars, chars_of(split, candidate.words))
-    reading = Reading { value: candidate.value, evidence: cited }
-    if picked.places[at] is :chosen { outcomes[candidate.attribute].chosen = reading }
-    outcomes[candidate.attribute].best.push(reading)
+    outcome.best.push(Reading { value: candidate.value, evidence: cited })
+    if picked.places[at] is :chosen {
+      outcome.chosen = outcome.best.first_where(it => it.value == candidate.value)
+    }
   }
 
   outcomes

@@ -50,6 +50,14 @@ test "the same value twice isn't a tie" {
   expect read("Kırmızı al 0,5 lt 500ml") == "color=Kırmızı volume=500"
 }
 
+test "where a value is written twice, it's cited apart from the other fields' readings" {
+  (title, brand_at, color_at) = each(("Mavi Siyah Mavi", 0, 11), ("Mavi Siyah Mavi Jeans", 11, 0))
+  fields = extract(matcher_of(clothes), title)
+  expect fields["brand"] is :filled(brand) and brand.evidence.span.start == brand_at
+  expect fields["color"] is :tied(options)
+    and options.map(it => it.evidence.span.start).sorted() == [5, color_at].sorted()
+}
+
 test "nearby words break a tie, or cancel a reading" {
   expect read("Mavi renk Tişört") == "color=Mavi"
   expect read("Siyah logolu Mavi renk") == "color=Mavi"

@@ -37,6 +37,34 @@ pub fn select(bids: [Bid]) -> Selection {
   selection
 }
 
+// Returns the positions of the bids that aren't beaten, in the order in which they're best cited.
+// First come those whose words no other attribute could use, then the chosen ones, and then those
+// that are clear of other attributes' chosen bids.
+pub fn Selection.in_citing_order(self, bids: [Bid]) -> List<Size> {
+  var unbeaten = List<Size>(), wanted_by = Map<Int, Set<Size>>(), given_to = Map<Int, Size>()
+  for at, bid in bids {
+    if @places[at] is :beaten { continue }
+    unbeaten.push(at)
+    for word in bid.words.start..bid.words.end {
+      wanted_by.get_or_insert(word, Set()).add(bid.attribute)
+      if @places[at] is :chosen { given_to[word] = bid.attribute }
+    }
+  }
+
+  var ranked = List<(Bool, Bool, Bool, Size)>()
+  for at in unbeaten {
+    Bid { attribute, words, .. } = bids[at]
+    is_disputed = any word in words.start..words.end { wanted_by[word].size > 1 }
+    is_taken = any word in words.start..words.end {
+      given_to.get(word) is some(it) and it != attribute
+    }
+
+    ranked.push((is_disputed, @places[at] is not :chosen, is_taken, at))
+  }
+
+  ranked.sorted().map(it => it.3)
+}
+
 // Groups the attributes so that bids of different groups never overlap. Each group can then be
 // searched by itself, and most have only one attribute.
 fn rival_groups(bids: [Bid]) -> List<List<Size>> {
