@@ -46,7 +46,8 @@ fn kind_of(c: Char) -> Kind? {
   if is_apostrophe(c) { return none }
   if c.is_digit() { return :number }
   if unicode.is_letter(c) { return :letters }
-  if c is '%' | '+' | '"' | '°' | '*' | '×' | ',' | ';' | '|' { :symbol } else { none }
+  if c is '%' | '+' | '"' | '”' | '\u{2033}' | '°' | '*' | '×' | ',' | ';' | '|' { return :symbol }
+  if unicode.category(c) is :other_number { :symbol } else { none }  // such as ½
 }
 
 fn is_apostrophe(c: Char) -> Bool { c is '\'' | '’' | '‘' | 'ʼ' | '`' | '´' }
@@ -70,7 +71,9 @@ fn end_of_word(chars: [Char], start: Size, kind: Kind) -> Size {
 
 fn is_part_of(kind: Kind, c: Char) -> Bool {
   match kind {
-    :letters => kind_of(c) == :letters or unicode.category(c) is :nonspacing_mark | :spacing_mark
+    :letters => kind_of(c) == :letters
+      or c is '²' | '³'
+      or unicode.category(c) is :nonspacing_mark | :spacing_mark
     :number => c.is_digit()
     :symbol => false
   }
