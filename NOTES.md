@@ -22,3 +22,51 @@
 5. When two readings are equally good, the choice is left to me.
 6. No other seller can see or change my listings.
 7. Only managers change definitions, and testing a change alters nothing.
+
+## Other rules
+
+Words
+- Accents count, so "kirmizi" isn't "kırmızı". A changed stem, such as "pamuğu", has to be a synonym.
+- Spaces, emoji and most punctuation only separate words. `% + " ° * × , ; |` and signs such as ½ are
+  words of their own, so a phrase isn't read across a comma.
+- An apostrophe between letters is ignored: "Levi's" is "Levis", and has no size S in it.
+- A phrase doesn't begin or end inside a code such as "M31". An x between numbers splits one.
+- An ending is cited with its phrase. Nearby words take no endings.
+- One phrase can't mean two values of the same attribute.
+
+Amounts
+- A comma or a dot may be the decimal point. "1.500" is a tie between 1500 and 1.5, unless the
+  attribute allows only one of them. "10.000" is always ten thousand.
+- "1/2", "3-4", "38,39,40" and "007" aren't amounts, and a minus sign isn't read.
+- An amount is at most a billion, and is rounded to six places when it's converted.
+
+Choosing readings
+- A nearby word that cancels beats one that confirms.
+- A phrase inside a longer one that isn't canceled is ignored, whichever attributes they're for.
+- The best set gives each attribute at most one reading, and has the most points. A reading is
+  worth 1, or 3 if a nearby word confirms it. A seller's confirmed value gets its words first.
+- A tie's options support nothing yet, so they may share characters with other fields' readings.
+  A tie has one option if the doubt is only whether the words belong to that attribute.
+- If more than ten attributes compete for overlapping words in a title, all of their readings are
+  left as ties, and their confirmed values cite nothing.
+
+Listings
+- Fields that aren't confirmed follow the current title and definition at once. A listing's category
+  can't be changed, and a category can't be deleted.
+- A confirmed value keeps its unit, and stays even if its attribute is removed. It cites the title
+  only while it can be read from there.
+- A seller may confirm a name that the definition doesn't have. A synonym is kept as it was typed.
+- A seller's amount has to be allowed, in the first unit, and written as fields show it ("1.5").
+- If one answer in a request is refused, none is saved.
+
+Trials
+- A listing is used once it has any confirmed value, and managers then see its title. Titles are
+  read without the seller's answers, and only confirmed fields are judged.
+- From best to worst, a verdict is `right`, `tied` (the answer was a choice), `missed` or `wrong`
+  (another value was filled in). A worse verdict doesn't stop a definition from being published.
+- A report covers up to 10,000 listings, and shows the first 100 worse and 100 better answers. If it
+  takes over 30 seconds it fails, and the manager has to ask for a lower `limit`.
+
+Sizes
+- A title has up to 500 characters and a phrase 80. A seller has up to 10,000 listings.
+- A definition has up to 2 MB and 100 attributes, each with 200 endings and 20 `nearby` entries.

@@ -1,3 +1,104 @@
 # Attributes From Listing Titles
 
-An HTTP service that turns Turkish marketplace titles into structured listings. SPEC.md describes it.
+An HTTP service that turns Turkish marketplace titles into structured listings. Managers define each
+category's attributes and the phrases that signal them. The service fills a listing's fields from
+its title, and cites the characters behind each. Sellers confirm or correct the fields, and managers
+test a changed definition against what they confirmed. NOTES.md has the open questions and the
+finer rules.
+
+## Running it
+
+    stet build
+    ADMIN_NAME=boss ADMIN_PASSWORD='a long password' tmp/main
+
+It listens on `HOST` and `PORT` (127.0.0.1:8080), and keeps its data in the folder `DATA` (data/).
+In another shell, define a category, and then list something as a seller:
+
+    token() { sed 's/.*"token":"\([^"]*\)".*/\1/'; }
+    api=127.0.0.1:8080
+    boss=$(curl -s $api/login --json '{"name": "boss", "password": "a long password"}' | token)
+    ann=$(curl -s $api/join --json '{"name": "ann", "password": "another password"}' | token)
+
+    socks='{"name": "Çorap", "attributes": [
+      {"key": "brand", "values": [{"name": "Mavi"}, {"name": "Nike", "synonyms": ["NIKE"]}],
+       "nearby": [{"effect": "cancel", "words": ["model", "tarzı"], "side": "after"}]},
+      {"key": "color", "values": [{"name": "Mavi"}, {"name": "Kırmızı"}], "endings": ["lı", "li"]},
+      {"key": "pack", "quantity": {"min": 1, "whole": true, "units": [
+        {"name": "çift", "synonyms": ["li", "lı", "lu", "lü"]}, {"name": "düzine", "factor": 12}]}}]}'
+    curl -s -X PUT $api/categories/corap --oauth2-bearer $boss --json "$socks"
+
+    id=$(curl -s $api/listings --oauth2-bearer $ann \
+      --json '{"category": "corap", "title": "MAVİ Çorap 3lü"}' | cut -d'"' -f4)
+    curl -s $api/listings/$id --oauth2-bearer $ann
+
+"MAVİ" could be the brand or the color, so both are left to the seller:
+
+    "fields": {
+      "brand": {"status": "tied", "options": [{"value": "Mavi", "evidence": {"start": 0, "end": 4, "text": "MAVİ"}}]},
+      "color": {"status": "tied", "options": [{"value": "Mavi", "evidence": {"start": 0, "end": 4, "text": "MAVİ"}}]},
+      "pack": {"status": "filled", "value": "3", "unit": "çift", "evidence": {"start": 11, "end": 14, "text": "3lü"}}}
+
+The seller chooses, and the manager then learns that dropping "lü" would lose her pack count:
+
+    curl -s $api/listings/$id/confirmations --oauth2-bearer $ann \
+      --json '{"fields": {"color": {"value": "Mavi"}, "pack": {"value": "3", "unit": "çift"}}}'
+    curl -s $api/categories/corap/trials --oauth2-bearer $boss --json "$(echo "$socks" | sed 's/, "lü"//')"
+
+A field is `empty`, `filled`, `tied` or `confirmed`. `start` and `end` count Unicode code points
+from 0, in the title as it was sent, and `end` isn't included.
+
+## Routes
+
+| Route | Who | What it does |
+|-|-|-|
+| `POST /join`, `POST /login` | anyone | Takes `name` and `password`, and returns an `id` and a `token`. Whoever joins is a seller |
+| `POST /logout`, `DELETE /me` | signed in | Ends the session, or deletes the account and its listings |
+| `PUT /members/:id/role` | admin | Sets `role` to `manager` or `seller` |
+| `GET /categories`, `GET /categories/:id` | signed in | Lists the categories, or shows a definition and its `version` |
+| `PUT /categories/:id?replaces=VERSION` | manager | Publishes a definition. Leave out `replaces` for a new category |
+| `POST /categories/:id/trials` | manager | Compares a definition with the current one on the confirmed listings |
+| `POST /categories/:id/extractions` | signed in | Reads a `title` without saving it |
+| `POST /listings`, `GET /listings` | signed in | Adds a listing from `category` and `title`, or lists the caller's |
+| `GET`, `PATCH`, `DELETE /listings/:id` | its seller | Shows it, sets its `title`, or deletes it |
+| `POST /listings/:id/confirmations` | its seller | Confirms, chooses or corrects `fields`. A null `value` says that there's none |
+| `DELETE /listings/:id/confirmations/:attribute` | its seller | Withdraws a confirmed value |
+| `GET /healthz` | anyone | Says that the server is up |
+
+Lists and trials take `limit`, and `from`, which is the previous reply's `next`.
+
+## Definitions
+
+An attribute has a `key`, and either `values` or a `quantity`.
+
+| Member | Meaning |
+|-|-|
+| `values` | Each has a `name`, and `synonyms` that are read as that name |
+| `quantity.units` | Each has a `name`, `synonyms`, a `factor` that converts it to the first unit, and `before_number` for one such as the x in "x6" |
+| `quantity.named` | Each has an `amount`, and `phrases` that mean it, such as "ikili" |
+| `quantity.min`, `max`, `whole` | The amounts that are allowed, in the first unit |
+| `quantity.bare` | A number with no unit is read too |
+| `endings` | One of these may follow a phrase, with or without an apostrophe |
+| `nearby` | Each has an `effect` (`confirm` or `cancel`), its `words`, the `side` that they're on (`before`, `after` or by default `either`), and `within` how many words (1 by default) |
+| `only_if_confirmed` | A phrase is ignored unless a nearby word confirms it |
+
+## What's proved, and what's tested
+
+Proved, taking the server library's sign-in and store on trust:
+- A citation's text is exactly the title's characters from its `start` to its `end`. That those are
+  the characters which the value was read from is only tested.
+- No route replaces a confirmed value with another. One can only be withdrawn by a change to the
+  listing that keeps its title, or deleted with the listing. A listing's fields always include each
+  confirmed value, whatever the title and the definition are.
+- A field is filled only if the search reports that every best set of readings gives it the same
+  value. Otherwise each value that it reports is offered to the seller. The search itself is only
+  tested, against trying every set.
+- Lowering one letter takes I and ı to ı, and İ and i to i. Comparing whole words is only tested.
+- Only its seller changes a listing, and only a manager or an admin changes a category.
+- Only its seller reads a listing, apart from a manager's trial once it has a confirmed value.
+
+Checked on every call: no two filled or confirmed fields cite the same character. The compiler
+checks that a trial saves nothing.
+
+Only tested: finding phrases, endings, amounts and nearby words; a trial's counts; turning fields
+into JSON; appointing managers; requests that race; and surviving crashes and a failing disk.
+test/run.stet runs the largest inputs through the built server.

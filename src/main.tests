@@ -319,13 +319,14 @@ test "whatever fails, an acknowledged listing is kept and a retry doesn't save i
 
 // The tests that use this find each route by themselves.
 fn set_up_customer(name: Str) -> Customer {
-  (seller, spare) = (sign_up(name), log_in(name))
+  (seller, spare, boss) = (sign_up(name), log_in(name), log_in("boss"))
   path = listed(seller, "{name} Mavi Çorap")
   _ = confirm(seller, path, `"size": {"value": null}, "pack": {"value": "3", "unit": "adet"}`)
   _ = seller.delete("{path}/confirmations/size")
+  _ = boss.post("/categories/giyim/trials", clothes)
   Customer {
     people: [seller],
-    staff: [log_in("boss")],
+    staff: [boss],
     staff_only: ["PUT /categories/:id", "POST /categories/:id/trials", "PUT /members/:id/role"],
     leavers: [(spare, spare.new_request("POST", "/logout", ""))],
   }
