@@ -87,11 +87,11 @@ Proved, taking the server library's sign-in and store on trust:
 - A citation's text is exactly the title's characters from its `start` to its `end`. That those are
   the characters which the value was read from is only tested.
 - No route replaces a confirmed value with another. One can only be withdrawn by a change to the
-  listing that keeps its title, or deleted with the listing. A listing's fields always include each
-  confirmed value, whatever the title and the definition are.
-- A field is filled only if the search reports that every best set of readings gives it the same
-  value. Otherwise each value that it reports is offered to the seller. The search itself is only
-  tested, against trying every set.
+  listing that keeps its title, or deleted with the listing.
+- Reading a title returns each confirmed value that it's given unchanged, whatever the title and the
+  definition are. That the routes give it the listing's own is only tested.
+- If the best readings that were found for an attribute disagree, its field isn't filled, and each
+  of their values is offered to the seller. Finding them is only tested, against trying every set.
 - Lowering one letter takes I and ı to ı, and İ and i to i. Comparing whole words is only tested.
 - Only its seller changes a listing, and only a manager or an admin changes a category.
 - Only its seller reads a listing, apart from a manager's trial once it has a confirmed value.

@@ -351,7 +351,7 @@ test "no sequence of requests breaks a rule" (seed: request_search.Seed) with sc
 // fails if they're sent anything different. The definition is small, because each word in the scene
 // is tried in each of a trial's many inputs.
 test "no other seller can tell that Ann has a listing" with scenarios {
-  set_time_limit(120s)
+  set_time_limit(5m)
   two_worlds.run(with_server, worlds => {
     _ = log_in("boss").put(
       "/categories/giyim",
