@@ -14,9 +14,15 @@ pub type Kind = letters | number | symbol
 pub data Word { text: Text, kind: Kind, chars: Span, is_glued: Bool }
 
 pub fn split(text: Str) -> List<Word> {
+  claim every word in result { word.is_written_in(text.char_list()) }
+  claim are_in_order(result)
+
   chars = text.char_list()
   var words = List<Word>(), start = 0
   while start < chars.size {
+    invariant every word in words { word.is_written_in(chars) and word.chars.end <= start }
+    invariant are_in_order(words)
+
     kind = kind_of(chars[start]) else {
       start += 1
       continue
@@ -35,6 +41,20 @@ pub fn split(text: Str) -> List<Word> {
 
   unglue_times_signs(edit words)
   words
+}
+
+// The word is its characters in Turkish lower case, without their apostrophes.
+pub spec fn Word.is_written_in(self, chars: [Char]) -> Bool {
+  @chars.end <= chars.size
+    and @text == turkish.fold(
+      Text.from_chars(chars[@chars.start..@chars.end].filter(c => not is_apostrophe(c)))
+    )
+}
+
+pub spec fn are_in_order(words: [Word]) -> Bool {
+  every j in 0..words.size {
+    every i in 0..j { words[i].chars.end <= words[j].chars.start }
+  }
 }
 
 // Two phrases are the same if they have the same key.
@@ -95,6 +115,9 @@ fn continues(last: Word, gap: [Char], kind: Kind) -> Bool {
 
 // "6x200ml" is read as "6 x 200ml", and not as one code such as "M31".
 fn unglue_times_signs(edit words: List<Word>) {
+  claim words.size == old words.size
+  claim every at, word in old words { words[at] == Word { ..word, is_glued: words[at].is_glued } }
+
   for at in 1..words.size - 1 {
     if words[at].text == "x" and words[at - 1].kind == :number and words[at + 1].kind == :number {
       words[at].is_glued = false
