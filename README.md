@@ -84,6 +84,7 @@ An attribute has a `key`, and either `values` or a `quantity`.
 ## What's proved, and what's tested
 
 Proved, taking the server library's sign-in and store on trust:
+- No two filled or confirmed fields cite the same character, even where a value is written twice.
 - A citation's text is exactly the title's characters from its `start` to its `end`. That those are
   the characters which the value was read from is only tested.
 - No route replaces a confirmed value with another. One can only be withdrawn by a change to the
@@ -92,12 +93,12 @@ Proved, taking the server library's sign-in and store on trust:
   definition are. That the routes give it the listing's own is only tested.
 - If the best readings that were found for an attribute disagree, its field isn't filled, and each
   of their values is offered to the seller. Finding them is only tested, against trying every set.
-- Lowering one letter takes I and ı to ı, and İ and i to i. Comparing whole words is only tested.
+- Two words never fold to the same form if one has a dotted I where the other has a dotless one.
+  They always do if, with their accents composed, they only differ in having I for ı or İ for i.
 - Only its seller changes a listing, and only a manager or an admin changes a category.
 - Only its seller reads a listing, apart from a manager's trial once it has a confirmed value.
 
-Checked on every call: no two filled or confirmed fields cite the same character. The compiler
-checks that a trial saves nothing.
+The compiler checks that a trial saves nothing.
 
 Only tested: finding phrases, endings, amounts and nearby words; a trial's counts; turning fields
 into JSON; appointing managers; requests that race; and surviving crashes and a failing disk.

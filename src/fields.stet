@@ -3,7 +3,7 @@ import ./definition { max_attributes }
 import ./evidence { Evidence }
 import ./matcher { Candidate, Matcher }
 import ./nearby { Standing }
-import ./selection { Bid, Score }
+import ./selection { Bid, Score, Selection }
 import ./values { Answer, Value }
 import ./words { Span, Word }
 
@@ -27,19 +27,38 @@ pub fn extract(
   }
 
   claim every _, field in result { field.cites_exactly(title.char_list()) }
-  claim are_apart(result.values())
+
+  // No character supports two fields.
+  claim every a, first in result {
+    every b, second in result { a == b or are_apart(first.support(), second.support()) }
+  }
 
   outcomes = contest(matcher, title, matcher.attributes.map(it => confirmed.get(it.key)))
 
   var fields = Map<Text, Field>()
-  for at, attribute in matcher.attributes { fields[attribute.key] = outcomes[at].field() }
+  for at, attribute in matcher.attributes {
+    invariant every _, field in fields { field.cites_exactly(title.char_list()) }
+    invariant every key, field in fields {
+      field.support() is none or any i, it in matcher.attributes {
+        it.key == key and field.support() == outcomes[i].support()
+      }
+    }
+
+    fields[attribute.key] = outcomes[at].field()
+  }
+
   for key, answer in confirmed {
+    invariant every name, field in fields {
+      field.support() is none or any i, it in matcher.attributes {
+        it.key == name and field.support() == outcomes[i].support()
+      }
+    }
+
     at = matcher.attributes.find_where(it => it.key == key)
     cited = if at is some(position) { outcomes[position].chosen?.evidence } else { none }
     fields[key] = :confirmed(answer, cited)
   }
 
-  if not are_apart(fields.values()) { panic("two fields cite the same characters") }
   fields
 }
 
@@ -50,7 +69,11 @@ data Outcome { best: List<Reading> = [], chosen: Reading? = none, is_certain: Bo
 
 // `answers` and the result have an item for each attribute.
 fn contest(matcher: Matcher, title: Title, answers: [Answer?]) -> List<Outcome> {
+  claim result.size == answers.size
   claim every outcome in result { outcome.cites_exactly(title.char_list()) }
+  claim every i, first in result {
+    every j, second in result { i == j or are_apart(first.support(), second.support()) }
+  }
 
   chars = title.char_list()
   split = words.split(title)
@@ -64,9 +87,50 @@ fn contest(matcher: Matcher, title: Title, answers: [Answer?]) -> List<Outcome> 
     Bid { attribute: it.attribute, words: it.words, score: score(it.standing, is_confirmed) }
   })
 
-  picked = selection.select(bids)
-  var outcomes = List.filled_by(answers.size, at => Outcome { is_certain: picked.certain.has(at) })
-  for at in picked.in_citing_order(bids) {
+  hand_out(answers.size, chars, split, candidates, bids, selection.select(bids))
+}
+
+// Gives each attribute its unbeaten candidates, with their evidence.
+fn hand_out(
+  attribute_count: Size,
+  chars: [Char],
+  split: [Word],
+  candidates: [Candidate],
+  bids: [Bid],
+  picked: Selection,
+) -> List<Outcome> {
+  proved require picked.places.size == bids.size == candidates.size
+  claim result.size == attribute_count
+  claim every outcome in result { outcome.cites_exactly(chars) }
+  claim every attribute, outcome in result {
+    if outcome.chosen is some(reading) {
+      any at, it in candidates {
+        it.attribute == attribute and picked.may_cite(bids, at) and reading.shows(it, split)
+      }
+    }
+  }
+
+  var outcomes =
+    List.filled_by(attribute_count, at => Outcome { is_certain: picked.certain.has(at) })
+  order = picked.in_citing_order(bids)
+  for done, at in order {
+    invariant every outcome in outcomes { outcome.cites_exactly(chars) }
+    invariant every attribute, outcome in outcomes {
+      every reading in outcome.best {
+        any i in 0..done {
+          candidates[order[i]].attribute == attribute and reading.shows(candidates[order[i]], split)
+        }
+      }
+    }
+
+    invariant every attribute, outcome in outcomes {
+      if outcome.chosen is some(reading) {
+        any i, it in candidates {
+          it.attribute == attribute and picked.may_cite(bids, i) and reading.shows(it, split)
+        }
+      }
+    }
+
     candidate = candidates[at]
     edit outcome = outcomes[candidate.attribute]
     cited = evidence.cite(chars, chars_of(split, candidate.words))
@@ -78,6 +142,16 @@ fn contest(matcher: Matcher, title: Title, answers: [Answer?]) -> List<Outcome> 
 
   outcomes
 }
+
+// The reading has the candidate's value, and cites from its first word to its last.
+spec fn Reading.shows(self, candidate: Candidate, split: [Word]) -> Bool {
+  @value == candidate.value
+    and candidate.words.end <= split.size
+    and @evidence.span.start == split[candidate.words.start].chars.start
+    and @evidence.span.end == split[candidate.words.end - 1].chars.end
+}
+
+spec fn Outcome.support(self) -> Span? { @chosen?.evidence.span }
 
 // Every reading fills one field, so each counts the same. One that a nearby word confirms counts
 // for more than two others, and one that the seller has confirmed for more than all of the rest.
@@ -139,7 +213,7 @@ fn Outcome.field(self) -> Field {
 }
 
 // The characters that support a field's value. A tie has no value yet.
-pub fn Field.support(self) -> Span? {
+spec fn Field.support(self) -> Span? {
   match self {
     :filled(reading) => reading.evidence.span
     :confirmed(_, cited) => cited?.span
@@ -147,25 +221,8 @@ pub fn Field.support(self) -> Span? {
   }
 }
 
-fn are_apart(fields: [Field]) -> Bool {
-  claim if result {
-    every i in 0..fields.size {
-      every j in 0..i {
-        if fields[i].support() is some(a) and fields[j].support() is some(b) {
-          a.end <= b.start or b.end <= a.start
-        }
-      }
-    }
-  }
-
-  for i, field in fields {
-    span = field.support() else continue
-    for j in 0..i {
-      if fields[j].support() is some(other) and span.overlaps(other) { return false }
-    }
-  }
-
-  true
+spec fn are_apart(first: Span?, second: Span?) -> Bool {
+  if first is some(a) and second is some(b) { a.end <= b.start or b.end <= a.start }
 }
 
 spec fn Field.cites_exactly(self, title: [Char]) -> Bool {

@@ -111,18 +111,6 @@ test "a confirmed value outlasts its attribute" {
   expect read_with("Nike", [("season", "Yaz")]) == "brand=Nike season!Yaz<>"
 }
 
-test "the check refuses fields that share a character" {
-  chars = "abc".char_list()
-  fields = [(0, 2), (2, 3), (1, 3)].map(((start, end)) => {
-    Field.filled(Reading {
-      value: Value { text: "x" },
-      evidence: evidence.cite(chars, Span { start, end }),
-    })
-  })
-
-  expect are_apart(fields[..2]) and not are_apart([fields[0], :empty, fields[2]])
-}
-
 const pieces: List<Text> = [
   "Mavi",
   "MAVİ",
