@@ -10,6 +10,9 @@ import ./words { Span, Word }
 
 // A definition that has been checked, with its phrases ready to look up.
 pub type Matcher { pub readonly attributes: List<AttributeMatcher> }
+  claim every j in 0..@attributes.size {
+    every i in 0..j { @attributes[i].key != @attributes[j].key }
+  }
 
 pub type AttributeMatcher {
   pub readonly key: Text,
@@ -152,13 +155,22 @@ pub fn AttributeMatcher.value_from_seller(self, text: Str, unit: Text?) -> Value
 }
 
 pub fn Matcher.candidates(self, title: [Word]) -> List<Candidate> {
+  claim every it in result { @finds(it, title) }
+
   var found = List<Candidate>()
   for attribute, matcher in @attributes {
+    invariant every it in found { @finds(it, title) }
+
     sightings = nearby.sightings(matcher.cues, title)
     for start, first in title {
+      invariant every it in found { @finds(it, title) }
+
       if first.is_glued { continue }
       for opened in matcher.matches_at(title, start) {
+        invariant every it in found { @finds(it, title) }
+
         Match { meaning, end, ending_size } = matcher.close(title, opened) else continue
+        prove matcher.reads(title[start..end], meaning)
         span = Span { start, end }
         standing = nearby.standing(span, sightings, matcher.only_if_confirmed)
         found.push(Candidate { attribute, value: meaning, words: span, ending_size, standing })
@@ -169,7 +181,31 @@ pub fn Matcher.candidates(self, title: [Word]) -> List<Candidate> {
   found
 }
 
+// The candidate's value is what its words say.
+pub spec fn Matcher.finds(self, candidate: Candidate, title: [Word]) -> Bool {
+  Span { start, end } = candidate.words
+  end <= title.size
+    and @attributes.get(candidate.attribute) is some(attribute)
+    and attribute.reads(title[start..end], candidate.value)
+}
+
+// These words are one of the attribute's phrases or amounts, and mean this value. The last may be
+// an ending.
+pub spec fn AttributeMatcher.reads(self, cited: [Word], value: Value) -> Bool {
+  last = cited.last() else return false
+  @says(cited, value) or (@endings.has(last.text) and @says(cited[..cited.size - 1], value))
+}
+
+spec fn AttributeMatcher.says(self, cited: [Word], value: Value) -> Bool {
+  @names.says(cited, @endings, value)
+    or (@quantity is some(quantity) and quantity.says(cited, @endings, value))
+}
+
 fn AttributeMatcher.matches_at(self, title: [Word], start: Size) -> List<Match<Value>> {
+  claim every it in result {
+    start < it.end <= title.size and @says(title[start..it.end], it.meaning)
+  }
+
   named = @names.matches_at(title, start, @endings)
   if @quantity is some(quantity) {
     named + quantity.matches_at(title, start, @endings)

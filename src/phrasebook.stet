@@ -30,14 +30,29 @@ pub fn Phrasebook.matches_at<T: Copy>(
   start: Size,
   endings: [Text],
 ) -> List<Match<T>> {
+  claim every it in result {
+    start < it.end <= title.size and @says(title[start..it.end], endings, it.meaning)
+  }
+
   var found = List<Match<T>>(), key = ""
   for at in start..title.size {
+    invariant every it in found {
+      start < it.end <= title.size and @says(title[start..it.end], endings, it.meaning)
+    }
+
+    invariant if at > start { key.bytes == spelled(title[start..at]) + " " } else { key == "" }
+
     key += title[at].text
+    prove key.bytes == spelled(title[start..at + 1])
     if @meanings.get(key) is some(meaning) {
       found.push(Match { meaning, end: at + 1, ending_size: 0 })
     }
 
     for ending in endings {
+      invariant every it in found {
+        start < it.end <= title.size and @says(title[start..it.end], endings, it.meaning)
+      }
+
       if key.strip_suffix(ending) is some(stem) and @meanings.get(stem) is some(meaning) {
         found.push(Match { meaning, end: at + 1, ending_size: ending.size })
       }
@@ -48,4 +63,22 @@ pub fn Phrasebook.matches_at<T: Copy>(
   }
 
   found
+}
+
+// These words, and no more or fewer, are a phrase with this meaning. It may have an ending.
+pub spec fn Phrasebook.says<T: Copy>(self, cited: [Word], endings: [Text], meaning: T) -> Bool {
+  any phrase, it in @meanings {
+    identical(it, meaning)
+      and (spelled(cited) == phrase.bytes
+        or any ending in endings { spelled(cited) == phrase.bytes + ending.bytes })
+  }
+}
+
+spec fn spelled(cited: [Word]) -> [u8] {
+  last = cited.last() else return []
+  if cited.size == 1 {
+    last.text.bytes
+  } else {
+    spelled(cited[..cited.size - 1]) + " " + last.text.bytes
+  }
 }

@@ -45,10 +45,16 @@ pub fn QuantityMatcher.matches_at(
   start: Size,
   endings: [Text],
 ) -> List<Match<Value>> {
+  claim every it in result { @is_found(title, start, endings, it) }
+
   var found = List<Match<Value>>()
   for count in counts_at(title, start) {
+    invariant every it in found { @is_found(title, start, endings, it) }
+
     units = @after_number.matches_at(title, start + 1, endings)
     for unit in units {
+      invariant every it in found { @is_found(title, start, endings, it) }
+
       meaning = @value_of(count, unit.meaning) else continue
       found.push(Match { meaning, end: unit.end, ending_size: unit.ending_size })
     }
@@ -59,13 +65,43 @@ pub fn QuantityMatcher.matches_at(
   }
 
   for unit in @before_number.matches_at(title, start, []) {
+    invariant every it in found { @is_found(title, start, endings, it) }
+
     for count in counts_at(title, unit.end) {
+      invariant every it in found { @is_found(title, start, endings, it) }
+
       meaning = @value_of(count, unit.meaning) else continue
       found.push(Match { meaning, end: unit.end + 1, ending_size: 0 })
     }
   }
 
   found
+}
+
+pub spec fn QuantityMatcher.is_found(
+  self,
+  title: [Word],
+  start: Int,
+  endings: [Text],
+  found: Match<Value>,
+) -> Bool {
+  0 <= start < found.end <= title.size and @says(title[start..found.end], endings, found.meaning)
+}
+
+// These words are a number and a unit, or a bare number, that come to this value.
+pub spec fn QuantityMatcher.says(self, cited: [Word], endings: [Text], value: Value) -> Bool {
+  first = cited.first() else return false
+  last = cited[cited.size - 1]
+  (@bare and cited.size == 1 and @comes_to(first, 1, value)) or any factor: Factor {
+    (@after_number.says(cited[1..], endings, factor) and @comes_to(first, factor, value))
+      or (@before_number.says(cited[..cited.size - 1], [], factor)
+        and @comes_to(last, factor, value))
+  }
+}
+
+spec fn QuantityMatcher.comes_to(self, number: Word, factor: Factor, value: Value) -> Bool {
+  number.kind is :number
+    and any count in amounts.readings(number.text) { @value_of(count, factor) == value }
 }
 
 fn counts_at(title: [Word], at: Int) -> List<Amount> {
