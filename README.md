@@ -85,8 +85,10 @@ An attribute has a `key`, and either `values` or a `quantity`.
 
 Proved, taking the server library's sign-in and store on trust:
 - No two filled or confirmed fields cite the same character, even where a value is written twice.
-- A citation's text is exactly the title's characters from its `start` to its `end`. That those are
-  the characters which the value was read from is only tested.
+- A citation's text is exactly the title's characters from its `start` to its `end`. They're whole
+  words, which spell one of the attribute's phrases for that value, or a number and a unit that come
+  to it, with any ending. That goes for a tie's options and a confirmed value's citation too.
+  Loading the phrases from a definition, and the arithmetic of amounts, are only tested.
 - No route replaces a confirmed value with another. One can only be withdrawn by a change to the
   listing that keeps its title, or deleted with the listing.
 - Reading a title returns each confirmed value that it's given unchanged, whatever the title and the

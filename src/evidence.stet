@@ -1,5 +1,5 @@
 // The characters of a title that support a value.
-import ./words { Span }
+import ./words { Span, Word }
 
 // `span` counts code points from 0. Only `cite` makes one, so the text can't be a folded form.
 pub type Evidence { pub readonly span: Span, pub readonly text: Text }
@@ -14,4 +14,11 @@ pub fn cite(title: [Char], span: Span) -> Evidence {
 pub spec fn Evidence.is_exact(self, title: [Char]) -> Bool {
   @span.end <= title.size
     and utf8_chars(@text) == title[@span.start..@span.end].map(c => Int(u32(c)))
+}
+
+// It starts with the first of these words of the title, and ends with the last.
+pub spec fn Evidence.covers(self, cited: Span, split: [Word]) -> Bool {
+  cited.end <= split.size
+    and @span.start == split[cited.start].chars.start
+    and @span.end == split[cited.end - 1].chars.end
 }

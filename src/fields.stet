@@ -1,15 +1,11 @@
 // Turns a title into a field for each attribute.
-import ./definition { max_attributes }
+import ./contest { Contest, Outcome, Reading }
 import ./evidence { Evidence }
-import ./matcher { Candidate, Matcher }
-import ./nearby { Standing }
-import ./selection { Bid, Score, Selection }
+import ./matcher { AttributeMatcher, Matcher }
 import ./values { Answer, Value }
 import ./words { Span, Word }
 
 pub type Title = Text where 1 <= it.char_count() <= 500
-
-pub data Reading { value: Value, evidence: Evidence }
 
 // A tie has just one option if the question is whether those words belong to this attribute at all.
 // A confirmed value has no evidence if it can't be read from the title.
@@ -28,184 +24,140 @@ pub fn extract(
 
   claim every _, field in result { field.cites_exactly(title.char_list()) }
 
+  // Each attribute has a field, and its values are what the words that they cite say. Any other
+  // field is a confirmed value that cites nothing.
+  claim every it in matcher.attributes {
+    result.get(it.key) is some(field) and field.is_read_by(it, words.split(title))
+  }
+
+  claim every key, field in result {
+    (any it in matcher.attributes { it.key == key }) or field is :confirmed(_, none)
+  }
+
   // No character supports two fields.
   claim every a, first in result {
     every b, second in result { a == b or are_apart(first.support(), second.support()) }
   }
 
-  outcomes = contest(matcher, title, matcher.attributes.map(it => confirmed.get(it.key)))
+  answers = matcher.attributes.map(it => confirmed.get(it.key))
+  by_key(matcher, read_fields(matcher, title, answers), confirmed)
+}
 
-  var fields = Map<Text, Field>()
-  for at, attribute in matcher.attributes {
-    invariant every _, field in fields { field.cites_exactly(title.char_list()) }
-    invariant every key, field in fields {
-      field.support() is none or any i, it in matcher.attributes {
-        it.key == key and field.support() == outcomes[i].support()
-      }
-    }
-
-    fields[attribute.key] = outcomes[at].field()
+// `answers` and the result have an item for each attribute.
+fn read_fields(matcher: Matcher, title: Title, answers: [Answer?]) -> List<Field> {
+  require answers.size == matcher.attributes.size
+  claim result.size == answers.size
+  claim every at, field in result {
+    if answers[at] is some(answer) { field is :confirmed(shown, _) and shown == answer }
   }
 
-  for key, answer in confirmed {
-    invariant every name, field in fields {
-      field.support() is none or any i, it in matcher.attributes {
-        it.key == name and field.support() == outcomes[i].support()
-      }
+  claim every field in result { field.cites_exactly(title.char_list()) }
+  claim every at, field in result { field.is_read_by(matcher.attributes[at], words.split(title)) }
+  claim every i, first in result {
+    every j, second in result { i == j or are_apart(first.support(), second.support()) }
+  }
+
+  race = Contest.new(matcher, title, answers)
+  outcomes = race.outcomes(answers.size)
+  var fields = List<Field>()
+  for at, outcome in outcomes {
+    invariant fields.size == at
+    invariant every i, field in fields {
+      if answers[i] is some(answer) { field is :confirmed(shown, _) and shown == answer }
     }
 
-    at = matcher.attributes.find_where(it => it.key == key)
-    cited = if at is some(position) { outcomes[position].chosen?.evidence } else { none }
-    fields[key] = :confirmed(answer, cited)
+    invariant every field in fields { field.cites_exactly(race.chars) }
+    invariant every i, field in fields { field.is_read_by(matcher.attributes[i], race.split) }
+    invariant every i, field in fields {
+      field.support() is none or field.support() == outcomes[i].chosen?.evidence.span
+    }
+
+    prove every reading in outcome.best { reading.evidence.is_exact(race.chars) }
+    prove if outcome.chosen is some(reading) { reading.evidence.is_exact(race.chars) }
+    prove every reading in outcome.best {
+      is_read(reading.value, reading.evidence, matcher.attributes[at], race.split)
+    } by {
+      is_read_if_found(race, matcher, at, reading)
+    }
+
+    proof if outcome.chosen is some(reading) { is_read_if_found(race, matcher, at, reading) }
+    prove if outcome.chosen is some(reading) and answers[at] is some(answer) {
+      answer.agrees_with(reading.value)
+    }
+
+    fields.push(
+      if answers[at] is some(answer) {
+        :confirmed(answer, outcome.chosen?.evidence)
+      } else {
+        unconfirmed(outcome)
+      }
+    )
   }
 
   fields
 }
 
-// How one attribute's readings did. `best` has each that's in some best set, and the attribute is
-// certain if every best set has one. All attributes' `chosen` values come from the same set, and
-// their evidence doesn't overlap.
-data Outcome { best: List<Reading> = [], chosen: Reading? = none, is_certain: Bool }
+proof fn is_read_if_found(race: Contest, matcher: Matcher, attribute: Int, reading: Reading) {
+  require 0 <= attribute < matcher.attributes.size and race.has(attribute, reading)
+  require every it in race.candidates { matcher.finds(it, race.split) }
+  claim is_read(reading.value, reading.evidence, matcher.attributes[attribute], race.split)
+}
 
-// `answers` and the result have an item for each attribute.
-fn contest(matcher: Matcher, title: Title, answers: [Answer?]) -> List<Outcome> {
-  claim result.size == answers.size
-  claim every outcome in result { outcome.cites_exactly(title.char_list()) }
-  claim every i, first in result {
-    every j, second in result { i == j or are_apart(first.support(), second.support()) }
+// `fields` has one for each attribute.
+fn by_key(matcher: Matcher, fields: [Field], confirmed: Map<Text, Answer>) -> Map<Text, Field> {
+  require fields.size == matcher.attributes.size
+  claim every at, it in matcher.attributes { result.get(it.key) == fields[at] }
+  claim every key, answer in confirmed {
+    (any it in matcher.attributes { it.key == key })
+      or result.get(key) == Field.confirmed(answer, none)
   }
 
-  chars = title.char_list()
-  split = words.split(title)
-
-  // A phrase that the seller has ruled out still hides those inside it. Otherwise, correcting the
-  // brand of "H&M" would fill in the size M.
-  candidates = longest(matcher.candidates(split).filter(it => it.standing is not :canceled))
-    .filter(it => answers[it.attribute]?.agrees_with(it.value) else true)
-  bids = candidates.map(it => {
-    is_confirmed = answers[it.attribute] is not none
-    Bid { attribute: it.attribute, words: it.words, score: score(it.standing, is_confirmed) }
-  })
-
-  hand_out(answers.size, chars, split, candidates, bids, selection.select(bids))
-}
-
-// Gives each attribute its unbeaten candidates, with their evidence.
-fn hand_out(
-  attribute_count: Size,
-  chars: [Char],
-  split: [Word],
-  candidates: [Candidate],
-  bids: [Bid],
-  picked: Selection,
-) -> List<Outcome> {
-  proved require picked.places.size == bids.size == candidates.size
-  claim result.size == attribute_count
-  claim every outcome in result { outcome.cites_exactly(chars) }
-  claim every attribute, outcome in result {
-    if outcome.chosen is some(reading) {
-      any at, it in candidates {
-        it.attribute == attribute and picked.may_cite(bids, at) and reading.shows(it, split)
-      }
-    }
+  claim every key, field in result {
+    field is :confirmed(_, none)
+      or any at, it in matcher.attributes { it.key == key and field == fields[at] }
   }
 
-  var outcomes =
-    List.filled_by(attribute_count, at => Outcome { is_certain: picked.certain.has(at) })
-  order = picked.in_citing_order(bids)
-  for done, at in order {
-    invariant every outcome in outcomes { outcome.cites_exactly(chars) }
-    invariant every attribute, outcome in outcomes {
-      every reading in outcome.best {
-        any i in 0..done {
-          candidates[order[i]].attribute == attribute and reading.shows(candidates[order[i]], split)
-        }
-      }
+  var keyed = Map<Text, Field>()
+  for at, attribute in matcher.attributes {
+    invariant every i in 0..at { keyed.get(matcher.attributes[i].key) == fields[i] }
+    invariant every key, field in keyed {
+      any i, it in matcher.attributes { it.key == key and field == fields[i] }
     }
 
-    invariant every attribute, outcome in outcomes {
-      if outcome.chosen is some(reading) {
-        any i, it in candidates {
-          it.attribute == attribute and picked.may_cite(bids, i) and reading.shows(it, split)
-        }
-      }
-    }
-
-    candidate = candidates[at]
-    edit outcome = outcomes[candidate.attribute]
-    cited = evidence.cite(chars, chars_of(split, candidate.words))
-    outcome.best.push(Reading { value: candidate.value, evidence: cited })
-    if picked.places[at] is :chosen {
-      outcome.chosen = outcome.best.first_where(it => it.value == candidate.value)
-    }
+    keyed[attribute.key] = fields[at]
   }
 
-  outcomes
-}
-
-// The reading has the candidate's value, and cites from its first word to its last.
-spec fn Reading.shows(self, candidate: Candidate, split: [Word]) -> Bool {
-  @value == candidate.value
-    and candidate.words.end <= split.size
-    and @evidence.span.start == split[candidate.words.start].chars.start
-    and @evidence.span.end == split[candidate.words.end - 1].chars.end
-}
-
-spec fn Outcome.support(self) -> Span? { @chosen?.evidence.span }
-
-// Every reading fills one field, so each counts the same. One that a nearby word confirms counts
-// for more than two others, and one that the seller has confirmed for more than all of the rest.
-fn score(standing: Standing, is_confirmed: Bool) -> Score {
-  (if standing is :favored { 3 } else { 1 }) + (if is_confirmed { 3 * max_attributes } else { 0 })
-}
-
-// Leaves out each phrase that's inside a longer one, as "Mavi" is in "Açık Mavi", and "Pamuk" with
-// its ending is in "Pamuklu". Length isn't part of the score, or "S M 2XL" wouldn't be a tie.
-fn longest(candidates: [Candidate]) -> List<Candidate> {
-  // `furthest` has the end of the longest phrase that starts at or before each word.
-  var least_ending = Map<Span, Size>(), furthest = List<Size>()
-  for it in candidates {
-    least_ending[it.words] = min(it.ending_size, least_ending.get(it.words) else it.ending_size)
-    furthest.grow_to(it.words.start + 1, 0)
-    furthest[it.words.start] = max(furthest[it.words.start], it.words.end)
+  for key, answer in confirmed {
+    if not keyed.has(key) { keyed[key] = :confirmed(answer, none) }
   }
 
-  for word in 1..furthest.size { furthest[word] = max(furthest[word], furthest[word - 1]) }
-
-  candidates.filter(it => {
-    Span { start, end } = it.words
-    furthest[start] == end
-      and (start == 0 or furthest[start - 1] < end)
-      and it.ending_size == least_ending[it.words]
-  })
-}
-
-fn chars_of(split: [Word], span: Span) -> Span {
-  Span { start: split[span.start].chars.start, end: split[span.end - 1].chars.end }
+  keyed
 }
 
 // A field is filled only if every best set gives it the same value.
-fn Outcome.field(self) -> Field {
+fn unconfirmed(outcome: Outcome) -> Field {
   claim (result is :filled(_))
-    == (@is_certain
-      and @chosen is some(chosen)
-      and not @best.is_empty()
-      and every it in @best { it.value == chosen.value })
-  claim if result is :filled(reading) { @chosen == reading }
-  claim (result is :empty) == @best.is_empty()
+    == (outcome.is_certain
+      and outcome.chosen is some(chosen)
+      and not outcome.best.is_empty()
+      and every it in outcome.best { it.value == chosen.value })
+  claim if result is :filled(reading) { outcome.chosen == reading }
+  claim (result is :empty) == outcome.best.is_empty()
   claim if result is :tied(options) {
-    (every it in @best {
+    (every it in outcome.best {
       any option in options { option.value == it.value }
-    }) and (every option in options { @best.has(option) })
+    }) and (every option in options { outcome.best.has(option) })
   }
 
-  if @best.is_empty() { return :empty }
-  if @is_certain and @chosen is some(chosen) and @best.all(it => it.value == chosen.value) {
+  if outcome.best.is_empty() { return :empty }
+  if outcome.is_certain
+      and outcome.chosen is some(chosen)
+      and outcome.best.all(it => it.value == chosen.value) {
     return :filled(chosen)
   }
 
   var options = List<Reading>()
-  for reading in @best {
+  for reading in outcome.best {
     if not options.any(it => it.value == reading.value) { options.push(reading) }
   }
 
@@ -234,7 +186,22 @@ spec fn Field.cites_exactly(self, title: [Char]) -> Bool {
   }
 }
 
-spec fn Outcome.cites_exactly(self, title: [Char]) -> Bool {
-  (every reading in @best { reading.evidence.is_exact(title) })
-    and (if @chosen is some(reading) { reading.evidence.is_exact(title) })
+// A confirmed value may be spelled in another way than the one that was read.
+spec fn Field.is_read_by(self, attribute: AttributeMatcher, split: [Word]) -> Bool {
+  match self {
+    :empty | :confirmed(_, none) => true
+    :filled(it) => is_read(it.value, it.evidence, attribute, split)
+    :tied(options) => every it in options { is_read(it.value, it.evidence, attribute, split) }
+    :confirmed(answer, some(cited)) => any value: Value {
+      answer.agrees_with(value) and is_read(value, cited, attribute, split)
+    }
+  }
+}
+
+// The evidence covers some whole words, and the attribute reads the value from just those.
+spec fn is_read(value: Value, cited: Evidence, attribute: AttributeMatcher, split: [Word]) -> Bool {
+  opaque
+  any span: Span {
+    cited.covers(span, split) and attribute.reads(split[span.start..span.end], value)
+  }
 }

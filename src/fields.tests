@@ -182,6 +182,33 @@ test "in a messy title, each value is what its characters say, and none share an
   }
 }
 
+// The claims start from the matcher's phrases, so this looks at the definition's own.
+test "each name that's read cites one of the manager's phrases for it" (seed: u64) {
+  var rng = random.new(seed)
+  (defined, matcher) = (json.decode_strict<Definition>(clothes), matcher_of(clothes))
+  for _ in 0..20 {
+    fields = extract(matcher, messy_title(edit rng))
+    for attribute in defined.attributes.filter(it => it.quantity is none) {
+      for reading in offered(fields[attribute.key]) {
+        term = attribute.values.first_where(it => it.name == reading.value.text)
+          else panic("no such name")
+        cited = words.key_of(reading.evidence.text)
+        expect term.phrases().map(words.key_of).any(phrase => {
+          cited == phrase or attribute.endings.any(ending => cited == phrase + ending)
+        })
+      }
+    }
+  }
+}
+
+fn offered(field: Field) -> List<Reading> {
+  match field {
+    :filled(reading) => List.filled(1, reading)
+    :tied(options) => options
+    :empty | :confirmed(_, _) => []
+  }
+}
+
 test "any option can be chosen, and confirming a filled field changes no other" (seed: u64) {
   var rng = random.new(seed)
   matcher = matcher_of(clothes)
@@ -189,13 +216,7 @@ test "any option can be chosen, and confirming a filled field changes no other" 
     title = messy_title(edit rng)
     before = extract(matcher, title)
     for key, field in before {
-      offered = match field {
-        :filled(reading) => List.filled(1, reading)
-        :tied(options) => options
-        :empty | :confirmed(_, _) => continue
-      }
-
-      for reading in offered {
+      for reading in offered(field) {
         var after = extract(matcher, title, Map.of_pairs([(copy key, Answer.value(reading.value))]))
         check_citations(title, after)
         expect after[key] is :confirmed(:value(value), some(_)) and value == reading.value

@@ -192,6 +192,7 @@ pub spec fn Matcher.finds(self, candidate: Candidate, title: [Word]) -> Bool {
 // These words are one of the attribute's phrases or amounts, and mean this value. The last may be
 // an ending.
 pub spec fn AttributeMatcher.reads(self, cited: [Word], value: Value) -> Bool {
+  opaque
   last = cited.last() else return false
   @says(cited, value) or (@endings.has(last.text) and @says(cited[..cited.size - 1], value))
 }

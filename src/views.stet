@@ -1,7 +1,8 @@
 // Fields as they're sent to clients.
 import json { Json }
+import ./contest { Reading }
 import ./evidence { Evidence }
-import ./fields { Field, Reading }
+import ./fields { Field }
 
 data EvidenceView { start: Int, end: Int, text: Text }
 data OptionView { value: Text, unit: Text?, evidence: EvidenceView }

@@ -1,0 +1,162 @@
+// Lets the readings of a title compete, and cites the characters of those that aren't beaten.
+import ./definition { max_attributes }
+import ./evidence { Evidence }
+import ./matcher { Candidate, Matcher }
+import ./nearby { Standing }
+import ./selection { Bid, Score, Selection }
+import ./values { Answer, Value }
+import ./words { Span, Word }
+
+pub data Reading { value: Value, evidence: Evidence }
+
+// A title's characters and words, the candidates that compete for them, and the bid of each.
+pub type Contest {
+  pub readonly chars: List<Char>,
+  pub readonly split: List<Word>,
+  pub readonly candidates: List<Candidate>,
+  pub readonly bids: List<Bid>,
+}
+  claim words.are_in_order(@split)
+  claim @bids.size == @candidates.size
+  claim every at, it in @candidates {
+    @bids[at].attribute == it.attribute and @bids[at].words == it.words
+  }
+
+// `answers` has an item for each attribute.
+pub fn Contest.new(matcher: Matcher, title: Str, answers: [Answer?]) -> Contest {
+  require answers.size == matcher.attributes.size
+  claim result.chars == title.char_list() and result.split == words.split(title)
+  claim every it in result.candidates { matcher.finds(it, result.split) }
+  claim every it in result.candidates {
+    if answers[it.attribute] is some(answer) { answer.agrees_with(it.value) }
+  }
+
+  split = words.split(title)
+
+  // A phrase that the seller has ruled out still hides those inside it. Otherwise, correcting the
+  // brand of "H&M" would fill in the size M.
+  candidates = longest(matcher.candidates(split).filter(it => it.standing is not :canceled))
+    .filter(it => answers[it.attribute]?.agrees_with(it.value) else true)
+  bids = candidates.map(it => {
+    is_confirmed = answers[it.attribute] is not none
+    Bid { attribute: it.attribute, words: it.words, score: score(it.standing, is_confirmed) }
+  })
+
+  Contest { chars: title.char_list(), split, candidates, bids }
+}
+
+// How one attribute's readings did. `best` has each that's in some best set, and the attribute is
+// certain if every best set has one. All attributes' `chosen` values come from the same set, and
+// their evidence doesn't overlap.
+pub data Outcome { best: List<Reading> = [], chosen: Reading? = none, is_certain: Bool }
+
+// Returns an outcome for each attribute.
+pub fn Contest.outcomes(self, attribute_count: Size) -> List<Outcome> {
+  claim result.size == attribute_count
+  claim every attribute, outcome in result {
+    (every reading in outcome.best { @has(attribute, reading) })
+      and if outcome.chosen is some(reading) { @has(attribute, reading) }
+  }
+
+  claim every i, first in result {
+    every j, second in result {
+      if i != j and first.chosen is some(a) and second.chosen is some(b) {
+        not a.evidence.span.overlaps(b.evidence.span)
+      }
+    }
+  }
+
+  @hand_out(attribute_count, selection.select(@bids))
+}
+
+// Gives each attribute its unbeaten candidates, with their evidence.
+fn Contest.hand_out(self, attribute_count: Size, picked: Selection) -> List<Outcome> {
+  proved require picked.places.size == @bids.size
+  claim result.size == attribute_count
+  claim every attribute, outcome in result {
+    every reading in outcome.best { @has(attribute, reading) }
+  }
+
+  claim every attribute, outcome in result {
+    if outcome.chosen is some(reading) {
+      any at in 0..@bids.size {
+        picked.may_cite(@bids, at) and @is_reading(at, attribute, reading)
+      }
+    }
+  }
+
+  var outcomes =
+    List.filled_by(attribute_count, at => Outcome { is_certain: picked.certain.has(at) })
+  order = picked.in_citing_order(@bids)
+  for done, at in order {
+    invariant every attribute, outcome in outcomes {
+      every reading in outcome.best {
+        any i in 0..done { @is_reading(order[i], attribute, reading) }
+      }
+    }
+
+    invariant every attribute, outcome in outcomes {
+      if outcome.chosen is some(reading) {
+        any i in 0..@bids.size {
+          picked.may_cite(@bids, i) and @is_reading(i, attribute, reading)
+        }
+      }
+    }
+
+    candidate = @candidates[at]
+    edit outcome = outcomes[candidate.attribute]
+    cited = evidence.cite(@chars, chars_of(@split, candidate.words))
+    outcome.best.push(Reading { value: candidate.value, evidence: cited })
+    if picked.places[at] is :chosen {
+      outcome.chosen = outcome.best.first_where(it => it.value == candidate.value)
+    }
+  }
+
+  outcomes
+}
+
+pub spec fn Contest.has(self, attribute: Int, reading: Reading) -> Bool {
+  any at in 0..@candidates.size { @is_reading(at, attribute, reading) }
+}
+
+// The reading has the attribute, the value and the characters of the candidate at this position.
+pub spec fn Contest.is_reading(self, at: Int, attribute: Int, reading: Reading) -> Bool {
+  @candidates.get(at) is some(candidate)
+    and candidate.attribute == attribute
+    and candidate.value == reading.value
+    and reading.evidence.covers(candidate.words, @split)
+    and reading.evidence.is_exact(@chars)
+}
+
+// Every reading fills one field, so each counts the same. One that a nearby word confirms counts
+// for more than two others, and one that the seller has confirmed for more than all of the rest.
+fn score(standing: Standing, is_confirmed: Bool) -> Score {
+  (if standing is :favored { 3 } else { 1 }) + (if is_confirmed { 3 * max_attributes } else { 0 })
+}
+
+// Leaves out each phrase that's inside a longer one, as "Mavi" is in "Açık Mavi", and "Pamuk" with
+// its ending is in "Pamuklu". Length isn't part of the score, or "S M 2XL" wouldn't be a tie.
+fn longest(candidates: [Candidate]) -> List<Candidate> {
+  claim every it in result { candidates.has(it) }
+
+  // `furthest` has the end of the longest phrase that starts at or before each word.
+  var least_ending = Map<Span, Size>(), furthest = List<Size>()
+  for it in candidates {
+    least_ending[it.words] = min(it.ending_size, least_ending.get(it.words) else it.ending_size)
+    furthest.grow_to(it.words.start + 1, 0)
+    furthest[it.words.start] = max(furthest[it.words.start], it.words.end)
+  }
+
+  for word in 1..furthest.size { furthest[word] = max(furthest[word], furthest[word - 1]) }
+
+  candidates.filter(it => {
+    Span { start, end } = it.words
+    furthest[start] == end
+      and (start == 0 or furthest[start - 1] < end)
+      and it.ending_size == least_ending[it.words]
+  })
+}
+
+fn chars_of(split: [Word], span: Span) -> Span {
+  Span { start: split[span.start].chars.start, end: split[span.end - 1].chars.end }
+}
