@@ -1,9 +1,10 @@
 // Lets the readings of a title compete, and cites the characters of those that aren't beaten.
+import ./bidding { Bid, Score }
 import ./definition { max_attributes }
 import ./evidence { Evidence }
 import ./matcher { Candidate, Matcher }
 import ./nearby { Standing }
-import ./selection { Bid, Score, Selection }
+import ./selection { Selection }
 import ./values { Answer, Value }
 import ./words { Span, Word }
 

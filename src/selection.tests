@@ -1,4 +1,6 @@
 import random
+import ./bidding { Score }
+import ./words { Span }
 
 fn bid(attribute: Size, start: Size, end: Size, score: Score = 1) -> Bid {
   Bid { attribute, words: Span { start, end }, score }
