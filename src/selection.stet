@@ -62,7 +62,10 @@ fn Selection.settle(edit self, bids: [Bid], rivals: [Size]) {
   }
 
   search = Search.new(bids, rivals)
-  for at in search.bids_in_any_best_set() { @places[at] = :contender }
+  for at, is_in in search.bids_in_any_best_set(bids.size) {
+    if is_in { @places[at] = :contender }
+  }
+
   chosen = search.first_best_set()
   for at in chosen {
     invariant every i, bid in bids {
@@ -72,8 +75,8 @@ fn Selection.settle(edit self, bids: [Bid], rivals: [Size]) {
     @places[at] = :chosen
   }
 
-  for bit, attribute in rivals {
-    if search.needs(1 << bit) { @certain.add(attribute) }
+  for rival, attribute in rivals {
+    if search.needs(rival) { @certain.add(attribute) }
   }
 }
 
