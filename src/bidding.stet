@@ -24,6 +24,22 @@ pub spec fn BidSet.is_allowed(self, bids: [Bid]) -> Bool {
   }
 }
 
+// It's allowed, and no allowed set scores more.
+pub spec fn BidSet.is_best(self, bids: [Bid]) -> Bool {
+  opaque
+  @is_allowed(bids) and every other: BidSet {
+    if other.is_allowed(bids) { other.score(bids) <= @score(bids) }
+  }
+}
+
+spec fn BidSet.score(self, bids: [Bid]) -> Int {
+  range_list(0, bids.size).sum(at => @points(bids, at))
+}
+
+spec fn BidSet.points(self, bids: [Bid], at: Int) -> Int {
+  if bids.get(at) is some(bid) and @has(at) { bid.score } else { 0 }
+}
+
 pub spec fn BidSet.fills(self, bids: [Bid], attribute: Int) -> Bool {
   any at, bid in bids { @has(at) and bid.attribute == attribute }
 }
@@ -40,4 +56,43 @@ pub spec fn BidSet.worth(self, bids: [Bid], attributes: [Size], first: Int, at: 
   } else {
     0
   }
+}
+
+// No attribute outside the group bids for a word that one inside it does.
+pub spec fn has_all_rivals(group: [Size], bids: [Bid]) -> Bool {
+  every a in bids {
+    every b in bids {
+      if group.has(a.attribute) and a.words.overlaps(b.words) { group.has(b.attribute) }
+    }
+  }
+}
+
+// A best set is also best for each group, or it would gain by swapping in the group's better bids.
+pub proof fn best_for_each_group(bids: [Bid], group: [Size], best: BidSet, other: BidSet) {
+  require has_all_rivals(group, bids) and best.is_best(bids) and other.is_allowed(bids)
+  claim best.is_allowed(bids) and best.share(bids, group, 0) >= other.share(bids, group, 0)
+
+  spec all = range_list(0, bids.size)
+  spec swapped = BidSet {
+    positions: all.filter(at => if bids.get(at) is some(bid) and group.has(bid.attribute) {
+      other.has(at)
+    } else {
+      best.has(at)
+    }),
+  }
+
+  prove best.is_allowed(bids)
+  prove every at, bid in bids {
+    swapped.has(at) == if group.has(bid.attribute) { other.has(at) } else { best.has(at) }
+  }
+
+  prove swapped.is_allowed(bids)
+  prove swapped.score(bids) <= best.score(bids)
+  prove every at in all {
+    swapped.points(bids, at) + best.worth(bids, group, 0, at)
+      == best.points(bids, at) + other.worth(bids, group, 0, at)
+  }
+
+  prove swapped.score(bids) + best.share(bids, group, 0)
+    == best.score(bids) + other.share(bids, group, 0)
 }

@@ -1,5 +1,5 @@
 // Finds which attributes compete for the same words.
-import ./bidding { Bid }
+import ./bidding { Bid, has_all_rivals }
 
 // Groups the attributes so that bids of different groups never overlap. Each group can then be
 // searched by itself, and most have only one attribute.
@@ -30,14 +30,6 @@ pub fn rival_groups(bids: [Bid]) -> List<List<Size>> {
   }
 
   groups.values()
-}
-
-pub spec fn has_all_rivals(group: [Size], bids: [Bid]) -> Bool {
-  every a in bids {
-    every b in bids {
-      if group.has(a.attribute) and a.words.overlaps(b.words) { group.has(b.attribute) }
-    }
-  }
 }
 
 // Returns each attribute's group, which is named after one of its members.

@@ -1,6 +1,6 @@
 // Picks the best set of readings: none overlap, no attribute has two, and their scores add up to as
 // much as possible. It also finds out what the other sets with that total would do differently.
-import ./bidding { Bid }
+import ./bidding { Bid, BidSet, has_all_rivals }
 import ./rivals { rival_groups }
 import ./search { max_rivals, Search }
 
@@ -12,6 +12,9 @@ pub data Selection { places: List<Place>, certain: Set<Size> }
 
 pub fn select(bids: [Bid]) -> Selection {
   claim result.is_apart(bids)
+  claim every set: BidSet {
+    if set.is_best(bids) { result.admits(bids, set) }
+  }
 
   var selection = Selection { places: List.filled(bids.size, Place.beaten), certain: Set() }
   groups = rival_groups(bids)
@@ -20,6 +23,13 @@ pub fn select(bids: [Bid]) -> Selection {
     invariant every at, bid in bids {
       every later in done..groups.size {
         if groups[later].has(bid.attribute) { selection.places[at] is :beaten }
+      }
+    }
+
+    invariant selection.is_rightly_certain(bids)
+    invariant every set: BidSet {
+      if set.is_best(bids) {
+        every earlier in 0..done { selection.keeps_open(bids, groups[earlier], set) }
       }
     }
 
@@ -34,6 +44,12 @@ fn Selection.settle(edit self, bids: [Bid], rivals: [Size]) {
   proved require @places.size == bids.size
   proved require every at, bid in bids {
     if rivals.has(bid.attribute) { @places[at] is :beaten }
+  }
+
+  proved require has_all_rivals(rivals, bids) and @is_rightly_certain(bids)
+  claim @is_rightly_certain(bids)
+  claim every set: BidSet {
+    if set.is_best(bids) { @keeps_open(bids, rivals, set) }
   }
 
   claim @places.size == bids.size
@@ -62,12 +78,27 @@ fn Selection.settle(edit self, bids: [Bid], rivals: [Size]) {
   }
 
   search = Search.new(bids, rivals)
-  for at, is_in in search.bids_in_any_best_set(bids.size) {
+  chosen = search.first_best_set()
+  prove every set: BidSet {
+    if set.is_best(bids) { search.is_topped_by(set) }
+  } by {
+    bidding.best_for_each_group(bids, rivals, set, BidSet.of(chosen))
+  }
+
+  in_best = search.bids_in_any_best_set(bids.size)
+  for at, is_in in in_best {
+    invariant every i in 0..at {
+      if in_best[i] { @places[i] is not :beaten }
+    }
+
     if is_in { @places[at] = :contender }
   }
 
-  chosen = search.first_best_set()
   for at in chosen {
+    invariant every i, is_in in in_best {
+      if is_in { @places[i] is not :beaten }
+    }
+
     invariant every i, bid in bids {
       if rivals.has(bid.attribute) and @places[i] is :chosen { chosen.has(i) }
     }
@@ -76,7 +107,32 @@ fn Selection.settle(edit self, bids: [Bid], rivals: [Size]) {
   }
 
   for rival, attribute in rivals {
+    invariant @is_rightly_certain(bids)
+
     if search.needs(rival) { @certain.add(attribute) }
+  }
+}
+
+// None of the set's bids is beaten, and it has one for each attribute that's certain.
+pub spec fn Selection.admits(self, bids: [Bid], set: BidSet) -> Bool {
+  (every at, place in @places {
+    if set.has(at) { place is not :beaten }
+  }) and every attribute in @certain { set.fills(bids, attribute) }
+}
+
+// None of the set's bids for these attributes is beaten.
+spec fn Selection.keeps_open(self, bids: [Bid], attributes: [Size], set: BidSet) -> Bool {
+  @places.size == bids.size and every at, bid in bids {
+    if set.has(at) and attributes.has(bid.attribute) { @places[at] is not :beaten }
+  }
+}
+
+// An attribute is only certain if every best set fills it.
+spec fn Selection.is_rightly_certain(self, bids: [Bid]) -> Bool {
+  every set: BidSet {
+    if set.is_best(bids) {
+      every attribute in @certain { set.fills(bids, attribute) }
+    }
   }
 }
 
