@@ -93,8 +93,11 @@ Proved, taking the server library's sign-in and store on trust:
   listing that keeps its title, or deleted with the listing.
 - Reading a title returns each confirmed value that it's given unchanged, whatever the title and the
   definition are. That the routes give it the listing's own is only tested.
-- If the best readings that were found for an attribute disagree, its field isn't filled, and each
-  of their values is offered to the seller. Finding them is only tested, against trying every set.
+- A field is filled only if every best set of readings gives it that value. If any best set gives an
+  unconfirmed field a value, it's filled with it or offers it. That holds for any number of
+  attributes. Of the phrases that were found, one is only left out of the running if it's canceled,
+  inside a longer one, or ruled out by the seller's answer. That every phrase is found, and that a
+  field isn't tied without need, are only tested.
 - Two words never fold to the same form if one has a dotted I where the other has a dotless one.
   They always do if, with their accents composed, they only differ in having I for ı or İ for i.
 - Only its seller changes a listing, and only a manager or an admin changes a category.

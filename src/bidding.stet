@@ -96,3 +96,13 @@ pub proof fn best_for_each_group(bids: [Bid], group: [Size], best: BidSet, other
   prove swapped.score(bids) + best.share(bids, group, 0)
     == best.score(bids) + other.share(bids, group, 0)
 }
+
+// So that the claims about best sets aren't empty: of two equal bids for one attribute, each is
+// one.
+pub proof fn equal_bids_are_both_best(bids: [Bid], at: Int) {
+  require bids.size == 2 and 0 <= at < 2
+  require bids[0].attribute == bids[1].attribute and bids[0].score == bids[1].score
+  claim BidSet { positions: [at] }.is_best(bids)
+
+  prove every set: BidSet { set.score(bids) == set.points(bids, 0) + set.points(bids, 1) }
+}

@@ -1,5 +1,5 @@
 // Lets the readings of a title compete, and cites the characters of those that aren't beaten.
-import ./bidding { Bid, Score }
+import ./bidding { Bid, BidSet, Score }
 import ./definition { max_attributes }
 import ./evidence { Evidence }
 import ./matcher { Candidate, Matcher }
@@ -30,6 +30,20 @@ pub fn Contest.new(matcher: Matcher, title: Str, answers: [Answer?]) -> Contest 
   claim every it in result.candidates { matcher.finds(it, result.split) }
   claim every it in result.candidates {
     if answers[it.attribute] is some(answer) { answer.agrees_with(it.value) }
+  }
+
+  // A candidate is only left out if it's canceled, hidden by a longer one, or ruled out by the
+  // seller.
+  spec standing = matcher.candidates(words.split(title)).filter(it => it.standing is not :canceled)
+  claim every it in standing {
+    result.candidates.has(it)
+      or (any other in standing { hides(other, it) })
+      or (answers.get(it.attribute) is some(some(answer)) and not answer.agrees_with(it.value))
+  }
+
+  // Only the nearby words and the seller's answers make one count for more than another.
+  claim every at, it in result.candidates {
+    result.bids[at].score == score(it.standing, answers[it.attribute] is not none)
   }
 
   split = words.split(title)
@@ -67,6 +81,12 @@ pub fn Contest.outcomes(self, attribute_count: Size) -> List<Outcome> {
     }
   }
 
+  claim every set: BidSet {
+    if set.is_best(@bids) {
+      every attribute, outcome in result { @is_open_to(set, attribute, outcome) }
+    }
+  }
+
   @hand_out(attribute_count, selection.select(@bids))
 }
 
@@ -84,6 +104,12 @@ fn Contest.hand_out(self, attribute_count: Size, picked: Selection) -> List<Outc
         picked.may_cite(@bids, at) and @is_reading(at, attribute, reading)
       }
     }
+  }
+
+  claim every attribute, outcome in result { outcome.is_certain == picked.certain.has(attribute) }
+  claim every at, it in @candidates {
+    picked.places[at] is :beaten
+      or (result.get(it.attribute) is some(outcome) and outcome.offers(it.value))
   }
 
   var outcomes =
@@ -104,6 +130,15 @@ fn Contest.hand_out(self, attribute_count: Size, picked: Selection) -> List<Outc
       }
     }
 
+    invariant every attribute, outcome in outcomes {
+      outcome.is_certain == picked.certain.has(attribute)
+    }
+
+    invariant every i in 0..done {
+      outcomes.get(@candidates[order[i]].attribute) is some(outcome)
+        and outcome.offers(@candidates[order[i]].value)
+    }
+
     candidate = @candidates[at]
     edit outcome = outcomes[candidate.attribute]
     cited = evidence.cite(@chars, chars_of(@split, candidate.words))
@@ -114,6 +149,17 @@ fn Contest.hand_out(self, attribute_count: Size, picked: Selection) -> List<Outc
   }
 
   outcomes
+}
+
+pub spec fn Outcome.offers(self, value: Value) -> Bool {
+  any it in @best { it.value == value }
+}
+
+// The outcome has whatever value the set gives the attribute, and isn't certain if it gives none.
+pub spec fn Contest.is_open_to(self, set: BidSet, attribute: Int, outcome: Outcome) -> Bool {
+  (if outcome.is_certain { set.fills(@bids, attribute) }) and every at, it in @candidates {
+    if set.has(at) and it.attribute == attribute { outcome.offers(it.value) }
+  }
 }
 
 pub spec fn Contest.has(self, attribute: Int, reading: Reading) -> Bool {
@@ -139,16 +185,45 @@ fn score(standing: Standing, is_confirmed: Bool) -> Score {
 // its ending is in "Pamuklu". Length isn't part of the score, or "S M 2XL" wouldn't be a tie.
 fn longest(candidates: [Candidate]) -> List<Candidate> {
   claim every it in result { candidates.has(it) }
+  claim every it in candidates {
+    result.has(it) or any other in candidates { hides(other, it) }
+  }
 
   // `furthest` has the end of the longest phrase that starts at or before each word.
   var least_ending = Map<Span, Size>(), furthest = List<Size>()
-  for it in candidates {
+  for done, it in candidates {
+    invariant every i in 0..done {
+      furthest.get(candidates[i].words.start) is some(end) and end >= candidates[i].words.end
+    }
+
+    invariant every word, end in furthest {
+      end == 0 or any other in candidates { other.words.start <= word and other.words.end == end }
+    }
+
+    invariant every i in 0..done {
+      least_ending.get(candidates[i].words) is some(least) and least <= candidates[i].ending_size
+    }
+
+    invariant every span, least in least_ending {
+      any other in candidates { other.words == span and other.ending_size == least }
+    }
+
     least_ending[it.words] = min(it.ending_size, least_ending.get(it.words) else it.ending_size)
     furthest.grow_to(it.words.start + 1, 0)
     furthest[it.words.start] = max(furthest[it.words.start], it.words.end)
   }
 
-  for word in 1..furthest.size { furthest[word] = max(furthest[word], furthest[word - 1]) }
+  for word in 1..furthest.size {
+    invariant every it in candidates {
+      furthest.get(it.words.start) is some(end) and end >= it.words.end
+    }
+
+    invariant every at, end in furthest {
+      end == 0 or any other in candidates { other.words.start <= at and other.words.end == end }
+    }
+
+    furthest[word] = max(furthest[word], furthest[word - 1])
+  }
 
   candidates.filter(it => {
     Span { start, end } = it.words
@@ -156,6 +231,13 @@ fn longest(candidates: [Candidate]) -> List<Candidate> {
       and (start == 0 or furthest[start - 1] < end)
       and it.ending_size == least_ending[it.words]
   })
+}
+
+// The one has all of the other's words, and either more words or a shorter ending.
+pub spec fn hides(one: Candidate, other: Candidate) -> Bool {
+  one.words.start <= other.words.start
+    and other.words.end <= one.words.end
+    and (one.words != other.words or one.ending_size < other.ending_size)
 }
 
 fn chars_of(split: [Word], span: Span) -> Span {

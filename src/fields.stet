@@ -1,4 +1,5 @@
 // Turns a title into a field for each attribute.
+import ./bidding { BidSet }
 import ./contest { Contest, Outcome, Reading }
 import ./evidence { Evidence }
 import ./matcher { AttributeMatcher, Matcher }
@@ -39,6 +40,18 @@ pub fn extract(
     every b, second in result { a == b or are_apart(first.support(), second.support()) }
   }
 
+  // A field is only confirmed by the seller, and any other takes no side between the best sets.
+  claim every key, field in result { (field is :confirmed(_, _)) == confirmed.has(key) }
+  spec competition =
+    Contest.new(matcher, title, matcher.attributes.map(it => confirmed.get(it.key)))
+  claim every set: BidSet {
+    if set.is_best(competition.bids) {
+      every at, it in matcher.attributes {
+        result.get(it.key) is some(field) and field.is_open_to(set, competition, at)
+      }
+    }
+  }
+
   answers = matcher.attributes.map(it => confirmed.get(it.key))
   by_key(matcher, read_fields(matcher, title, answers), confirmed)
 }
@@ -57,30 +70,55 @@ fn read_fields(matcher: Matcher, title: Title, answers: [Answer?]) -> List<Field
     every j, second in result { i == j or are_apart(first.support(), second.support()) }
   }
 
-  race = Contest.new(matcher, title, answers)
-  outcomes = race.outcomes(answers.size)
+  claim every at, field in result {
+    if field is :confirmed(_, _) { answers[at] is not none }
+  }
+
+  claim every set: BidSet {
+    if set.is_best(Contest.new(matcher, title, answers).bids) {
+      every at, field in result {
+        field.is_open_to(set, Contest.new(matcher, title, answers), at)
+      }
+    }
+  }
+
+  competition = Contest.new(matcher, title, answers)
+  outcomes = competition.outcomes(answers.size)
   var fields = List<Field>()
   for at, outcome in outcomes {
     invariant fields.size == at
     invariant every i, field in fields {
+      if field is :confirmed(_, _) { answers[i] is not none }
+    }
+
+    invariant every set: BidSet {
+      if set.is_best(competition.bids) {
+        every i, field in fields { field.is_open_to(set, competition, i) }
+      }
+    }
+
+    invariant every i, field in fields {
       if answers[i] is some(answer) { field is :confirmed(shown, _) and shown == answer }
     }
 
-    invariant every field in fields { field.cites_exactly(race.chars) }
-    invariant every i, field in fields { field.is_read_by(matcher.attributes[i], race.split) }
+    invariant every field in fields { field.cites_exactly(competition.chars) }
+    invariant every i, field in fields {
+      field.is_read_by(matcher.attributes[i], competition.split)
+    }
+
     invariant every i, field in fields {
       field.support() is none or field.support() == outcomes[i].chosen?.evidence.span
     }
 
-    prove every reading in outcome.best { reading.evidence.is_exact(race.chars) }
-    prove if outcome.chosen is some(reading) { reading.evidence.is_exact(race.chars) }
+    prove every reading in outcome.best { reading.evidence.is_exact(competition.chars) }
+    prove if outcome.chosen is some(reading) { reading.evidence.is_exact(competition.chars) }
     prove every reading in outcome.best {
-      is_read(reading.value, reading.evidence, matcher.attributes[at], race.split)
+      is_read(reading.value, reading.evidence, matcher.attributes[at], competition.split)
     } by {
-      is_read_if_found(race, matcher, at, reading)
+      is_read_if_found(competition, matcher, at, reading)
     }
 
-    proof if outcome.chosen is some(reading) { is_read_if_found(race, matcher, at, reading) }
+    proof if outcome.chosen is some(reading) { is_read_if_found(competition, matcher, at, reading) }
     prove if outcome.chosen is some(reading) and answers[at] is some(answer) {
       answer.agrees_with(reading.value)
     }
@@ -97,10 +135,15 @@ fn read_fields(matcher: Matcher, title: Title, answers: [Answer?]) -> List<Field
   fields
 }
 
-proof fn is_read_if_found(race: Contest, matcher: Matcher, attribute: Int, reading: Reading) {
-  require 0 <= attribute < matcher.attributes.size and race.has(attribute, reading)
-  require every it in race.candidates { matcher.finds(it, race.split) }
-  claim is_read(reading.value, reading.evidence, matcher.attributes[attribute], race.split)
+proof fn is_read_if_found(
+  competition: Contest,
+  matcher: Matcher,
+  attribute: Int,
+  reading: Reading,
+) {
+  require 0 <= attribute < matcher.attributes.size and competition.has(attribute, reading)
+  require every it in competition.candidates { matcher.finds(it, competition.split) }
+  claim is_read(reading.value, reading.evidence, matcher.attributes[attribute], competition.split)
 }
 
 // `fields` has one for each attribute.
@@ -113,7 +156,7 @@ fn by_key(matcher: Matcher, fields: [Field], confirmed: Map<Text, Answer>) -> Ma
   }
 
   claim every key, field in result {
-    field is :confirmed(_, none)
+    (field is :confirmed(_, none) and confirmed.has(key))
       or any at, it in matcher.attributes { it.key == key and field == fields[at] }
   }
 
@@ -142,6 +185,7 @@ fn unconfirmed(outcome: Outcome) -> Field {
       and not outcome.best.is_empty()
       and every it in outcome.best { it.value == chosen.value })
   claim if result is :filled(reading) { outcome.chosen == reading }
+  claim result is not :confirmed(_, _)
   claim (result is :empty) == outcome.best.is_empty()
   claim if result is :tied(options) {
     (every it in outcome.best {
@@ -184,6 +228,22 @@ spec fn Field.cites_exactly(self, title: [Char]) -> Bool {
     :tied(options) => every option in options { option.evidence.is_exact(title) }
     :confirmed(_, some(cited)) => cited.is_exact(title)
   }
+}
+
+// A filled field has the value that this set gives the attribute, and a tie offers it. A field is
+// only empty if the set gives it none.
+spec fn Field.is_open_to(self, set: BidSet, competition: Contest, attribute: Int) -> Bool {
+  (if self is :filled(_) { set.fills(competition.bids, attribute) })
+    and every at, it in competition.candidates {
+      if set.has(at) and it.attribute == attribute {
+        match self {
+          :empty => false
+          :filled(reading) => reading.value == it.value
+          :tied(options) => any option in options { option.value == it.value }
+          :confirmed(_, _) => true
+        }
+      }
+    }
 }
 
 // A confirmed value may be spelled in another way than the one that was read.

@@ -1,6 +1,7 @@
 import json
 import random
 import ./definition { Definition }
+import ./matcher { Candidate }
 import ./samples { clothes }
 
 fn matcher_of(definition: Str) -> Matcher {
@@ -207,6 +208,53 @@ fn offered(field: Field) -> List<Reading> {
     :tied(options) => options
     :empty | :confirmed(_, _) => []
   }
+}
+
+// The model: every way to give each attribute one of its candidates or none, with the most points.
+fn best_sets(candidates: [Candidate]) -> List<List<Candidate>> {
+  var sets: List<List<Candidate>> = [[]]
+  for next in candidates {
+    for set in copy sets {
+      fits = set.all(
+        it => it.attribute != next.attribute
+          and (it.words.end <= next.words.start or next.words.end <= it.words.start)
+      )
+      if fits { sets.push(set + [next]) }
+    }
+  }
+
+  top = sets.map(set => points(set)).max()
+  sets.filter(set => points(set) == top)
+}
+
+fn points(set: [Candidate]) -> Int {
+  set.sum(it => if it.standing is :favored { 3 } else { 1 })
+}
+
+// The claims would also be met by leaving every field tied, and this wouldn't.
+test "a field is only tied if the best sets disagree, and only offers their values" (seed: u64) {
+  var rng = random.new(seed)
+  matcher = matcher_of(clothes)
+  for _ in 0..20 {
+    title = messy_title(edit rng)
+    fields = extract(matcher, title)
+    best = best_sets(Contest.new(matcher, title, matcher.attributes.map(_ => none)).candidates)
+    for at, attribute in matcher.attributes {
+      given = Set.of(best.map(set => set.first_where(it => it.attribute == at)?.value))
+      field = fields[attribute.key]
+      expect (field is :tied(_)) == (given.size > 1)
+      expect offered(field).map(it => it.value.text).sorted()
+        == given.filter_map(it => it?.text).sorted()
+    }
+  }
+}
+
+test "when more than ten attributes want a word, none is filled or cites it" {
+  attributes = List.filled_by(11, n => "\{\"key\": \"a{n}\", \"values\": [\{\"name\": \"Mavi\"}]}")
+  matcher = matcher_of(`{"name": "x", "attributes": [` + attributes.join(",") + "]}")
+  fields = extract(matcher, "Mavi", Map.of_pairs([("a0", Answer.value(Value { text: "Mavi" }))]))
+  expect fields["a0"] is :confirmed(_, none)
+  expect fields.count((_, field) => field is :tied(options) and options.size == 1) == 10
 }
 
 test "any option can be chosen, and confirming a filled field changes no other" (seed: u64) {
