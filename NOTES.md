@@ -19,6 +19,7 @@
 2. Every value that's read from my title cites the exact characters that it came from.
 3. I and ı are one letter, İ and i are another, and the two are never confused.
 4. A value that I confirmed is never overwritten, whatever happens to the title or the definition.
+   It only goes when I withdraw it, or delete the listing or my account.
 5. When two readings are equally good, the choice is left to me.
 6. No other seller can see or change my listings.
 7. Only managers change definitions, and testing a change alters nothing.

@@ -89,8 +89,8 @@ Proved, taking the server library's sign-in and store on trust:
   words, which spell one of the attribute's phrases for that value, or a number and a unit that come
   to it, with any ending. That goes for a tie's options and a confirmed value's citation too.
   Loading the phrases from a definition, and the arithmetic of amounts, are only tested.
-- No route replaces a confirmed value with another. One can only be withdrawn by a change to the
-  listing that keeps its title, or deleted with the listing.
+- No route replaces a confirmed value with another. While its listing exists, only the route for
+  withdrawing can drop one, and only the one that the request names.
 - Reading a title returns each confirmed value that it's given unchanged, whatever the title and the
   definition are. That the routes give it the listing's own is only tested.
 - A field is filled only if every best set of readings gives it that value. If any best set gives an

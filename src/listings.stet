@@ -133,10 +133,16 @@ fn answer_to(matcher: Matcher, key: Str, given: GivenAnswer) -> Answer {
 }
 
 fn withdraw(caller: SignedIn<Text>, request: Request, id: Str, attribute: Slug) -> Response {
+  // The rules let it drop just the value that the request names.
+  claim before State.note_withdrawal(_, _, listing_id, key) {
+    listing_id == id and key == attribute
+  }
+
   database.write(request, caller, (state, tx) => {
     viewer = access.writer_for(tx)
     var listing = access.own_listing(state, viewer, id)
     if not listing.withdraw(attribute) { fail error.not_found() }
+    state.note_withdrawal(viewer.seller(), id, attribute)
     save(edit state, viewer, id, listing)
   })
 }

@@ -26,6 +26,9 @@ claim never uses private_rows.read_as except [
   state.State.rules,
 ]
 
+// The rules only let a confirmed value be dropped once its withdrawal has been noted.
+claim never uses state.State.note_withdrawal except [listings.withdraw]
+
 fn add_routes(edit router: http.Router<Text>) {
   accounts.add_routes(edit router)
   categories.add_routes(edit router)

@@ -221,6 +221,47 @@ test "a seller has to withdraw a confirmed value before giving another" with sce
   })
 }
 
+test "a value can be withdrawn again and again, also after a failed try or a crash" with scenarios {
+  with_clothes(() => {
+    ann = sign_up("ann")
+    path = listed(ann, "Nike Kırmızı")
+    for round in 0..3 {
+      expect confirm(ann, path, `"color": {"value": "Al"}, "size": {"value": null}`).status() == 200
+      if round == 2 {
+        kill()
+        start([])
+      }
+
+      expect ann.delete("{path}/confirmations/brand").status() == 404
+      reply = ann.delete("{path}/confirmations/color")
+      expect reply.text_at("fields.color.status") == "filled"
+      expect reply.text_at("fields.size.status") == "confirmed"
+    }
+  })
+}
+
+test "withdrawals that are sent at once each drop their own value" with scenarios {
+  with_clothes(() => {
+    ann = sign_up("ann")
+    path = listed(ann, "Çorap")
+    _ = confirm(
+      ann,
+      path,
+      `"brand": {"value": null}, "color": {"value": null}, "size": {"value": null}`,
+    )
+    keys = ["color", "color", "size"]
+    statuses = simulate(
+      only: [],
+      () => tasks.map_index(3, i => ann.delete("{path}/confirmations/{keys[i]}").status()),
+    )
+
+    expect statuses[..2].sorted() == [200, 404] and statuses[2] == 200
+    saved = ann.get(path)
+    expect ["brand", "color", "size"].map(key => saved.text_at("fields.{key}.status"))
+      == ["confirmed", "empty", "empty"]
+  })
+}
+
 test "an answer that doesn't suit its attribute is refused" with scenarios {
   with_clothes(() => {
     ann = sign_up("ann")

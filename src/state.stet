@@ -21,6 +21,9 @@ pub ListingIndexes is store.Indexes<(Text, Text), Private<Listing>> {
   }
 }
 
+// A seller's request to withdraw a confirmed value. `number` tells it from their earlier ones.
+data Withdrawal { number: Int, listing: Text, attribute: Text }
+
 pub type State {
   pub readonly categories: store.Table<Text, Category> = store.Table(),
   // Each category has a matcher, which is made from its definition. They aren't saved, so that a
@@ -29,6 +32,8 @@ pub type State {
   // By seller and id.
   pub listings: store.Table<(Text, Text), Private<Listing>, store.InMemory, ListingIndexes> =
     store.Table(),
+  // Each seller's latest. The rules can't see a request, so they learn of it from here.
+  withdrawals: store.Table<Text, Withdrawal, store.Unsaved> = store.Table(),
 }
 
 pub State is store.Tables
@@ -51,11 +56,18 @@ pub fn State.make_matchers(edit self) {
 // Returns none if there's no such category.
 pub fn State.matcher(self, category: Str) -> Frozen<Matcher>? { @matchers.get(category) }
 
+// Lets this change drop that confirmed value. A claim in main.stet says who may call this.
+pub fn State.note_withdrawal(edit self, seller: Str, listing: Str, attribute: Str) {
+  number = (@withdrawals.get(seller)?.number else 0) + 1
+  @withdrawals.put(seller, Withdrawal { number, listing, attribute })
+}
+
 // Deletes a removed member's listings. The library calls it as that member.
 pub fn State.remove_member(edit self, edit tx: Tx, _member_id: Str) {
   // A new table won't compile until it's listed here.
-  State { categories: _, matchers: _, listings: _ } = self
+  State { categories: _, matchers: _, listings: _, withdrawals: _ } = self
   _ = @listings.remove_range(:under(tx.user_id))
+  @withdrawals.remove(tx.user_id)
 }
 
 pub State is saved_state.Stored {
@@ -64,7 +76,7 @@ pub State is saved_state.Stored {
   // This runs after every change, whichever route made it. If a rule is broken, nothing is saved.
   fn rules(before: State, after: State, edit tx: Tx) {
     // A new table won't compile until it's listed here.
-    State { categories, matchers: _, listings } = after
+    State { categories, matchers: _, listings, withdrawals } = after
 
     by_manager =
       categories.all_changes(before.categories, (_, _, _) => tx.role >= Role.manager.rank)
@@ -78,10 +90,16 @@ pub State is saved_state.Stored {
     kept_only_own = tx.keeps_rule("a seller changes only their own listings", only_own)
     proved require kept_only_own
 
-    never_overwritten = listings.all_changes(before.listings, (_, was, now) => {
+    // A withdrawal only counts in the change that noted it.
+    latest = withdrawals.get(tx.user_id)
+    asked = if latest == before.withdrawals.get(tx.user_id) { none } else { latest }
+    never_overwritten = listings.all_changes(before.listings, ((_, id), was, now) => {
       (some(earlier), some(later)) = (was, now) else return true
       reader = private_rows.read_as(earlier.owner)
-      earlier.read(reader) is some(a) and later.read(reader) is some(b) and keeps_answers(a, b)
+      withdrawn = if asked?.listing == id { asked?.attribute } else { none }
+      earlier.read(reader) is some(a)
+        and later.read(reader) is some(b)
+        and keeps_answers(a, b, withdrawn)
     })
 
     kept_never_overwritten =
@@ -98,10 +116,14 @@ pub State is saved_state.Stored {
   }
 }
 
-// An answer can only be withdrawn, by a change that does nothing else.
-fn keeps_answers(was: Listing, now: Listing) -> Bool {
-  is_withdrawal = now.title == was.title and now.confirmed.size == was.confirmed.size - 1
+// An answer can only go if the seller has asked to withdraw it, in a change that does nothing else.
+fn keeps_answers(was: Listing, now: Listing, withdrawn: Text?) -> Bool {
+  does_nothing_else = now.title == was.title and now.confirmed.size == was.confirmed.size - 1
   every attribute, answer in was.confirmed {
-    if now.confirmed.get(attribute) is some(kept) { kept == answer } else { is_withdrawal }
+    if now.confirmed.get(attribute) is some(kept) {
+      kept == answer
+    } else {
+      attribute == withdrawn and does_nothing_else
+    }
   }
 }

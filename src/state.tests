@@ -6,6 +6,7 @@ import ./values { Value }
 fn is_allowed(user_id: Str, role: Role, make_edit: fn(edit State)) -> Bool {
   var before = State {}
   save(edit before, "ann", 0)
+  before.note_withdrawal("ann", "0", "color")  // She has since confirmed it again.
   var after = copy before, tx = saved_state.fake_tx(user_id, Moment.epoch(), role.rank)
   make_edit(edit after)
   saved_state.run_rules(before, after, edit tx)
@@ -39,26 +40,42 @@ test "a seller changes only their own listings" {
   )
 }
 
-fn may_edit(make_edit: fn(edit Listing)) -> Bool {
+// `asked` has the listing and the attribute that Ann has asked to withdraw.
+fn may_edit(asked: (Text, Text)?, make_edit: fn(edit Listing)) -> Bool {
   var listing = socks()
   make_edit(edit listing)
-  is_allowed("ann", :seller, state => save(edit state, "ann", 0, listing))
+  is_allowed("ann", :seller, state => {
+    if asked is some((id, attribute)) { state.note_withdrawal("ann", id, attribute) }
+    save(edit state, "ann", 0, listing)
+  })
 }
 
 test "a confirmed value is never overwritten" {
-  expect may_edit(listing => listing.title = "Beyaz")
-  expect may_edit(listing => _ = listing.confirm("brand", :no_value))
-  expect may_edit(listing => _ = listing.withdraw("color"))
-  expect not may_edit(listing => listing = Listing("giyim", listing.title))
-  expect not may_edit(listing => {
+  asked: (Text, Text)? = each(none, some(("0", "color")))
+  expect may_edit(asked, listing => listing.title = "Beyaz")
+  expect may_edit(asked, listing => _ = listing.confirm("brand", :no_value))
+  expect not may_edit(asked, listing => listing = Listing("giyim", listing.title))
+  expect not may_edit(asked, listing => {
     _ = listing.withdraw("color")
     _ = listing.confirm("color", :no_value)
   })
 
-  expect not may_edit(listing => {
+  expect not may_edit(asked, listing => {
     _ = listing.withdraw("color")
     listing.title = "Beyaz"
   })
+
+  expect not may_edit(asked, listing => {
+    for attribute in ["color", "size"] { _ = listing.withdraw(attribute) }
+    _ = listing.confirm("brand", :no_value)
+  })
+}
+
+test "a confirmed value is only dropped by the change in which its seller withdraws it" {
+  expect may_edit(("0", "color"), listing => _ = listing.withdraw("color"))
+
+  other: (Text, Text)? = each(none, some(("0", "size")), some(("1", "color")))
+  expect not may_edit(other, listing => _ = listing.withdraw("color"))
 }
 
 test "a seller has at most 10,000 listings" {
@@ -68,7 +85,12 @@ test "a seller has at most 10,000 listings" {
 
 test "a removed member's listings are deleted, and nobody else's are" {
   var state = State {}, tx = saved_state.fake_tx("ann", Moment.epoch())
-  for seller in ["ann", "bo"] { save(edit state, seller, 0) }
+  for seller in ["ann", "bo"] {
+    save(edit state, seller, 0)
+    state.note_withdrawal(seller, "0", "color")
+  }
+
   state.remove_member(edit tx, "ann")
   expect state.listings.size() == 1 and state.listings.has(("bo", "0"))
+  expect state.withdrawals.all().keys() == ["bo"]
 }
