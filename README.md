@@ -101,6 +101,8 @@ Proved, taking the server library's sign-in and store on trust:
 - Two words never fold to the same form if one has a dotted I where the other has a dotless one.
   They always do if, with their accents composed, they only differ in having I for ı or İ for i.
 - Only its seller changes a listing, and only a manager or an admin changes a category.
+- No route removes a category or moves a listing to another, and each change to a category raises
+  its version by one.
 - Only its seller reads a listing, apart from a manager's trial once it has a confirmed value.
 
 The compiler checks that a trial saves nothing.

@@ -83,6 +83,14 @@ pub State is saved_state.Stored {
     kept_by_manager = tx.keeps_rule("only a manager changes a category", by_manager)
     proved require kept_by_manager
 
+    // Listings rely on their category, and managers on its version to notice each other's changes.
+    moves_on = categories.all_changes(before.categories, (_, was, now) => {
+      now is some(later) and later.version - 1 == (was?.version else 0)
+    })
+
+    kept_moves_on = tx.keeps_rule("a category stays, and each change is its next version", moves_on)
+    proved require kept_moves_on
+
     only_own = listings.all_changes(before.listings, ((seller, _), _, now) => {
       seller == tx.user_id and (now is none or now?.owner == seller)
     })
@@ -106,6 +114,20 @@ pub State is saved_state.Stored {
       tx.keeps_rule("a confirmed value is never overwritten", never_overwritten)
     proved require kept_never_overwritten
 
+    in_one_category = listings.all_changes(before.listings, (_, was, now) => {
+      later = now else return true
+      category = category_of(later)
+      if was is some(earlier) {
+        category_of(earlier) == category
+      } else {
+        category is some(id) and categories.has(id)
+      }
+    })
+
+    kept_in_one_category =
+      tx.keeps_rule("a listing stays in one category, which exists", in_one_category)
+    proved require kept_in_one_category
+
     // A request may break this rule. It has a message, so that gets 409 and not 500.
     count = listings.count_under(tx.user_id)
     tx.guard_rule(
@@ -126,4 +148,8 @@ fn keeps_answers(was: Listing, now: Listing, withdrawn: Text?) -> Bool {
       attribute == withdrawn and does_nothing_else
     }
   }
+}
+
+fn category_of(stored: Private<Listing>) -> Text? {
+  stored.read(private_rows.read_as(stored.owner))?.category
 }

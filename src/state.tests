@@ -5,6 +5,7 @@ import ./values { Value }
 // Returns whether the rules let this member make this edit, when Ann has one listing.
 fn is_allowed(user_id: Str, role: Role, make_edit: fn(edit State)) -> Bool {
   var before = State {}
+  for id in ["giyim", "ev"] { before.publish(id, category(1)) }
   save(edit before, "ann", 0)
   before.note_withdrawal("ann", "0", "color")  // She has since confirmed it again.
   var after = copy before, tx = saved_state.fake_tx(user_id, Moment.epoch(), role.rank)
@@ -13,8 +14,12 @@ fn is_allowed(user_id: Str, role: Role, make_edit: fn(edit State)) -> Bool {
   tx.broken_rule is none
 }
 
-fn socks() -> Listing {
-  var listing = Listing("giyim", "Siyah Çorap")
+fn category(version: Int) -> Category {
+  Category { version, definition: Definition { name: "Giyim", attributes: [] } }
+}
+
+fn socks(category_id: Str = "giyim") -> Listing {
+  var listing = Listing(category_id, "Siyah Çorap")
   for attribute in ["color", "size"] { _ = listing.confirm(attribute, :value(Value { text: "a" })) }
   listing
 }
@@ -24,9 +29,26 @@ fn save(edit state: State, seller: Str, number: Int, listing: Listing = socks())
 }
 
 test "only a manager changes a category" {
-  category = Category { version: 1, definition: Definition { name: "Giyim", attributes: [] } }
-  expect is_allowed("meral", :manager, state => state.categories.put("giyim", category))
-  expect not is_allowed("ann", :seller, state => state.categories.put("giyim", category))
+  expect is_allowed("meral", :manager, state => state.categories.put("giyim", category(2)))
+  expect not is_allowed("ann", :seller, state => state.categories.put("giyim", category(2)))
+  expect not is_allowed("ann", :seller, state => state.categories.put("spor", category(1)))
+}
+
+test "a category stays, and each change is its next version" {
+  expect is_allowed("meral", :manager, state => state.categories.put("spor", category(1)))
+  expect not is_allowed("meral", :manager, state => state.categories.put("spor", category(2)))
+  expect not is_allowed(
+    "meral",
+    :manager,
+    state => state.categories.put("giyim", category(each(0, 3))),
+  )
+  expect not is_allowed("boss", :admin, state => state.categories.remove("ev"))
+}
+
+test "a listing stays in one category, which exists" {
+  expect is_allowed("ann", :seller, state => save(edit state, "ann", 1, socks("ev")))
+  expect not is_allowed("ann", :seller, state => save(edit state, "ann", 1, socks("spor")))
+  expect not is_allowed("ann", :seller, state => save(edit state, "ann", 0, socks("ev")))
 }
 
 test "a seller changes only their own listings" {
