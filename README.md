@@ -91,8 +91,8 @@ Proved, taking the server library's sign-in and store on trust:
   Loading the phrases from a definition, and the arithmetic of amounts, are only tested.
 - No route replaces a confirmed value with another. While its listing exists, only the route for
   withdrawing can drop one, and only the one that the request names.
-- Reading a title returns each confirmed value that it's given unchanged, whatever the title and the
-  definition are. That the routes give it the listing's own is only tested.
+- A listing's reply has each of its confirmed values unchanged, whatever the title and the
+  definition are. Its other members are those of the fields that were read from its title.
 - A field is filled only if every best set of readings gives it that value. If any best set gives an
   unconfirmed field a value, it's filled with it or offers it. That holds for any number of
   attributes. Of the phrases that were found, one is only left out of the running if it's canceled,
@@ -104,6 +104,8 @@ Proved, taking the server library's sign-in and store on trust:
 - No route removes a category or moves a listing to another, and each change to a category raises
   its version by one.
 - Only its seller reads a listing, apart from a manager's trial once it has a confirmed value.
+- What a seller gets for `GET /listings/:id`, even a refusal, doesn't depend on anyone else's
+  listings. For the other routes, that's only tested.
 
 The compiler checks that a trial saves nothing.
 

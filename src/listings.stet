@@ -27,6 +27,15 @@ pub fn add_routes(edit router: http.Router<Text>) {
 data ListingView is Json { id: Text, category: Text, title: Text, fields: Map<Text, FieldView> }
 
 fn view(state: State, id: Str, listing: Listing) -> ListingView {
+  claim result.title == listing.title
+  claim views.show(
+    result.fields,
+    fields.extract(matcher_for(state, listing).value, listing.title, listing.confirmed),
+  )
+  claim every key, answer in listing.confirmed {
+    result.fields.get(key) is some(it) and it.is_confirmed(answer)
+  }
+
   extracted = fields.extract(matcher_for(state, listing).value, listing.title, listing.confirmed)
   ListingView {
     id,
@@ -56,10 +65,11 @@ fn list(caller: SignedIn<Text>, request: Request, paging: Paging) -> ListingView
 }
 
 fn show(caller: SignedIn<Text>, request: Request, id: Str) -> ListingView {
-  database.read(
-    request,
-    state => view(state, id, access.own_listing(state, access.viewer_for(caller), id)),
-  )
+  database.read(request, state => own_view(state, access.viewer_for(caller), id))
+}
+
+fn own_view(state: State, viewer: Viewer, id: Str) -> ListingView {
+  view(state, id, access.own_listing(state, viewer, id))
 }
 
 data NewListing is Json { category: Slug, title: Title }
@@ -154,4 +164,28 @@ fn delete(caller: SignedIn<Text>, request: Request, id: Str) -> Response {
     state.listings.remove(viewer.key(id))
     http.empty(204)
   })
+}
+
+// Whatever happens to another seller's listing, asking for any listing gives the same reply or the
+// same refusal. Nothing calls this, and it's only here to be proved.
+pub fn hides_other_listings(
+  edit state: State,
+  viewer: Viewer,
+  asked: Str,
+  other: (Text, Text),
+  changed: Private<Listing>?,
+) -> ProofOnly<Bool> fails nothing {
+  claim result
+
+  if other.0 == viewer.seller() { return proof_only(true) }
+  before = reply_to(state, viewer, asked)
+  if changed is some(row) { state.listings.put(other, row) } else { state.listings.remove(other) }
+  after = reply_to(state, viewer, asked)
+  proof_only(identical(before, after))
+}
+
+type Reply = shown(ListingView) | refused(error.Error)
+
+fn reply_to(state: State, viewer: Viewer, id: Str) -> Reply {
+  :shown(own_view(state, viewer, id) catch refusal { return :refused(refusal) })
 }

@@ -3,6 +3,7 @@ import json { Json }
 import ./contest { Reading }
 import ./evidence { Evidence }
 import ./fields { Field }
+import ./values { Answer }
 
 data EvidenceView { start: Int, end: Int, text: Text }
 data OptionView { value: Text, unit: Text?, evidence: EvidenceView }
@@ -17,10 +18,16 @@ pub data FieldView is Json {
 }
 
 pub fn of_fields(fields: Map<Text, Field>) -> Map<Text, FieldView> {
-  Map.of_pairs(fields.map((key, field) => (copy key, of_field(field))))
+  claim show(result, fields)
+
+  var shown = Map<Text, FieldView>()
+  for key, field in fields { shown[key] = of_field(field) }
+  shown
 }
 
 pub fn of_field(field: Field) -> FieldView {
+  claim result.shows(field)
+
   match field {
     :empty => FieldView { status: :empty }
     :filled(Reading { value, evidence }) => FieldView {
@@ -47,4 +54,47 @@ fn of_option(reading: Reading) -> OptionView {
 
 fn of_evidence(evidence: Evidence) -> EvidenceView {
   EvidenceView { start: evidence.span.start, end: evidence.span.end, text: evidence.text }
+}
+
+// There's a view of each field, and no other.
+pub spec fn show(shown: Map<Text, FieldView>, fields: Map<Text, Field>) -> Bool {
+  (every key, field in fields { shown.get(key) is some(it) and it.shows(field) })
+    and every key, _ in shown { fields.has(key) }
+}
+
+spec fn FieldView.shows(self, field: Field) -> Bool {
+  match field {
+    :empty => @status is :empty and @value is none and @evidence is none and @options is none
+    :filled(it) => @status is :filled and @has_answer(:value(it.value)) and @cites(it.evidence)
+    :tied(readings) => @status is :tied
+      and @value is none
+      and @evidence is none
+      and @options is some(options)
+      and options.size == readings.size
+      and every at, it in readings {
+        options[at].value == it.value.text
+          and options[at].unit == it.value.unit
+          and options[at].evidence.shows(it.evidence)
+      }
+    :confirmed(answer, cited) => @is_confirmed(answer) and (answer is :no_value or @cites(cited))
+  }
+}
+
+pub spec fn FieldView.is_confirmed(self, answer: Answer) -> Bool {
+  @status is :confirmed and @has_answer(answer)
+}
+
+spec fn FieldView.has_answer(self, answer: Answer) -> Bool {
+  match answer {
+    :value(it) => @value is some(some(text)) and text == it.text and @unit == it.unit
+    :no_value => @value is some(none) and @unit is none and @evidence is none
+  }
+}
+
+spec fn FieldView.cites(self, cited: Evidence?) -> Bool {
+  if cited is some(it) { @evidence is some(shown) and shown.shows(it) } else { @evidence is none }
+}
+
+spec fn EvidenceView.shows(self, cited: Evidence) -> Bool {
+  @start == cited.span.start and @end == cited.span.end and @text == cited.text
 }
