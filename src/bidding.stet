@@ -81,13 +81,8 @@ pub proof fn best_for_each_group(bids: [Bid], group: [Size], best: BidSet, other
     }),
   }
 
-  prove best.is_allowed(bids)
-  prove every at, bid in bids {
-    swapped.has(at) == if group.has(bid.attribute) { other.has(at) } else { best.has(at) }
-  }
-
-  prove swapped.is_allowed(bids)
-  prove swapped.score(bids) <= best.score(bids)
+  // The swap leaves an allowed set, which can't beat the best.
+  prove swapped.is_allowed(bids) and swapped.score(bids) <= best.score(bids)
   prove every at in all {
     swapped.points(bids, at) + best.worth(bids, group, 0, at)
       == best.points(bids, at) + other.worth(bids, group, 0, at)
@@ -103,6 +98,4 @@ pub proof fn equal_bids_are_both_best(bids: [Bid], at: Int) {
   require bids.size == 2 and 0 <= at < 2
   require bids[0].attribute == bids[1].attribute and bids[0].score == bids[1].score
   claim BidSet { positions: [at] }.is_best(bids)
-
-  prove every set: BidSet { set.score(bids) == set.points(bids, 0) + set.points(bids, 1) }
 }

@@ -130,10 +130,6 @@ fn Contest.hand_out(self, attribute_count: Size, picked: Selection) -> List<Outc
       }
     }
 
-    invariant every attribute, outcome in outcomes {
-      outcome.is_certain == picked.certain.has(attribute)
-    }
-
     invariant every i in 0..done {
       outcomes.get(@candidates[order[i]].attribute) is some(outcome)
         and outcome.offers(@candidates[order[i]].value)
@@ -194,10 +190,6 @@ fn longest(candidates: [Candidate]) -> List<Candidate> {
   for done, it in candidates {
     invariant every i in 0..done {
       furthest.get(candidates[i].words.start) is some(end) and end >= candidates[i].words.end
-    }
-
-    invariant every word, end in furthest {
-      end == 0 or any other in candidates { other.words.start <= word and other.words.end == end }
     }
 
     invariant every i in 0..done {

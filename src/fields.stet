@@ -88,39 +88,7 @@ fn read_fields(matcher: Matcher, title: Title, answers: [Answer?]) -> List<Field
   for at, outcome in outcomes {
     invariant fields.size == at
     invariant every i, field in fields {
-      if field is :confirmed(_, _) { answers[i] is not none }
-    }
-
-    invariant every set: BidSet {
-      if set.is_best(competition.bids) {
-        every i, field in fields { field.is_open_to(set, competition, i) }
-      }
-    }
-
-    invariant every i, field in fields {
-      if answers[i] is some(answer) { field is :confirmed(shown, _) and shown == answer }
-    }
-
-    invariant every field in fields { field.cites_exactly(competition.chars) }
-    invariant every i, field in fields {
-      field.is_read_by(matcher.attributes[i], competition.split)
-    }
-
-    invariant every i, field in fields {
       field.support() is none or field.support() == outcomes[i].chosen?.evidence.span
-    }
-
-    prove every reading in outcome.best { reading.evidence.is_exact(competition.chars) }
-    prove if outcome.chosen is some(reading) { reading.evidence.is_exact(competition.chars) }
-    prove every reading in outcome.best {
-      is_read(reading.value, reading.evidence, matcher.attributes[at], competition.split)
-    } by {
-      is_read_if_found(competition, matcher, at, reading)
-    }
-
-    proof if outcome.chosen is some(reading) { is_read_if_found(competition, matcher, at, reading) }
-    prove if outcome.chosen is some(reading) and answers[at] is some(answer) {
-      answer.agrees_with(reading.value)
     }
 
     fields.push(
@@ -133,17 +101,6 @@ fn read_fields(matcher: Matcher, title: Title, answers: [Answer?]) -> List<Field
   }
 
   fields
-}
-
-proof fn is_read_if_found(
-  competition: Contest,
-  matcher: Matcher,
-  attribute: Int,
-  reading: Reading,
-) {
-  require 0 <= attribute < matcher.attributes.size and competition.has(attribute, reading)
-  require every it in competition.candidates { matcher.finds(it, competition.split) }
-  claim is_read(reading.value, reading.evidence, matcher.attributes[attribute], competition.split)
 }
 
 // `fields` has one for each attribute.

@@ -43,16 +43,11 @@ pub fn Phrasebook.matches_at<T: Copy>(
     invariant if at > start { key.bytes == spelled(title[start..at]) + " " } else { key == "" }
 
     key += title[at].text
-    prove key.bytes == spelled(title[start..at + 1])
     if @meanings.get(key) is some(meaning) {
       found.push(Match { meaning, end: at + 1, ending_size: 0 })
     }
 
     for ending in endings {
-      invariant every it in found {
-        start < it.end <= title.size and @says(title[start..it.end], endings, it.meaning)
-      }
-
       if key.strip_suffix(ending) is some(stem) and @meanings.get(stem) is some(meaning) {
         found.push(Match { meaning, end: at + 1, ending_size: ending.size })
       }

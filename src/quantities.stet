@@ -49,12 +49,8 @@ pub fn QuantityMatcher.matches_at(
 
   var found = List<Match<Value>>()
   for count in counts_at(title, start) {
-    invariant every it in found { @is_found(title, start, endings, it) }
-
     units = @after_number.matches_at(title, start + 1, endings)
     for unit in units {
-      invariant every it in found { @is_found(title, start, endings, it) }
-
       meaning = @value_of(count, unit.meaning) else continue
       found.push(Match { meaning, end: unit.end, ending_size: unit.ending_size })
     }
@@ -65,8 +61,6 @@ pub fn QuantityMatcher.matches_at(
   }
 
   for unit in @before_number.matches_at(title, start, []) {
-    invariant every it in found { @is_found(title, start, endings, it) }
-
     for count in counts_at(title, unit.end) {
       invariant every it in found { @is_found(title, start, endings, it) }
 

@@ -52,9 +52,6 @@ fn moves_for(bids: [Bid], rivals: [Size]) -> List<List<Move>> {
 
   var moves = List<List<Move>>()
   for at, bid in bids {
-    invariant are_bids(moves, bids, rivals) and has_bids(moves, bids, rivals, at)
-    invariant go_forward(moves, rivals.size)
-
     rival = rivals.find(bid.attribute) else continue
     moves.grow_to(bid.words.end, [])
     moves[bid.words.start].push(Move { bid: at, rival, end: bid.words.end, score: bid.score })
@@ -74,7 +71,6 @@ fn totals_for(moves: [List<Move>], rival_count: Size) -> List<Int> {
     invariant is_filled(totals, moves, subsets, word)
 
     for free in 0..subsets {
-      invariant is_filled(totals, moves, subsets, word + 1)
       invariant every it in 0..free { totals[word * subsets + it] == most(moves, word, it) }
 
       var total = totals[(word + 1) * subsets + free]
@@ -140,12 +136,6 @@ pub fn Search.needs(self, rival: Rival) -> Bool {
       set.share(@bids, @rivals, 0) <= most(@moves, 0, without(@all_free, rival))
     }
   } by {
-    prove every other in 0..@rivals.size {
-      other == rival or has(without(@all_free, rival), other)
-    } by {
-      bits_are_apart(@all_free, @rivals.size, rival, other)
-    }
-
     none_scores_more(self, set, 0, without(@all_free, rival))
   }
 
@@ -225,30 +215,13 @@ pub fn Search.bids_in_any_best_set(self, bid_count: Size) -> List<Bool> {
   var is_taken = List.filled(bid_count, false), is_reached = List.filled(@totals.size, false)
   is_reached[@place_of(@start())] = true
   for word in 0..@moves.size {
-    invariant is_taken.size == bid_count
-      and is_reached.size == @totals.size
-      and is_reached[@all_free]
-    invariant every at, is_in in is_taken {
-      if is_in { @rivals.has(@bids[at].attribute) }
-    }
-
     invariant @has_followed(is_reached, is_taken, word, 0)
 
     for free in 0..@all_free + 1 {
-      invariant is_taken.size == bid_count
-        and is_reached.size == @totals.size
-        and is_reached[@all_free]
-      invariant every at, is_in in is_taken {
-        if is_in { @rivals.has(@bids[at].attribute) }
-      }
-
       invariant @has_followed(is_reached, is_taken, word, free)
 
       point = Point { word, free }
-      spec was_reached = is_reached
-      spec was_taken = is_taken
       if is_reached[@place_of(point)] { @follow(point, edit is_reached, edit is_taken) }
-      proof one_more_is_followed(self, was_reached, was_taken, is_reached, is_taken, word, free)
     }
   }
 
@@ -259,10 +232,6 @@ pub fn Search.bids_in_any_best_set(self, bid_count: Size) -> List<Bool> {
       }
     }
   } by {
-    prove every rival in 0..@rivals.size { has(@all_free, rival) } by {
-      bits_are_apart(@all_free, @rivals.size, rival, rival)
-    }
-
     best_path_is_taken(self, set, is_reached, is_taken, 0, @all_free)
   }
 
@@ -281,7 +250,7 @@ fn Search.follow(self, point: Point, edit is_reached: List<Bool>, edit is_taken:
   }
 
   if @total(point.skipped()) == @total(point) { is_reached[@place_of(point.skipped())] = true }
-  for done, move in @moves[point.word] {
+  for move in @moves[point.word] {
     invariant only_gains(old is_reached, is_reached, (point.word + 1) * (@all_free + 1))
       and only_gains(old is_taken, is_taken, 0)
     invariant every at, is_in in is_taken {
@@ -292,12 +261,7 @@ fn Search.follow(self, point: Point, edit is_reached: List<Bool>, edit is_taken:
       @is_marked(is_reached, point.word + 1, point.free)
     }
 
-    invariant every i in 0..done {
-      @is_move_followed(is_reached, is_taken, point.word, point.free, @moves[point.word][i])
-    }
-
     if not @is_best(point, move) { continue }
-    proof bits_are_apart(point.free, @rivals.size, move.rival, move.rival)
     is_reached[@place_of(point.after(move))] = true
     is_taken[move.bid] = true
   }

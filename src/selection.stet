@@ -19,14 +19,12 @@ pub fn select(bids: [Bid]) -> Selection {
   var selection = Selection { places: List.filled(bids.size, Place.beaten), certain: Set() }
   groups = rival_groups(bids)
   for done, rivals in groups {
-    invariant selection.is_apart(bids)
     invariant every at, bid in bids {
       every later in done..groups.size {
         if groups[later].has(bid.attribute) { selection.places[at] is :beaten }
       }
     }
 
-    invariant selection.is_rightly_certain(bids)
     invariant every set: BidSet {
       if set.is_best(bids) {
         every earlier in 0..done { selection.keeps_open(bids, groups[earlier], set) }
@@ -87,18 +85,10 @@ fn Selection.settle(edit self, bids: [Bid], rivals: [Size]) {
 
   in_best = search.bids_in_any_best_set(bids.size)
   for at, is_in in in_best {
-    invariant every i in 0..at {
-      if in_best[i] { @places[i] is not :beaten }
-    }
-
     if is_in { @places[at] = :contender }
   }
 
   for at in chosen {
-    invariant every i, is_in in in_best {
-      if is_in { @places[i] is not :beaten }
-    }
-
     invariant every i, bid in bids {
       if rivals.has(bid.attribute) and @places[i] is :chosen { chosen.has(i) }
     }
@@ -232,16 +222,6 @@ fn Selection.is_disputed(self, bids: [Bid], wanted_by: Map<Int, Set<Size>>, at: 
     }
 
     if wanted_by[word].size > 1 { return true }
-    prove every i, other in bids {
-      if @places[i] is not :beaten and other.words.start <= word < other.words.end {
-        wanted_by[word].has(other.attribute)
-      }
-    }
-
-    prove wanted_by[word].has(attribute)
-    prove every other: Size {
-      if wanted_by[word].has(other) { other == attribute }
-    }
   }
 
   false

@@ -21,7 +21,6 @@ pub fn split(text: Str) -> List<Word> {
   var words = List<Word>(), start = 0
   while start < chars.size {
     invariant every word in words { word.is_written_in(chars) and word.chars.end <= start }
-    invariant are_in_order(words)
 
     kind = kind_of(chars[start]) else {
       start += 1

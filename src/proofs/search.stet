@@ -169,17 +169,11 @@ proof fn set_takes_a_step(search: Search, set: BidSet, word: Int, free: Int) {
   if search.move_of(set, word) is some(move) {
     prove every other in 0..rivals.size {
       other == move.rival or has(without(free, move.rival), other) == has(free, other)
-    } by {
-      bits_are_apart(free, rivals.size, move.rival, other)
     }
 
     bits_are_apart(free, rivals.size, move.rival, move.rival)
     shares_differ_by(set, move.end, set, word, bids, rivals, move.bid)
   } else {
-    prove every at, bid in bids {
-      if set.has(at) and rivals.has(bid.attribute) { bid.words.start != word }
-    }
-
     sum_same(
       range_list(0, bids.size),
       at => set.worth(bids, rivals, word, at),
@@ -200,13 +194,6 @@ proof fn none_scores_more(search: Search, set: BidSet, word: Int, free: Int) {
     } else {
       none_scores_more(search, set, word + 1, free)
     }
-  } else {
-    sum_bounds(
-      range_list(0, search.bids.size),
-      at => set.worth(search.bids, search.rivals, word, at),
-      0,
-      0,
-    )
   }
 }
 
@@ -266,39 +253,6 @@ spec fn only_gains(was: [Bool], now: [Bool], first: Int) -> Bool {
   }
 }
 
-proof fn one_more_is_followed(
-  search: Search,
-  was_reached: [Bool],
-  was_taken: [Bool],
-  is_reached: [Bool],
-  is_taken: [Bool],
-  word: Int,
-  free: Int,
-) {
-  require search.is_point(word, free) and search.has_followed(was_reached, was_taken, word, free)
-  require only_gains(was_reached, is_reached, (word + 1) * (search.all_free + 1))
-    and only_gains(was_taken, is_taken, 0)
-  require if search.is_marked(was_reached, word, free) {
-    search.is_followed(is_reached, is_taken, word, free)
-  }
-
-  claim search.has_followed(is_reached, is_taken, word, free + 1)
-
-  prove every w in 0..=word {
-    every f in 0..=search.all_free {
-      search.is_marked(is_reached, w, f) == search.is_marked(was_reached, w, f)
-    }
-  }
-
-  prove every w in 0..=word {
-    every f in 0..=search.all_free {
-      if search.is_followed(was_reached, was_taken, w, f) {
-        search.is_followed(is_reached, is_taken, w, f)
-      }
-    }
-  }
-}
-
 // A set that scores the most from a point that was reached has only bids that were taken.
 proof fn best_path_is_taken(
   search: Search,
@@ -322,7 +276,6 @@ proof fn best_path_is_taken(
     set_takes_a_step(search, set, word, free)
     prove search.is_followed(is_reached, is_taken, word, free)
     if search.move_of(set, word) is some(move) {
-      none_scores_more(search, set, move.end, without(free, move.rival))
       prove loses_nothing(search.moves, word, free, move)
       best_path_is_taken(search, set, is_reached, is_taken, move.end, without(free, move.rival))
     } else {
