@@ -83,23 +83,27 @@ An attribute has a `key`, and either `values` or a `quantity`.
 
 ## What's proved, and what's tested
 
-Proved, taking the server library's sign-in and store on trust:
+Proved of reading a title, for every title and definition:
 - No two filled or confirmed fields cite the same character, even where a value is written twice.
-- A citation's text is exactly the title's characters from its `start` to its `end`. They're whole
-  words, which spell one of the attribute's phrases for that value, or a number and a unit that come
-  to it, with any ending. That goes for a tie's options and a confirmed value's citation too.
-  Loading the phrases from a definition, and the arithmetic of amounts, are only tested.
+- A citation's text is exactly the title's characters from its `start` to its `end`. The words there,
+  and no others, spell one of the attribute's phrases for that value, or a number and a unit that
+  come to it, with any ending. That goes for a tie's options and a confirmed value's citation too.
+  Where words begin and end, loading a definition's phrases, and working out amounts are only tested.
+- Each word is compared as its own characters in lower case, without apostrophes. Two words are never
+  equal if one has a dotted I where the other has a dotless one. They always are if, with their
+  accents composed, they only differ in having I for ı, or İ for i.
+- A field is filled only if every best set of readings gives it that value. If any best set gives
+  an unconfirmed field a value, it's filled with that or offers it. Each phrase that was found
+  competes, unless it's canceled, ruled out by the seller's answer, inside a longer one, or on the
+  same words as one with a shorter ending. That every phrase is found, what each is worth, and that
+  no field is tied without need are only tested.
+
+Proved of the server, taking its library's sign-in and store on trust:
 - No route replaces a confirmed value with another. While its listing exists, only the route for
   withdrawing can drop one, and only the one that the request names.
-- A listing's reply has each of its confirmed values unchanged, whatever the title and the
-  definition are. Its other members are those of the fields that were read from its title.
-- A field is filled only if every best set of readings gives it that value. If any best set gives an
-  unconfirmed field a value, it's filled with it or offers it. That holds for any number of
-  attributes. Of the phrases that were found, one is only left out of the running if it's canceled,
-  inside a longer one, or ruled out by the seller's answer. That every phrase is found, and that a
-  field isn't tied without need, are only tested.
-- Two words never fold to the same form if one has a dotted I where the other has a dotless one.
-  They always do if, with their accents composed, they only differ in having I for ı or İ for i.
+- The reply that's made for a listing has each of its confirmed values unchanged, whatever the title
+  and the definition are. Its fields have just the values and citations that were read. That each
+  route makes it from the listing as it's saved is only tested.
 - Only its seller changes a listing, and only a manager or an admin changes a category.
 - No route removes a category or moves a listing to another, and each change to a category raises
   its version by one.
@@ -107,8 +111,11 @@ Proved, taking the server library's sign-in and store on trust:
 - What a seller gets for `GET /listings/:id`, even a refusal, doesn't depend on anyone else's
   listings. For the other routes, that's only tested.
 
-The compiler checks that a trial saves nothing.
+The compiler checks that a trial saves nothing. A seller's limit of 10,000 listings is checked on
+every change. The proofs are about calls that return, so it's only tested that reading a title never
+panics.
 
-Only tested: finding phrases, endings, amounts and nearby words; a trial's counts; turning fields
-into JSON; appointing managers; requests that race; and surviving crashes and a failing disk.
+Also only tested: nearby words; a trial's counts; appointing managers; requests that race; and
+surviving crashes and a failing disk. The generated access test can't make up a valid definition, so
+it notes that it didn't try a trial's `from` and `limit`, and a scene in src/main.tests tries those.
 test/run.stet runs the largest inputs through the built server.
