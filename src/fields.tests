@@ -73,6 +73,27 @@ test "a longer phrase beats those inside it, unless it's canceled" {
   expect read("42 L beden") == "size=L"
 }
 
+test "a canceled phrase doesn't come back as a shorter one of the same attribute" {
+  expect read("Siyah Mavi Jeans ile uyumlu") == "color=Siyah"
+
+  phones = matcher_of("""
+    \{"name": "x", "attributes": [\{"key": "model",
+      "values": [\{"name": "iPhone 13"}, \{"name": "iPhone 13 Pro"}],
+      "nearby": [\{"effect": "cancel", "words": ["uyumlu"], "side": "after"}]}]}
+    """)
+  expect shown(extract(phones, "iPhone 13 Pro uyumlu kılıf")) == ""
+  expect shown(extract(phones, "iPhone 13 Pro uyumlu kılıflı iPhone 13")) == "model=iPhone 13"
+}
+
+test "a phrase that only lacks a confirming word doesn't cancel those inside it" {
+  sizes = matcher_of("""
+    \{"name": "x", "attributes": [\{"key": "size", "only_if_confirmed": true,
+      "values": [\{"name": "Büyük"}, \{"name": "Büyük Beden"}],
+      "nearby": [\{"effect": "confirm", "words": ["beden"]}]}]}
+    """)
+  expect shown(extract(sizes, "büyük beden")) == "size=Büyük"
+}
+
 test "a whole word beats a shorter one with an ending" {
   fabrics = matcher_of("""
     \{"name": "x", "attributes": [\{"key": "fabric", "endings": ["lu", "tan"],
