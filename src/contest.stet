@@ -32,9 +32,14 @@ pub fn Contest.new(matcher: Matcher, title: Str, answers: [Answer?]) -> Contest 
     if answers[it.attribute] is some(answer) { answer.agrees_with(it.value) }
   }
 
+  // Where a nearby word cancels a phrase, its attribute reads nothing from within those words.
+  spec found = matcher.candidates(words.split(title))
+  claim every it in result.candidates { found.has(it) and stands(it, found) }
+
   // A candidate is only left out if it's canceled, hidden by a longer one, or ruled out by the
   // seller.
-  spec standing = matcher.candidates(words.split(title)).filter(it => it.standing is not :canceled)
+  spec standing =
+    matcher.candidates(words.split(title)).filter(it => it.standing is :plain | :favored)
   claim every it in standing {
     result.candidates.has(it)
       or (any other in standing { hides(other, it) })
@@ -50,7 +55,7 @@ pub fn Contest.new(matcher: Matcher, title: Str, answers: [Answer?]) -> Contest 
 
   // A phrase that the seller has ruled out still hides those inside it. Otherwise, correcting the
   // brand of "H&M" would fill in the size M.
-  candidates = longest(matcher.candidates(split).filter(it => it.standing is not :canceled))
+  candidates = longest(matcher.candidates(split).filter(it => it.standing is :plain | :favored))
     .filter(it => answers[it.attribute]?.agrees_with(it.value) else true)
   bids = candidates.map(it => {
     is_confirmed = answers[it.attribute] is not none
@@ -223,6 +228,15 @@ fn longest(candidates: [Candidate]) -> List<Candidate> {
       and (start == 0 or furthest[start - 1] < end)
       and it.ending_size == least_ending[it.words]
   })
+}
+
+// It isn't ignored or canceled, and nor is it part of a canceled phrase of the same attribute.
+pub spec fn stands(candidate: Candidate, found: [Candidate]) -> Bool {
+  candidate.standing is :plain | :favored and every other in found {
+    if other.standing is :canceled and other.attribute == candidate.attribute {
+      candidate.words.start < other.words.start or other.words.end < candidate.words.end
+    }
+  }
 }
 
 // The one has all of the other's words, and either more words or a shorter ending.

@@ -69,8 +69,8 @@ test "an attribute can need a confirming word, which can't be part of the phrase
       "nearby": [\{"effect": "confirm", "words": ["beden"]}]}]}
     """
   expect found(sizes, "L beden") == ["size=L <L> favored"]
-  expect found(sizes, "L koltuk") == ["size=L <L> canceled"]
-  expect found(sizes, "tek beden") == ["size=Tek Beden <tek beden> canceled"]
+  expect found(sizes, "L koltuk") == ["size=L <L> ignored"]
+  expect found(sizes, "tek beden") == ["size=Tek Beden <tek beden> ignored"]
 }
 
 test "an amount is converted to the first unit" {

@@ -4,8 +4,9 @@ import ./phrasebook { Phrasebook }
 import ./words { Span, Word }
 
 // What the nearby words make of a reading. One that they confirm is called favored, since a
-// confirmed value is one that the seller has confirmed.
-pub type Standing = plain | favored | canceled
+// confirmed value is one that the seller has confirmed. An ignored one needed a confirming word,
+// and has none.
+pub type Standing = plain | favored | ignored | canceled
 
 pub data CueMatcher { effect: Effect, side: Side, within: Reach, phrases: Phrasebook<()> }
 
@@ -29,7 +30,7 @@ pub fn sightings(cues: [CueMatcher], title: [Word]) -> List<Sighting> {
 pub fn standing(reading: Span, seen: [Sighting], only_if_confirmed: Bool) -> Standing {
   if seen.any(it => it.effect is :cancel and it.reaches(reading)) { return :canceled }
   if seen.any(it => it.effect is :confirm and it.reaches(reading)) { return :favored }
-  if only_if_confirmed { :canceled } else { :plain }
+  if only_if_confirmed { :ignored } else { :plain }
 }
 
 fn Sighting.reaches(self, reading: Span) -> Bool {
