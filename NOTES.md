@@ -43,6 +43,7 @@ Amounts
 
 Choosing readings
 - A nearby word that cancels beats one that confirms.
+- Canceling a phrase also cancels the same attribute's phrases inside it.
 - A phrase inside a longer one that isn't canceled is ignored, whichever attributes they're for.
 - The best set gives each attribute at most one reading, and has the most points. A reading is
   worth 1, or 3 if a nearby word confirms it. A seller's confirmed value gets its words first.

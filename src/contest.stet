@@ -36,14 +36,13 @@ pub fn Contest.new(matcher: Matcher, title: Str, answers: [Answer?]) -> Contest 
   spec found = matcher.candidates(words.split(title))
   claim every it in result.candidates { found.has(it) and stands(it, found) }
 
-  // A candidate is only left out if it's canceled, hidden by a longer one, or ruled out by the
-  // seller.
-  spec standing =
-    matcher.candidates(words.split(title)).filter(it => it.standing is :plain | :favored)
-  claim every it in standing {
-    result.candidates.has(it)
-      or (any other in standing { hides(other, it) })
-      or (answers.get(it.attribute) is some(some(answer)) and not answer.agrees_with(it.value))
+  // One that stands is only left out if it's hidden by a longer one, or ruled out by the seller.
+  claim every it in found {
+    if stands(it, found) {
+      result.candidates.has(it)
+        or (any other in found { stands(other, found) and hides(other, it) })
+        or (answers.get(it.attribute) is some(some(answer)) and not answer.agrees_with(it.value))
+    }
   }
 
   // Only the nearby words and the seller's answers make one count for more than another.
@@ -55,7 +54,7 @@ pub fn Contest.new(matcher: Matcher, title: Str, answers: [Answer?]) -> Contest 
 
   // A phrase that the seller has ruled out still hides those inside it. Otherwise, correcting the
   // brand of "H&M" would fill in the size M.
-  candidates = longest(matcher.candidates(split).filter(it => it.standing is :plain | :favored))
+  candidates = longest(left_standing(matcher.candidates(split)))
     .filter(it => answers[it.attribute]?.agrees_with(it.value) else true)
   bids = candidates.map(it => {
     is_confirmed = answers[it.attribute] is not none
@@ -180,6 +179,24 @@ pub spec fn Contest.is_reading(self, at: Int, attribute: Int, reading: Reading) 
 // for more than two others, and one that the seller has confirmed for more than all of the rest.
 fn score(standing: Standing, is_confirmed: Bool) -> Score {
   (if standing is :favored { 3 } else { 1 }) + (if is_confirmed { 3 * max_attributes } else { 0 })
+}
+
+// Leaves out what the nearby words rule out. In "iPhone 13 Pro uyumlu", the word that cancels the
+// whole phrase may not reach "iPhone 13", which has to go too. Another attribute may still use
+// those words, as the size does in "42 L beden".
+fn left_standing(found: [Candidate]) -> List<Candidate> {
+  claim every it in result { found.has(it) and stands(it, found) }
+  claim every it in found { if stands(it, found) { result.has(it) } }
+
+  var canceled = Map<Size, List<Span>>()
+  for it in found {
+    if it.standing is :canceled { canceled.get_or_insert(it.attribute, []).push(it.words) }
+  }
+
+  found.filter(it => {
+    it.standing is :plain | :favored
+      and not (canceled.get(it.attribute) is some(spans) and spans.any(span => span.contains(it.words)))
+  })
 }
 
 // Leaves out each phrase that's inside a longer one, as "Mavi" is in "Açık Mavi", and "Pamuk" with

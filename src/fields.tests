@@ -74,7 +74,7 @@ test "a longer phrase beats those inside it, unless it's canceled" {
 }
 
 test "a canceled phrase doesn't come back as a shorter one of the same attribute" {
-  expect read("Siyah Mavi Jeans ile uyumlu") == "color=Siyah"
+  expect read("Siyah Mavi Jeans ile uyumlu") == "color?Mavi|Siyah"
 
   phones = matcher_of("""
     \{"name": "x", "attributes": [\{"key": "model",

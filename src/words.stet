@@ -7,6 +7,8 @@ pub data Span { start: Size, end: Size } where start < end
 
 pub fn Span.overlaps(self, other: Span) -> Bool { @start < other.end and other.start < @end }
 
+pub fn Span.contains(self, other: Span) -> Bool { @start <= other.start and other.end <= @end }
+
 pub type Kind = letters | number | symbol
 
 // `text` is folded, and `chars` counts the code points of the text that was split. A word is glued
