@@ -93,6 +93,21 @@ test "part of a code, a fraction or a range isn't an amount" {
   expect found(clothes, "A52 ml 1/2 lt 3-4 adet 500ml2 500, ml 42").is_empty()
 }
 
+test "nor is part of a range or a fraction that's written with another mark" {
+  expect found(clothes, each("3–4 adet", "3~4 adet", "1\u{2044}2 lt", "1\\2 lt")).is_empty()
+}
+
+// Any number is an amount here, and so is half a liter.
+const volumes = """
+  \{"name": "x", "attributes": [\{"key": "volume", "quantity": \{"bare": true,
+    "units": [\{"name": "lt"}], "named": [\{"amount": 0.5, "phrases": ["½ lt"]}]}}]}
+  """
+
+test "a fraction's sign is part of the number that it touches" {
+  expect found(volumes, "1½ lt").is_empty()
+  expect found(volumes, "Süt ½ lt") == ["volume=0.5 <½ lt>"]
+}
+
 test "a bare number is read only if it has no unit of the attribute's after it" {
   screens = """
     \{"name": "x", "attributes": [\{"key": "screen", "endings": ["lik"], "quantity":
