@@ -1,4 +1,5 @@
 import json
+import unicode
 import ./samples { clothes }
 
 // Shows each candidate, with the characters that it covers.
@@ -106,6 +107,27 @@ const volumes = """
 test "a fraction's sign is part of the number that it touches" {
   expect found(volumes, "1½ lt").is_empty()
   expect found(volumes, "Süt ½ lt") == ["volume=0.5 <½ lt>"]
+}
+
+fn chars_with(property: Str) -> List<Char> {
+  ranges = unicode.property_ranges(property) else panic("no such property")
+  var chars = List<Char>()
+  for range in ranges.chunks(2) {
+    for code in range[0]..=range[1] { chars.push(Char.of(u32(code)) else panic("not a character")) }
+  }
+
+  chars
+}
+
+test "no dash or fraction in Unicode leaves a piece of a number to be read" {
+  var numbers = chars_with("Dash").map(dash => "3{dash}4")
+  for sign in chars_with("Other_Number") {
+    spelled_out = unicode.nfkc("{sign}")
+    if spelled_out.contains("\u{2044}") { numbers += ["1{sign}", "{spelled_out}0"] }
+  }
+
+  expect numbers.has("3−4") and numbers.has("1¾")
+  for number in numbers { expect found(volumes, "{number} lt") == [] }
 }
 
 test "a bare number is read only if it has no unit of the attribute's after it" {
