@@ -38,7 +38,8 @@ Words
 Amounts
 - A comma or a dot may be the decimal point. "1.500" is a tie between 1500 and 1.5, unless the
   attribute allows only one of them. "10.000" is always ten thousand.
-- "1/2", "3-4", "38,39,40" and "007" aren't amounts, and a minus sign isn't read.
+- No amount is read from "1/2", "1½", "3-4", "38,39,40" or "007", with any kind of dash or slash.
+  A minus sign isn't read.
 - An amount is at most a billion, and is rounded to six places when it's converted.
 
 Choosing readings

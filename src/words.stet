@@ -34,7 +34,7 @@ pub fn split(text: Str) -> List<Word> {
       text: turkish.fold(Text.from_chars(chars[start..end].filter(c => not is_apostrophe(c)))),
       kind,
       chars: Span { start, end },
-      is_glued: words.last() is some(last) and continues(last, chars[last.chars.end..start], kind),
+      is_glued: words.last() is some(last) and continues(last, chars[last.chars.end..start], chars[start]),
     })
 
     start = end
@@ -68,10 +68,20 @@ fn kind_of(c: Char) -> Kind? {
   if c.is_digit() { return :number }
   if unicode.is_letter(c) { return :letters }
   if c is '%' | '+' | '"' | '”' | '\u{2033}' | '°' | '*' | '×' | ',' | ';' | '|' { return :symbol }
-  if unicode.category(c) is :other_number { :symbol } else { none }  // such as ½
+  if is_number_sign(c) { :symbol } else { none }
 }
 
 fn is_apostrophe(c: Char) -> Bool { c is '\'' | '’' | '‘' | 'ʼ' | '`' | '´' }
+
+fn is_slash(c: Char) -> Bool { c is '/' | '\\' | '\u{2044}' | '\u{2215}' | '\u{ff0f}' }
+
+// Tildes and minus signs count too, since they're typed in place of one.
+fn is_dash(c: Char) -> Bool {
+  unicode.category(c) is :dash_punctuation or c is '~' | '\u{2053}' | '\u{207b}' | '\u{208b}' | '\u{2212}'
+}
+
+// Such as ½ or ².
+fn is_number_sign(c: Char) -> Bool { unicode.category(c) is :other_number }
 
 fn end_of_word(chars: [Char], start: Size, kind: Kind) -> Size {
   var end = start + 1
@@ -105,13 +115,14 @@ fn is_part_of(kind: Kind, c: Char) -> Bool {
 fn joins(kind: Kind, c: Char) -> Bool {
   match kind {
     :letters => is_apostrophe(c)
-    :number => c is '.' | ',' | '/' | '-'
+    :number => c is '.' | ',' or is_slash(c) or is_dash(c)
     :symbol => false
   }
 }
 
-fn continues(last: Word, gap: [Char], kind: Kind) -> Bool {
-  last.kind != :symbol and kind != :symbol and gap.all(is_apostrophe)
+fn continues(last: Word, gap: [Char], next: Char) -> Bool {
+  if is_number_sign(next) { return last.kind == :number and gap.is_empty() }
+  last.kind != :symbol and kind_of(next) != :symbol and gap.all(is_apostrophe)
 }
 
 // "6x200ml" is read as "6 x 200ml", and not as one code such as "M31".

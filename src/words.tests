@@ -24,7 +24,7 @@ test "a number keeps what's between its digits" {
 
 test "a symbol is a word of its own" { expect shown(`A++ %100 55"`) == `a + + % 100 55 "` }
 
-test "a power or a fraction isn't dropped" { expect shown("5 M² 1½ lt") == "5 m² 1 ½ lt" }
+test "a power or a fraction isn't dropped" { expect shown("5 M² 1½ lt") == "5 m² 1 ~½ lt" }
 
 test "positions count the code points that were typed" {
   spans = split("🔥İ I\u{307}z ş").map(word => (word.chars.start, word.chars.end))
