@@ -139,6 +139,17 @@ test "a bare number is read only if it has no unit of the attribute's after it" 
     == ["screen=42 <42>", "screen=55 <55'lik>", "screen=25.4 <10 inç>"]
 }
 
+// A liter may be named on either side of its number.
+const bottles = """
+  \{"name": "x", "attributes": [\{"key": "volume", "quantity":
+    \{"bare": true, "min": 2, "max": 3000, "units": [\{"name": "ml"}, \{"name": "litre", "factor": 1000},
+      \{"name": "litre", "synonyms": ["litre olarak hacmi"], "factor": 1000, "before_number": true}]}}]}
+  """
+
+test "nor is a number bare if its unit comes before it" {
+  expect found(bottles, "Litre: 5").is_empty()
+}
+
 test "a flawed quantity is refused" {
   (quantity, place) = each(
     (`"units": []`, "units"),
