@@ -150,6 +150,24 @@ test "nor is a number bare if its unit comes before it" {
   expect found(bottles, "Litre: 5").is_empty()
 }
 
+test "a number with a unit is read in that unit or not at all" {
+  (liters, lead) = (each(0..7), each("", "Süt ", "A1 "))
+  amount = each(
+    "{liters} litre",
+    "{liters}litre",
+    "litre {liters}",
+    "litre{liters}",
+    "litre olarak hacmi: {liters}",
+  )
+  expected: List<Text> = if 1 <= liters <= 3 { ["volume={liters * 1000} <{amount}>"] } else { [] }
+  expect found(bottles, "{lead}{amount}") == expected
+}
+
+test "a number is bare unless a whole unit is right next to it" {
+  lead = each("", "litre, ", "litre olarak ", "olarak hacmi ", "litre şişe ", "A1litre ")
+  expect found(bottles, "{lead}5") == ["volume=5 <5>"]
+}
+
 test "a flawed quantity is refused" {
   (quantity, place) = each(
     (`"units": []`, "units"),
