@@ -2,7 +2,7 @@
 import ./words { Word }
 
 // `openings` has the first words of each longer phrase, so that a search knows when to stop.
-pub type Phrasebook<T> { meanings: Map<Text, T> = Map(), openings: Set<Text> = Set() }
+pub type Phrasebook<T> { meanings: Map<Text, T> = Map(), openings: Set<Text> = Set(), most_words: Size = 0 }
 
 pub type Refusal = no_word | other_meaning
 
@@ -17,6 +17,7 @@ pub fn Phrasebook.add<T: Equal + Copy + Owned>(edit self, phrase: Str, meaning: 
   if parts.is_empty() { fail Refusal.no_word }
   if @meanings.get_or_insert(parts.join(" "), meaning) != meaning { fail Refusal.other_meaning }
   for size in 1..parts.size { @openings.add(parts[..size].join(" ")) }
+  @most_words = max(@most_words, parts.size)
 }
 
 pub fn Phrasebook.meaning_of<T: Copy>(self, phrase: Str) -> T? {
@@ -58,6 +59,16 @@ pub fn Phrasebook.matches_at<T: Copy>(
   }
 
   found
+}
+
+// Returns whether a phrase comes right before the word at `at`, and doesn't begin inside a code.
+pub fn Phrasebook.has_phrase_before<T: Copy>(self, title: [Word], at: Size) -> Bool {
+  for start in max(at - @most_words, 0)..at {
+    if title[start].is_glued { continue }
+    if @matches_at(title, start, []).any(it => it.end == at) { return true }
+  }
+
+  false
 }
 
 // These words, and no more or fewer, are a phrase with this meaning. It may have an ending.

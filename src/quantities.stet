@@ -55,7 +55,8 @@ pub fn QuantityMatcher.matches_at(
       found.push(Match { meaning, end: unit.end, ending_size: unit.ending_size })
     }
 
-    if @bare and units.is_empty() and @value_of(count, 1) is some(meaning) {
+    is_bare = @bare and units.is_empty() and not @before_number.has_phrase_before(title, start)
+    if is_bare and @value_of(count, 1) is some(meaning) {
       found.push(Match { meaning, end: start + 1, ending_size: 0 })
     }
   }
