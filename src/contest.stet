@@ -186,7 +186,9 @@ fn score(standing: Standing, is_confirmed: Bool) -> Score {
 // those words, as the size does in "42 L beden".
 fn left_standing(found: [Candidate]) -> List<Candidate> {
   claim every it in result { found.has(it) and stands(it, found) }
-  claim every it in found { if stands(it, found) { result.has(it) } }
+  claim every it in found {
+    if stands(it, found) { result.has(it) }
+  }
 
   var canceled = Map<Size, List<Span>>()
   for it in found {
@@ -195,7 +197,8 @@ fn left_standing(found: [Candidate]) -> List<Candidate> {
 
   found.filter(it => {
     it.standing is :plain | :favored
-      and not (canceled.get(it.attribute) is some(spans) and spans.any(span => span.contains(it.words)))
+      and not (canceled.get(it.attribute) is some(spans)
+        and spans.any(span => span.contains(it.words)))
   })
 }
 

@@ -221,6 +221,19 @@ test "a seller has to withdraw a confirmed value before giving another" with sce
   })
 }
 
+test "a correction that only adds a sign is saved as the seller wrote it" with scenarios {
+  with_clothes(() => {
+    ann = sign_up("ann")
+    expect log_in("boss")
+        .put("/categories/giyim?replaces=1", clothes.replace("2XL", "1.50"))
+        .status()
+      == 200
+    path = listed(ann, "Gözlük -1.50")
+    expect confirm(ann, path, `"size": {"value": "-1.50"}`).text_at("fields.size.value") == "-1.50"
+    expect confirm(ann, path, `"size": {"value": "1.50"}`).status() == 409
+  })
+}
+
 test "a value can be withdrawn again and again, also after a failed try or a crash" with scenarios {
   with_clothes(() => {
     ann = sign_up("ann")

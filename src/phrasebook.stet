@@ -2,7 +2,11 @@
 import ./words { Word }
 
 // `openings` has the first words of each longer phrase, so that a search knows when to stop.
-pub type Phrasebook<T> { meanings: Map<Text, T> = Map(), openings: Set<Text> = Set(), most_words: Size = 0 }
+pub type Phrasebook<T> {
+  meanings: Map<Text, T> = Map(),
+  openings: Set<Text> = Set(),
+  most_words: Size = 0,
+}
 
 pub type Refusal = no_word | other_meaning
 

@@ -34,7 +34,8 @@ pub fn split(text: Str) -> List<Word> {
       text: turkish.fold(Text.from_chars(chars[start..end].filter(c => not is_apostrophe(c)))),
       kind,
       chars: Span { start, end },
-      is_glued: words.last() is some(last) and continues(last, chars[last.chars.end..start], chars[start]),
+      is_glued: words.last() is some(last)
+        and continues(last, chars[last.chars.end..start], chars[start]),
     })
 
     start = end
@@ -77,7 +78,8 @@ fn is_slash(c: Char) -> Bool { c is '/' | '\\' | '\u{2044}' | '\u{2215}' | '\u{f
 
 // Tildes and minus signs count too, since they're typed in place of one.
 fn is_dash(c: Char) -> Bool {
-  unicode.category(c) is :dash_punctuation or c is '~' | '\u{2053}' | '\u{207b}' | '\u{208b}' | '\u{2212}'
+  unicode.category(c) is :dash_punctuation
+    or c is '~' | '\u{2053}' | '\u{207b}' | '\u{208b}' | '\u{2212}'
 }
 
 // Such as ½ or ².
