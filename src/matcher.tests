@@ -1,5 +1,6 @@
 import json
 import unicode
+import ./definition { Term }
 import ./samples { clothes }
 
 // Shows each candidate, with the characters that it covers.
@@ -166,6 +167,37 @@ test "a number with a unit is read in that unit or not at all" {
 test "a number is bare unless a whole unit is right next to it" {
   lead = each("", "litre, ", "litre olarak ", "olarak hacmi ", "litre şişe ", "A1litre ")
   expect found(bottles, "{lead}5") == ["volume=5 <5>"]
+}
+
+// What's saved when a seller types this, and the definition has that name.
+fn saved_as(typed: Str, name: Phrase) -> Text {
+  attribute = Attribute { key: "a", values: [Term { name }] }
+  AttributeMatcher.new(attribute, "a").value_from_seller(typed, none).text
+}
+
+test "no mark that a seller adds to a name or leaves off it is undone" {
+  marks = chars_with("Punctuation") + chars_with("Math_Symbol") + chars_with("Currency_Symbol")
+  (opening, closing) = each(("", "5 kg"), ("B", ""), ("Lens ", "1.50"), ("B", " Sınıfı"))
+  plain = opening + closing
+  for mark in marks {
+    // Apostrophes don't count, and nor does an abbreviation's dot.
+    if "'’‘".contains("{mark}") or (mark == '.' and opening == "B") { continue }
+    marked = "{opening}{mark}{closing}"
+    expect saved_as(marked, plain) == marked and saved_as(plain, marked) == plain
+  }
+}
+
+test "a name that's only cased or spaced in another way gets the definition's spelling" {
+  (typed, name) = each(
+    (" AÇIK  MAVİ ", "Açık Mavi"),
+    ("açık-mavi", "Açık Mavi"),
+    ("açık – mavi", "Açık Mavi"),
+    ("h & m", "H&M"),
+    ("levis", "Levi’s"),
+    ("3lü", "3'lü"),
+    ("dr oetker", "Dr. Oetker"),
+  )
+  expect saved_as(typed, name) == name
 }
 
 test "a flawed quantity is refused" {
