@@ -59,6 +59,8 @@ Listings
 - A confirmed value keeps its unit, and stays even if its attribute is removed. It cites the title
   only while it can be read from there.
 - A seller may confirm a name that the definition doesn't have. A synonym is kept as it was typed.
+- An answer is the same as a name, and takes its spelling, if they only differ in case, spaces,
+  apostrophes, a dot after a word or a dash that joins two. So "B-" isn't "B".
 - A seller's amount has to be allowed, in the first unit, and written as fields show it ("1.5").
 - If one answer in a request is refused, none is saved.
 

@@ -7,6 +7,7 @@ pub data Value { text: Text, unit: Text? = none }
 pub fn Value.is_same(self, other: Value) -> Bool {
   self == other
     or (words.key_of(@text) == words.key_of(other.text)
+      and words.marks_of(@text) == words.marks_of(other.text)
       and @unit.map(words.key_of) == other.unit.map(words.key_of))
 }
 
