@@ -205,6 +205,25 @@ test "a confirmed value outlasts a new title, a new definition and a power loss"
   })
 }
 
+test "a confirmed amount is still the same amount when the first unit changes" with scenarios {
+  with_clothes(() => {
+    (ann, boss) = (sign_up("ann"), log_in("boss"))
+    path = listed(ann, "Süt 1,5 lt")
+    _ = confirm(ann, path, `"volume": {"value": "1500", "unit": "ml"}`)
+    in_liters = clothes
+      .replace(`"min": 5`, `"min": 0`)
+      .replace(`{"name": "ml"}, `, "")
+      .replace(`, "factor": 1000}`, `}, {"name": "ml", "factor": 0.001}`)
+
+    trial = boss.post("/categories/giyim/trials", in_liters)
+    expect trial.json_at("report.attributes.volume.proposed")
+      == `{"right":1,"tied":0,"missed":0,"wrong":0}`
+    expect boss.put("/categories/giyim?replaces=1", in_liters).status() == 200
+    expect ann.get(path).json_at("fields.volume")
+      == `{"status":"confirmed","value":"1500","unit":"ml","evidence":{"start":4,"end":10,"text":"1,5 lt"}}`
+  })
+}
+
 test "a seller has to withdraw a confirmed value before giving another" with scenarios {
   with_clothes(() => {
     ann = sign_up("ann")

@@ -68,7 +68,9 @@ pub fn marks_of(phrase: Str) -> List<Text> {
   chars = phrase.char_list()
   var marks = List<Text>(), start = 0
   for word in split(phrase) {
-    marks.push(marks_in(chars[start..word.chars.start], follows_word: start > 0, precedes_word: true))
+    marks.push(
+      marks_in(chars[start..word.chars.start], follows_word: start > 0, precedes_word: true)
+    )
     start = word.chars.end
   }
 
