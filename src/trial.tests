@@ -1,4 +1,5 @@
-import ./definition { Definition }
+import ./amounts { Number }
+import ./definition { Attribute, Definition, Quantity, Unit }
 import ./fields { Title }
 import ./samples { clothes }
 import ./values { Value }
@@ -49,4 +50,44 @@ test "removing an attribute misses every value, and all are counted though not a
   report =
     try_out(`{"name": "x", "attributes": []}`, List.filled(101, with_color("Siyah", "Siyah")))
   expect report.worse.count == 101 and report.worse.examples.size == 100
+}
+
+table Length | millimeters: Int {
+  mm         | 1
+  cm         | 10
+  m          | 1000
+}
+
+// A width and a height, which are given in the `first` unit and know the others.
+fn shelves(first: Length) -> Matcher {
+  units = Length.all.sorted_by(it => it != first).map(it => {
+    Unit { name: it.name, factor: in_units(it.millimeters, first) }
+  })
+
+  attributes = ["width", "height"].map(key => Attribute { key, quantity: Quantity { units } })
+  Matcher.new(Definition { name: "Raf", attributes })
+}
+
+fn in_units(millimeters: Int, unit: Length) -> Number {
+  thousandths = millimeters * 1000 / unit.millimeters
+  Number.read("{thousandths / 1000}.{(thousandths % 1000).zero_pad(3)}") else panic("not a number")
+}
+
+type Millimeters = Int where 0 <= it <= 1_000_000
+
+test "in any units, a confirmed length agrees with a title just if they're equally long" (
+  width: Millimeters,
+) {
+  (confirmed_in, matcher, excess) = (each(Length.all), shelves(each(Length.all)), each(0, 1))
+  var listing = Listing("raf", "Raf {width + excess} mm")
+  answer = Value { text: amounts.text(in_units(width, confirmed_in)), unit: confirmed_in.name }
+  _ = listing.confirm("width", :value(answer))
+
+  // The title alone could be either length, so at best the answer is one of a tie's choices.
+  tally = compare(matcher, matcher, [("id", listing)]).attributes["width"].proposed
+  expect tally == if excess == 0 { Tally { tied: 1 } } else { Tally { missed: 1 } }
+
+  read = fields.extract(matcher, listing.title, listing.confirmed)
+  expect (read["width"] is :confirmed(_, some(_))) == (excess == 0)
+  expect (read["height"] is :empty) == (excess == 0)
 }
