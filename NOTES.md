@@ -58,6 +58,8 @@ Listings
   can't be changed, and a category can't be deleted.
 - A confirmed value keeps its unit, and stays even if its attribute is removed. It cites the title
   only while it can be read from there.
+- If the first unit changes, a confirmed amount is compared by its old unit's `factor`, in listings
+  and in trials. So that unit has to stay in the definition, and 1500 ml is then 1.5 lt.
 - A seller may confirm a name that the definition doesn't have. A synonym is kept as it was typed.
 - An answer is the same as a name, and takes its spelling, if they only differ in case, spaces,
   apostrophes, a dot after a word or a dash that joins two. So "B-" isn't "B".

@@ -29,7 +29,9 @@ pub fn Contest.new(matcher: Matcher, title: Str, answers: [Answer?]) -> Contest 
   claim result.chars == title.char_list() and result.split == words.split(title)
   claim every it in result.candidates { matcher.finds(it, result.split) }
   claim every it in result.candidates {
-    if answers[it.attribute] is some(answer) { answer.agrees_with(it.value) }
+    if answers[it.attribute] is some(answer) {
+      matcher.attributes[it.attribute].agrees(answer, it.value)
+    }
   }
 
   // Where a nearby word cancels a phrase, its attribute reads nothing from within those words.
@@ -41,7 +43,8 @@ pub fn Contest.new(matcher: Matcher, title: Str, answers: [Answer?]) -> Contest 
     if stands(it, found) {
       result.candidates.has(it)
         or (any other in found { stands(other, found) and hides(other, it) })
-        or (answers.get(it.attribute) is some(some(answer)) and not answer.agrees_with(it.value))
+        or (answers.get(it.attribute) is some(some(answer))
+          and not matcher.attributes[it.attribute].agrees(answer, it.value))
     }
   }
 
@@ -54,8 +57,11 @@ pub fn Contest.new(matcher: Matcher, title: Str, answers: [Answer?]) -> Contest 
 
   // A phrase that the seller has ruled out still hides those inside it. Otherwise, correcting the
   // brand of "H&M" would fill in the size M.
-  candidates = longest(left_standing(matcher.candidates(split)))
-    .filter(it => answers[it.attribute]?.agrees_with(it.value) else true)
+  candidates = longest(left_standing(matcher.candidates(split))).filter(it => {
+    answer = answers[it.attribute] else return true
+    matcher.attributes[it.attribute].agrees(answer, it.value)
+  })
+
   bids = candidates.map(it => {
     is_confirmed = answers[it.attribute] is not none
     Bid { attribute: it.attribute, words: it.words, score: score(it.standing, is_confirmed) }

@@ -203,14 +203,14 @@ spec fn Field.is_open_to(self, set: BidSet, competition: Contest, attribute: Int
     }
 }
 
-// A confirmed value may be spelled in another way than the one that was read.
+// A confirmed value may have another spelling or unit than the one that was read.
 spec fn Field.is_read_by(self, attribute: AttributeMatcher, split: [Word]) -> Bool {
   match self {
     :empty | :confirmed(_, none) => true
     :filled(it) => is_read(it.value, it.evidence, attribute, split)
     :tied(options) => every it in options { is_read(it.value, it.evidence, attribute, split) }
     :confirmed(answer, some(cited)) => any value: Value {
-      answer.agrees_with(value) and is_read(value, cited, attribute, split)
+      attribute.agrees(answer, value) and is_read(value, cited, attribute, split)
     }
   }
 }

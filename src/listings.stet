@@ -135,7 +135,7 @@ fn confirm(caller: SignedIn<Text>, request: Request, id: Str, given: Confirmatio
 }
 
 fn answer_to(matcher: Matcher, key: Str, given: GivenAnswer) -> Answer {
-  attribute = matcher.attributes.first_where(it => it.key == key)
+  attribute = matcher.attribute(key)
     else fail error.bad_request("isn't an attribute of this category", code: "no_attribute")
   value = given.value else fail error.bad_request("needs a value, or null", code: "bad_value")
   text = value else return :no_value

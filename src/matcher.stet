@@ -5,7 +5,7 @@ import ./definition { Attribute, Definition, Factor, Phrase, Quantity }
 import ./nearby { CueMatcher, Standing }
 import ./phrasebook { Match, Phrasebook }
 import ./quantities { QuantityMatcher }
-import ./values { Value }
+import ./values { Answer, Value }
 import ./words { Span, Word }
 
 // A definition that has been checked, with its phrases ready to look up.
@@ -152,6 +152,17 @@ pub fn AttributeMatcher.value_from_seller(self, text: Str, unit: Text?) -> Value
   error.check(not words.split(text).is_empty(), "has no word in it", code: "bad_value")
   typed = Value { text: unicode.trim(text) }
   if @names.meaning_of(text) is some(defined) and defined.is_same(typed) { defined } else { typed }
+}
+
+// Returns whether a value that was read is the one that the seller confirmed. They may have done
+// that when another unit came first.
+pub fn AttributeMatcher.agrees(self, answer: Answer, value: Value) -> Bool {
+  answer.is_same(:value(value))
+    or (answer is :value(own) and @quantity is some(quantity) and quantity.converted(own) == value)
+}
+
+pub fn Matcher.attribute(self, key: Str) -> read AttributeMatcher? {
+  @attributes.first_where(it => it.key == key)
 }
 
 pub fn Matcher.candidates(self, title: [Word]) -> List<Candidate> {

@@ -33,6 +33,13 @@ pub fn QuantityMatcher.value_from_seller(self, text: Str, unit: Text?) -> Value 
   @value_of(amount, 1) else fail error.bad_request("isn't an allowed amount", code: "bad_value")
 }
 
+// Returns the same amount in the first unit, or none if the attribute doesn't know or allow it.
+pub fn QuantityMatcher.converted(self, value: Value) -> Value? {
+  unit = try value.unit
+  factor = try (@after_number.meaning_of(unit) else @before_number.meaning_of(unit))
+  @value_of(try plain_amount(value.text), factor)
+}
+
 fn plain_amount(text: Str) -> Amount? {
   amount = try Amount.of(try Number.read(text))
   if amounts.text(amount) == text { amount } else { none }

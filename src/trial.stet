@@ -15,12 +15,14 @@ table Verdict | merit: Int {
 }
 
 // A tie counts as `tied` only if the seller's answer was one of the choices.
-fn judge(field: Field, answer: Answer) -> Verdict {
-  match field {
-    :filled(reading) => if answer.agrees_with(reading.value) { :right } else { :wrong }
-    :empty => if answer is :no_value { :right } else { :missed }
+fn judge(matcher: Matcher, read: Map<Text, Field>, key: Str, answer: Answer) -> Verdict {
+  if_empty: Verdict = if answer is :no_value { :right } else { :missed }
+  attribute = matcher.attribute(key) else return if_empty
+  match read[key] {
+    :filled(reading) => if attribute.agrees(answer, reading.value) { :right } else { :wrong }
+    :empty => if_empty
     :tied(options) => {
-      is_offered = answer is :no_value or options.any(it => answer.agrees_with(it.value))
+      is_offered = answer is :no_value or options.any(it => attribute.agrees(answer, it.value))
       if is_offered { :tied } else { :missed }
     }
     :confirmed(_, _) => panic("a trial reads titles without their answers")
@@ -70,9 +72,8 @@ pub fn compare(current: Matcher, proposed: Matcher, listings: [(Text, Listing)])
     (before, after) =
       (fields.extract(current, listing.title), fields.extract(proposed, listing.title))
     for attribute, answer in listing.confirmed {
-      old_field = before.get(attribute) else Field.empty
-      new_field = after.get(attribute) else Field.empty
-      (was, now) = (judge(old_field, answer), judge(new_field, answer))
+      was = judge(current, before, attribute, answer)
+      now = judge(proposed, after, attribute, answer)
 
       edit tallies = report.attributes.get_or_insert(attribute, Tallies {})
       tallies.current.add(was)
@@ -82,6 +83,8 @@ pub fn compare(current: Matcher, proposed: Matcher, listings: [(Text, Listing)])
       edit changes = if now.merit < was.merit { report.worse } else { report.better }
       changes.count += 1
       if changes.examples.size == max_examples { continue }
+      old_field = before.get(attribute) else Field.empty
+      new_field = after.get(attribute) else Field.empty
       changes.examples.push(Example {
         listing: id,
         title: listing.title,

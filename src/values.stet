@@ -14,11 +14,9 @@ pub fn Value.is_same(self, other: Value) -> Bool {
 // What a seller has confirmed about an attribute.
 pub type Answer = value(Value) | no_value
 
-pub fn Answer.agrees_with(self, value: Value) -> Bool { self is :value(own) and own.is_same(value) }
-
 pub fn Answer.is_same(self, other: Answer) -> Bool {
   match other {
-    :value(value) => @agrees_with(value)
+    :value(value) => self is :value(own) and own.is_same(value)
     :no_value => self is :no_value
   }
 }
