@@ -103,6 +103,7 @@ fn add_confirmed_listings(seller: web.Client) {
   })
 }
 
+data Category is Json { definition: json.RawJson }
 data Page is Json { listings: List<json.RawJson>, next: Text? }
 
 // A page of large listings ends before its limit.
@@ -121,7 +122,11 @@ fn main() {
     (signed_in("/login", "boss"), signed_in("/join", "ann"), signed_in("/join", "bo"))
   large = largest_definition()
   timed("publish the largest definition", () => _ = send(boss, "PUT", "/categories/large", large))
-  timed("read it back", () => _ = ann.get("/categories/large"))
+  timed("read it, and send it back", () => {
+    shown = ann.get_json<Category>("/categories/large").definition
+    _ = send(boss, "PUT", "/categories/large?replaces=1", shown.text())
+  })
+
   timed("add and confirm 10,000 listings", () => add_confirmed_listings(ann))
 
   _ = send(boss, "PUT", "/categories/tangled", tangled_definition())
