@@ -4,7 +4,7 @@ import json { Json }
 import server/http { Request, Response, SignedIn, Staff }
 import server/verbs { Verbs }
 import ./access
-import ./definition { Definition, Slug }
+import ./definition { Definition, Slug, max_definition_bytes }
 import ./fields { Title }
 import ./matcher { Matcher }
 import ./paging { Paging }
@@ -22,8 +22,7 @@ pub fn add_routes(edit router: http.Router<Text>) {
   })
 }
 
-// A definition may list tens of thousands of brands.
-const definition_limits = http.Options { max_body: 2_000_000, cpu: 5s }
+const definition_limits = http.Options { max_body: max_definition_bytes, cpu: 5s }
 
 data Summary { id: Text, name: Text, version: Int }
 data Summaries { categories: List<Summary>, next: Text? }

@@ -21,6 +21,12 @@ pub type Endings = List<Phrase> where it.size <= 200
 
 pub data Definition is Json { name: Name, attributes: Attributes }
 
+// A definition may list tens of thousands of brands.
+pub const max_definition_bytes = 2_000_000
+
+// Returns whether it still fits in a request as the service writes it.
+pub fn Definition.can_be_sent_back(self) -> Bool { json.encode(self).size <= max_definition_bytes }
+
 // An attribute has either `values` or a `quantity`.
 pub data Attribute {
   key: Slug,

@@ -42,6 +42,8 @@ pub const database = saved_state.Database<State>.new()
 
 // Fails, and changes nothing, if the definition is flawed.
 pub fn State.publish(edit self, id: Str, take category: Category) {
+  proved require category.definition.can_be_sent_back()
+
   @matchers.put(id, Frozen.of(Matcher.new(category.definition)))
   @categories.put(id, category)
 }
