@@ -76,4 +76,5 @@ Trials
 
 Sizes
 - A title has up to 500 characters and a phrase 80. A seller has up to 10,000 listings.
-- A definition has up to 2 MB and 100 attributes, each with 200 endings and 20 `nearby` entries.
+- A definition has up to 100 attributes, each with 200 endings and 20 `nearby` entries. It has up to
+  2 MB both as it's sent and as it's shown, which is without its defaults.

@@ -80,6 +80,10 @@ fn publish(
       )
     }
 
+    if not definition.can_be_sent_back() {
+      fail error.new(413, "the definition would be too large to send back", code: "too_large")
+    }
+
     version = current + 1
     state.publish(id, Category { version, definition })
     http.json_of(if current == 0 { 201 } else { 200 }, Published { id, version })

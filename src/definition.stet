@@ -74,3 +74,10 @@ pub data Cue { effect: Effect, words: List<Phrase>, side: Side = :either, within
 pub type Effect = confirm | cancel
 pub type Side = before | after | either
 pub type Reach = Int where 1 <= it <= 1_000
+
+// Defaults are left out, or a definition would be shown much larger than it was sent.
+Attribute is Json { omits_defaults = true }
+Term is Json { omits_defaults = true }
+Quantity is Json { omits_defaults = true }
+Unit is Json { omits_defaults = true }
+Cue is Json { omits_defaults = true }

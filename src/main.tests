@@ -7,6 +7,7 @@ import server/scenarios {
   Reply, TestClient, anonymous, as_user, day, kill, power_loss, set_disk_fault, start, wait,
 }
 import server/two_worlds
+import ./definition { Definition }
 import ./samples { clothes }
 
 fn with_server(scenario: fn()) {
@@ -112,6 +113,27 @@ test "a definition can be read, edited and sent back, and a refused one has no e
     expect extract(boss, "ekru").text_at("fields.color.value") == "Ekru"
     expect boss.get("/categories").body
       == `{"categories":[{"id":"giyim","name":"Giyim","version":2}],"next":null}`
+  })
+}
+
+test "a definition is shown without its defaults, and with nothing else lost" with scenarios {
+  with_clothes(() => {
+    shown = log_in("boss").get("/categories/giyim")
+    expect shown.json_at("definition.attributes.2")
+      == `{"key":"size","values":[{"name":"S"},{"name":"M"},{"name":"L"},{"name":"2XL"}]}`
+    expect json.decode_strict<Definition>(shown.json_at("definition"))
+      == json.decode_strict<Definition>(clothes)
+  })
+}
+
+// An amount is shown with six places, so this grows by a quarter.
+test "a definition that would be too large to send back is refused" with scenarios {
+  with_server(() => {
+    (count, status) = each((55_000, 201), (56_000, 413))
+    named = List.filled(count, `{"amount":2,"phrases":["a"]}`).join(",")
+    body = clothes.replace(`{"amount": 2, "phrases": ["ikili"]}`, named)
+    expect body.size < 2_000_000
+      and log_in("boss").put("/categories/giyim", body).status() == status
   })
 }
 
