@@ -50,6 +50,11 @@ test "only the attribute's own endings are allowed, and they're part of what's c
   expect found(clothes, "Nike'li Siyahın Siyahlar Siyahlılı Forever 21'de lı").is_empty()
 }
 
+test "a phrase takes only one ending" {
+  expect found(clothes, "Nike''ın") == ["brand=Nike <Nike''ın>"]
+  expect found(clothes, each("Nikeın''in", "5 litrelik''lik")).is_empty()
+}
+
 test "a nearby word counts only on its side, within its reach, and for its attribute" {
   expect found(clothes, "Mavi RENK") == ["brand=Mavi <Mavi>", "color=Mavi <Mavi> favored"]
   expect found(clothes, "renk Siyah düz renk") == ["color=Siyah <Siyah>"]
