@@ -200,22 +200,23 @@ pub spec fn Matcher.finds(self, candidate: Candidate, title: [Word]) -> Bool {
     and attribute.reads(title[start..end], candidate.value)
 }
 
-// These words are one of the attribute's phrases or amounts, and mean this value. The last may be
-// an ending.
+// These words are one of the attribute's phrases or amounts, and mean this value. They may have
+// one ending, which may be a word of its own.
 pub spec fn AttributeMatcher.reads(self, cited: [Word], value: Value) -> Bool {
   opaque
   last = cited.last() else return false
-  @says(cited, value) or (@endings.has(last.text) and @says(cited[..cited.size - 1], value))
+  @says(cited, @endings, value)
+    or (@endings.has(last.text) and @says(cited[..cited.size - 1], [], value))
 }
 
-spec fn AttributeMatcher.says(self, cited: [Word], value: Value) -> Bool {
-  @names.says(cited, @endings, value)
-    or (@quantity is some(quantity) and quantity.says(cited, @endings, value))
+spec fn AttributeMatcher.says(self, cited: [Word], endings: [Text], value: Value) -> Bool {
+  @names.says(cited, endings, value)
+    or (@quantity is some(quantity) and quantity.says(cited, endings, value))
 }
 
 fn AttributeMatcher.matches_at(self, title: [Word], start: Size) -> List<Match<Value>> {
   claim every it in result {
-    start < it.end <= title.size and @says(title[start..it.end], it.meaning)
+    start < it.end <= title.size and @says(title[start..it.end], @endings, it.meaning)
   }
 
   named = @names.matches_at(title, start, @endings)
