@@ -216,7 +216,9 @@ spec fn AttributeMatcher.says(self, cited: [Word], endings: [Text], value: Value
 
 fn AttributeMatcher.matches_at(self, title: [Word], start: Size) -> List<Match<Value>> {
   claim every it in result {
-    start < it.end <= title.size and @says(title[start..it.end], @endings, it.meaning)
+    start < it.end <= title.size
+      and @says(title[start..it.end], @endings, it.meaning)
+      and (it.ending_size > 0 or @says(title[start..it.end], [], it.meaning))
   }
 
   named = @names.matches_at(title, start, @endings)
@@ -233,7 +235,10 @@ fn AttributeMatcher.close(self, title: [Word], opened: Match<Value>) -> Match<Va
   if not is_glued(title, opened.end) { return opened }
 
   ending = title[opened.end].text
-  if not @endings.has(ending) or is_glued(title, opened.end + 1) { return none }
+  if opened.ending_size > 0 or not @endings.has(ending) or is_glued(title, opened.end + 1) {
+    return none
+  }
+
   Match { ..opened, end: opened.end + 1, ending_size: ending.size }
 }
 
