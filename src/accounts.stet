@@ -19,6 +19,11 @@ pub fn add_routes(edit router: http.Router<Text>) {
     group.write("DELETE /me", leave)
   })
 
+  add_cleanup(edit router)
+}
+
+// Deletes a member's listings once their account is gone. A claim in main.stet names this function.
+pub fn add_cleanup(edit router: http.Router<Text>) {
   members.on_removed(edit router, database, State.remove_member)
 }
 

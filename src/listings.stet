@@ -82,7 +82,7 @@ fn create(caller: SignedIn<Text>, request: Request, new: NewListing) -> Response
 
     id = tx.new_id()
     listing = Listing(new.category, new.title)
-    state.listings.insert(access.writer_for(tx).key(id), Private(tx.user_id, listing))
+    state.add_listing(access.writer_for(tx).key(id), Private(tx.user_id, listing))
     http.json_of(201, view(state, id, listing))
   })
 }
@@ -99,7 +99,7 @@ fn retitle(caller: SignedIn<Text>, request: Request, id: Str, new: NewTitle) -> 
 }
 
 fn save(edit state: State, viewer: Viewer, id: Str, listing: Listing) -> Response {
-  state.listings.put(viewer.key(id), Private(viewer.seller(), listing))
+  state.put_listing(viewer.key(id), Private(viewer.seller(), listing))
   http.json_of(200, view(state, id, listing))
 }
 
@@ -158,10 +158,12 @@ fn withdraw(caller: SignedIn<Text>, request: Request, id: Str, attribute: Slug) 
 }
 
 fn delete(caller: SignedIn<Text>, request: Request, id: Str) -> Response {
+  claim before State.delete_listing(_, _, deleted) { deleted == id }
+
   database.write(request, caller, (state, tx) => {
     viewer = access.writer_for(tx)
     _ = access.own_listing(state, viewer, id)
-    state.listings.remove(viewer.key(id))
+    state.delete_listing(viewer.seller(), id)
     http.empty(204)
   })
 }
@@ -179,7 +181,12 @@ pub fn hides_other_listings(
 
   if other.0 == viewer.seller() { return proof_only(true) }
   before = reply_to(state, viewer, asked)
-  if changed is some(row) { state.listings.put(other, row) } else { state.listings.remove(other) }
+  if changed is some(row) {
+    state.put_listing(other, row)
+  } else {
+    state.delete_listing(other.0, other.1)
+  }
+
   after = reply_to(state, viewer, asked)
   proof_only(identical(before, after))
 }

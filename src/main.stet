@@ -29,6 +29,10 @@ claim never uses private_rows.read_as except [
 // The rules only let a confirmed value be dropped once its withdrawal has been noted.
 claim never uses state.State.note_withdrawal except [listings.withdraw]
 
+// A listing only goes when its seller deletes it, or their account.
+claim never uses state.State.delete_listing except [listings.delete]
+claim never uses state.State.remove_member except [accounts.add_cleanup]
+
 fn add_routes(edit router: http.Router<Text>) {
   accounts.add_routes(edit router)
   categories.add_routes(edit router)

@@ -36,13 +36,17 @@ pub fn Phrasebook.matches_at<T: Copy>(
   endings: [Text],
 ) -> List<Match<T>> {
   claim every it in result {
-    start < it.end <= title.size and @says(title[start..it.end], endings, it.meaning) and (it.ending_size > 0 or @says(title[start..it.end], [], it.meaning))
+    start < it.end <= title.size
+      and @says(title[start..it.end], endings, it.meaning)
+      and (it.ending_size > 0 or @says(title[start..it.end], [], it.meaning))
   }
 
   var found = List<Match<T>>(), key = ""
   for at in start..title.size {
     invariant every it in found {
-      start < it.end <= title.size and @says(title[start..it.end], endings, it.meaning) and (it.ending_size > 0 or @says(title[start..it.end], [], it.meaning))
+      start < it.end <= title.size
+        and @says(title[start..it.end], endings, it.meaning)
+        and (it.ending_size > 0 or @says(title[start..it.end], [], it.meaning))
     }
 
     invariant if at > start { key.bytes == spelled(title[start..at]) + " " } else { key == "" }

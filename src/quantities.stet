@@ -87,7 +87,9 @@ pub spec fn QuantityMatcher.is_found(
   endings: [Text],
   found: Match<Value>,
 ) -> Bool {
-  0 <= start < found.end <= title.size and @says(title[start..found.end], endings, found.meaning) and (found.ending_size > 0 or @says(title[start..found.end], [], found.meaning))
+  0 <= start < found.end <= title.size
+    and @says(title[start..found.end], endings, found.meaning)
+    and (found.ending_size > 0 or @says(title[start..found.end], [], found.meaning))
 }
 
 // These words are a number and a unit, or a bare number, that come to this value.

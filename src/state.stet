@@ -30,8 +30,10 @@ pub type State {
   // release which splits words differently doesn't find stale ones.
   matchers: store.Table<Text, Frozen<Matcher>, store.Unsaved> = store.Table(),
   // By seller and id.
-  pub listings: store.Table<(Text, Text), Private<Listing>, store.InMemory, ListingIndexes> =
-    store.Table(),
+  pub readonly listings: store.Table<(
+    Text,
+    Text,
+  ), Private<Listing>, store.InMemory, ListingIndexes> = store.Table(),
   // Each seller's latest. The rules can't see a request, so they learn of it from here.
   withdrawals: store.Table<Text, Withdrawal, store.Unsaved> = store.Table(),
 }
@@ -57,6 +59,17 @@ pub fn State.make_matchers(edit self) {
 
 // Returns none if there's no such category.
 pub fn State.matcher(self, category: Str) -> Frozen<Matcher>? { @matchers.get(category) }
+
+pub fn State.add_listing(edit self, key: (Text, Text), take stored: Private<Listing>) {
+  @listings.insert(key, stored)
+}
+
+pub fn State.put_listing(edit self, key: (Text, Text), take stored: Private<Listing>) {
+  @listings.put(key, stored)
+}
+
+// Its confirmed values go with it, so a claim in main.stet says who may call this.
+pub fn State.delete_listing(edit self, seller: Str, id: Str) { @listings.remove((seller, id)) }
 
 // Lets this change drop that confirmed value. A claim in main.stet says who may call this.
 pub fn State.note_withdrawal(edit self, seller: Str, listing: Str, attribute: Str) {
