@@ -19,6 +19,7 @@ pub fn extract(
   title: Title,
   confirmed: Map<Text, Answer> = Map(),
 ) -> Map<Text, Field> {
+  claim never panics
   claim every key, answer in confirmed {
     result.get(key) is some(:confirmed(shown, _)) and shown == answer
   }

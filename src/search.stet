@@ -1,7 +1,7 @@
 // Searches for the best sets of one group of rivals' bids.
 part proofs/search
 
-import ./bidding { Bid, BidSet }
+import ./bidding { Bid, BidSet, Score }
 
 // The search is exact, and its work doubles with each attribute that competes for the same words.
 // If more than this many do, none of their readings is picked, and all are left to the seller.
@@ -15,7 +15,7 @@ data Point { word: Int, free: Int }
 pub type Rival = Int where 0 <= it < max_rivals
 
 // Taking the bid at position `bid`.
-data Move { bid: Size, rival: Rival, end: Int, score: Int }
+data Move { bid: Size, rival: Rival, end: Int, score: Score }
 
 // `moves` has those that start at each word, and `totals` the most that can still be scored from
 // each point.

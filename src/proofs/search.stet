@@ -45,6 +45,9 @@ spec fn most(moves: [List<Move>], word: Int, free: Int) -> Int {
 spec fn most_with(moves: [List<Move>], word: Int, free: Int, count: Int) -> Int {
   decreases (moves.size - word, count)
 
+  // Each move clears a bit of `free`, so no total comes near overflowing.
+  claim 0 <= result <= 1_000_000 * max(free, 0)
+
   if not (0 <= word < moves.size) { return 0 }
   if not (0 < count <= moves[word].size) {
     return most_with(moves, word + 1, free, (moves.get(word + 1)?.size else 0))
