@@ -19,6 +19,7 @@ pub fn Listing.new(category: Str, title: Title) -> Listing { Listing { category,
 pub fn Listing.confirm(edit self, attribute: Str, answer: Answer) -> Bool {
   claim every key, earlier in old @confirmed { @confirmed.get(key) == earlier }
   claim if not (old @confirmed).has(attribute) { result and @confirmed.get(attribute) == answer }
+  claim if (old @confirmed).get(attribute) is some(earlier) { result == earlier.is_same(answer) }
 
   if @confirmed.get(attribute) is some(earlier) { return earlier.is_same(answer) }
   @confirmed[attribute] = answer

@@ -18,13 +18,15 @@ import ./roles { Role }
 import ./state { database }
 
 // A listing can only be read for its seller, or for a manager once it has a confirmed value. That
-// takes this claim and those in access.stet.
+// takes these claims and those in access.stet.
 claim never uses private_rows.read_as except [
   access.viewer_for,
   access.writer_for,
   access.read_for_trial,
   state.State.rules,
 ]
+
+claim never uses access.read_for_trial except [categories.try_out]
 
 // The rules only let a confirmed value be dropped once its withdrawal has been noted.
 claim never uses state.State.note_withdrawal except [listings.withdraw]

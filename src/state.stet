@@ -46,6 +46,12 @@ pub const database = saved_state.Database<State>.new()
 pub fn State.publish(edit self, id: Str, take category: Category) {
   proved require category.definition.can_be_sent_back()
 
+  // Titles are read by the definition that was just published, and not by an earlier one.
+  claim if succeeds {
+    @matchers.get(id) is some(made)
+      and identical(made.value, Matcher.new((old category).definition))
+  }
+
   @matchers.put(id, Frozen.of(Matcher.new(category.definition)))
   @categories.put(id, category)
 }
