@@ -70,10 +70,11 @@ pub fn Phrasebook.matches_at<T: Copy>(
 }
 
 // Returns whether a phrase comes right before the word at `at`, and doesn't begin inside a code.
-pub fn Phrasebook.has_phrase_before<T: Copy>(self, title: [Word], at: Size) -> Bool {
-  for start in max(at - @most_words, 0)..at {
-    if title[start].is_glued { continue }
-    if @matches_at(title, start, []).any(it => it.end == at) { return true }
+pub fn Phrasebook.has_phrase_before<T>(self, title: [Word], at: Size) -> Bool {
+  var key = ""
+  for _, word in reverse title[..at].last_items(@most_words) {
+    key = if key.is_empty() { word.text } else { "{word.text} {key}" }
+    if not word.is_glued and @meanings.has(key) { return true }
   }
 
   false
