@@ -12,6 +12,23 @@
 - **Can an attribute have several values?** No. "Siyah Beyaz" is a tie, unless a manager defines
   that phrase as a value of its own.
 - **Is a manager tied to some categories?** No. Every manager may change and test every category.
+- **Should a longer phrase hide those inside it even if it loses?** It does, so that correcting the
+  brand of "H&M" doesn't fill in the size M. But then "Nike Mavi Jeans" has no color if "Mavi Jeans"
+  is a brand, even once the seller picks Nike. Letting all compete would fill more, some wrongly.
+- **May another attribute use a canceled phrase's words?** It may, so "42 L beden" has the size L.
+  But then "H&M tarzı" has the size M. The alternative is to leave both empty.
+- **Is a confirmed synonym the same as its name?** No, so that "Kırmızı" can be corrected to "Bordo".
+  But then a trial calls the reading Nike wrong for a seller who typed "NIKE", and does the same for
+  everyone who confirmed a value that a manager renames.
+- **Is a number with a space or a leading point in it one number?** No, since "No 4 - 60 adet" has
+  two. So "3 - 4 adet" is 4, "1 / 2 lt" is 2, "1 500 ml" is 500 and ".5 lt" is 5. They could be ties.
+- **Should invisible characters be ignored?** A soft hyphen or a zero-width joiner splits a word, as
+  do ′ and digits other than 0 to 9, so a piece of pasted text can be read as a size.
+- **Is ten competing attributes enough?** Past that, even clear readings are tied (see below).
+- **May the only admin delete their account?** They may. Nobody can then appoint a manager until the
+  server is started with a new `ADMIN_NAME`. The alternative is to refuse.
+- **Should anyone be able to join?** They can, and with 100 attributes one account can fill 500 MB
+  of memory, so a few dozen could stop everyone's writes. That would take approval, or a lower quota.
 
 ## Rules that must always hold
 
@@ -32,7 +49,7 @@ Words
   words of their own, so a phrase isn't read across a comma.
 - An apostrophe between letters is ignored: "Levi's" is "Levis", and has no size S in it.
 - A phrase doesn't begin or end inside a code such as "M31". An x between numbers splits one.
-- An ending is cited with its phrase. Nearby words take no endings.
+- An ending is cited with its phrase. Nearby words take no endings, and count even inside a code.
 - One phrase can't mean two values of the same attribute.
 
 Amounts

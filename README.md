@@ -54,7 +54,7 @@ from 0, in the title as it was sent, and `end` isn't included.
 | `POST /join`, `POST /login` | anyone | Takes `name` and `password`, and returns an `id` and a `token`. Whoever joins is a seller |
 | `POST /logout`, `DELETE /me` | signed in | Ends the session, or deletes the account and its listings |
 | `PUT /members/:id/role` | admin | Sets `role` to `manager` or `seller` |
-| `GET /categories`, `GET /categories/:id` | signed in | Lists the categories, or shows a definition and its `version` |
+| `GET /categories`, `GET /categories/:id` | signed in | Lists the categories, or shows a definition, without its defaults, and its `version` |
 | `PUT /categories/:id?replaces=VERSION` | manager | Publishes a definition. Leave out `replaces` for a new category |
 | `POST /categories/:id/trials` | manager | Compares a definition with the current one on the confirmed listings |
 | `POST /categories/:id/extractions` | signed in | Reads a `title` without saving it |
@@ -87,20 +87,28 @@ Proved of reading a title, for every title and definition:
 - No two filled or confirmed fields cite the same character, even where a value is written twice.
 - A citation's text is exactly the title's characters from its `start` to its `end`. The words there,
   and no others, spell one of the attribute's phrases for that value, or a number and a unit that
-  come to it, with any ending. That goes for a tie's options and a confirmed value's citation too.
-  Where words begin and end, loading a definition's phrases, and working out amounts are only tested.
+  come to it, with at most one ending. That goes for a tie's options and a confirmed value's citation
+  too. Where words begin and end, loading a definition's phrases, working out amounts, whether a
+  number is bare, and whether a reading is the same as a seller's answer are only tested.
+- An attribute reads nothing from within one of its phrases that was found to be canceled.
 - Each word is compared as its own characters in lower case, without apostrophes. Two words are never
   equal if one has a dotted I where the other has a dotless one. They always are if, with their
   accents composed, they only differ in having I for ı, or İ for i.
 - A field is filled only if every best set of readings gives it that value. If any best set gives
   an unconfirmed field a value, it's filled with that or offers it. Each phrase that was found
-  competes, unless it's canceled, ruled out by the seller's answer, inside a longer one, or on the
-  same words as one with a shorter ending. That every phrase is found, what each is worth, and that
-  no field is tied without need are only tested.
+  competes, unless it's ruled out by nearby words or the seller's answer, inside a longer one, or on
+  the same words as one with a shorter ending. That every phrase is found, what each is worth, and
+  that no field is tied without need are only tested.
+- Reading a title never panics, though it's still under the server's limits on time and memory.
 
 Proved of the server, taking its library's sign-in and store on trust:
 - No route replaces a confirmed value with another. While its listing exists, only the route for
-  withdrawing can drop one, and only the one that the request names.
+  withdrawing can drop one, and only the one that the request names. That the value which is first
+  saved is the one that the seller sent is only tested.
+- Outside src/state.stet, only deleting a listing or an account can remove a listing, and the first
+  only asks to remove the one that the request names.
+- Publishing a definition replaces the one that titles are read by. Reloading it after a restart is
+  only tested.
 - The reply that's made for a listing has each of its confirmed values unchanged, whatever the title
   and the definition are. Its fields have just the values and citations that were read. That each
   route makes it from the listing as it's saved is only tested.
@@ -112,8 +120,7 @@ Proved of the server, taking its library's sign-in and store on trust:
   listings. For the other routes, that's only tested.
 
 The compiler checks that a trial saves nothing. A seller's limit of 10,000 listings is checked on
-every change. The proofs are about calls that return, so it's only tested that reading a title never
-panics.
+every change.
 
 Also only tested: nearby words; a trial's counts; appointing managers; requests that race; and
 surviving crashes and a failing disk. The generated access test can't make up a valid definition, so

@@ -56,7 +56,8 @@ pub fn State.publish(edit self, id: Str, take category: Category) {
   @categories.put(id, category)
 }
 
-// Call this at each start, before any request is served.
+// Call this at each start, before any request is served. It fails if a saved definition is now
+// flawed, so a release that makes two phrases the same has to mend those definitions first.
 pub fn State.make_matchers(edit self) {
   for row in @categories.all() {
     @matchers.put(row.key(), Frozen.of(Matcher.new(row.value().definition)))
