@@ -132,6 +132,7 @@ fn Contest.hand_out(self, attribute_count: Size, picked: Selection) -> List<Outc
       }
     }
 
+    // This is why no two fields' citations overlap.
     invariant every attribute, outcome in outcomes {
       if outcome.chosen is some(reading) {
         any i in 0..@bids.size {

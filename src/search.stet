@@ -253,9 +253,6 @@ fn Search.follow(self, point: Point, edit is_reached: List<Bool>, edit is_taken:
   for move in @moves[point.word] {
     invariant only_gains(old is_reached, is_reached, (point.word + 1) * (@all_free + 1))
       and only_gains(old is_taken, is_taken, 0)
-    invariant every at, is_in in is_taken {
-      if is_in { (old is_taken)[at] or @rivals.has(@bids[at].attribute) }
-    }
 
     invariant if most(@moves, point.word + 1, point.free) == most(@moves, point.word, point.free) {
       @is_marked(is_reached, point.word + 1, point.free)

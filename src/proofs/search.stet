@@ -176,12 +176,6 @@ proof fn set_takes_a_step(search: Search, set: BidSet, word: Int, free: Int) {
 
     bits_are_apart(free, rivals.size, move.rival, move.rival)
     shares_differ_by(set, move.end, set, word, bids, rivals, move.bid)
-  } else {
-    sum_same(
-      range_list(0, bids.size),
-      at => set.worth(bids, rivals, word, at),
-      at => set.worth(bids, rivals, word + 1, at),
-    )
   }
 }
 
