@@ -21,6 +21,8 @@ pub ListingIndexes is store.Indexes<(Text, Text), Private<Listing>> {
   }
 }
 
+pub type Listings = store.Table<(Text, Text), Private<Listing>, store.InMemory, ListingIndexes>
+
 // A seller's request to withdraw a confirmed value. `number` tells it from their earlier ones.
 data Withdrawal { number: Int, listing: Text, attribute: Text }
 
@@ -30,10 +32,7 @@ pub type State {
   // release which splits words differently doesn't find stale ones.
   matchers: store.Table<Text, Frozen<Matcher>, store.Unsaved> = store.Table(),
   // By seller and id.
-  pub readonly listings: store.Table<(
-    Text,
-    Text,
-  ), Private<Listing>, store.InMemory, ListingIndexes> = store.Table(),
+  pub readonly listings: Listings = store.Table(),
   // Each seller's latest. The rules can't see a request, so they learn of it from here.
   withdrawals: store.Table<Text, Withdrawal, store.Unsaved> = store.Table(),
 }
