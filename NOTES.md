@@ -2,29 +2,10 @@
 
 ## Open questions
 
-- **Does a nearby word "support" an attribute?** Here it doesn't: only the phrase that a value is
-  read from does, and only that is cited. So in "Mavi Jean", "Jean" can confirm the brand Mavi and
-  also be read as the product type.
-- **Should "NIKE" match "Nike"?** Turkish casing makes it "nıke", so it doesn't. A manager has to
-  list "NIKE" as a synonym.
-- **May a seller change their own confirmed value?** Only by withdrawing it first. Sending another
-  value over it is refused.
-- **Can an attribute have several values?** No. "Siyah Beyaz" is a tie, unless a manager defines
-  that phrase as a value of its own.
-- **Is a manager tied to some categories?** No. Every manager may change and test every category.
-- **Should a longer phrase hide those inside it even if it loses?** It does, so that correcting the
-  brand of "H&M" doesn't fill in the size M. But then "Nike Mavi Jeans" has no color if "Mavi Jeans"
-  is a brand, even once the seller picks Nike. Letting all compete would fill more, some wrongly.
 - **May another attribute use a canceled phrase's words?** It may, so "42 L beden" has the size L.
   But then "H&M tarzı" has the size M. The alternative is to leave both empty.
-- **Is a confirmed synonym the same as its name?** No, so that "Kırmızı" can be corrected to "Bordo".
-  But then a trial calls the reading Nike wrong for a seller who typed "NIKE", and does the same for
-  everyone who confirmed a value that a manager renames.
 - **Is a number with a space or a leading point in it one number?** No, since "No 4 - 60 adet" has
   two. So "3 - 4 adet" is 4, "1 / 2 lt" is 2, "1 500 ml" is 500 and ".5 lt" is 5. They could be ties.
-- **Should invisible characters be ignored?** A soft hyphen or a zero-width joiner splits a word, as
-  do ′ and digits other than 0 to 9, so a piece of pasted text can be read as a size.
-- **Is ten competing attributes enough?** Past that, even clear readings are tied (see below).
 - **May the only admin delete their account?** They may. Nobody can then appoint a manager until the
   server is started with a new `ADMIN_NAME`. The alternative is to refuse.
 - **Should anyone be able to join?** They can, and with 100 attributes one account can fill 500 MB
@@ -45,8 +26,11 @@
 
 Words
 - Accents count, so "kirmizi" isn't "kırmızı". A changed stem, such as "pamuğu", has to be a synonym.
+- "NIKE" isn't "Nike", since Turkish casing makes it "nıke". A manager has to list it as a synonym.
 - Spaces, emoji and most punctuation only separate words. `% + " ° * × , ; |` and signs such as ½ are
   words of their own, so a phrase isn't read across a comma.
+- An invisible character, such as a soft hyphen or a zero-width joiner, splits a word. So do ′ and
+  digits other than 0 to 9.
 - An apostrophe between letters is ignored: "Levi's" is "Levis", and has no size S in it.
 - A phrase doesn't begin or end inside a code such as "M31". An x between numbers splits one.
 - An ending is cited with its phrase. Nearby words take no endings, and count even inside a code.
@@ -60,9 +44,13 @@ Amounts
 - An amount is at most a billion, and is rounded to six places when it's converted.
 
 Choosing readings
+- An attribute has one value. "Siyah Beyaz" is a tie, unless that phrase is a value of its own.
+- Nearby words are context: they support nothing, and aren't cited. So in "Mavi Jean", "Jean" can
+  confirm the brand Mavi and also be read as the product type.
 - A nearby word that cancels beats one that confirms.
 - Canceling a phrase also cancels the same attribute's phrases inside it.
 - A phrase inside a longer one that isn't canceled is ignored, whichever attributes they're for.
+  That holds even if the longer one loses, so correcting the brand of "H&M" doesn't fill the size M.
 - The best set gives each attribute at most one reading, and has the most points. A reading is
   worth 1, or 3 if a nearby word confirms it. A seller's confirmed value gets its words first.
 - A tie's options support nothing yet, so they may share characters with other fields' readings.
@@ -73,11 +61,14 @@ Choosing readings
 Listings
 - Fields that aren't confirmed follow the current title and definition at once. A listing's category
   can't be changed, and a category can't be deleted.
+- A seller withdraws a confirmed value before changing it. Sending another value over it is refused.
 - A confirmed value keeps its unit, and stays even if its attribute is removed. It cites the title
   only while it can be read from there.
 - If the first unit changes, a confirmed amount is compared by its old unit's `factor`, in listings
   and in trials. So that unit has to stay in the definition, and 1500 ml is then 1.5 lt.
-- A seller may confirm a name that the definition doesn't have. A synonym is kept as it was typed.
+- A seller may confirm a name that the definition doesn't have.
+- A confirmed synonym is kept as it was typed, and isn't its name. So a trial calls the reading Nike
+  wrong for a seller who typed "NIKE", as it does for a confirmed value that a manager renames.
 - An answer is the same as a name, and takes its spelling, if they only differ in case, spaces,
   apostrophes, a dot after a word or a dash that joins two. So "B-" isn't "B".
 - A seller's amount has to be allowed, in the first unit, and written as fields show it ("1.5").
@@ -90,6 +81,9 @@ Trials
   (another value was filled in). A worse verdict doesn't stop a definition from being published.
 - A report covers up to 10,000 listings, and shows the first 100 worse and 100 better answers. If it
   takes over 30 seconds it fails, and the manager has to ask for a lower `limit`.
+
+Accounts
+- Every manager may change and test every category.
 
 Sizes
 - A title has up to 500 characters and a phrase 80. A seller has up to 10,000 listings.
