@@ -2,7 +2,7 @@ import json
 import random
 import ./definition { Definition }
 import ./matcher { Candidate }
-import ./samples { clothes }
+import ./samples { clothes, market }
 
 fn matcher_of(definition: Str) -> Matcher {
   Matcher.new(json.decode_strict<Definition>(definition))
@@ -83,6 +83,22 @@ test "a canceled phrase doesn't come back as a shorter one of the same attribute
     """)
   expect shown(extract(phones, "iPhone 13 Pro uyumlu kılıf")) == ""
   expect shown(extract(phones, "iPhone 13 Pro uyumlu kılıflı iPhone 13")) == "model=iPhone 13"
+}
+
+fn in_market(title: Title) -> Map<Text, Field> { extract(matcher_of(market), title) }
+
+test "a canceled name hides the shorter phrases of other attributes" {
+  expect shown(in_market("H&M tarzı Elbise")) == ""
+  expect shown(in_market("Mavi Jeans tarzı Siyah")) == "color=Siyah"
+
+  fields = in_market("H&M tarzı Elbise L")
+  expect shown(fields) == "size=L"
+  expect fields["size"] is :filled(size) and size.evidence.span == Span { start: 17, end: 18 }
+}
+
+test "another attribute may read all of a canceled name, or part of a canceled amount" {
+  expect shown(in_market("Mavi tarzı Elbise")) == "color=Mavi"
+  expect shown(in_market("42 L beden")) == "size=L"
 }
 
 test "a phrase that only lacks a confirming word doesn't cancel those inside it" {

@@ -1,4 +1,4 @@
-// A definition that several files' tests share.
+// Definitions that several files' tests share.
 pub const clothes = """
   \{"name": "Giyim", "attributes": [
     \{"key": "brand", "endings": ["ın", "in"], "values": [
@@ -19,5 +19,18 @@ pub const clothes = """
     \{"key": "volume", "endings": ["lik"], "quantity": \{"min": 5,
       "units": [\{"name": "ml"}, \{"name": "lt", "synonyms": ["l", "litre"], "factor": 1000}]},
       "nearby": [\{"effect": "cancel", "words": ["beden"], "side": "after"}]}
+  ]}
+  """
+
+pub const market = """
+  \{"name": "Pazar", "attributes": [
+    \{"key": "brand", "values": [\{"name": "H&M"}, \{"name": "Mavi"}, \{"name": "Mavi Jeans"}],
+      "nearby": [\{"effect": "cancel", "words": ["tarzı"], "side": "after"}]},
+    \{"key": "color", "values": [\{"name": "Mavi"}, \{"name": "Siyah"}]},
+    \{"key": "size", "values": [\{"name": "S"}, \{"name": "M"}, \{"name": "L"}, \{"name": "XL"}]},
+    \{"key": "volume",
+      "quantity": \{"units": [\{"name": "ml"}, \{"name": "lt", "synonyms": ["l"], "factor": 1000}]},
+      "nearby": [\{"effect": "cancel", "words": ["beden"], "side": "after"}]},
+    \{"key": "pack", "quantity": \{"whole": true, "units": [\{"name": "adet"}]}}
   ]}
   """
