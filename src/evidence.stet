@@ -22,3 +22,11 @@ pub spec fn Evidence.covers(self, cited: Span, split: [Word]) -> Bool {
     and @span.start == split[cited.start].chars.start
     and @span.end == split[cited.end - 1].chars.end
 }
+
+// It lies within these words of the title, and isn't all of them.
+pub spec fn Evidence.is_part_of(self, phrase: Span, split: [Word]) -> Bool {
+  phrase.end <= split.size
+    and split[phrase.start].chars.start <= @span.start
+    and @span.end <= split[phrase.end - 1].chars.end
+    and not @covers(phrase, split)
+}

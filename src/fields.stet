@@ -2,7 +2,7 @@
 import ./bidding { BidSet }
 import ./contest { Contest, Outcome, Reading }
 import ./evidence { Evidence }
-import ./matcher { AttributeMatcher, Matcher }
+import ./matcher { AttributeMatcher, Candidate, Matcher }
 import ./values { Answer, Value }
 import ./words { Span, Word }
 
@@ -36,6 +36,11 @@ pub fn extract(
     (any it in matcher.attributes { it.key == key }) or field is :confirmed(_, none)
   }
 
+  // No field is read from just a part of a name that a nearby word cancels.
+  claim every _, field in result {
+    field.splits_no_canceled_name(matcher.candidates(words.split(title)), words.split(title))
+  }
+
   // No character supports two fields.
   claim every a, first in result {
     every b, second in result { a == b or are_apart(first.support(), second.support()) }
@@ -67,6 +72,10 @@ fn read_fields(matcher: Matcher, title: Title, answers: [Answer?]) -> List<Field
 
   claim every field in result { field.cites_exactly(title.char_list()) }
   claim every at, field in result { field.is_read_by(matcher.attributes[at], words.split(title)) }
+  claim every field in result {
+    field.splits_no_canceled_name(matcher.candidates(words.split(title)), words.split(title))
+  }
+
   claim every i, first in result {
     every j, second in result { i == j or are_apart(first.support(), second.support()) }
   }
@@ -185,6 +194,19 @@ spec fn Field.cites_exactly(self, title: [Char]) -> Bool {
     :filled(reading) => reading.evidence.is_exact(title)
     :tied(options) => every option in options { option.evidence.is_exact(title) }
     :confirmed(_, some(cited)) => cited.is_exact(title)
+  }
+}
+
+spec fn Field.splits_no_canceled_name(self, found: [Candidate], split: [Word]) -> Bool {
+  every name in found {
+    if name.standing is :canceled and name.value.unit is none {
+      match self {
+        :empty | :confirmed(_, none) => true
+        :filled(it) => not it.evidence.is_part_of(name.words, split)
+        :tied(options) => every it in options { not it.evidence.is_part_of(name.words, split) }
+        :confirmed(_, some(cited)) => not cited.is_part_of(name.words, split)
+      }
+    }
   }
 }
 

@@ -1,7 +1,6 @@
 import json
 import random
 import ./definition { Definition }
-import ./matcher { Candidate }
 import ./samples { clothes, market }
 
 fn matcher_of(definition: Str) -> Matcher {
