@@ -2,8 +2,6 @@
 
 ## Open questions
 
-- **May another attribute use a canceled phrase's words?** It may, so "42 L beden" has the size L.
-  But then "H&M tarzı" has the size M. The alternative is to leave both empty.
 - **Is a number with a space or a leading point in it one number?** No, since "No 4 - 60 adet" has
   two. So "3 - 4 adet" is 4, "1 / 2 lt" is 2, "1 500 ml" is 500 and ".5 lt" is 5. They could be ties.
 - **May the only admin delete their account?** They may. Nobody can then appoint a manager until the
@@ -21,6 +19,7 @@
 5. When two readings are equally good, the choice is left to me.
 6. No other seller can see or change my listings.
 7. Only managers change definitions, and testing a change alters nothing.
+8. No field is read from just a part of a name that a nearby word cancels.
 
 ## Other rules
 
@@ -49,6 +48,10 @@ Choosing readings
   confirm the brand Mavi and also be read as the product type.
 - A nearby word that cancels beats one that confirms.
 - Canceling a phrase also cancels the same attribute's phrases inside it.
+- A canceled phrase from `values` hides every attribute's shorter phrases inside it, so "H&M tarzı"
+  has no size. Another attribute may still read exactly its words, or a phrase that partly overlaps.
+- A canceled amount, even a `named` one, leaves its words to other attributes, so "42 L beden" has
+  the size L. A phrase that only lacks its confirming word hides nothing.
 - A phrase inside a longer one that isn't canceled is ignored, whichever attributes they're for.
   That holds even if the longer one loses, so correcting the brand of "H&M" doesn't fill the size M.
 - The best set gives each attribute at most one reading, and has the most points. A reading is

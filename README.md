@@ -90,7 +90,9 @@ Proved of reading a title, for every title and definition:
   come to it, with at most one ending. That goes for a tie's options and a confirmed value's citation
   too. Where words begin and end, loading a definition's phrases, working out amounts, whether a
   number is bare, and whether a reading is the same as a seller's answer are only tested.
-- An attribute reads nothing from within one of its phrases that was found to be canceled.
+- An attribute reads nothing from within one of its phrases that was found to be canceled. No field,
+  tie's option or confirmed value cites just a part of any attribute's name that was found to be
+  canceled. Finding the phrases and the words that cancel them is only tested.
 - Each word is compared as its own characters in lower case, without apostrophes. Two words are never
   equal if one has a dotted I where the other has a dotless one. They always are if, with their
   accents composed, they only differ in having I for ı, or İ for i.

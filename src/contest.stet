@@ -34,7 +34,8 @@ pub fn Contest.new(matcher: Matcher, title: Str, answers: [Answer?]) -> Contest 
     }
   }
 
-  // Where a nearby word cancels a phrase, its attribute reads nothing from within those words.
+  // Where a nearby word cancels a phrase, its attribute reads nothing from within those words. If
+  // it's a name, no attribute reads just a part of it.
   spec found = matcher.candidates(words.split(title))
   claim every it in result.candidates { found.has(it) and stands(it, found) }
 
@@ -189,8 +190,8 @@ fn score(standing: Standing, is_confirmed: Bool) -> Score {
 }
 
 // Leaves out what the nearby words rule out. In "iPhone 13 Pro uyumlu", the word that cancels the
-// whole phrase may not reach "iPhone 13", which has to go too. Another attribute may still use
-// those words, as the size does in "42 L beden".
+// whole phrase may not reach "iPhone 13", which has to go too. Another attribute may still read
+// part of a canceled amount, as the size does in "42 L beden", but not of a name such as "H&M".
 fn left_standing(found: [Candidate]) -> List<Candidate> {
   claim every it in result { found.has(it) and stands(it, found) }
   claim every it in found {
@@ -198,15 +199,53 @@ fn left_standing(found: [Candidate]) -> List<Candidate> {
   }
 
   var canceled = Map<Size, List<Span>>()
-  for it in found {
+  for done, it in found {
+    invariant every i in 0..done {
+      if found[i].standing is :canceled {
+        canceled.get(found[i].attribute) is some(spans) and spans.has(found[i].words)
+      }
+    }
+
+    invariant every attribute, spans in canceled {
+      every span in spans {
+        any other in found {
+          other.standing is :canceled and other.attribute == attribute and other.words == span
+        }
+      }
+    }
+
     if it.standing is :canceled { canceled.get_or_insert(it.attribute, []).push(it.words) }
   }
 
+  names = longest_canceled_names(found)
   found.filter(it => {
     it.standing is :plain | :favored
       and not (canceled.get(it.attribute) is some(spans)
         and spans.any(span => span.contains(it.words)))
+      and not names.any((_, name) => name.contains(it.words) and name != it.words)
   })
+}
+
+// Returns the longest that starts at each word, since a title can have very many inside those.
+fn longest_canceled_names(found: [Candidate]) -> Map<Size, Span> {
+  claim every _, name in result {
+    any it in found { it.is_canceled_name() and it.words == name }
+  }
+
+  claim every it in found {
+    if it.is_canceled_name() {
+      result.get(it.words.start) is some(name) and name.contains(it.words)
+    }
+  }
+
+  var names = Map<Size, Span>()
+  for it in found {
+    if not it.is_canceled_name() { continue }
+    if names.get(it.words.start) is some(name) and name.contains(it.words) { continue }
+    names[it.words.start] = it.words
+  }
+
+  names
 }
 
 // Leaves out each phrase that's inside a longer one, as "Mavi" is in "Açık Mavi", and "Pamuk" with
@@ -257,10 +296,12 @@ fn longest(candidates: [Candidate]) -> List<Candidate> {
   })
 }
 
-// It isn't ignored or canceled, and nor is it part of a canceled phrase of the same attribute.
+// It isn't ignored or canceled, and nor is it part of a canceled phrase of the same attribute, or
+// just a part of any attribute's canceled name.
 pub spec fn stands(candidate: Candidate, found: [Candidate]) -> Bool {
   candidate.standing is :plain | :favored and every other in found {
-    if other.standing is :canceled and other.attribute == candidate.attribute {
+    if (other.standing is :canceled and other.attribute == candidate.attribute)
+        or (other.is_canceled_name() and other.words != candidate.words) {
       candidate.words.start < other.words.start or other.words.end < candidate.words.end
     }
   }

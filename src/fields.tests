@@ -73,7 +73,7 @@ test "a longer phrase beats those inside it, unless it's canceled" {
 }
 
 test "a canceled phrase doesn't come back as a shorter one of the same attribute" {
-  expect read("Siyah Mavi Jeans ile uyumlu") == "color?Mavi|Siyah"
+  expect read("Siyah Mavi Jeans ile uyumlu") == "color=Siyah"
 
   phones = matcher_of("""
     \{"name": "x", "attributes": [\{"key": "model",
@@ -98,6 +98,26 @@ test "a canceled name hides the shorter phrases of other attributes" {
 test "another attribute may read all of a canceled name, or part of a canceled amount" {
   expect shown(in_market("Mavi tarzı Elbise")) == "color=Mavi"
   expect shown(in_market("42 L beden")) == "size=L"
+}
+
+test "a phrase is hidden just if it's inside a longer name that's canceled" {
+  name = `"values": [{"name": "b c"}, {"name": "b c d"}]`
+  amount = `"quantity": {"units": [{"name": "g"}], "named": [{"amount": 1, "phrases": ["b c d"]}]}`
+  (longer, cue, start) = (each(name, amount), each("tarzı", "elbise"), each(0..5))
+  end = each(start + 1..=5)
+  phrase = ["a", "b", "c", "d", "e"][start..end].join(" ")
+  matcher = matcher_of("""
+    \{"name": "x", "attributes": [\{"key": "other", "values": [\{"name": "{phrase}"}]},
+      \{"key": "longer", {longer}, "only_if_confirmed": true, "nearby": [
+        \{"effect": "confirm", "words": ["marka"]}, \{"effect": "cancel", "words": ["tarzı"], "within": 3}]}]}
+    """)
+  is_hidden = longer == name and cue == "tarzı" and phrase is "b" | "c" | "d" | "b c" | "c d"
+  expect shown(extract(matcher, "a b c d e {cue}")) == if is_hidden { "" } else { "other={phrase}" }
+}
+
+test "a confirmed value doesn't cite part of a canceled name" {
+  expect read_with("H&M uyumlu", [("size", "M")]) == "size!M<>"
+  expect read_with("H&M uyumlu", [("brand", "Zara")]) == "brand!Zara<>"
 }
 
 test "a phrase that only lacks a confirming word doesn't cancel those inside it" {

@@ -33,6 +33,10 @@ pub data Candidate {
   standing: Standing,
 }
 
+pub fn Candidate.is_canceled_name(self) -> Bool {
+  @standing is :canceled and not @value.is_amount()
+}
+
 // Fails with a 400 that says where the definition is flawed.
 pub fn Matcher.new(definition: Definition) -> Matcher {
   var attributes = List<AttributeMatcher>()

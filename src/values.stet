@@ -3,6 +3,8 @@ import ./words
 // What an attribute is filled with: a name, or an amount and its unit.
 pub data Value { text: Text, unit: Text? = none }
 
+pub fn Value.is_amount(self) -> Bool { @unit is not none }
+
 // Case and spacing don't count, since a seller may have typed a name before a manager defined it.
 pub fn Value.is_same(self, other: Value) -> Bool {
   self == other
