@@ -138,6 +138,30 @@ test "a whole word beats a shorter one with an ending" {
   expect shown(extract(fabrics, "pamuktan")) == "fabric=Pamuk"
 }
 
+test "an amount with a doubtful number is a tie, with its usual citation" {
+  (title, expected, cited, start) = each(
+    ("Su 1 / 2 lt", "volume?2000", "2 lt", 7),
+    ("3 - 4 adet", "pack?4", "4 adet", 4),
+    ("3 –4 adet", "pack?4", "4 adet", 3),
+    ("3- 4 adet", "pack?4", "4 adet", 3),
+    ("Su .5 lt", "volume?5000", "5 lt", 4),
+    (",5 lt", "volume?5000", "5 lt", 1),
+  )
+  fields = in_market(title)
+  expect shown(fields) == expected
+  expect offered(fields["volume"]) + offered(fields["pack"]) is [option]
+    and option.evidence.text == cited
+    and option.evidence.span == Span { start, end: start + cited.size }
+}
+
+test "a mark beside a number doesn't always make it doubtful" {
+  expect shown(in_market("3-4 adet")) == ""
+  expect shown(in_market(each("Su,5 lt", "Su...5 lt", "1, 5 lt"))) == "volume=5000"
+  expect shown(in_market("1 500 ml")) == "volume=500"
+  expect shown(in_market("Su 500 ml - 6 adet")) == "volume=500 pack=6"
+  expect shown(in_market("Model S21 - 6 adet")) == "pack=6"
+}
+
 fn read_with(title: Title, answers: [(Text, Text?)]) -> Text {
   var confirmed = Map<Text, Answer>()
   for (key, given) in answers {

@@ -8,7 +8,7 @@ import server/scenarios {
 }
 import server/two_worlds
 import ./definition { Definition }
-import ./samples { clothes }
+import ./samples { clothes, market }
 
 fn with_server(scenario: fn()) {
   scenarios.run(main, settings: ["ADMIN_NAME=boss", "ADMIN_PASSWORD=boss password"], scenario)
@@ -390,6 +390,30 @@ test "a trial uses every seller's confirmed listings in the category, and change
     expect boss.post("/categories/ev/trials", proposed).int_at("report.listings") == 0
     expect boss.post("/categories/yok/trials", proposed).status() == 404
     expect boss.post("/categories/giyim/trials", clothes.replace("Beyaz", "SİYAH")).status() == 400
+  })
+}
+
+test "a seller chooses or corrects a doubtful amount, and a trial judges it as a tie"
+    with scenarios {
+  with_server(() => {
+    (ann, boss) = (sign_up("ann"), log_in("boss"))
+    expect boss.put("/categories/giyim", market).status() == 201
+    (diapers, water) = (listed(ann, "Bez No 4 - 60 adet"), listed(ann, "Su 1 / 2 lt"))
+    sixty = `"value":"60","unit":"adet","evidence":{"start":11,"end":18,"text":"60 adet"}`
+    expect ann.get(diapers).json_at("fields.pack")
+      == `{"status":"tied","options":[{` + sixty + "}]}"
+    expect confirm(ann, diapers, `"pack": {"value": "60", "unit": "adet"}`).json_at("fields.pack")
+      == `{"status":"confirmed",` + sixty + "}"
+    expect confirm(ann, water, `"volume": {"value": "500", "unit": "ml"}`).json_at("fields.volume")
+      == `{"status":"confirmed","value":"500","unit":"ml"}`
+
+    trial = boss.post("/categories/giyim/trials", market)
+    for side in ["current", "proposed"] {
+      expect trial.json_at("report.attributes.pack.{side}")
+        == `{"right":0,"tied":1,"missed":0,"wrong":0}`
+      expect trial.json_at("report.attributes.volume.{side}")
+        == `{"right":0,"tied":0,"missed":1,"wrong":0}`
+    }
   })
 }
 
