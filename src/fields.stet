@@ -41,6 +41,9 @@ pub fn extract(
     field.splits_no_canceled_name(matcher.candidates(words.split(title)), words.split(title))
   }
 
+  // An amount with a doubtful number is never filled in.
+  claim every _, field in result { field.fills_no_doubtful_amount(words.split(title)) }
+
   // No character supports two fields.
   claim every a, first in result {
     every b, second in result { a == b or are_apart(first.support(), second.support()) }
@@ -76,6 +79,7 @@ fn read_fields(matcher: Matcher, title: Title, answers: [Answer?]) -> List<Field
     field.splits_no_canceled_name(matcher.candidates(words.split(title)), words.split(title))
   }
 
+  claim every field in result { field.fills_no_doubtful_amount(words.split(title)) }
   claim every i, first in result {
     every j, second in result { i == j or are_apart(first.support(), second.support()) }
   }
@@ -207,6 +211,12 @@ spec fn Field.splits_no_canceled_name(self, found: [Candidate], split: [Word]) -
         :confirmed(_, some(cited)) => not cited.is_part_of(name.words, split)
       }
     }
+  }
+}
+
+spec fn Field.fills_no_doubtful_amount(self, split: [Word]) -> Bool {
+  if self is :filled(it) and it.value.unit is not none {
+    every word in split { not (word.is_doubtful and word.chars.overlaps(it.evidence.span)) }
   }
 }
 

@@ -13,7 +13,8 @@ pub type Kind = letters | number | symbol
 
 // `text` is folded, and `chars` counts the code points of the text that was split. A word is glued
 // if it continues the one before it with no space, as "ml" does in "500ml" and "lü" in "3'lü".
-pub data Word { text: Text, kind: Kind, chars: Span, is_glued: Bool }
+// A number is doubtful if it may be only a piece of what the seller meant, as in "1 / 2" or ".5".
+pub data Word { text: Text, kind: Kind, chars: Span, is_glued: Bool, is_doubtful: Bool = false }
 
 pub fn split(text: Str) -> List<Word> {
   claim every word in result { word.is_written_in(text.char_list()) }
@@ -42,6 +43,7 @@ pub fn split(text: Str) -> List<Word> {
   }
 
   unglue_times_signs(edit words)
+  mark_doubtful_numbers(edit words, chars)
   words
 }
 
@@ -164,4 +166,48 @@ fn unglue_times_signs(edit words: List<Word>) {
       words[at + 1].is_glued = false
     }
   }
+}
+
+fn mark_doubtful_numbers(edit words: List<Word>, chars: [Char]) {
+  proved require are_in_order(words) and every word in words { word.chars.end <= chars.size }
+  claim words.size == old words.size
+  claim every at, word in old words {
+    words[at] == Word { ..word, is_doubtful: words[at].is_doubtful }
+  }
+
+  for at in 0..words.size {
+    words[at].is_doubtful = words[at].has_leading_point(chars)
+      or may_begin_range_or_fraction(words, at - 1, chars)
+      or may_begin_range_or_fraction(words, at, chars)
+  }
+}
+
+fn Word.has_leading_point(self, chars: [Char]) -> Bool {
+  start = @chars.start
+  @is_number(chars)
+    and chars.get(start - 1) is some('.' | ',')
+    and (start == 1 or chars[start - 2].is_space())
+}
+
+// Returns whether the word at `at` and the next are numbers as in "3 - 4" or "1 / 2".
+fn may_begin_range_or_fraction(words: [Word], at: Int, chars: [Char]) -> Bool {
+  first = words.get(at) else return false
+  second = words.get(at + 1) else return false
+  first.is_number(chars)
+    and second.is_number(chars)
+    and not first.ends_code(words[..at])
+    and chars[first.chars.end..second.chars.start].filter(c => not c.is_space()) is [mark]
+    and (is_dash(mark) or is_slash(mark))
+}
+
+fn Word.is_number(self, chars: [Char]) -> Bool {
+  @kind is :number or (@kind is :symbol and is_number_sign(chars[@chars.start]))
+}
+
+// Returns whether this number ends a code, as in "S21" or "CO₂".
+fn Word.ends_code(self, earlier: [Word]) -> Bool {
+  if @kind is :number { return @is_glued }
+  earlier.last() is some(last)
+    and last.chars.end == @chars.start
+    and (last.kind is :letters or last.is_glued)
 }

@@ -26,6 +26,45 @@ test "a symbol is a word of its own" { expect shown(`A++ %100 55"`) == `a + + % 
 
 test "a power or a fraction isn't dropped" { expect shown("5 M² 1½ lt") == "5 m² 1 ~½ lt" }
 
+fn doubtful(text: Str) -> Text {
+  split(text).filter(it => it.is_doubtful).map(it => it.text).join(" ")
+}
+
+test "two numbers are doubtful if only spaces and one dash or slash are between them" {
+  mark = each("-", "–", "—", "−", "~", "/", "\\", "\u{2044}", "\u{2215}", "\u{ff0f}")
+  gap = each(" {mark} ", "{mark} ", " {mark}", "\u{a0}{mark}\t  ")
+  expect doubtful("No 4{gap}1,5lt 6") == "4 1,5" and doubtful("1{gap}2{gap}3") == "1 2 3"
+  expect doubtful("S21{gap}128 GB") == "" and doubtful("S21{gap}128{gap}256") == "128 256"
+  expect doubtful("6x200{gap}250 ml") == "200 250" and doubtful("39-42{gap}3") == "39-42 3"
+  expect doubtful("1½{gap}2 lt") == "½ 2" and doubtful("½{gap}1 lt") == "½ 1"
+  expect doubtful("CO₂{gap}5 lt, A1½{gap}2, 5 m²{gap}3, 500ml{gap}6") == ""
+}
+
+test "no other gap makes two numbers doubtful" {
+  gap = each(
+    " ",
+    " -- ",
+    " - / ",
+    " - - ",
+    ", ",
+    " -, ",
+    ". - ",
+    " - (",
+    " : ",
+    " - 🔥",
+    " - a ",
+    " + ",
+  )
+  expect doubtful("3{gap}4") == ""
+}
+
+test "a number is doubtful after a dot or a comma that follows a space or begins the title" {
+  mark = each(".", ",")
+  for lead in ["", " ", "Su ", "1 ", "Su\u{a0}"] { expect doubtful("{lead}{mark}5 lt 6") == "5" }
+  for lead in ["Su", "Su .", "Su ,", "(", "1"] { expect doubtful("{lead}{mark}5 lt") == "" }
+  expect doubtful("Su {mark} 5 {mark}lt") == ""
+}
+
 test "positions count the code points that were typed" {
   spans = split("🔥İ I\u{307}z ş").map(word => (word.chars.start, word.chars.end))
   expect spans == [(1, 2), (3, 6), (7, 8)]
