@@ -2,8 +2,9 @@
 
 ## Open questions
 
-- **Is a number with a space or a leading point in it one number?** No, since "No 4 - 60 adet" has
-  two. So "3 - 4 adet" is 4, "1 / 2 lt" is 2, "1 500 ml" is 500 and ".5 lt" is 5. They could be ties.
+- **Is a sign such as ½ a number, when deciding what's doubtful?** Here it is, so "1½ - 2 lt" is a tie.
+- **Is a unit that touches the number after it a code?** Here it is, since "x6" is written like "S21".
+  So neither number in "x6 - 8" is doubtful, though both are in "x 6 - 8".
 - **May the only admin delete their account?** They may. Nobody can then appoint a manager until the
   server is started with a new `ADMIN_NAME`. The alternative is to refuse.
 - **Should anyone be able to join?** They can, and with 100 attributes one account can fill 500 MB
@@ -20,6 +21,7 @@
 6. No other seller can see or change my listings.
 7. Only managers change definitions, and testing a change alters nothing.
 8. No field is read from just a part of a name that a nearby word cancels.
+9. An amount with a doubtful number is never filled in for me.
 
 ## Other rules
 
@@ -40,6 +42,11 @@ Amounts
   attribute allows only one of them. "10.000" is always ten thousand.
 - No amount is read from "1/2", "1½", "3-4", "38,39,40" or "007", with any kind of dash or slash.
   A minus sign isn't read.
+- A number is doubtful in just two cases. It's either of two numbers with only spaces and one dash or
+  slash between them, as in "3 - 4", unless the first ends a code, as in "S21 - 128 GB". Or a dot or
+  comma is directly before it, and that mark follows a space or begins the title, as in "Su .5 lt".
+- An amount with a doubtful number, even a `named` one, is read, scored and cited like any other. But
+  a field with one among its best readings is tied. Names from `values` aren't affected.
 - An amount is at most a billion, and is rounded to six places when it's converted.
 
 Choosing readings
@@ -57,7 +64,8 @@ Choosing readings
 - The best set gives each attribute at most one reading, and has the most points. A reading is
   worth 1, or 3 if a nearby word confirms it. A seller's confirmed value gets its words first.
 - A tie's options support nothing yet, so they may share characters with other fields' readings.
-  A tie has one option if the doubt is only whether the words belong to that attribute.
+  A tie has one option if the doubt is only about its number, or whether the words belong to that
+  attribute.
 - If more than ten attributes compete for overlapping words in a title, all of their readings are
   left as ties, and their confirmed values cite nothing.
 

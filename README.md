@@ -47,6 +47,10 @@ The seller chooses, and the manager then learns that dropping "lü" would lose h
 A field is `empty`, `filled`, `tied` or `confirmed`. `start` and `end` count Unicode code points
 from 0, in the title as it was sent, and `end` isn't included.
 
+An amount whose number is doubtful, as in "1 / 2 lt", "3 - 4 adet" or ".5 lt", is `tied` even if it
+has just one option. Other spaces in a number aren't noticed: "1 500 ml" is filled as 500 ml, and
+"1, 5 lt" as five liters.
+
 ## Routes
 
 | Route | Who | What it does |
@@ -101,6 +105,8 @@ Proved of reading a title, for every title and definition:
   competes, unless it's ruled out by nearby words or the seller's answer, inside a longer one, or on
   the same words as one with a shorter ending. That every phrase is found, what each is worth, and
   that no field is tied without need are only tested.
+- No filled amount cites a number that was found to be doubtful, and no field is filled if any best
+  set gives it such an amount. Which numbers are doubtful is only tested.
 - Reading a title never panics, though it's still under the server's limits on time and memory.
 
 Proved of the server, taking its library's sign-in and store on trust:

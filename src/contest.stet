@@ -8,7 +8,7 @@ import ./selection { Selection }
 import ./values { Answer, Value }
 import ./words { Span, Word }
 
-pub data Reading { value: Value, evidence: Evidence }
+pub data Reading { value: Value, evidence: Evidence, is_doubtful: Bool }
 
 // A title's characters and words, the candidates that compete for them, and the bid of each.
 pub type Contest {
@@ -18,6 +18,7 @@ pub type Contest {
   pub readonly bids: List<Bid>,
 }
   claim words.are_in_order(@split)
+  claim every it in @candidates { it.words.end <= @split.size }
   claim @bids.size == @candidates.size
   claim every at, it in @candidates {
     @bids[at].attribute == it.attribute and @bids[at].words == it.words
@@ -81,7 +82,7 @@ pub fn Contest.outcomes(self, attribute_count: Size) -> List<Outcome> {
   claim result.size == attribute_count
   claim every attribute, outcome in result {
     (every reading in outcome.best { @has(attribute, reading) })
-      and if outcome.chosen is some(reading) { @has(attribute, reading) }
+      and if outcome.chosen is some(reading) { outcome.best.has(reading) }
   }
 
   claim every i, first in result {
@@ -117,10 +118,14 @@ fn Contest.hand_out(self, attribute_count: Size, picked: Selection) -> List<Outc
     }
   }
 
+  claim every outcome in result {
+    if outcome.chosen is some(reading) { outcome.best.has(reading) }
+  }
+
   claim every attribute, outcome in result { outcome.is_certain == picked.certain.has(attribute) }
   claim every at, it in @candidates {
     picked.places[at] is :beaten
-      or (result.get(it.attribute) is some(outcome) and outcome.offers(it.value))
+      or (result.get(it.attribute) is some(outcome) and outcome.offers(it, @split))
   }
 
   var outcomes =
@@ -144,13 +149,14 @@ fn Contest.hand_out(self, attribute_count: Size, picked: Selection) -> List<Outc
 
     invariant every i in 0..done {
       outcomes.get(@candidates[order[i]].attribute) is some(outcome)
-        and outcome.offers(@candidates[order[i]].value)
+        and outcome.offers(@candidates[order[i]], @split)
     }
 
     candidate = @candidates[at]
     edit outcome = outcomes[candidate.attribute]
     cited = evidence.cite(@chars, chars_of(@split, candidate.words))
-    outcome.best.push(Reading { value: candidate.value, evidence: cited })
+    is_doubtful = candidate.is_doubtful(@split)
+    outcome.best.push(Reading { value: candidate.value, evidence: cited, is_doubtful })
     if picked.places[at] is :chosen {
       outcome.chosen = outcome.best.first_where(it => it.value == candidate.value)
     }
@@ -159,14 +165,16 @@ fn Contest.hand_out(self, attribute_count: Size, picked: Selection) -> List<Outc
   outcomes
 }
 
-pub spec fn Outcome.offers(self, value: Value) -> Bool {
-  any it in @best { it.value == value }
+pub spec fn Outcome.offers(self, candidate: Candidate, split: [Word]) -> Bool {
+  any it in @best {
+    it.value == candidate.value and it.is_doubtful == candidate.is_doubtful(split)
+  }
 }
 
 // The outcome has whatever value the set gives the attribute, and isn't certain if it gives none.
 pub spec fn Contest.is_open_to(self, set: BidSet, attribute: Int, outcome: Outcome) -> Bool {
   (if outcome.is_certain { set.fills(@bids, attribute) }) and every at, it in @candidates {
-    if set.has(at) and it.attribute == attribute { outcome.offers(it.value) }
+    if set.has(at) and it.attribute == attribute { outcome.offers(it, @split) }
   }
 }
 
@@ -179,6 +187,7 @@ pub spec fn Contest.is_reading(self, at: Int, attribute: Int, reading: Reading) 
   @candidates.get(at) is some(candidate)
     and candidate.attribute == attribute
     and candidate.value == reading.value
+    and candidate.is_doubtful(@split) == reading.is_doubtful
     and reading.evidence.covers(candidate.words, @split)
     and reading.evidence.is_exact(@chars)
 }

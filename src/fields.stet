@@ -8,8 +8,9 @@ import ./words { Span, Word }
 
 pub type Title = Text where 1 <= it.char_count() <= 500
 
-// A tie has just one option if the question is whether those words belong to this attribute at all.
-// A confirmed value has no evidence if it can't be read from the title.
+// A tie has just one option if the question is whether those words belong to this attribute at all,
+// or if its number is doubtful. A confirmed value has no evidence if it can't be read from the
+// title.
 pub type Field = empty | filled(Reading) | tied(List<Reading>) | confirmed(Answer, Evidence?)
 
 // Returns the fields by attribute, in the definition's order. After them come the confirmed values
@@ -148,13 +149,13 @@ fn by_key(matcher: Matcher, fields: [Field], confirmed: Map<Text, Answer>) -> Ma
   keyed
 }
 
-// A field is filled only if every best set gives it the same value.
+// A field is filled only if every best set gives it the same value, and none has a doubtful number.
 fn unconfirmed(outcome: Outcome) -> Field {
   claim (result is :filled(_))
     == (outcome.is_certain
       and outcome.chosen is some(chosen)
       and not outcome.best.is_empty()
-      and every it in outcome.best { it.value == chosen.value })
+      and every it in outcome.best { it.value == chosen.value and not it.is_doubtful })
   claim if result is :filled(reading) { outcome.chosen == reading }
   claim result is not :confirmed(_, _)
   claim (result is :empty) == outcome.best.is_empty()
@@ -167,7 +168,7 @@ fn unconfirmed(outcome: Outcome) -> Field {
   if outcome.best.is_empty() { return :empty }
   if outcome.is_certain
       and outcome.chosen is some(chosen)
-      and outcome.best.all(it => it.value == chosen.value) {
+      and outcome.best.all(it => it.value == chosen.value and not it.is_doubtful) {
     return :filled(chosen)
   }
 
@@ -216,19 +217,21 @@ spec fn Field.splits_no_canceled_name(self, found: [Candidate], split: [Word]) -
 
 spec fn Field.fills_no_doubtful_amount(self, split: [Word]) -> Bool {
   if self is :filled(it) and it.value.unit is not none {
-    every word in split { not (word.is_doubtful and word.chars.overlaps(it.evidence.span)) }
+    every word in split {
+      not (word.is_doubtful and word.chars.overlaps(it.evidence.span))
+    }
   }
 }
 
 // A filled field has the value that this set gives the attribute, and a tie offers it. A field is
-// only empty if the set gives it none.
+// only empty if the set gives it none, and isn't filled if the set's reading is doubtful.
 spec fn Field.is_open_to(self, set: BidSet, competition: Contest, attribute: Int) -> Bool {
   (if self is :filled(_) { set.fills(competition.bids, attribute) })
     and every at, it in competition.candidates {
       if set.has(at) and it.attribute == attribute {
         match self {
           :empty => false
-          :filled(reading) => reading.value == it.value
+          :filled(reading) => reading.value == it.value and not it.is_doubtful(competition.split)
           :tied(options) => any option in options { option.value == it.value }
           :confirmed(_, _) => true
         }

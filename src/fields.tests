@@ -154,6 +154,36 @@ test "an amount with a doubtful number is a tie, with its usual citation" {
     and option.evidence.span == Span { start, end: start + cited.size }
 }
 
+test "a doubtful number only ties a field if it's among the best readings" {
+  expect shown(in_market(each("2 lt Su 1 / 2 lt", "1 / 2 lt Su 2000 ml"))) == "volume?2000"
+  expect shown(in_market("500 ml Su 1 / 2 lt 6 adet")) == "volume?2000|500 pack=6"
+  expect shown(in_market("500 ml 40 - 42 L beden")) == "size=L volume=500"
+  expect shown(in_market("Su 1 / 2 L")) == "volume?2000"
+
+  favoring =
+    matcher_of(market.replace(`"cancel", "words": ["beden"]`, `"confirm", "words": ["net"]`))
+  expect shown(extract(favoring, "1 / 2 lt 500 ml net")) == "volume=500"
+  expect shown(extract(favoring, "500 ml 1 / 2 lt net")) == "volume?2000"
+}
+
+test "every kind of amount can be doubtful, but a name can't" {
+  matcher = matcher_of("""
+    \{"name": "x", "attributes": [\{"key": "age", "values": [\{"name": "4 Yaş"}]},
+      \{"key": "pack", "quantity": \{"bare": true, "min": 5,
+        "units": [\{"name": "adet"}, \{"name": "paket", "before_number": true}],
+        "named": [\{"amount": 12, "phrases": ["1 düzine"]}]}}]}
+    """)
+  (title, expected) = each(
+    ("6 - 8", "pack?6|8"),
+    ("6 / 2", "pack?6"),
+    ("paket 6 / 2", "pack?6"),
+    ("paket .6", "pack?6"),
+    ("2 - 1 düzine", "pack?12"),
+    ("3 - 4 yaş", "age=4 Yaş"),
+  )
+  expect shown(extract(matcher, title)) == expected
+}
+
 test "a mark beside a number doesn't always make it doubtful" {
   expect shown(in_market("3-4 adet")) == ""
   expect shown(in_market(each("Su,5 lt", "Su...5 lt", "1, 5 lt"))) == "volume=5000"
@@ -220,7 +250,7 @@ const pieces: List<Text> = [
 ]
 
 fn messy_title(edit rng: random.Rng) -> Title {
-  gaps = [" ", " ", " ", "  ", "-", ", ", ""]
+  gaps = [" ", " ", " ", "  ", "-", ", ", "", " - ", " ."]
   List
     .filled_by(1 + rng.below(12), _ => pieces[rng.below(pieces.size)] + gaps[rng.below(gaps.size)])
     .join("")
@@ -312,17 +342,22 @@ fn points(set: [Candidate]) -> Int {
 }
 
 // The claims would also be met by leaving every field tied, and this wouldn't.
-test "a field is only tied if the best sets disagree, and only offers their values" (seed: u64) {
+test "a field is only tied if the best sets disagree or are in doubt, and only offers their values" (
+  seed: u64,
+) {
   var rng = random.new(seed)
   matcher = matcher_of(clothes)
   for _ in 0..20 {
     title = messy_title(edit rng)
     fields = extract(matcher, title)
-    best = best_sets(Contest.new(matcher, title, matcher.attributes.map(_ => none)).candidates)
+    competition = Contest.new(matcher, title, matcher.attributes.map(_ => none))
+    best = best_sets(competition.candidates)
     for at, attribute in matcher.attributes {
       given = Set.of(best.map(set => set.first_where(it => it.attribute == at)?.value))
+      is_doubtful =
+        best.any(set => set.any(it => it.attribute == at and it.is_doubtful(competition.split)))
       field = fields[attribute.key]
-      expect (field is :tied(_)) == (given.size > 1)
+      expect (field is :tied(_)) == (given.size > 1 or is_doubtful)
       expect offered(field).map(it => it.value.text).sorted()
         == given.filter_map(it => it?.text).sorted()
     }

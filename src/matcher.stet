@@ -37,6 +37,11 @@ pub fn Candidate.is_canceled_name(self) -> Bool {
   @standing is :canceled and not @value.is_amount()
 }
 
+// Returns whether it's an amount with a doubtful number. A name is never in doubt.
+pub fn Candidate.is_doubtful(self, title: [Word]) -> Bool {
+  @value.is_amount() and title[@words.start..@words.end].any(word => word.is_doubtful)
+}
+
 // Fails with a 400 that says where the definition is flawed.
 pub fn Matcher.new(definition: Definition) -> Matcher {
   var attributes = List<AttributeMatcher>()

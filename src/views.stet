@@ -30,7 +30,7 @@ pub fn of_field(field: Field) -> FieldView {
 
   match field {
     :empty => FieldView { status: :empty }
-    :filled(Reading { value, evidence }) => FieldView {
+    :filled(Reading { value, evidence, .. }) => FieldView {
       status: :filled,
       value: some(some(value.text)),
       unit: value.unit,
@@ -48,7 +48,7 @@ pub fn of_field(field: Field) -> FieldView {
 }
 
 fn of_option(reading: Reading) -> OptionView {
-  Reading { value, evidence } = reading
+  Reading { value, evidence, .. } = reading
   OptionView { value: value.text, unit: value.unit, evidence: of_evidence(evidence) }
 }
 
