@@ -592,3 +592,22 @@ test "an old session needs the password to delete the account" with scenarios {
     expect ann.call("DELETE", "/me", `{"password":"ann password"}`).status() == 204
   })
 }
+
+test "the only admin can't leave, but a manager can" with scenarios {
+  with_clothes(() => {
+    (boss, meral) = (log_in("boss"), sign_up("meral"))
+    path = listed(boss, "Nike")
+    refusal = boss.delete("/me")
+    expect refusal.status() == 409 and refusal.text_at("error") == "last_admin"
+
+    expect boss.put("/members/{id_of("meral")}/role", `{"role":"manager"}`).status() == 204
+    expect boss.delete("/me").status() == 409
+    expect meral.delete("/me").status() == 204
+
+    wait(day)
+    expect boss.delete("/me").text_at("error") == "last_admin"
+    expect boss.call("DELETE", "/me", `{"password":"boss password"}`).text_at("error")
+      == "last_admin"
+    expect boss.get(path).status() == 200
+  })
+}
