@@ -611,3 +611,30 @@ test "the only admin can't leave, but a manager can" with scenarios {
     expect boss.get(path).status() == 200
   })
 }
+
+// Each start with a new name adds an admin. Returns them all, signed in.
+fn admins(count: Size) -> List<TestClient> {
+  names = ["boss", "chief", "head"][..count]
+  for name in names[1..] {
+    start(["ADMIN_NAME={name}", "ADMIN_PASSWORD={name} password"])
+  }
+
+  names.map(name => log_in(name))
+}
+
+test "when everyone leaves at once, just one admin stays" with scenarios {
+  with_server(() => {
+    staff = admins(each(1..=3))
+    everyone = staff + [sign_up("ann")]
+    statuses = simulate(only: [], () => {
+      tasks.map_index(everyone.size, i => everyone[i].delete("/me").status())
+    })
+
+    expect statuses.sorted() == List.filled(staff.size, 204) + [409] and statuses.last() == 204
+    kill()
+    start([])
+    for i, member in everyone {
+      expect member.get("/listings").status() == if statuses[i] == 409 { 200 } else { 401 }
+    }
+  })
+}
