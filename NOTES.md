@@ -5,8 +5,6 @@
 - **Is a sign such as ½ a number, when deciding what's doubtful?** Here it is, so "1½ - 2 lt" is a tie.
 - **Is a unit that touches the number after it a code?** Here it is, since "x6" is written like "S21".
   So neither number in "x6 - 8" is doubtful, though both are in "x 6 - 8".
-- **May the only admin delete their account?** They may. Nobody can then appoint a manager until the
-  server is started with a new `ADMIN_NAME`. The alternative is to refuse.
 - **Should anyone be able to join?** They can, and with 100 attributes one account can fill 500 MB
   of memory, so a few dozen could stop everyone's writes. That would take approval, or a lower quota.
 
@@ -22,6 +20,7 @@
 7. Only managers change definitions, and testing a change alters nothing.
 8. No field is read from just a part of a name that a nearby word cancels.
 9. An amount with a doubtful number is never filled in for me.
+10. The last admin's account can't be deleted.
 
 ## Other rules
 
@@ -95,6 +94,7 @@ Trials
 
 Accounts
 - Every manager may change and test every category.
+- The last admin's `DELETE /me` gets its 409 before any password is asked for.
 
 Sizes
 - A title has up to 500 characters and a phrase 80. A seller has up to 10,000 listings.

@@ -51,12 +51,17 @@ An amount whose number is doubtful, as in "1 / 2 lt", "3 - 4 adet" or ".5 lt", i
 has just one option. Other spaces in a number aren't noticed: "1 500 ml" is filled as 500 ml, and
 "1, 5 lt" as five liters.
 
+## Who may come and go
+
+Each start with a new `ADMIN_NAME` adds an admin, and the earlier ones stay. So to replace the last
+admin, who can't leave, add another first. The name has to be free, and never used for an admin.
+
 ## Routes
 
 | Route | Who | What it does |
 |-|-|-|
 | `POST /join`, `POST /login` | anyone | Takes `name` and `password`, and returns an `id` and a `token`. Whoever joins is a seller |
-| `POST /logout`, `DELETE /me` | signed in | Ends the session, or deletes the account and its listings |
+| `POST /logout`, `DELETE /me` | signed in | Ends the session, or deletes the account and its listings. The last admin gets 409 `last_admin` instead |
 | `PUT /members/:id/role` | admin | Sets `role` to `manager` or `seller` |
 | `GET /categories`, `GET /categories/:id` | signed in | Lists the categories, or shows a definition, without its defaults, and its `version` |
 | `PUT /categories/:id?replaces=VERSION` | manager | Publishes a definition. Leave out `replaces` for a new category |
@@ -115,6 +120,7 @@ Proved of the server, taking its library's sign-in and store on trust:
   saved is the one that the seller sent is only tested.
 - Outside src/state.stet, only deleting a listing or an account can remove a listing, and the first
   only asks to remove the one that the request names.
+- Only `DELETE /me` removes an account. That it keeps the last admin is only tested.
 - Publishing a definition replaces the one that titles are read by. Reloading it after a restart is
   only tested.
 - The reply that's made for a listing has each of its confirmed values unchanged, whatever the title

@@ -42,8 +42,22 @@ fn log_out(caller: SignedIn<Text>, request: Request) -> Response {
 
 // Ten minutes after logging in, a member has to send their password to do this.
 fn leave(caller: SignedIn<Text>, request: Request) -> Response {
+  check_may_leave(database.members(), caller.id)  // No password would help, so don't ask for one.
   password = account.password_if_sent(request)
-  members.delete_account(request, caller, password, database, password_grace: 600s)
+  members.confirm_caller(request, caller, password, database, grace: 600s)
+  database.write(request, caller, (_, tx) => {
+    check_may_leave(tx.members, tx.user_id)  // Another admin may just have left.
+    tx.allow_when_full()
+    members.remove_account(edit tx, tx.user_id, members.as_self(), database)
+    http.empty(204)
+  })
+}
+
+fn check_may_leave(everyone: members.Members, id: Str) {
+  if everyone.get(id)?.role == admin_rank
+      and not everyone.list().items.any(other => other.role == admin_rank and other.id != id) {
+    fail error.conflict("the last admin's account can't be deleted", code: "last_admin")
+  }
 }
 
 // An admin only comes from the server's settings.

@@ -35,6 +35,11 @@ claim never uses state.State.note_withdrawal except [listings.withdraw]
 claim never uses state.State.delete_listing except [listings.delete]
 claim never uses state.State.remove_member except [accounts.add_cleanup]
 
+// An account only goes by the route that keeps the last admin. `State.rules` can't see to that,
+// since it isn't run for the library's own changes to members.
+claim never uses members.remove_account except [accounts.leave]
+claim never uses members.delete_account
+
 fn add_routes(edit router: http.Router<Text>) {
   accounts.add_routes(edit router)
   categories.add_routes(edit router)
