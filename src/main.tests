@@ -638,3 +638,31 @@ test "when everyone leaves at once, just one admin stays" with scenarios {
     }
   })
 }
+
+const shared_code = "pazar-yeri-2027"
+
+// An empty code sends no header.
+fn join_with(code: Str, name: Str) -> Reply {
+  anonymous()
+    .with_header("Join-Code", code)
+    .post("/join", "name={name}&password={name}+password", :form)
+}
+
+fn is_bad_join_code(reply: Reply) -> Bool {
+  reply.status() == 403 and reply.text_at("error") == "bad_join_code"
+}
+
+test "once there's a join code, joining needs it and logging in doesn't" with scenarios {
+  with_clothes(() => {
+    ann = sign_up("ann")
+    for title in ["Bez No 4 - 60 adet", "Su 1 / 2 lt"] { _ = listed(ann, title) }
+
+    start(["JOIN_CODE={shared_code}"])
+    for code in ["", "PAZAR-YERI-2027"] { expect is_bad_join_code(join_with(code, "bob")) }
+    expect anonymous().post("/login", "name=bob&password=bob+password", :form).status() == 401
+
+    expect join_with(shared_code, "bob").int_at("role") == Role.seller.rank
+    expect log_in("bob").get("/listings").int_at("listings.size") == 0
+    expect log_in("ann").get("/listings").int_at("listings.size") == 2
+  })
+}
