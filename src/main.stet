@@ -3,6 +3,7 @@
 import cores
 import settings
 import system
+import server/account
 import server/auth
 import server/config
 import server/http
@@ -34,6 +35,12 @@ claim never uses state.State.note_withdrawal except [listings.withdraw]
 // A listing only goes when its seller deletes it, or their account.
 claim never uses state.State.delete_listing except [listings.delete]
 claim never uses state.State.remove_member except [accounts.add_cleanup]
+
+// Apart from the admin in the settings, an account only comes from joining.
+claim never uses account.sign_up_with_rules except [accounts.join]
+claim never uses members.add_account
+claim never uses members.sign_up_with_identity
+claim never uses members.sign_up_as_guest
 
 // An account only goes by the route that keeps the last admin. `State.rules` can't see to that,
 // since it isn't run for the library's own changes to members.

@@ -666,3 +666,23 @@ test "once there's a join code, joining needs it and logging in doesn't" with sc
     expect log_in("ann").get("/listings").int_at("listings.size") == 2
   })
 }
+
+test "nothing but the exact join code makes an account, or tells which names are taken"
+    with scenarios {
+  with_server(() => {
+    start(["JOIN_CODE={shared_code}"])
+    var guesses: List<Text> = ["{shared_code}7", "{shared_code}, {shared_code}"]
+    for at in 0..shared_code.size {
+      (head, tail) = (shared_code[..at], shared_code[at + 1..])
+      guesses += [head, tail, "{head}{tail}", "{head}X{tail}"]
+    }
+
+    rows = scenarios.stored_rows()
+    for guess in guesses {
+      for name in ["bob", "boss", ""] { expect is_bad_join_code(join_with(guess, name)) }
+    }
+
+    expect scenarios.stored_rows() == rows
+    expect join_with(shared_code, "boss").status() == 409
+  })
+}
