@@ -5,8 +5,8 @@
 - **Is a sign such as ½ a number, when deciding what's doubtful?** Here it is, so "1½ - 2 lt" is a tie.
 - **Is a unit that touches the number after it a code?** Here it is, since "x6" is written like "S21".
   So neither number in "x6 - 8" is doubtful, though both are in "x 6 - 8".
-- **Should anyone be able to join?** They can, and with 100 attributes one account can fill 500 MB
-  of memory, so a few dozen could stop everyone's writes. That would take approval, or a lower quota.
+- **Should wrong join codes be limited?** They aren't, since each has to get 403. So a short code can
+  be guessed, and README.md says to choose a long one.
 
 ## Rules that must always hold
 
@@ -21,6 +21,8 @@
 8. No field is read from just a part of a name that a nearby word cancels.
 9. An amount with a doubtful number is never filled in for me.
 10. The last admin's account can't be deleted.
+11. With a join code set, nobody gets an account without it, apart from the admin in the settings.
+12. The join code is never logged, saved or shown.
 
 ## Other rules
 
@@ -95,6 +97,7 @@ Trials
 Accounts
 - Every manager may change and test every category.
 - The last admin's `DELETE /me` gets its 409 before any password is asked for.
+- A `Join-Code` header that's sent twice is wrong. Without `JOIN_CODE`, the header is ignored.
 
 Sizes
 - A title has up to 500 characters and a phrase 80. A seller has up to 10,000 listings.

@@ -53,6 +53,14 @@ has just one option. Other spaces in a number aren't noticed: "1 500 ml" is fill
 
 ## Who may come and go
 
+Start the server with `JOIN_CODE`, and `POST /join` needs a `Join-Code` header with exactly that
+value. Otherwise it gets 403 `bad_join_code`. Logging in needs none, and an empty `JOIN_CODE` stops
+the server from starting. Guesses aren't limited, so choose a long, random code. Put no space at
+either end, since a header can't have one there.
+
+**Without `JOIN_CODE`, anyone who can reach the server may join, and fill its memory.** In a category
+with 100 attributes one account can take 500 MB, so a few dozen could stop everyone's writes.
+
 Each start with a new `ADMIN_NAME` adds an admin, and the earlier ones stay. So to replace the last
 admin, who can't leave, add another first. The name has to be free, and never used for an admin.
 
@@ -60,7 +68,7 @@ admin, who can't leave, add another first. The name has to be free, and never us
 
 | Route | Who | What it does |
 |-|-|-|
-| `POST /join`, `POST /login` | anyone | Takes `name` and `password`, and returns an `id` and a `token`. Whoever joins is a seller |
+| `POST /join`, `POST /login` | anyone | Takes `name` and `password`, and returns an `id` and a `token`. Whoever joins is a seller, and needs `Join-Code` if there's a code |
 | `POST /logout`, `DELETE /me` | signed in | Ends the session, or deletes the account and its listings. The last admin gets 409 `last_admin` instead |
 | `PUT /members/:id/role` | admin | Sets `role` to `manager` or `seller` |
 | `GET /categories`, `GET /categories/:id` | signed in | Lists the categories, or shows a definition, without its defaults, and its `version` |
@@ -120,6 +128,9 @@ Proved of the server, taking its library's sign-in and store on trust:
   saved is the one that the seller sent is only tested.
 - Outside src/state.stet, only deleting a listing or an account can remove a listing, and the first
   only asks to remove the one that the request names.
+- No route but `POST /join` makes an account, and only once the join code's check has passed. With a
+  code set, just that code passes. Reading the setting and the header, and that the code is never
+  logged, saved or shown, are only tested.
 - Only `DELETE /me` removes an account. That it keeps the last admin is only tested.
 - Publishing a definition replaces the one that titles are read by. Reloading it after a restart is
   only tested.

@@ -1,10 +1,12 @@
 // Signing up, logging in, leaving, and appointing managers.
 import error
 import json { Json }
+import settings
 import server/account
 import server/http { Anyone, NoLimit, Request, Response, SignedIn }
 import server/members
 import server/verbs { HasRole, Verbs }
+import ./admission { Admission }
 import ./roles { admin_rank, Role }
 import ./state { database, State }
 
@@ -29,6 +31,15 @@ pub fn add_cleanup(edit router: http.Router<Text>) {
 
 // server/members limits the rate of these two itself.
 fn join(_: Anyone<NoLimit>, request: Request) -> Response {
+  claim before members.sign_up_by_name(_, _) { Admission.admits returned true }
+  claim never uses account.sign_up_with_rules except [members.sign_up_by_name]
+
+  // Reading a header fails if it's sent twice, and then it isn't the code.
+  sent = request.header_bytes("join-code") catch error.Error { status: 400, .. } { none }
+  if not settings.Given<Admission>.get().admits(sent) {
+    fail error.forbidden("joining needs the right Join-Code header", code: "bad_join_code")
+  }
+
   members.sign_up_by_name(request, database)
 }
 

@@ -13,6 +13,7 @@ import server/rules
 import server/saved_state
 import ./access
 import ./accounts
+import ./admission
 import ./categories
 import ./listings
 import ./roles { Role }
@@ -63,6 +64,7 @@ fn main() {
   system.private_file_modes()  // so that this machine's other users can't read what it saves
   host = settings.host("HOST") else "127.0.0.1"
   port = settings.port("PORT") else 8080
+  who_may_join = admission.from_settings()
 
   http_config = http.Config {
     max_body: 65_536,
@@ -72,7 +74,7 @@ fn main() {
 
   // Check the settings first, since opening the data may upgrade it, and that can't be undone.
   http_config.validate(host)
-  with saved_state.Store = database.open() {
+  with saved_state.Store = database.open(), settings.Given = settings.give(who_may_join) {
     database.change(rules.no_caller(), (state, _) => state.make_matchers())
     members.add_admin_from_env("ADMIN_NAME", "ADMIN_PASSWORD", database, role: Role.admin.rank)
     cores.each(config.core_count(port), _ => {

@@ -686,3 +686,30 @@ test "nothing but the exact join code makes an account, or tells which names are
     expect join_with(shared_code, "boss").status() == 409
   })
 }
+
+test "the join code is never logged, saved or shown" with scenarios {
+  with_server(() => {
+    since = scenarios.checkpoint()
+    start(["JOIN_CODE={shared_code}"])
+    client = anonymous().with_header("Join-Code", shared_code).with_header("idempotency-key", "k")
+    replies: List<Reply> = [
+      client.post("/join", "name=bob&password=bob+password", :form),
+      join_with(shared_code, "bob"),
+      join_with(shared_code, ""),
+      join_with("{shared_code}!", "eve"),
+    ]
+
+    expect replies.map(it => it.status()) == [200, 409, 400, 403]
+    expect not replies.any(it => it.contains(shared_code))
+    start([])
+    expect since.places_reached(shared_code) == [] and not since.output().contains(shared_code)
+    expect scenarios.count_writes_containing(shared_code) == 0
+  })
+}
+
+test "an empty join code stops the server from starting" with scenarios {
+  scenarios.run(main, autostart: false, () => {
+    ended = scenarios.run_command("JOIN_CODE=")
+    expect ended.exit_code == 2 and ended.stderr.contains("JOIN_CODE: can't be empty")
+  })
+}
