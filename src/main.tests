@@ -687,6 +687,15 @@ test "nothing but the exact join code makes an account, or tells which names are
   })
 }
 
+test "a join code that's sent twice is wrong, and any is ignored if none is set" with scenarios {
+  with_server(() => {
+    twice = "{shared_code}\r\nJoin-Code: {shared_code}"
+    expect join_with("anything", "ann").status() == 200 and join_with(twice, "bo").status() == 200
+    start(["JOIN_CODE={shared_code}"])
+    expect is_bad_join_code(join_with(twice, "bob"))
+  })
+}
+
 test "the join code is never logged, saved or shown" with scenarios {
   with_server(() => {
     since = scenarios.checkpoint()
