@@ -2,11 +2,7 @@
 
 ## Open questions
 
-- **Is a sign such as ½ a number, when deciding what's doubtful?** Here it is, so "1½ - 2 lt" is a tie.
-- **Is a unit that touches the number after it a code?** Here it is, since "x6" is written like "S21".
-  So neither number in "x6 - 8" is doubtful, though both are in "x 6 - 8".
-- **Should wrong join codes be limited?** They aren't, since each has to get 403. So a short code can
-  be guessed, and README.md says to choose a long one.
+None.
 
 ## Rules that must always hold
 
@@ -46,6 +42,8 @@ Amounts
 - A number is doubtful in just two cases. It's either of two numbers with only spaces and one dash or
   slash between them, as in "3 - 4", unless the first ends a code, as in "S21 - 128 GB". Or a dot or
   comma is directly before it, and that mark follows a space or begins the title, as in "Su .5 lt".
+- A sign such as ½ counts as a number there, so "1½ - 2 lt" is a tie. A unit that touches the number
+  after it makes a code, so neither number in "x6 - 8" is doubtful, though both are in "x 6 - 8".
 - An amount with a doubtful number, even a `named` one, is read, scored and cited like any other. But
   a field with one among its best readings is tied. Names from `values` aren't affected.
 - An amount is at most a billion, and is rounded to six places when it's converted.
@@ -98,6 +96,7 @@ Accounts
 - Every manager may change and test every category.
 - The last admin's `DELETE /me` gets its 409 before any password is asked for.
 - A `Join-Code` header that's sent twice is wrong. Without `JOIN_CODE`, the header is ignored.
+- Wrong join codes aren't limited, and each gets 403.
 
 Sizes
 - A title has up to 500 characters and a phrase 80. A seller has up to 10,000 listings.
