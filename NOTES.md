@@ -2,13 +2,17 @@
 
 ## Open questions
 
-None.
+- **Is a number bare if the unit beside it is only a guess?** Here it isn't, even if the guessed
+  amount isn't allowed. So with a `max` of 100 cm, "50 INC" is empty like "50 inç", and isn't 50 cm.
 
 ## Rules that must always hold
 
 1. No part of my title supports two different attributes.
-2. Every value that's read from my title cites the exact characters that it came from.
-3. I and ı are one letter, İ and i are another, and the two are never confused.
+2. Every value that's read from my title cites the exact characters that it came from, even if
+   it's read loosely.
+3. I and ı are one letter, İ and i are another, and one only stands for the other in a guess or in a
+   loosely spelled nearby word. No value is filled in for me from words in which one I was taken for
+   the other.
 4. A value that I confirmed is never overwritten, whatever happens to the title or the definition.
    It only goes when I withdraw it, or delete the listing or my account.
 5. When two readings are equally good, the choice is left to me.
@@ -19,12 +23,14 @@ None.
 10. The last admin's account can't be deleted.
 11. With a join code set, nobody gets an account without it, apart from the admin in the settings.
 12. The join code is never logged, saved or shown.
+13. A definition without `loose_letters` reads every title as if there were no such option.
 
 ## Other rules
 
 Words
-- Accents count, so "kirmizi" isn't "kırmızı". A changed stem, such as "pamuğu", has to be a synonym.
-- "NIKE" isn't "Nike", since Turkish casing makes it "nıke". A manager has to list it as a synonym.
+- Without `loose_letters`, accents count, so "yesil" isn't "yeşil".
+- A changed stem, such as "pamuğu", has to be a synonym.
+- "NIKE" isn't "Nike", since Turkish casing makes it "nıke". It's only filled if it's a synonym.
 - Spaces, emoji and most punctuation only separate words. `% + " ° * × , ; |` and signs such as ½ are
   words of their own, so a phrase isn't read across a comma.
 - An invisible character, such as a soft hyphen or a zero-width joiner, splits a word. So do ′ and
@@ -63,10 +69,26 @@ Choosing readings
 - The best set gives each attribute at most one reading, and has the most points. A reading is
   worth 1, or 3 if a nearby word confirms it. A seller's confirmed value gets its words first.
 - A tie's options support nothing yet, so they may share characters with other fields' readings.
-  A tie has one option if the doubt is only about its number, or whether the words belong to that
-  attribute.
+  A tie has one option if the doubt is only about its number, about an I, or whether the words belong
+  to that attribute.
 - If more than ten attributes compete for overlapping words in a title, all of their readings are
   left as ties, and their confirmed values cite nothing.
+
+Loose letters
+- `loose_letters` covers its attribute's names, synonyms, units, named amounts, endings and nearby
+  words. It doesn't change which definitions are valid, so "Kıl" and "Kil" may be two values.
+- After Turkish casing, the title may have c, g, o, s or u for the definition's ç, ğ, ö, ş or ü, but
+  not the reverse, and either I for the other. Other accents count. A reading that needs any of this,
+  in its phrase or its ending, is *loose*. One that needs the other I is also a *guess*.
+- A loosely spelled nearby word counts like an exact one, even with the other I, and makes no reading
+  loose.
+- A loose reading is scored, is canceled, and hides shorter phrases like any other.
+- An exact reading hides every loose one on the same words, whichever attributes they're for, unless
+  nearby words rule the exact one out. Only then is the ending with fewer letters preferred.
+- After all hiding, a guess is dropped if its attribute still has a reading of the same value that
+  isn't a guess. That holds even if a nearby word confirms only the guess.
+- A field with a guess among its best readings is tied. A confirmed value may cite a guess.
+- A seller's answer is never read loosely, so "yesil" isn't "Yeşil".
 
 Listings
 - Fields that aren't confirmed follow the current title and definition at once. A listing's category
@@ -91,6 +113,12 @@ Trials
   (another value was filled in). A worse verdict doesn't stop a definition from being published.
 - A report covers up to 10,000 listings, and shows the first 100 worse and 100 better answers. If it
   takes over 30 seconds it fails, and the manager has to ask for a lower `limit`.
+- A report's `guesses` come from the options of its listings' confirmed fields, as the proposed
+  definition reads them. Each guess at a name from `values` is accepted if the seller confirmed that
+  value, and otherwise refused. A tie offers a value once, so a listing counts once for it.
+- Guesses are grouped by attribute, citation in Turkish lower case, and value. The citation keeps its
+  ending, spaces and marks, and its accents are composed. The first 100 are shown, by most accepted
+  and then by those three, by code point.
 
 Accounts
 - Every manager may change and test every category.
