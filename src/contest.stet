@@ -154,7 +154,7 @@ fn Contest.hand_out(self, attribute_count: Size, picked: Selection) -> List<Outc
 
     candidate = @candidates[at]
     edit outcome = outcomes[candidate.attribute]
-    cited = evidence.cite(@chars, chars_of(@split, candidate.words))
+    cited = evidence.cite(@chars, chars_of(@split, candidate.words), candidate.spelling)
     is_doubtful = candidate.is_doubtful(@split)
     outcome.best.push(Reading { value: candidate.value, evidence: cited, is_doubtful })
     if picked.places[at] is :chosen {
@@ -187,6 +187,7 @@ pub spec fn Contest.is_reading(self, at: Int, attribute: Int, reading: Reading) 
   @candidates.get(at) is some(candidate)
     and candidate.attribute == attribute
     and candidate.value == reading.value
+    and candidate.spelling == reading.evidence.spelling
     and candidate.is_doubtful(@split) == reading.is_doubtful
     and reading.evidence.covers(candidate.words, @split)
     and reading.evidence.is_exact(@chars)

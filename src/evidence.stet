@@ -1,14 +1,20 @@
 // The characters of a title that support a value.
+import ./spellings { Spelling }
 import ./words { Span, Word }
 
 // `span` counts code points from 0. Only `cite` makes one, so the text can't be a folded form.
-pub type Evidence { pub readonly span: Span, pub readonly text: Text }
+// `spelling` says how far it is from the definition's.
+pub type Evidence {
+  pub readonly span: Span,
+  pub readonly text: Text,
+  pub readonly spelling: Spelling,
+}
 
-pub fn cite(title: [Char], span: Span) -> Evidence {
+pub fn cite(title: [Char], span: Span, spelling: Spelling) -> Evidence {
   require span.end <= title.size
-  claim result.span == span and result.is_exact(title)
+  claim result.span == span and result.spelling == spelling and result.is_exact(title)
 
-  Evidence { span, text: Text.from_chars(title[span.start..span.end]) }
+  Evidence { span, text: Text.from_chars(title[span.start..span.end]), spelling }
 }
 
 pub spec fn Evidence.is_exact(self, title: [Char]) -> Bool {

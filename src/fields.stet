@@ -255,6 +255,7 @@ spec fn Field.is_read_by(self, attribute: AttributeMatcher, split: [Word]) -> Bo
 spec fn is_read(value: Value, cited: Evidence, attribute: AttributeMatcher, split: [Word]) -> Bool {
   opaque
   any span: Span {
-    cited.covers(span, split) and attribute.reads(split[span.start..span.end], value)
+    cited.covers(span, split)
+      and attribute.reads(split[span.start..span.end], value, cited.spelling)
   }
 }

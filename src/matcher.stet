@@ -2,9 +2,11 @@
 import error
 import unicode
 import ./definition { Attribute, Definition, Factor, Phrase, Quantity }
+import ./endings { EndingMatcher, no_endings }
 import ./nearby { CueMatcher, Standing }
 import ./phrasebook { Match, Phrasebook }
 import ./quantities { QuantityMatcher }
+import ./spellings { Spelling }
 import ./values { Answer, Value }
 import ./words { Span, Word }
 
@@ -18,7 +20,7 @@ pub type AttributeMatcher {
   pub readonly key: Text,
   names: Phrasebook<Value>,
   quantity: QuantityMatcher?,
-  endings: List<Text>,
+  endings: EndingMatcher,
   cues: List<CueMatcher>,
   only_if_confirmed: Bool,
 }
@@ -30,6 +32,7 @@ pub data Candidate {
   value: Value,
   words: Span,
   ending_size: Size,
+  spelling: Spelling,
   standing: Standing,
 }
 
@@ -67,7 +70,7 @@ fn AttributeMatcher.new(attribute: Attribute, field: Str) -> AttributeMatcher {
     fail flaw("{field}.only_if_confirmed", "needs a nearby word that confirms")
   }
 
-  var names = Phrasebook<Value>.new()
+  var names = Phrasebook<Value>.new(is_loose: false)
   for at, term in attribute.values {
     add_all(edit names, term.phrases(), Value { text: term.name }, "{field}.values[{at}]")
   }
@@ -77,19 +80,19 @@ fn AttributeMatcher.new(attribute: Attribute, field: Str) -> AttributeMatcher {
     none => none
   }
 
-  var endings = List<Text>()
+  var endings = EndingMatcher.new(is_loose: false)
   for at, ending in attribute.endings {
     parts = words.split(ending)
     if parts.size != 1 or parts[0].kind != :letters {
       fail flaw("{field}.endings[{at}]", "must be only letters")
     }
 
-    endings.push_unique(parts[0].text)
+    endings.add(parts[0])
   }
 
   var cues = List<CueMatcher>()
   for at, cue in attribute.nearby {
-    var phrases = Phrasebook<()>.new()
+    var phrases = Phrasebook<()>.new(is_loose: false)
     add_all(edit phrases, cue.words, (), "{field}.nearby[{at}]")
     cues.push(CueMatcher { effect: cue.effect, side: cue.side, within: cue.within, phrases })
   }
@@ -115,7 +118,8 @@ fn quantity_matcher(
   if first.factor != 1 { fail flaw("{field}.units[0].factor", "must be 1") }
   if min > max { fail flaw("{field}.min", "can't be over max") }
 
-  var after_number = Phrasebook<Factor>.new(), before_number = Phrasebook<Factor>.new()
+  var after_number = Phrasebook<Factor>.new(is_loose: false)
+  var before_number = Phrasebook<Factor>.new(is_loose: false)
   for at, unit in units {
     edit book = if unit.before_number { before_number } else { after_number }
     add_all(edit book, unit.phrases(), unit.factor, "{field}.units[{at}]")
@@ -189,11 +193,18 @@ pub fn Matcher.candidates(self, title: [Word]) -> List<Candidate> {
       for opened in matcher.matches_at(title, start) {
         invariant every it in found { @finds(it, title) }
 
-        Match { meaning, end, ending_size } = matcher.close(title, opened) else continue
-        prove matcher.reads(title[start..end], meaning)
+        Match { meaning, end, ending_size, spelling } = matcher.close(title, opened) else continue
+        prove matcher.reads(title[start..end], meaning, spelling)
         span = Span { start, end }
         standing = nearby.standing(span, sightings, matcher.only_if_confirmed)
-        found.push(Candidate { attribute, value: meaning, words: span, ending_size, standing })
+        found.push(Candidate {
+          attribute,
+          value: meaning,
+          words: span,
+          ending_size,
+          spelling,
+          standing,
+        })
       }
     }
   }
@@ -206,28 +217,35 @@ pub spec fn Matcher.finds(self, candidate: Candidate, title: [Word]) -> Bool {
   Span { start, end } = candidate.words
   end <= title.size
     and @attributes.get(candidate.attribute) is some(attribute)
-    and attribute.reads(title[start..end], candidate.value)
+    and attribute.reads(title[start..end], candidate.value, candidate.spelling)
 }
 
-// These words are one of the attribute's phrases or amounts, and mean this value. They may have
-// one ending, which may be a word of its own.
-pub spec fn AttributeMatcher.reads(self, cited: [Word], value: Value) -> Bool {
+// These words are one of the attribute's phrases or amounts in this spelling, and mean this value.
+// They may have one ending, which may be a word of its own.
+pub spec fn AttributeMatcher.reads(self, cited: [Word], value: Value, spelling: Spelling) -> Bool {
   opaque
   last = cited.last() else return false
-  @says(cited, @endings, value)
-    or (@endings.has(last.text) and @says(cited[..cited.size - 1], [], value))
+  @says(cited, @endings, value, spelling)
+    or (@endings.has(last.text, spelling)
+      and @says(cited[..cited.size - 1], no_endings, value, spelling))
 }
 
-spec fn AttributeMatcher.says(self, cited: [Word], endings: [Text], value: Value) -> Bool {
-  @names.says(cited, endings, value)
-    or (@quantity is some(quantity) and quantity.says(cited, endings, value))
+spec fn AttributeMatcher.says(
+  self,
+  cited: [Word],
+  endings: EndingMatcher,
+  value: Value,
+  spelling: Spelling,
+) -> Bool {
+  @names.says(cited, endings, value, spelling)
+    or (@quantity is some(quantity) and quantity.says(cited, endings, value, spelling))
 }
 
 fn AttributeMatcher.matches_at(self, title: [Word], start: Size) -> List<Match<Value>> {
   claim every it in result {
     start < it.end <= title.size
-      and @says(title[start..it.end], @endings, it.meaning)
-      and (it.ending_size > 0 or @says(title[start..it.end], [], it.meaning))
+      and @says(title[start..it.end], @endings, it.meaning, it.spelling)
+      and (it.ending_size > 0 or @says(title[start..it.end], no_endings, it.meaning, it.spelling))
   }
 
   named = @names.matches_at(title, start, @endings)
@@ -244,11 +262,9 @@ fn AttributeMatcher.close(self, title: [Word], opened: Match<Value>) -> Match<Va
   if not is_glued(title, opened.end) { return opened }
 
   ending = title[opened.end].text
-  if opened.ending_size > 0 or not @endings.has(ending) or is_glued(title, opened.end + 1) {
-    return none
-  }
-
-  Match { ..opened, end: opened.end + 1, ending_size: ending.size }
+  if opened.ending_size > 0 or is_glued(title, opened.end + 1) { return none }
+  spelling = opened.spelling.joined_with(try @endings.spelling_of(ending))
+  Match { ..opened, end: opened.end + 1, ending_size: ending.size, spelling }
 }
 
 fn is_glued(title: [Word], at: Int) -> Bool { title.get(at) is some(word) and word.is_glued }

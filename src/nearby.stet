@@ -1,5 +1,6 @@
 // Nearby words, which confirm or cancel a reading.
 import ./definition { Effect, Reach, Side }
+import ./endings { no_endings }
 import ./phrasebook { Phrasebook }
 import ./words { Span, Word }
 
@@ -17,7 +18,7 @@ pub fn sightings(cues: [CueMatcher], title: [Word]) -> List<Sighting> {
   var found = List<Sighting>()
   for cue in cues {
     for start in 0..title.size {
-      for phrase in cue.phrases.matches_at(title, start, []) {
+      for phrase in cue.phrases.matches_at(title, start, no_endings) {
         span = Span { start, end: phrase.end }
         found.push(Sighting { effect: cue.effect, side: cue.side, within: cue.within, words: span })
       }

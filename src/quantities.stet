@@ -2,7 +2,9 @@
 import error
 import ./amounts { Amount, Number }
 import ./definition { Factor }
+import ./endings { EndingMatcher, no_endings }
 import ./phrasebook { Match, Phrasebook }
+import ./spellings { Spelling }
 import ./values { Value }
 import ./words { Word }
 
@@ -50,7 +52,7 @@ pub fn QuantityMatcher.matches_at(
   self,
   title: [Word],
   start: Size,
-  endings: [Text],
+  endings: EndingMatcher,
 ) -> List<Match<Value>> {
   claim every it in result { @is_found(title, start, endings, it) }
 
@@ -59,21 +61,26 @@ pub fn QuantityMatcher.matches_at(
     units = @after_number.matches_at(title, start + 1, endings)
     for unit in units {
       meaning = @value_of(count, unit.meaning) else continue
-      found.push(Match { meaning, end: unit.end, ending_size: unit.ending_size })
+      found.push(Match {
+        meaning,
+        end: unit.end,
+        ending_size: unit.ending_size,
+        spelling: unit.spelling,
+      })
     }
 
     is_bare = @bare and units.is_empty() and not @before_number.has_phrase_before(title, start)
     if is_bare and @value_of(count, 1) is some(meaning) {
-      found.push(Match { meaning, end: start + 1, ending_size: 0 })
+      found.push(Match { meaning, end: start + 1, ending_size: 0, spelling: :exact })
     }
   }
 
-  for unit in @before_number.matches_at(title, start, []) {
+  for unit in @before_number.matches_at(title, start, no_endings) {
     for count in counts_at(title, unit.end) {
       invariant every it in found { @is_found(title, start, endings, it) }
 
       meaning = @value_of(count, unit.meaning) else continue
-      found.push(Match { meaning, end: unit.end + 1, ending_size: 0 })
+      found.push(Match { meaning, end: unit.end + 1, ending_size: 0, spelling: unit.spelling })
     }
   }
 
@@ -84,21 +91,28 @@ pub spec fn QuantityMatcher.is_found(
   self,
   title: [Word],
   start: Int,
-  endings: [Text],
+  endings: EndingMatcher,
   found: Match<Value>,
 ) -> Bool {
   0 <= start < found.end <= title.size
-    and @says(title[start..found.end], endings, found.meaning)
-    and (found.ending_size > 0 or @says(title[start..found.end], [], found.meaning))
+    and @says(title[start..found.end], endings, found.meaning, found.spelling)
+    and (found.ending_size > 0
+      or @says(title[start..found.end], no_endings, found.meaning, found.spelling))
 }
 
 // These words are a number and a unit, or a bare number, that come to this value.
-pub spec fn QuantityMatcher.says(self, cited: [Word], endings: [Text], value: Value) -> Bool {
+pub spec fn QuantityMatcher.says(
+  self,
+  cited: [Word],
+  endings: EndingMatcher,
+  value: Value,
+  spelling: Spelling,
+) -> Bool {
   first = cited.first() else return false
   last = cited[cited.size - 1]
   (@bare and cited.size == 1 and @comes_to(first, 1, value)) or any factor: Factor {
-    (@after_number.says(cited[1..], endings, factor) and @comes_to(first, factor, value))
-      or (@before_number.says(cited[..cited.size - 1], [], factor)
+    (@after_number.says(cited[1..], endings, factor, spelling) and @comes_to(first, factor, value))
+      or (@before_number.says(cited[..cited.size - 1], no_endings, factor, spelling)
         and @comes_to(last, factor, value))
   }
 }

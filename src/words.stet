@@ -1,5 +1,6 @@
 // Splits a title, or a phrase of a definition, into the words that are compared.
 import unicode
+import ./spellings
 import ./turkish
 
 // The positions from `start` up to but not including `end`.
@@ -14,7 +15,15 @@ pub type Kind = letters | number | symbol
 // `text` is folded, and `chars` counts the code points of the text that was split. A word is glued
 // if it continues the one before it with no space, as "ml" does in "500ml" and "lü" in "3'lü".
 // A number is doubtful if it may be only a piece of what the seller meant, as in "1 / 2" or ".5".
-pub data Word { text: Text, kind: Kind, chars: Span, is_glued: Bool, is_doubtful: Bool = false }
+// `plain` is the text without Turkish letters.
+pub data Word {
+  text: Text,
+  plain: Text,
+  kind: Kind,
+  chars: Span,
+  is_glued: Bool,
+  is_doubtful: Bool = false,
+}
 
 pub fn split(text: Str) -> List<Word> {
   claim every word in result { word.is_written_in(text.char_list()) }
@@ -31,8 +40,10 @@ pub fn split(text: Str) -> List<Word> {
     }
 
     end = end_of_word(chars, start, kind)
+    folded = turkish.fold(Text.from_chars(chars[start..end].filter(c => not is_apostrophe(c))))
     words.push(Word {
-      text: turkish.fold(Text.from_chars(chars[start..end].filter(c => not is_apostrophe(c)))),
+      plain: spellings.plain_form(folded),
+      text: folded,
       kind,
       chars: Span { start, end },
       is_glued: words.last() is some(last)
