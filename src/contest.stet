@@ -10,6 +10,11 @@ import ./words { Span, Word }
 
 pub data Reading { value: Value, evidence: Evidence, is_doubtful: Bool }
 
+pub fn Reading.is_guess(self) -> Bool { @evidence.spelling is :guess }
+
+// Returns whether only the seller can say that this was meant.
+pub fn Reading.needs_seller(self) -> Bool { @is_doubtful or @is_guess() }
+
 // A title's characters and words, the candidates that compete for them, and the bid of each.
 pub type Contest {
   pub readonly chars: List<Char>,
@@ -167,7 +172,9 @@ fn Contest.hand_out(self, attribute_count: Size, picked: Selection) -> List<Outc
 
 pub spec fn Outcome.offers(self, candidate: Candidate, split: [Word]) -> Bool {
   any it in @best {
-    it.value == candidate.value and it.is_doubtful == candidate.is_doubtful(split)
+    it.value == candidate.value
+      and it.evidence.spelling == candidate.spelling
+      and it.is_doubtful == candidate.is_doubtful(split)
   }
 }
 

@@ -35,6 +35,7 @@ pub data Attribute {
   endings: Endings = [],  // One may follow any phrase, as in "kırmızılı" or "Nike'ın".
   nearby: Cues = [],
   only_if_confirmed: Bool = false,  // A phrase is ignored unless a nearby word confirms it.
+  loose_letters: Bool = false,      // A title may spell its phrases without Turkish letters.
 }
 
 // The name and each synonym are read as the name.

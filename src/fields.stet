@@ -9,8 +9,8 @@ import ./words { Span, Word }
 pub type Title = Text where 1 <= it.char_count() <= 500
 
 // A tie has just one option if the question is whether those words belong to this attribute at all,
-// or if its number is doubtful. A confirmed value has no evidence if it can't be read from the
-// title.
+// if its number is doubtful, or if it's a guess. A confirmed value has no evidence if it can't be
+// read from the title.
 pub type Field = empty | filled(Reading) | tied(List<Reading>) | confirmed(Answer, Evidence?)
 
 // Returns the fields by attribute, in the definition's order. After them come the confirmed values
@@ -44,6 +44,9 @@ pub fn extract(
 
   // An amount with a doubtful number is never filled in.
   claim every _, field in result { field.fills_no_doubtful_amount(words.split(title)) }
+
+  // Nor is a guess, which is the only spelling that may have one I for the other.
+  claim every _, field in result { field.fills_no_guess() }
 
   // No character supports two fields.
   claim every a, first in result {
@@ -81,6 +84,7 @@ fn read_fields(matcher: Matcher, title: Title, answers: [Answer?]) -> List<Field
   }
 
   claim every field in result { field.fills_no_doubtful_amount(words.split(title)) }
+  claim every field in result { field.fills_no_guess() }
   claim every i, first in result {
     every j, second in result { i == j or are_apart(first.support(), second.support()) }
   }
@@ -149,13 +153,13 @@ fn by_key(matcher: Matcher, fields: [Field], confirmed: Map<Text, Answer>) -> Ma
   keyed
 }
 
-// A field is filled only if every best set gives it the same value, and none has a doubtful number.
+// A field is filled only if every best set gives it the same value, and none needs the seller.
 fn unconfirmed(outcome: Outcome) -> Field {
   claim (result is :filled(_))
     == (outcome.is_certain
       and outcome.chosen is some(chosen)
       and not outcome.best.is_empty()
-      and every it in outcome.best { it.value == chosen.value and not it.is_doubtful })
+      and every it in outcome.best { it.value == chosen.value and not it.needs_seller() })
   claim if result is :filled(reading) { outcome.chosen == reading }
   claim result is not :confirmed(_, _)
   claim (result is :empty) == outcome.best.is_empty()
@@ -168,7 +172,7 @@ fn unconfirmed(outcome: Outcome) -> Field {
   if outcome.best.is_empty() { return :empty }
   if outcome.is_certain
       and outcome.chosen is some(chosen)
-      and outcome.best.all(it => it.value == chosen.value and not it.is_doubtful) {
+      and outcome.best.all(it => it.value == chosen.value and not it.needs_seller()) {
     return :filled(chosen)
   }
 
@@ -223,15 +227,22 @@ spec fn Field.fills_no_doubtful_amount(self, split: [Word]) -> Bool {
   }
 }
 
+spec fn Field.fills_no_guess(self) -> Bool {
+  if self is :filled(it) { it.evidence.spelling is not :guess }
+}
+
 // A filled field has the value that this set gives the attribute, and a tie offers it. A field is
-// only empty if the set gives it none, and isn't filled if the set's reading is doubtful.
+// only empty if the set gives it none, and isn't filled if the set's reading is doubtful or a
+// guess.
 spec fn Field.is_open_to(self, set: BidSet, competition: Contest, attribute: Int) -> Bool {
   (if self is :filled(_) { set.fills(competition.bids, attribute) })
     and every at, it in competition.candidates {
       if set.has(at) and it.attribute == attribute {
         match self {
           :empty => false
-          :filled(reading) => reading.value == it.value and not it.is_doubtful(competition.split)
+          :filled(reading) => reading.value == it.value
+            and not it.is_doubtful(competition.split)
+            and it.spelling is not :guess
           :tied(options) => any option in options { option.value == it.value }
           :confirmed(_, _) => true
         }

@@ -1,7 +1,7 @@
 import json
 import random
 import ./definition { Definition }
-import ./samples { clothes, market }
+import ./samples { clothes, loose_goods, market, strict_goods }
 
 fn matcher_of(definition: Str) -> Matcher {
   Matcher.new(json.decode_strict<Definition>(definition))
@@ -190,6 +190,56 @@ test "a mark beside a number doesn't always make it doubtful" {
   expect shown(in_market("1 500 ml")) == "volume=500"
   expect shown(in_market("Su 500 ml - 6 adet")) == "volume=500 pack=6"
   expect shown(in_market("Model S21 - 6 adet")) == "pack=6"
+}
+
+// Shows where each value or option is cited, and how it's spelled there.
+fn citations(fields: Map<Text, Field>) -> Text {
+  parts = fields.values().flat_map(field => offered(field)).map(it => {
+    "{it.evidence.span.start}-{it.evidence.span.end} {it.evidence.spelling.name}"
+  })
+
+  parts.join(", ")
+}
+
+fn read_loosely(title: Title) -> (Text, Text) {
+  fields = extract(matcher_of(loose_goods), title)
+  (shown(fields), citations(fields))
+}
+
+test "a title without Turkish letters fills the attributes that allow that" {
+  title = "Ulker yesil yunlu 2 duzine"
+  expect read_loosely(title)
+    == (
+      "brand=Ülker color=Yeşil material=Yün pack=24",
+      "0-5 loose, 6-11 loose, 12-17 loose, 18-26 loose",
+    )
+  expect read_loosely("Gümus") == ("color=Gümüş", "0-5 loose")
+  expect read_loosely("Şiyah") == ("", "")
+
+  only_color = strict_goods.replace(`"color",`, `"color", "loose_letters": true,`)
+  expect shown(extract(matcher_of(only_color), title)) == "color=Yeşil"
+  expect shown(extract(matcher_of(strict_goods), title)) == ""
+}
+
+test "a field with a guess among its best readings is tied" {
+  expect read_loosely("NIKE SIYAH 6 CIFT")
+    == ("brand?Nike color?Siyah pack?6", "0-4 guess, 5-10 guess, 11-17 guess")
+  expect read_loosely("kirmizi") == ("color?Kırmızı", "0-7 guess")
+  expect read_loosely("KIRMIZI") == ("color=Kırmızı", "0-7 exact")
+  expect read_loosely("KIRMIZI SIYAH") == ("color?Kırmızı|Siyah", "0-7 exact, 8-13 guess")
+}
+
+test "a loose reading competes, hides shorter phrases and is doubtful like any other" {
+  expect read_loosely("Nike Acik Mavi") == ("brand=Nike color?Açık Mavi", "0-4 exact, 5-14 guess")
+  expect read_loosely("MAVI Açık Mavi") == ("brand?Mavi color=Açık Mavi", "0-4 guess, 5-14 exact")
+  expect read_loosely("1 - 2 duzine") == ("pack?24", "4-12 loose")
+}
+
+test "a loosely spelled nearby word counts, and makes no reading loose" {
+  expect read_loosely("Nike tarzi Corap") == ("", "")
+  expect read_loosely("MAVİ RENKLI") == ("color=Mavi", "0-4 exact")
+  expect read_loosely("SIYAH yesil RENKLI") == ("color=Yeşil", "6-11 loose")
+  expect shown(extract(matcher_of(strict_goods), "Nike tarzi Corap")) == "brand=Nike"
 }
 
 fn read_with(title: Title, answers: [(Text, Text?)]) -> Text {

@@ -70,17 +70,18 @@ fn AttributeMatcher.new(attribute: Attribute, field: Str) -> AttributeMatcher {
     fail flaw("{field}.only_if_confirmed", "needs a nearby word that confirms")
   }
 
-  var names = Phrasebook<Value>.new(is_loose: false)
+  is_loose = attribute.loose_letters
+  var names = Phrasebook<Value>.new(is_loose)
   for at, term in attribute.values {
     add_all(edit names, term.phrases(), Value { text: term.name }, "{field}.values[{at}]")
   }
 
   quantity: QuantityMatcher? = match attribute.quantity {
-    some(given) => quantity_matcher(given, edit names, "{field}.quantity")
+    some(given) => quantity_matcher(given, is_loose, edit names, "{field}.quantity")
     none => none
   }
 
-  var endings = EndingMatcher.new(is_loose: false)
+  var endings = EndingMatcher.new(is_loose)
   for at, ending in attribute.endings {
     parts = words.split(ending)
     if parts.size != 1 or parts[0].kind != :letters {
@@ -92,7 +93,7 @@ fn AttributeMatcher.new(attribute: Attribute, field: Str) -> AttributeMatcher {
 
   var cues = List<CueMatcher>()
   for at, cue in attribute.nearby {
-    var phrases = Phrasebook<()>.new(is_loose: false)
+    var phrases = Phrasebook<()>.new(is_loose)
     add_all(edit phrases, cue.words, (), "{field}.nearby[{at}]")
     cues.push(CueMatcher { effect: cue.effect, side: cue.side, within: cue.within, phrases })
   }
@@ -110,6 +111,7 @@ fn AttributeMatcher.new(attribute: Attribute, field: Str) -> AttributeMatcher {
 // Adds the named amounts to `names`.
 fn quantity_matcher(
   quantity: Quantity,
+  is_loose: Bool,
   edit names: Phrasebook<Value>,
   field: Str,
 ) -> QuantityMatcher {
@@ -118,8 +120,8 @@ fn quantity_matcher(
   if first.factor != 1 { fail flaw("{field}.units[0].factor", "must be 1") }
   if min > max { fail flaw("{field}.min", "can't be over max") }
 
-  var after_number = Phrasebook<Factor>.new(is_loose: false)
-  var before_number = Phrasebook<Factor>.new(is_loose: false)
+  var after_number = Phrasebook<Factor>.new(is_loose)
+  var before_number = Phrasebook<Factor>.new(is_loose)
   for at, unit in units {
     edit book = if unit.before_number { before_number } else { after_number }
     add_all(edit book, unit.phrases(), unit.factor, "{field}.units[{at}]")

@@ -1,7 +1,7 @@
 import json
 import unicode
 import ./definition { Term }
-import ./samples { clothes }
+import ./samples { clothes, loose_goods }
 
 // Shows each candidate, with the characters that it covers.
 fn found(definition: Str, title: Str) -> List<Text> {
@@ -11,7 +11,8 @@ fn found(definition: Str, title: Str) -> List<Text> {
     typed =
       Text.from_chars(chars[split[it.words.start].chars.start..split[it.words.end - 1].chars.end])
     standing = if it.standing is :plain { "" } else { " {it.standing.name}" }
-    "{matcher.attributes[it.attribute].key}={it.value.text} <{typed}>{standing}"
+    spelling = if it.spelling is :exact { "" } else { " {it.spelling.name}" }
+    "{matcher.attributes[it.attribute].key}={it.value.text} <{typed}>{spelling}{standing}"
   })
 }
 
@@ -172,6 +173,45 @@ test "a number with a unit is read in that unit or not at all" {
 test "a number is bare unless a whole unit is right next to it" {
   lead = each("", "litre, ", "litre olarak ", "olarak hacmi ", "litre şişe ", "A1litre ")
   expect found(bottles, "{lead}5") == ["volume=5 <5>"]
+}
+
+const loose_lengths = """
+  \{"name": "x", "attributes": [\{"key": "length", "loose_letters": true, "endings": ["lik", "lük"],
+    "quantity": \{"bare": true, "max": 100, "named": [\{"amount": 20, "phrases": ["bir karış"]}],
+      "units": [\{"name": "cm", "synonyms": ["lık"]}, \{"name": "inç", "factor": 2.54},
+        \{"name": "inç ölçüsü", "factor": 2.54, "before_number": true}]}}]}
+  """
+
+test "loose letters cover units on either side, named amounts and endings" {
+  (title, amount, spelling) = each(
+    ("10 inc", "25.4", "loose"),
+    ("10 INC", "25.4", "guess"),
+    ("10 inç'luk", "25.4", "loose"),
+    ("10 inc'lık", "25.4", "guess"),
+    ("inc olcusu 10", "25.4", "loose"),
+    ("INC OLCUSU 10'lük", "25.4", "guess"),
+    ("bir karıs", "20", "loose"),
+    ("bir karis", "20", "guess"),
+    ("3'luk", "3", "loose"),
+  )
+  expect found(loose_lengths, title) == ["length={amount} <{title}> {spelling}"]
+}
+
+test "a number isn't bare beside a loosely spelled unit, unless that's exactly an ending" {
+  expect found(loose_lengths, each("50 inc", "50 INC", "inc olcusu 50", "INC OLCUSU 50")) == []
+  expect found(loose_lengths, "5'lik") == ["length=5 <5'lik> guess", "length=5 <5'lik>"]
+  expect found(loose_lengths, "5 lik") == ["length=5 <5 lik> guess"]
+}
+
+test "loose letters don't apply to a seller's name or unit" {
+  matcher = Matcher.new(json.decode_strict<Definition>(loose_goods))
+  (color, pack) = (matcher.attributes[1], matcher.attributes[4])
+  expect color.value_from_seller("yesil", none).text == "yesil"
+  expect not color.agrees(:value(Value { text: "yesil" }), Value { text: "Yeşil" })
+
+  dozen = Value { text: "12", unit: "çift" }
+  expect pack.agrees(:value(Value { text: "1", unit: "düzine" }), dozen)
+  expect not pack.agrees(:value(Value { text: "1", unit: "duzine" }), dozen)
 }
 
 // What's saved when a seller types this, and the definition has that name.

@@ -69,7 +69,10 @@ pub fn QuantityMatcher.matches_at(
       })
     }
 
-    is_bare = @bare and units.is_empty() and not @before_number.has_phrase_before(title, start)
+    // An exact ending isn't taken for a loosely spelled unit, so its number is still bare.
+    is_bare = @bare
+      and units.all(it => it.spelling is not :exact and is_exact_ending(title[start + 1], endings))
+      and not @before_number.has_phrase_before(title, start)
     if is_bare and @value_of(count, 1) is some(meaning) {
       found.push(Match { meaning, end: start + 1, ending_size: 0, spelling: :exact })
     }
@@ -120,6 +123,10 @@ pub spec fn QuantityMatcher.says(
 spec fn QuantityMatcher.comes_to(self, number: Word, factor: Factor, value: Value) -> Bool {
   number.kind is :number
     and any count in amounts.readings(number.text) { @value_of(count, factor) == value }
+}
+
+fn is_exact_ending(word: Word, endings: EndingMatcher) -> Bool {
+  word.is_glued and endings.texts.has(word.text)
 }
 
 fn counts_at(title: [Word], at: Int) -> List<Amount> {

@@ -34,3 +34,22 @@ pub const market = """
     \{"key": "pack", "quantity": \{"whole": true, "units": [\{"name": "adet"}]}}
   ]}
   """
+
+pub const loose_goods = """
+  \{"name": "Çarşı", "attributes": [
+    \{"key": "brand", "loose_letters": true,
+      "values": [\{"name": "Nike"}, \{"name": "Mavi"}, \{"name": "Ülker"}],
+      "nearby": [\{"effect": "cancel", "words": ["tarzı"], "side": "after"}]},
+    \{"key": "color", "loose_letters": true, "values": [
+      \{"name": "Mavi"}, \{"name": "Açık Mavi"}, \{"name": "Siyah"}, \{"name": "Kırmızı"},
+      \{"name": "Yeşil"}, \{"name": "Gümüş"}],
+      "nearby": [\{"effect": "confirm", "words": ["renkli"], "side": "after"}]},
+    \{"key": "material", "loose_letters": true, "endings": ["lü"],
+      "values": [\{"name": "Cam"}, \{"name": "Kıl"}, \{"name": "Kil"}, \{"name": "Yün"}]},
+    \{"key": "scent", "loose_letters": true, "values": [\{"name": "Çam"}]},
+    \{"key": "pack", "loose_letters": true,
+      "quantity": \{"whole": true, "units": [\{"name": "çift"}, \{"name": "düzine", "factor": 12}]}}
+  ]}
+  """
+
+pub const strict_goods = loose_goods.replace(`"loose_letters": true,`, "")
