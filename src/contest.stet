@@ -45,11 +45,14 @@ pub fn Contest.new(matcher: Matcher, title: Str, answers: [Answer?]) -> Contest 
   spec found = matcher.candidates(words.split(title))
   claim every it in result.candidates { found.has(it) and stands(it, found) }
 
-  // One that stands is only left out if it's hidden by a longer one, or ruled out by the seller.
+  // One that stands is only left out if another hides it or makes its guess needless, or if the
+  // seller has ruled it out.
   claim every it in found {
     if stands(it, found) {
       result.candidates.has(it)
-        or (any other in found { stands(other, found) and hides(other, it) })
+        or (any other in found {
+          stands(other, found) and (hides(other, it) or settles(other, it))
+        })
         or (answers.get(it.attribute) is some(some(answer))
           and not matcher.attributes[it.attribute].agrees(answer, it.value))
     }
@@ -61,10 +64,11 @@ pub fn Contest.new(matcher: Matcher, title: Str, answers: [Answer?]) -> Contest 
   }
 
   split = words.split(title)
+  unhidden = longest(left_standing(matcher.candidates(split)))
 
   // A phrase that the seller has ruled out still hides those inside it. Otherwise, correcting the
   // brand of "H&M" would fill in the size M.
-  candidates = longest(left_standing(matcher.candidates(split))).filter(it => {
+  candidates = without_needless_guesses(unhidden).filter(it => {
     answer = answers[it.attribute] else return true
     matcher.attributes[it.attribute].agrees(answer, it.value)
   })
@@ -274,21 +278,24 @@ fn longest(candidates: [Candidate]) -> List<Candidate> {
   }
 
   // `furthest` has the end of the longest phrase that starts at or before each word.
-  var least_ending = Map<Span, Size>(), furthest = List<Size>()
+  var closest = Map<Span, (Bool, Size)>(), furthest = List<Size>()
   for done, it in candidates {
     invariant every i in 0..done {
       furthest.get(candidates[i].words.start) is some(end) and end >= candidates[i].words.end
     }
 
     invariant every i in 0..done {
-      least_ending.get(candidates[i].words) is some(least) and least <= candidates[i].ending_size
+      closest.get(candidates[i].words) is some(least) and least <= rank(candidates[i])
     }
 
-    invariant every span, least in least_ending {
-      any other in candidates { other.words == span and other.ending_size == least }
+    invariant every span, least in closest {
+      any other in candidates { other.words == span and rank(other) == least }
     }
 
-    least_ending[it.words] = min(it.ending_size, least_ending.get(it.words) else it.ending_size)
+    if not (closest.get(it.words) is some(least) and least <= rank(it)) {
+      closest[it.words] = rank(it)
+    }
+
     furthest.grow_to(it.words.start + 1, 0)
     furthest[it.words.start] = max(furthest[it.words.start], it.words.end)
   }
@@ -309,8 +316,31 @@ fn longest(candidates: [Candidate]) -> List<Candidate> {
     Span { start, end } = it.words
     furthest[start] == end
       and (start == 0 or furthest[start - 1] < end)
-      and it.ending_size == least_ending[it.words]
+      and rank(it) == closest[it.words]
   })
+}
+
+// Of the readings on the same words, exact ones come first, and then those with a shorter ending.
+fn rank(candidate: Candidate) -> (Bool, Size) {
+  (candidate.spelling is not :exact, candidate.ending_size)
+}
+
+// Leaves out each guess at a value that its attribute also reads without one, as in "Nike NIKE".
+fn without_needless_guesses(take candidates: List<Candidate>) -> List<Candidate> {
+  claim every it in result { (old candidates).has(it) }
+  claim every it in old candidates {
+    result.has(it) or any other in old candidates { settles(other, it) }
+  }
+
+  if not candidates.any(it => it.spelling is :guess) { return candidates }
+
+  var known = Set<(Size, Value)>()
+  for it in candidates {
+    if it.spelling is not :guess { known.add((it.attribute, it.value)) }
+  }
+
+  candidates.retain(it => it.spelling is not :guess or not known.has((it.attribute, it.value)))
+  candidates
 }
 
 // It isn't ignored or canceled, and nor is it part of a canceled phrase of the same attribute, or
@@ -324,11 +354,23 @@ pub spec fn stands(candidate: Candidate, found: [Candidate]) -> Bool {
   }
 }
 
-// The one has all of the other's words, and either more words or a shorter ending.
+// The one has all of the other's words, and more. Or it has the same words, and is exact where the
+// other is loose. If both are exact or both are loose, it has a shorter ending.
 pub spec fn hides(one: Candidate, other: Candidate) -> Bool {
+  (is_exact, other_is_exact) = (one.spelling is :exact, other.spelling is :exact)
   one.words.start <= other.words.start
     and other.words.end <= one.words.end
-    and (one.words != other.words or one.ending_size < other.ending_size)
+    and (one.words != other.words
+      or (is_exact and not other_is_exact)
+      or (is_exact == other_is_exact and one.ending_size < other.ending_size))
+}
+
+// The other is a guess at what the one gives the same attribute without guessing.
+pub spec fn settles(one: Candidate, other: Candidate) -> Bool {
+  one.attribute == other.attribute
+    and one.value == other.value
+    and one.spelling is not :guess
+    and other.spelling is :guess
 }
 
 fn chars_of(split: [Word], span: Span) -> Span {

@@ -242,6 +242,45 @@ test "a loosely spelled nearby word counts, and makes no reading loose" {
   expect shown(extract(matcher_of(strict_goods), "Nike tarzi Corap")) == "brand=Nike"
 }
 
+test "an exact reading hides every loose one on the same words" {
+  expect read_loosely("Cam Vazo") == ("material=Cam", "0-3 exact")
+  expect read_loosely("Çam") == ("scent=Çam", "0-3 exact")
+  expect read_loosely("KIL") == ("material=Kıl", "0-3 exact")
+  expect read_loosely("KİL") == ("material=Kil", "0-3 exact")
+}
+
+test "an exact reading hides none if nearby words rule it out, but does if only the seller has" {
+  matcher = matcher_of("""
+    \{"name": "x", "attributes": [\{"key": "scent", "loose_letters": true, "values": [\{"name": "Çam"}]},
+      \{"key": "material", "values": [\{"name": "Cam"}], "only_if_confirmed": true, "nearby": [
+        \{"effect": "confirm", "words": ["vazo"]}, \{"effect": "cancel", "words": ["kokulu"]}]}]}
+    """)
+  expect shown(extract(matcher, "Cam vazo")) == "material=Cam"
+  expect shown(extract(matcher, each("Cam", "vazo Cam kokulu"))) == "scent=Çam"
+  expect shown(extract(matcher, "Cam vazo", Map.of_pairs([("material", Answer.no_value)])))
+    == "material!"
+}
+
+test "being exact comes before having the shorter ending, but not being a guess doesn't" {
+  fabrics = matcher_of("""
+    \{"name": "x", "attributes": [\{"key": "fabric", "loose_letters": true, "endings": ["lu", "lı"],
+      "values": [\{"name": "Yün"}, \{"name": "Yünlü"}, \{"name": "Çizgi"}, \{"name": "Çizgili"}]}]}
+    """)
+  expect shown(extract(fabrics, "yünlu")) == "fabric=Yün"
+  expect shown(extract(fabrics, "yunlu")) == "fabric=Yünlü"
+  expect shown(extract(fabrics, "cizgilı")) == "fabric?Çizgili"
+}
+
+test "a guess is dropped if its attribute has the same value without one, after all hiding" {
+  expect read_loosely("Nike NIKE Corap") == ("brand=Nike", "0-4 exact")
+  expect read_loosely("YESIL yesil") == ("color=Yeşil", "6-11 loose")
+  expect read_loosely("12 CIFT 1 duzine") == ("pack=12", "8-16 loose")
+  expect read_loosely("SIYAH renkli Siyah Gümüş")
+    == ("color?Gümüş|Siyah", "13-18 exact, 19-24 exact")
+  expect read_loosely("NIKE Nike tarzı") == ("brand?Nike", "0-4 guess")
+  expect read_loosely("MAVI renkli Açık Mavi") == ("color?Mavi", "0-4 guess")
+}
+
 fn read_with(title: Title, answers: [(Text, Text?)]) -> Text {
   var confirmed = Map<Text, Answer>()
   for (key, given) in answers {
