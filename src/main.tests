@@ -8,7 +8,7 @@ import server/scenarios {
 }
 import server/two_worlds
 import ./definition { Definition }
-import ./samples { clothes, market }
+import ./samples { clothes, loose_goods, market }
 
 fn with_server(scenario: fn()) {
   scenarios.run(main, settings: ["ADMIN_NAME=boss", "ADMIN_PASSWORD=boss password"], scenario)
@@ -414,6 +414,25 @@ test "a seller chooses or corrects a doubtful amount, and a trial judges it as a
       expect trial.json_at("report.attributes.volume.{side}")
         == `{"right":0,"tied":0,"missed":1,"wrong":0}`
     }
+  })
+}
+
+test "a reply says which evidence is loose, and a confirmed value may cite a guess" with scenarios {
+  with_server(() => {
+    ann = sign_up("ann")
+    expect log_in("boss").put("/categories/giyim", loose_goods).status() == 201
+    expect extract(ann, "Ulker yesil yunlu 2 duzine").json_at("fields.color")
+      == `{"status":"filled","value":"Yeşil","evidence":{"start":6,"end":11,"text":"yesil","loose":true}}`
+    expect extract(ann, "KIRMIZI").json_at("fields.color.evidence")
+      == `{"start":0,"end":7,"text":"KIRMIZI"}`
+
+    path = listed(ann, "NIKE yesil")
+    nike = `"value":"Nike","evidence":{"start":0,"end":4,"text":"NIKE","loose":true}`
+    expect ann.get(path).json_at("fields.brand") == `{"status":"tied","options":[{` + nike + "}]}"
+    reply = confirm(ann, path, `"brand": {"value": "Nike"}, "color": {"value": "yesil"}`)
+    expect reply.json_at("fields.brand") == `{"status":"confirmed",` + nike + "}"
+    expect reply.json_at("fields.color") == `{"status":"confirmed","value":"yesil"}`
+    expect confirm(ann, path, `"color": {"value": "Yeşil"}`).status() == 409
   })
 }
 

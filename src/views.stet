@@ -5,7 +5,9 @@ import ./evidence { Evidence }
 import ./fields { Field }
 import ./values { Answer }
 
-data EvidenceView { start: Int, end: Int, text: Text }
+data EvidenceView { start: Int, end: Int, text: Text, loose: Bool = false }
+EvidenceView is Json { omits_defaults = true }
+
 data OptionView { value: Text, unit: Text?, evidence: EvidenceView }
 type Status = empty | filled | tied | confirmed
 
@@ -53,7 +55,12 @@ fn of_option(reading: Reading) -> OptionView {
 }
 
 fn of_evidence(evidence: Evidence) -> EvidenceView {
-  EvidenceView { start: evidence.span.start, end: evidence.span.end, text: evidence.text }
+  EvidenceView {
+    start: evidence.span.start,
+    end: evidence.span.end,
+    text: evidence.text,
+    loose: evidence.spelling is not :exact,
+  }
 }
 
 // There's a view of each field, and no other.
@@ -96,5 +103,8 @@ spec fn FieldView.cites(self, cited: Evidence?) -> Bool {
 }
 
 spec fn EvidenceView.shows(self, cited: Evidence) -> Bool {
-  @start == cited.span.start and @end == cited.span.end and @text == cited.text
+  @start == cited.span.start
+    and @end == cited.span.end
+    and @text == cited.text
+    and @loose == (cited.spelling is :loose | :guess)
 }
