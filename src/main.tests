@@ -8,7 +8,7 @@ import server/scenarios {
 }
 import server/two_worlds
 import ./definition { Definition }
-import ./samples { clothes, loose_goods, market }
+import ./samples { clothes, loose_goods, market, strict_goods }
 
 fn with_server(scenario: fn()) {
   scenarios.run(main, settings: ["ADMIN_NAME=boss", "ADMIN_PASSWORD=boss password"], scenario)
@@ -433,6 +433,45 @@ test "a reply says which evidence is loose, and a confirmed value may cite a gue
     expect reply.json_at("fields.brand") == `{"status":"confirmed",` + nike + "}"
     expect reply.json_at("fields.color") == `{"status":"confirmed","value":"yesil"}`
     expect confirm(ann, path, `"color": {"value": "Yeşil"}`).status() == 409
+  })
+}
+
+test "a manager tries loose letters, and makes a synonym of the guess that sellers accept"
+    with scenarios {
+  with_server(() => {
+    (ann, boss) = (sign_up("ann"), log_in("boss"))
+    expect boss.put("/categories/giyim", strict_goods).status() == 201
+    (green, silver) = (listed(ann, "NIKE yesil"), listed(ann, "Nıke SIYAH"))
+    expect ann.get(green).body.count(`{"status":"empty"}`) == 5
+    _ = confirm(ann, green, `"brand": {"value": "Nike"}, "color": {"value": "Yeşil"}`)
+    _ = confirm(ann, silver, `"brand": {"value": "Nike"}, "color": {"value": "Gümüş"}`)
+    expect boss.post("/categories/giyim/trials", strict_goods).json_at("report.guesses") == "[]"
+
+    first = boss.post("/categories/giyim/trials", loose_goods)
+    missed = `{"current":{"right":0,"tied":0,"missed":2,"wrong":0},`
+    expect first.json_at("report.attributes.brand")
+      == missed + `"proposed":{"right":0,"tied":2,"missed":0,"wrong":0}}`
+    expect first.json_at("report.attributes.color")
+      == missed + `"proposed":{"right":1,"tied":0,"missed":1,"wrong":0}}`
+    expect first.int_at("report.better.count") == 3 and first.int_at("report.worse.count") == 0
+    nike = `{"attribute":"brand","text":"nıke","value":"Nike","accepted":2,"refused":0}`
+    black = `{"attribute":"color","text":"sıyah","value":"Siyah","accepted":0,"refused":1}`
+    expect first.json_at("report.guesses") == "[{nike},{black}]"
+
+    with_synonym = loose_goods.replace(`"Nike"`, `"Nike", "synonyms": ["NIKE"]`)
+    second = boss.post("/categories/giyim/trials", with_synonym)
+    expect second.int_at("report.attributes.brand.proposed.right") == 2
+    expect second.json_at("report.guesses") == "[{black}]"
+    expect boss.put("/categories/giyim?replaces=1", with_synonym).status() == 200
+    kill()
+    start([])
+
+    expect boss.get("/categories/giyim").body.count(`"loose_letters":true`) == 5
+    expect extract(ann, "NIKE Corap").json_at("fields.brand")
+      == `{"status":"filled","value":"Nike","evidence":{"start":0,"end":4,"text":"NIKE"}}`
+    expect ann.get(green).json_at("fields.color")
+      == `{"status":"confirmed","value":"Yeşil","evidence":{"start":5,"end":10,"text":"yesil","loose":true}}`
+    expect ann.get(silver).json_at("fields.color") == `{"status":"confirmed","value":"Gümüş"}`
   })
 }
 

@@ -1,6 +1,7 @@
 // Compares two definitions by how well each reads the listings that sellers have confirmed.
 import json { Json }
 import ./fields { Field }
+import ./guesses { GuessCounts, GuessEntry }
 import ./listing { Listing }
 import ./matcher { Matcher }
 import ./values { Answer }
@@ -62,11 +63,12 @@ pub data Report is Json {
   attributes: Map<Text, Tallies> = Map(),
   worse: Changes = Changes {},
   better: Changes = Changes {},
+  guesses: List<GuessEntry> = [],
 }
 
 // Each listing comes with its id.
 pub fn compare(current: Matcher, proposed: Matcher, listings: [(Text, Listing)]) -> Report {
-  var report = Report { listings: listings.size }
+  var report = Report { listings: listings.size }, guessed = GuessCounts.new()
   for (id, listing) in listings {
     // The answers are held back, or both definitions would always be right.
     (before, after) =
@@ -74,6 +76,9 @@ pub fn compare(current: Matcher, proposed: Matcher, listings: [(Text, Listing)])
     for attribute, answer in listing.confirmed {
       was = judge(current, before, attribute, answer)
       now = judge(proposed, after, attribute, answer)
+      if proposed.attribute(attribute) is some(defined) {
+        guessed.add(defined, after[attribute], answer)
+      }
 
       edit tallies = report.attributes.get_or_insert(attribute, Tallies {})
       tallies.current.add(was)
@@ -96,5 +101,6 @@ pub fn compare(current: Matcher, proposed: Matcher, listings: [(Text, Listing)])
     }
   }
 
+  report.guesses = guessed.most_accepted()
   report
 }

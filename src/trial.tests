@@ -1,7 +1,7 @@
 import ./amounts { Number }
 import ./definition { Attribute, Definition, Quantity, Unit }
 import ./fields { Title }
-import ./samples { clothes }
+import ./samples { clothes, loose_goods }
 import ./values { Value }
 
 fn with_color(title: Title, color: Text?) -> (Text, Listing) {
@@ -50,6 +50,58 @@ test "removing an attribute misses every value, and all are counted though not a
   report =
     try_out(`{"name": "x", "attributes": []}`, List.filled(101, with_color("Siyah", "Siyah")))
   expect report.worse.count == 101 and report.worse.examples.size == 100
+}
+
+fn guesses_in(report: Report) -> List<Text> {
+  report.guesses.map(it => "{it.attribute} <{it.text}> {it.value} +{it.accepted} -{it.refused}")
+}
+
+test "a guess is accepted by confirming its value, and refused by any other answer" {
+  report = try_out(loose_goods, [
+    with_color("SIYAH", "siyah"),
+    with_color("Sıyah SIYAH", "Siyah"),
+    with_color("SIYAH kirmizi yesil", "Kırmızı"),
+    with_color("SIYAH", "SIYAH"),
+    with_color("SIYAH", none),
+    with_color("ACIK-MAVI", "Mavi"),
+  ])
+
+  expect guesses_in(report) == [
+    "color <sıyah> Siyah +2 -3",
+    "color <kirmizi> Kırmızı +1 -0",
+    "color <acık-mavı> Açık Mavi +0 -1",
+  ]
+}
+
+test "only a confirmed field's options count, and only if they're guesses at a name" {
+  var socks = Listing("giyim", "6 CIFT")
+  _ = socks.confirm("pack", :value(Value { text: "6", unit: "çift" }))
+  _ = socks.confirm("season", :no_value)
+  titles: List<Title> = ["NIKE yesil gumus", "Siyah SIYAH", "SIYAH yesil renkli"]
+  listings = titles.map(title => with_color(title, "Siyah")) + [("id", socks)]
+  expect try_out(loose_goods, listings).guesses.is_empty()
+}
+
+test "guesses that are accepted equally often are sorted by attribute, text and value" {
+  var listing = Listing("giyim", "ÇILEK ZIL kirmızı NIKE")
+  for key in ["color", "brand"] { _ = listing.confirm(key, :no_value) }
+  proposed =
+    loose_goods.replace("Yeşil", "Kırmızi").replace("Siyah", "Zil").replace("Gümüş", "Çilek")
+  expect try_out(proposed, [("id", listing)]).guesses.map(it => "{it.text} {it.value}") == [
+    "nıke Nike",
+    "kirmızı Kırmızi",
+    "kirmızı Kırmızı",
+    "zıl Zil",
+    "çılek Çilek",
+  ]
+}
+
+test "every guess is counted before the first 100 are picked" {
+  titles = List.filled_by(102, n => "ACIK{" ".repeat(n + 1)}MAVI")
+  listings = titles.map(title => with_color(title, none)) + [with_color(titles[0], "Açık Mavi")]
+  shown = guesses_in(try_out(loose_goods, listings))
+  expect shown.size == 100 and shown[0] == "color <acık mavı> Açık Mavi +1 -1"
+  expect shown[99] == "color <acık    mavı> Açık Mavi +0 -1"
 }
 
 table Length | millimeters: Int {
