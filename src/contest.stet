@@ -235,7 +235,9 @@ fn left_standing(found: [Candidate]) -> List<Candidate> {
       }
     }
 
-    if it.standing is :canceled { canceled.get_or_insert(it.attribute, []).push(it.words) }
+    if it.standing is :canceled {
+      canceled.get_or_insert(it.attribute, []).push_unique(it.words)
+    }
   }
 
   names = longest_canceled_names(found)

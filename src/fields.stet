@@ -176,9 +176,12 @@ fn unconfirmed(outcome: Outcome) -> Field {
     return :filled(chosen)
   }
 
-  var options = List<Reading>()
+  // One loosely spelled word may stand for thousands of values.
+  var options = List<Reading>(), seen = Set<Value>()
   for reading in outcome.best {
-    if not options.any(it => it.value == reading.value) { options.push(reading) }
+    if seen.has(reading.value) { continue }
+    seen.add(reading.value)
+    options.push(reading)
   }
 
   :tied(options)

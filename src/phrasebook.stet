@@ -45,7 +45,7 @@ pub fn Phrasebook.meaning_of<T: Copy>(self, phrase: Str) -> T? {
 }
 
 // Returns each phrase that begins at the word `start`. Its last word may have one of the endings.
-pub fn Phrasebook.matches_at<T: Copy>(
+pub fn Phrasebook.matches_at<T: Key + Copy>(
   self,
   title: [Word],
   start: Size,
@@ -92,7 +92,7 @@ fn Phrasebook.exact_matches_at<T: Copy>(
 }
 
 // This finds the exact spellings too.
-fn Phrasebook.loose_matches_at<T: Copy>(
+fn Phrasebook.loose_matches_at<T: Key + Copy>(
   self,
   title: [Word],
   start: Size,
@@ -122,7 +122,7 @@ fn Phrasebook.loose_matches_at<T: Copy>(
 
 // Of the phrases with this plain form, returns those that the cited words spell. Any letters that
 // are left over have to be an ending.
-fn Phrasebook.lookalike_matches<T: Copy>(
+fn Phrasebook.lookalike_matches<T: Key + Copy>(
   self,
   plain: Str,
   title: [Word],
@@ -142,18 +142,15 @@ fn Phrasebook.lookalike_matches<T: Copy>(
     endings.spelling_of(ending) else return []
   }
 
-  var found = List<Match<T>>()
+  // Thousands of synonyms may look alike, and they'd all make the same few matches.
+  var found = Set<Match<T>>()
   for phrase in phrases {
     spelling = (Spelling.of(stem, phrase) else continue).joined_with(ending_spelling)
-    found.push(Match {
-      meaning: @meanings[phrase],
-      end: cited.end,
-      ending_size: ending.size,
-      spelling,
-    })
+    meaning = @meanings[phrase]
+    found.add(Match { meaning, end: cited.end, ending_size: ending.size, spelling })
   }
 
-  found
+  found.keys()
 }
 
 // Returns whether a phrase comes right before the word at `at`, and doesn't begin inside a code.

@@ -80,6 +80,35 @@ fn tangled_definition() -> Text {
   }))
 }
 
+fn with_loose_letters(definition: Str) -> Text {
+  definition.replace(`"key":`, `"loose_letters":true,"key":`)
+}
+
+// Every word of this many I's, except the one in which they all have dots.
+fn lookalikes(length: Size) -> List<Text> {
+  List.filled_by((1 << length) - 1, n => n.to_radix(2, length).replace("0", "ı").replace("1", "i"))
+}
+
+// Almost 2 MB, in which one word is a guess at 16,383 values, and another at 32,767 synonyms.
+fn lookalike_definition() -> Text {
+  values = lookalikes(14).map(name => "\{\"name\":\"{name}\"}").join(",")
+  synonyms = json.encode(lookalikes(15))
+  cancel = `{"effect":"cancel","words":["tarzı"],"side":"after"}`
+  with_loose_letters(definition_of([
+    "\{\"key\":\"many\",\"values\":[{values}],\"nearby\":[{cancel}]}",
+    "\{\"key\":\"one\",\"values\":[\{\"name\":\"a\",\"synonyms\":{synonyms}}]}",
+  ]))
+}
+
+fn read_lookalikes(seller: web.Client) {
+  (value, synonym) = ("i".repeat(14), "i".repeat(15))
+  title = "{value} {value} tarzi ".repeat(3) + "{synonym} ".repeat(24)
+  body = json.object().put("title", title).finish()
+  reply = send(seller, "POST", "/categories/alike/extractions", body)
+  counts = ["many", "one"].map(key => reply.at("fields").at(key).at("options").items().count())
+  if counts != [16_383, 1] { panic("a guess is missing") }
+}
+
 fn add_listing(seller: web.Client, category: Str, title: Str) -> Text {
   body = json.object().put("category", category).put("title", title).finish()
   send(seller, "POST", "/listings", body).at("id").text()
@@ -138,6 +167,16 @@ fn main() {
     if count_listings(bo) != 50 { panic("a listing is missing") }
   })
 
+  _ = send(boss, "PUT", "/categories/alike", lookalike_definition())
+  timed("read a title whose words look like thousands of phrases", () => read_lookalikes(bo))
+
+  // Each listing's "IŞIK" is then a guess, at another name than the one that Ann confirmed.
+  loose = with_loose_letters(large.replace("Işık", "Işik"))
+  timed(
+    "publish the largest definition with loose letters",
+    () => _ = send(boss, "PUT", "/categories/loose", loose),
+  )
+
   // What follows shows that the definition and the listings are really on the disk.
   _ = exec.stop(server, :kill, 0s)
   server = start()
@@ -146,6 +185,17 @@ fn main() {
     right = report.at("report").at("attributes").at("brand").at("current").at("right").int()
     if right != most_listings or report.at("report").at("worse").at("count").int() != 1 {
       panic("the trial's counts are wrong")
+    }
+  })
+
+  timed("test loose letters on 10,000 listings", () => {
+    reply = send(boss, "POST", "/categories/large/trials", loose)
+    missed = reply.at("report").at("attributes").at("brand").at("proposed").at("missed").int()
+    guesses = reply.at("report").at("guesses")
+    if missed != most_listings
+        or guesses.items().map(it => it.at("refused").int()) != List.filled(100, 1)
+        or guesses.item(2).at("text").text() != "ışık 10" {
+      panic("the trial's guesses are wrong")
     }
   })
 
