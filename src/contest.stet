@@ -338,6 +338,12 @@ fn without_needless_guesses(take candidates: List<Candidate>) -> List<Candidate>
 
   var known = Set<(Size, Value)>()
   for it in candidates {
+    invariant every key in known {
+      any other in candidates {
+        other.spelling is not :guess and other.attribute == key.0 and other.value == key.1
+      }
+    }
+
     if it.spelling is not :guess { known.add((it.attribute, it.value)) }
   }
 

@@ -19,7 +19,9 @@ pub fn EndingMatcher.add(edit self, ending: Word) {
 
 // Returns the closest spelling by which this is one of the endings, or none if it isn't one.
 pub fn EndingMatcher.spelling_of(self, typed: Str) -> Spelling? {
-  claim if result is some(spelling) { @has(typed, spelling) }
+  claim every it: Spelling {
+    if result is some(closest) and closest.distance <= it.distance { @has(typed, it) }
+  }
 
   if @texts.has(typed) { return :exact }
   if not @is_loose { return none }

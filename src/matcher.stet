@@ -196,6 +196,10 @@ pub fn Matcher.candidates(self, title: [Word]) -> List<Candidate> {
         invariant every it in found { @finds(it, title) }
 
         Match { meaning, end, ending_size, spelling } = matcher.close(title, opened) else continue
+        proof if end != opened.end {
+          reads_glued_ending(matcher, title[start..end], meaning, opened.spelling, spelling)
+        }
+
         prove matcher.reads(title[start..end], meaning, spelling)
         span = Span { start, end }
         standing = nearby.standing(span, sightings, matcher.only_if_confirmed)
@@ -228,8 +232,24 @@ pub spec fn AttributeMatcher.reads(self, cited: [Word], value: Value, spelling: 
   opaque
   last = cited.last() else return false
   @says(cited, @endings, value, spelling)
-    or (@endings.has(last.text, spelling)
-      and @says(cited[..cited.size - 1], no_endings, value, spelling))
+    or (@endings.has(last.text, spelling) and any closer: Spelling {
+      closer.distance <= spelling.distance
+        and @says(cited[..cited.size - 1], no_endings, value, closer)
+    })
+}
+
+// A phrase may be spelled more closely than the ending that's glued to it.
+proof fn reads_glued_ending(
+  matcher: AttributeMatcher,
+  cited: [Word],
+  value: Value,
+  closer: Spelling,
+  spelling: Spelling,
+) {
+  require cited.size > 0 and closer.distance <= spelling.distance
+  require matcher.says(cited[..cited.size - 1], no_endings, value, closer)
+  require matcher.endings.has(cited[cited.size - 1].text, spelling)
+  claim matcher.reads(cited, value, spelling)
 }
 
 spec fn AttributeMatcher.says(

@@ -13,6 +13,9 @@ pub type Phrasebook<T> {
   openings: Set<Text> = Set(),
   most_words: Size = 0,
 }
+  claim every _, phrases in @lookalikes {
+    every phrase in phrases { @meanings.has(phrase) }
+  }
 
 pub type Refusal = no_word | other_meaning
 
@@ -136,6 +139,7 @@ fn Phrasebook.lookalike_matches<T: Key + Copy>(
   typed = joined(title[cited.start..cited.end])
   stem = typed.first_chars(plain.char_count())
   ending = typed[stem.size..]
+  prove typed.bytes == stem.bytes + ending.bytes
   ending_spelling: Spelling = if ending.is_empty() {
     :exact
   } else {
@@ -145,8 +149,11 @@ fn Phrasebook.lookalike_matches<T: Key + Copy>(
   // Thousands of synonyms may look alike, and they'd all make the same few matches.
   var found = Set<Match<T>>()
   for phrase in phrases {
+    invariant every it in found { @is_found(title, cited.start, endings, it) }
+
     spelling = (Spelling.of(stem, phrase) else continue).joined_with(ending_spelling)
     meaning = @meanings[phrase]
+    prove spelling.allows(stem, phrase) and (ending.is_empty() or endings.has(ending, spelling))
     found.add(Match { meaning, end: cited.end, ending_size: ending.size, spelling })
   }
 
