@@ -401,6 +401,62 @@ test "each name that's read cites one of the manager's phrases for it" (seed: u6
   }
 }
 
+// Some of the sample's phrases, in which a letter may have lost or gained its mark.
+fn mistyped_title(edit rng: random.Rng) -> Title {
+  phrases =
+    "nike,mavi,ülker,açık mavi,siyah,yeşil,gümüş,cam,çamlü,kıl,killü,yünlü,tarzı,renkli".split(',')
+      .list()
+  pairs = "çcşsüuıi".char_list()
+  title = List.filled_by(1 + rng.below(6), _ => phrases[rng.below(phrases.size)]).join(" ")
+  Text.from_chars(title.char_list().map(letter => {
+    if pairs.find(letter) is some(at) and rng.below(3) == 0 { pairs[at ^ 1] } else { letter }
+  }))
+}
+
+fn the_is_of(text: Str) -> List<Char> { text.char_list().filter(letter => letter is 'ı' | 'i') }
+
+test "in a mistyped title, no filled value has the wrong I, and citations are exact and apart" (
+  seed: u64,
+) {
+  var rng = random.new(seed)
+  matcher = matcher_of(loose_goods)
+  for _ in 0..20 {
+    title = mistyped_title(edit rng)
+    fields = extract(matcher, title)
+    check_citations(title, fields)
+    for key, field in fields {
+      for reading in offered(field) {
+        (typed, name) = (reading.evidence.text, words.key_of(reading.value.text))
+        expect (reading.evidence.spelling is :exact) == (typed.trim_suffix("lü") == name)
+        expect reading.is_guess() == (the_is_of(typed) != the_is_of(name))
+        if field is :filled(_) { expect the_is_of(typed) == the_is_of(name) }
+
+        after = extract(matcher, title, Map.of_pairs([(copy key, Answer.value(reading.value))]))
+        check_citations(title, after)
+        expect after[key] is :confirmed(_, some(_))
+      }
+    }
+  }
+}
+
+test "without the option, a mistyped word is read like any unknown one" (seed: u64) {
+  var rng = random.new(seed)
+  matcher = matcher_of(strict_goods)
+  known = words.split(strict_goods).map(word => word.text)
+  for _ in 0..20 {
+    title = mistyped_title(edit rng)
+    blanked = words.split(title).map(word => {
+      if known.has(word.text.trim_suffix("lü")) {
+        word.text
+      } else {
+        "q".repeat(word.text.char_count())
+      }
+    })
+
+    expect extract(matcher, title) == extract(matcher, blanked.join(" "))
+  }
+}
+
 fn offered(field: Field) -> List<Reading> {
   match field {
     :filled(reading) => List.filled(1, reading)

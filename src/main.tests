@@ -502,7 +502,10 @@ fn set_up_customer(name: Str) -> Customer {
   _ = seller.delete("{path}/confirmations/size")
   _ = confirm(seller, listed(seller, "{name} 500 ml"), `"volume": {"value": "500", "unit": "ml"}`)
   _ = seller.get("/listings?limit=1&from={seller.get("/listings?limit=1").text_at("next")}")
-  proposed = clothes.replace(`"key": "color",`, `"key": "color", "only_if_confirmed": true,`)
+  proposed = clothes.replace(
+    `"key": "color",`,
+    `"key": "color", "only_if_confirmed": true, "loose_letters": true,`,
+  )
   first = boss.post("/categories/giyim/trials?limit=1", proposed)
   expect boss.post("/categories/giyim/trials?limit=1&from={first.text_at("next")}", proposed)
       .status()
