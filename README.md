@@ -51,6 +51,34 @@ An amount whose number is doubtful, as in "1 / 2 lt", "3 - 4 adet" or ".5 lt", i
 has just one option. Other spaces in a number aren't noticed: "1 500 ml" is filled as 500 ml, and
 "1, 5 lt" as five liters.
 
+## Titles without Turkish letters
+
+Give an attribute `"loose_letters": true`, and a title may have c, g, o, s or u for its ç, ğ, ö, ş or
+ü. It may have one I for the other too, but that's a *guess*, which only the seller can accept. Here
+the manager tries the option on every attribute, after Ann has had to type a color herself:
+
+    id=$(curl -s $api/listings --oauth2-bearer $ann \
+      --json '{"category": "corap", "title": "Kirmizi Corap 2 duzine"}' | cut -d'"' -f4)
+    curl -s $api/listings/$id/confirmations --oauth2-bearer $ann \
+      --json '{"fields": {"color": {"value": "Kırmızı"}}}'
+
+    loose=$(echo "$socks" | sed 's/"key":/"loose_letters": true, &/')
+    curl -s $api/categories/corap/trials --oauth2-bearer $boss --json "$loose"
+
+The report has the 100 guesses at a name that sellers accepted most, which may deserve to be synonyms:
+
+    "guesses": [{"attribute": "color", "text": "kirmizi", "value": "Kırmızı", "accepted": 1, "refused": 0}]
+
+Once it's published, evidence says when it's loose:
+
+    curl -s -X PUT "$api/categories/corap?replaces=1" --oauth2-bearer $boss --json "$loose"
+    curl -s $api/categories/corap/extractions --oauth2-bearer $ann --json '{"title": "Kirmizi Corap 2 duzine"}'
+
+    "color": {"status": "tied", "options": [
+      {"value": "Kırmızı", "evidence": {"start": 0, "end": 7, "text": "Kirmizi", "loose": true}}]},
+    "pack": {"status": "filled", "value": "24", "unit": "çift",
+      "evidence": {"start": 14, "end": 22, "text": "2 duzine", "loose": true}}
+
 ## Who may come and go
 
 Start the server with `JOIN_CODE`, and `POST /join` needs a `Join-Code` header with exactly that
@@ -97,6 +125,7 @@ An attribute has a `key`, and either `values` or a `quantity`.
 | `endings` | One of these may follow a phrase, with or without an apostrophe |
 | `nearby` | Each has an `effect` (`confirm` or `cancel`), its `words`, the `side` that they're on (`before`, `after` or by default `either`), and `within` how many words (1 by default) |
 | `only_if_confirmed` | A phrase is ignored unless a nearby word confirms it |
+| `loose_letters` | Names, synonyms, units, named amounts, endings and nearby words may be typed without Turkish letters |
 
 ## What's proved, and what's tested
 
@@ -104,20 +133,26 @@ Proved of reading a title, for every title and definition:
 - No two filled or confirmed fields cite the same character, even where a value is written twice.
 - A citation's text is exactly the title's characters from its `start` to its `end`. The words there,
   and no others, spell one of the attribute's phrases for that value, or a number and a unit that
-  come to it, with at most one ending. That goes for a tie's options and a confirmed value's citation
+  come to it, with at most one ending. They spell it exactly unless the citation is `loose`, and then
+  they only differ in the ways above. That goes for a tie's options and a confirmed value's citation
   too. Where words begin and end, loading a definition's phrases, working out amounts, whether a
   number is bare, and whether a reading is the same as a seller's answer are only tested.
+- No filled field cites words in which one I was taken for the other, and no field is filled if any
+  best set gives it a guess. That only attributes with `loose_letters` are read loosely, and that
+  nothing is called loose or a guess without need, are only tested.
 - An attribute reads nothing from within one of its phrases that was found to be canceled. No field,
   tie's option or confirmed value cites just a part of any attribute's name that was found to be
   canceled. Finding the phrases and the words that cancel them is only tested.
-- Each word is compared as its own characters in lower case, without apostrophes. Two words are never
-  equal if one has a dotted I where the other has a dotless one. They always are if, with their
+- Each word is compared as its own characters in lower case, without apostrophes. Two words never
+  match exactly if one has a dotted I where the other has a dotless one. They always do if, with their
   accents composed, they only differ in having I for ı, or İ for i.
 - A field is filled only if every best set of readings gives it that value. If any best set gives
   an unconfirmed field a value, it's filled with that or offers it. Each phrase that was found
-  competes, unless it's ruled out by nearby words or the seller's answer, inside a longer one, or on
-  the same words as one with a shorter ending. That every phrase is found, what each is worth, and
-  that no field is tied without need are only tested.
+  competes, unless it's ruled out by nearby words or the seller's answer, inside a longer one, on the
+  same words as a closer one, or a guess at a value that its attribute also reads without guessing.
+  Exact is closer than loose, and after that a shorter ending is closer. That every phrase is found,
+  that those which shouldn't compete are hidden, what each is worth, and that no field is tied
+  without need are only tested.
 - No filled amount cites a number that was found to be doubtful, and no field is filled if any best
   set gives it such an amount. Which numbers are doubtful is only tested.
 - Reading a title never panics, though it's still under the server's limits on time and memory.
@@ -147,7 +182,7 @@ Proved of the server, taking its library's sign-in and store on trust:
 The compiler checks that a trial saves nothing. A seller's limit of 10,000 listings is checked on
 every change.
 
-Also only tested: nearby words; a trial's counts; appointing managers; requests that race; and
-surviving crashes and a failing disk. The generated access test can't make up a valid definition, so
-it notes that it didn't try a trial's `from` and `limit`, and a scene in src/main.tests tries those.
-test/run.stet runs the largest inputs through the built server.
+Also only tested: nearby words; a trial's counts and guesses; appointing managers; requests that
+race; and surviving crashes and a failing disk. The generated access test can't make up a valid
+definition, so it notes that it didn't try a trial's `from` and `limit`, and a scene in
+src/main.tests tries those. test/run.stet runs the largest inputs through the built server.
