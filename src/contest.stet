@@ -64,11 +64,20 @@ pub fn Contest.new(matcher: Matcher, title: Str, answers: [Answer?]) -> Contest 
   }
 
   split = words.split(title)
-  unhidden = longest(left_standing(matcher.candidates(split)))
+  left = without_needless_guesses(longest(left_standing(matcher.candidates(split))))
+
+  // This accounts for each one that's left out before the seller's answers are looked at.
+  prove every it in found {
+    if stands(it, found) and not left.has(it) {
+      any other in found {
+        stands(other, found) and (hides(other, it) or settles(other, it))
+      }
+    }
+  }
 
   // A phrase that the seller has ruled out still hides those inside it. Otherwise, correcting the
   // brand of "H&M" would fill in the size M.
-  candidates = without_needless_guesses(unhidden).filter(it => {
+  candidates = left.filter(it => {
     answer = answers[it.attribute] else return true
     matcher.attributes[it.attribute].agrees(answer, it.value)
   })

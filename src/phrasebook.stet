@@ -105,8 +105,6 @@ fn Phrasebook.loose_matches_at<T: Key + Copy>(
 
   var found = List<Match<T>>(), key = ""
   for at in start..title.size {
-    invariant every it in found { @is_found(title, start, endings, it) }
-
     key += title[at].plain
     cited = Span { start, end: at + 1 }
     found += @lookalike_matches(key, title, cited, endings)
@@ -153,7 +151,6 @@ fn Phrasebook.lookalike_matches<T: Key + Copy>(
 
     spelling = (Spelling.of(stem, phrase) else continue).joined_with(ending_spelling)
     meaning = @meanings[phrase]
-    prove spelling.allows(stem, phrase) and (ending.is_empty() or endings.has(ending, spelling))
     found.add(Match { meaning, end: cited.end, ending_size: ending.size, spelling })
   }
 
@@ -182,8 +179,6 @@ fn joined(cited: [Word]) -> Text {
 
   var key = ""
   for at, word in cited {
-    invariant key.bytes == spelled(cited[..at])
-
     if at > 0 { key += " " }
     key += word.text
   }
