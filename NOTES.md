@@ -2,11 +2,7 @@
 
 ## Open questions
 
-- **Is a number bare if the unit beside it is only a guess?** Here it isn't, even if the guessed
-  amount isn't allowed. So with a `max` of 100 cm, "50 INC" is empty like "50 inç", and isn't 50 cm.
-- **Should there be a limit on values that look alike?** There's none, since the option mustn't change
-  which definitions are valid. A full title is read if each of its words is a guess at 16,000 values,
-  but at 54,000 it's refused for memory (507, or 413 for a write).
+None.
 
 ## Rules that must always hold
 
@@ -92,7 +88,9 @@ Loose letters
   isn't a guess. That holds even if a nearby word confirms only the guess.
 - A field with a guess among its best readings is tied. A confirmed value may cite a guess.
 - A number beside a loosely spelled unit isn't bare, unless that word is attached to it and is
-  exactly one of the attribute's endings.
+  exactly one of the attribute's endings. That goes for a guessed unit too, even if the guessed amount
+  isn't allowed. So with a `max` of 100 cm, "50 INC" is empty like "50 inç", and isn't 50 cm.
+- There's no limit on values that look alike. README.md says when they get a title refused.
 - A seller's answer is never read loosely, so "yesil" isn't "Yeşil".
 
 Listings

@@ -79,6 +79,11 @@ Once it's published, evidence says when it's loose:
     "pack": {"status": "filled", "value": "24", "unit": "çift",
       "evidence": {"start": 14, "end": 22, "text": "2 duzine", "loose": true}}
 
+Any number of values may look alike, as "Kıl" and "Kil" do, but a title is refused if reading it takes
+more than a request's 256 MiB. That happens at about 750,000 readings, counting each value that each
+word could be. So a title of 29 words is read if each is a guess at 25,000 values, but not at 30,000.
+A request that has to read such a title gets 507, or 413 `over_memory` if it's a write, and saves nothing.
+
 ## Who may come and go
 
 Start the server with `JOIN_CODE`, and `POST /join` needs a `Join-Code` header with exactly that
