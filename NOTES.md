@@ -2,7 +2,11 @@
 
 ## Open questions
 
-None.
+- **Should accepting settle suggestions that need the same words?** In "MAVİ Çorap", the brand and the
+  color are each a tie with one option, so the ticket would confirm both. That breaks rule 1, and
+  picking one breaks rule 5. Here both stay tied, and the listing's other suggestions are accepted.
+- **May a suggestion take its words from a tie with several options?** Here it does, as if the seller
+  had confirmed it by name. That tie loses the option, and stays unconfirmed even if just one is left.
 
 ## Rules that must always hold
 
@@ -23,6 +27,9 @@ None.
 11. With a join code set, nobody gets an account without it, apart from the admin in the settings.
 12. The join code is never logged, saved or shown.
 13. A definition without `loose_letters` reads every title as if there were no such option.
+14. Accepting saves only values that my listing was showing, each with the spelling and unit that it
+    showed.
+15. Accepting changes no listing but the one that I name.
 
 ## Other rules
 
@@ -108,6 +115,16 @@ Listings
   apostrophes, a dot after a word or a dash that joins two. So "B-" isn't "B".
 - A seller's amount has to be allowed, in the first unit, and written as fields show it ("1.5").
 - If one answer in a request is refused, none is saved.
+
+Accepting
+- A *suggestion* is a filled field or a tie with one option, as the listing reads just before the
+  request. That may differ from what the seller last fetched, if the title or the definition changed.
+- A suggestion that every best set has is always accepted. Any other is left if it would crowd out
+  another suggestion or a confirmed value. That is, some of those could each have a best reading on
+  words of its own, but not together with this one. So of three attributes that all suggest Mavi for
+  "Mavi Mavi", none is accepted.
+- If more than ten suggestions and confirmed values compete for overlapping words, none of those
+  suggestions is accepted.
 
 Trials
 - A listing is used once it has any confirmed value, and managers then see its title. Titles are
