@@ -142,6 +142,19 @@ pub fn Search.needs(self, rival: Rival) -> Bool {
   @total(Point { word: 0, free: without(@all_free, rival) }) < @total(@start())
 }
 
+// Returns whether this rival adds to the best total, whichever of the others take part.
+pub fn Search.always_needs(self, rival: Rival) -> Bool {
+  proved require rival < @rivals.size
+
+  for free in 0..=@all_free {
+    if not has(free, rival) { continue }
+    others = without(free, rival)
+    if @total(Point { word: 0, free: others }) == @total(Point { word: 0, free }) { return false }
+  }
+
+  true
+}
+
 // The set is allowed, and the rivals score as much in it as the search found that they can.
 pub spec fn Search.is_topped_by(self, set: BidSet) -> Bool {
   set.is_allowed(@bids) and set.share(@bids, @rivals, 0) >= @top()

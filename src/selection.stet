@@ -37,6 +37,23 @@ pub fn select(bids: [Bid]) -> Selection {
   selection
 }
 
+// Returns the attributes that crowd no others out: whichever of those can have words of their own,
+// this one can have some too. A group that's too large to search is left out.
+pub fn with_room(bids: [Bid]) -> Set<Size> {
+  require bids.all(bid => bid.score == 1)  // So a total counts the attributes that have words.
+
+  var found = Set<Size>()
+  for rivals in rival_groups(bids) {
+    if rivals.size > max_rivals { continue }
+    search = Search.new(bids, rivals)
+    for rival, attribute in rivals {
+      if search.always_needs(rival) { found.add(attribute) }
+    }
+  }
+
+  found
+}
+
 // Decides the places of one group's bids, and leaves the others alone.
 fn Selection.settle(edit self, bids: [Bid], rivals: [Size]) {
   proved require @places.size == bids.size

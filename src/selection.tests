@@ -79,3 +79,36 @@ test "the search agrees with trying every set" (seed: u64) {
     }
   }
 }
+
+test "an attribute only has room if the others can't use up its words" {
+  expect with_room([bid(0, 0, 1), bid(1, 0, 1), bid(2, 1, 2)]) == Set.of([2])
+
+  both_words = [0, 1, 2].flat_map(attribute => List.filled_by(2, at => bid(attribute, at, at + 1)))
+  expect with_room(both_words[..4]) == Set.of([0, 1])
+  expect with_room(both_words).is_empty()
+}
+
+test "no attribute has room among more than ten rivals" {
+  (rivals, expected) = each((10, 10), (11, 0))
+  var bids = List<Bid>()
+  for at in 0..rivals { bids += [bid(at, 0, 1), bid(at, at + 1, at + 2)] }
+  expect with_room(bids).size == expected
+}
+
+test "an attribute has room just if it can join any others that fit together" (seed: u64) {
+  var rng = random.new(seed)
+  for _ in 0..20 {
+    bids = List.filled_by(rng.below(11), _ => {
+      start = rng.below(9)
+      bid(rng.below(5), start, start + 1 + rng.below(3))
+    })
+
+    fitting = Set.of(allowed_sets(bids).map(set => set.map(at => bids[at].attribute).sorted()))
+    found = with_room(bids)
+    for attribute in 0..5 {
+      expect found.has(attribute) == fitting.all(
+        others => others.has(attribute) or fitting.has((others + [attribute]).sorted())
+      )
+    }
+  }
+}
