@@ -154,7 +154,7 @@ fn by_key(matcher: Matcher, fields: [Field], confirmed: Map<Text, Answer>) -> Ma
 }
 
 // A field is filled only if every best set gives it the same value, and none needs the seller.
-fn unconfirmed(outcome: Outcome) -> Field {
+pub fn unconfirmed(outcome: Outcome) -> Field {
   claim (result is :filled(_))
     == (outcome.is_certain
       and outcome.chosen is some(chosen)

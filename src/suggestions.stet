@@ -1,0 +1,46 @@
+// Decides what's confirmed when a seller accepts a listing's suggestions.
+import ./bidding { Bid }
+import ./contest { Contest, Outcome }
+import ./fields { Field, Title }
+import ./matcher { Matcher }
+import ./selection
+import ./values { Answer, Value }
+
+// Returns the values by attribute. It leaves out suggestions that need each other's words, as the
+// brand and the color of "Mavi Çorap" do, since only the seller can choose between those.
+pub fn to_accept(matcher: Matcher, title: Title, confirmed: Map<Text, Answer>) -> Map<Text, Value> {
+  answers = matcher.attributes.map(it => confirmed.get(it.key))
+  outcomes = Contest.new(matcher, title, answers).outcomes(answers.size)
+  suggested = outcomes.map(it => suggestion(fields.unconfirmed(it)))
+  with_room = selection.with_room(bids_after_accepting(outcomes, answers, suggested))
+
+  var accepted = Map<Text, Value>()
+  for at, attribute in matcher.attributes {
+    if answers[at] is none
+        and suggested[at] is some(value)
+        and (outcomes[at].is_certain or with_room.has(at)) {
+      accepted[attribute.key] = value
+    }
+  }
+
+  accepted
+}
+
+fn suggestion(field: Field) -> Value? {
+  match field {
+    :filled(reading) | :tied([reading]) => reading.value
+    :empty | :tied(_) | :confirmed(_, _) => none
+  }
+}
+
+// What the confirmed values would want if every suggestion joined them. These bids are for
+// characters, which overlap just where words do. Each list has an item for each attribute.
+fn bids_after_accepting(outcomes: [Outcome], answers: [Answer?], suggested: [Value?]) -> List<Bid> {
+  var bids = List<Bid>()
+  for attribute, outcome in outcomes {
+    if answers[attribute] is none and suggested[attribute] is none { continue }
+    bids += outcome.best.map(it => Bid { attribute, words: it.evidence.span, score: 1 })
+  }
+
+  bids
+}
