@@ -1,6 +1,8 @@
 // A listing, and the ways in which it can change.
 import server/store
 import ./fields { Title }
+import ./matcher { Matcher }
+import ./suggestions
 import ./values { Answer }
 
 // Only what the seller has said is stored. The other fields are read from the title each time, by
@@ -24,6 +26,12 @@ pub fn Listing.confirm(edit self, attribute: Str, answer: Answer) -> Bool {
   if @confirmed.get(attribute) is some(earlier) { return earlier.is_same(answer) }
   @confirmed[attribute] = answer
   true
+}
+
+// Confirms the suggestions that it has now, and none that only appear as a result.
+pub fn Listing.accept(edit self, matcher: Matcher) {
+  accepted = suggestions.to_accept(matcher, @title, @confirmed)
+  for attribute, value in accepted { @confirmed[attribute] = :value(value) }
 }
 
 // Returns false if the attribute has no answer.

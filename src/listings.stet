@@ -21,6 +21,7 @@ pub fn add_routes(edit router: http.Router<Text>) {
   router.write("PATCH /listings/:id", retitle)
   router.write("DELETE /listings/:id", delete)
   router.write("POST /listings/:id/confirmations", confirm)
+  router.write("POST /listings/:id/acceptance", accept)
   router.write("DELETE /listings/:id/confirmations/:attribute", withdraw)
 }
 
@@ -140,6 +141,15 @@ fn answer_to(matcher: Matcher, key: Str, given: GivenAnswer) -> Answer {
   value = given.value else fail error.bad_request("needs a value, or null", code: "bad_value")
   text = value else return :no_value
   :value(attribute.value_from_seller(text, given.unit))
+}
+
+fn accept(caller: SignedIn<Text>, request: Request, id: Str) -> Response {
+  database.write(request, caller, (state, tx) => {
+    viewer = access.writer_for(tx)
+    var listing = access.own_listing(state, viewer, id)
+    listing.accept(matcher_for(state, listing).value)
+    save(edit state, viewer, id, listing)
+  })
 }
 
 fn withdraw(caller: SignedIn<Text>, request: Request, id: Str, attribute: Slug) -> Response {
