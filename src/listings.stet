@@ -21,8 +21,12 @@ pub fn add_routes(edit router: http.Router<Text>) {
   router.write("PATCH /listings/:id", retitle)
   router.write("DELETE /listings/:id", delete)
   router.write("POST /listings/:id/confirmations", confirm)
-  router.write("POST /listings/:id/acceptance", accept)
   router.write("DELETE /listings/:id/confirmations/:attribute", withdraw)
+
+  // It reads the title twice, which for the hardest takes longer than a change usually may.
+  router.with(http.Options { cpu: 5s }, group => {
+    group.write("POST /listings/:id/acceptance", accept)
+  })
 }
 
 data ListingView is Json { id: Text, category: Text, title: Text, fields: Map<Text, FieldView> }

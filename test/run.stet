@@ -100,10 +100,13 @@ fn lookalike_definition() -> Text {
   ]))
 }
 
-fn read_lookalikes(seller: web.Client) {
+fn lookalike_title() -> Text {
   (value, synonym) = ("i".repeat(14), "i".repeat(15))
-  title = "{value} {value} tarzi ".repeat(3) + "{synonym} ".repeat(24)
-  body = json.object().put("title", title).finish()
+  "{value} {value} tarzi ".repeat(3) + "{synonym} ".repeat(24)
+}
+
+fn read_lookalikes(seller: web.Client) {
+  body = json.object().put("title", lookalike_title()).finish()
   reply = send(seller, "POST", "/categories/alike/extractions", body)
   counts = ["many", "one"].map(key => reply.at("fields").at(key).at("options").items().count())
   if counts != [16_383, 1] { panic("a guess is missing") }
@@ -112,6 +115,14 @@ fn read_lookalikes(seller: web.Client) {
 fn add_listing(seller: web.Client, category: Str, title: Str) -> Text {
   body = json.object().put("category", category).put("title", title).finish()
   send(seller, "POST", "/listings", body).at("id").text()
+}
+
+fn list_and_accept(seller: web.Client, category: Str, title: Str, expected: Int) {
+  id = add_listing(seller, category, title)
+  reply = send(seller, "POST", "/listings/{id}/acceptance", "")
+  if reply.at("fields").json().count(`"confirmed"`) != expected {
+    panic("the wrong number of suggestions was accepted")
+  }
 }
 
 fn add_confirmed_listings(seller: web.Client) {
@@ -159,9 +170,8 @@ fn main() {
   timed("add and confirm 10,000 listings", () => add_confirmed_listings(ann))
 
   _ = send(boss, "PUT", "/categories/tangled", tangled_definition())
-  for _ in 0..50 {
-    _ = add_listing(bo, "tangled", "0 1 2 3 4 5 6 7 8 9 ".repeat(25))
-  }
+  hardest = "0 1 2 3 4 5 6 7 8 9 ".repeat(25)
+  for _ in 0..50 { _ = add_listing(bo, "tangled", hardest) }
 
   timed("list 50 of the hardest titles", () => {
     if count_listings(bo) != 50 { panic("a listing is missing") }
@@ -169,6 +179,8 @@ fn main() {
 
   _ = send(boss, "PUT", "/categories/alike", lookalike_definition())
   timed("read a title whose words look like thousands of phrases", () => read_lookalikes(bo))
+  timed("accept it", () => list_and_accept(bo, "alike", lookalike_title(), expected: 1))
+  timed("accept the hardest title", () => list_and_accept(bo, "tangled", hardest, expected: 100))
 
   // Each listing's "IŞIK" is then a guess, at another name than the one that Ann confirmed.
   loose = with_loose_letters(large.replace("Işık", "Işik"))
