@@ -65,6 +65,12 @@ pub fn extract(
     }
   }
 
+  // So code that needs the outcomes too can tell what's shown, without reading the title again.
+  claim every at, it in matcher.attributes {
+    confirmed.has(it.key)
+      or result.get(it.key) == unconfirmed(competition.outcomes(matcher.attributes.size)[at])
+  }
+
   answers = matcher.attributes.map(it => confirmed.get(it.key))
   by_key(matcher, read_fields(matcher, title, answers), confirmed)
 }
@@ -99,6 +105,10 @@ fn read_fields(matcher: Matcher, title: Title, answers: [Answer?]) -> List<Field
         field.is_open_to(set, Contest.new(matcher, title, answers), at)
       }
     }
+  }
+
+  claim every at, outcome in Contest.new(matcher, title, answers).outcomes(answers.size) {
+    answers[at] is not none or result[at] == unconfirmed(outcome)
   }
 
   competition = Contest.new(matcher, title, answers)

@@ -30,6 +30,21 @@ pub fn Listing.confirm(edit self, attribute: Str, answer: Answer) -> Bool {
 
 // Confirms the suggestions that it has now, and none that only appear as a result.
 pub fn Listing.accept(edit self, matcher: Matcher) {
+  claim @title == old @title and @category == old @category
+  claim every key, earlier in old @confirmed { @confirmed.get(key) == earlier }
+
+  spec shown = fields.extract(matcher, old @title, old @confirmed)
+  claim every key, answer in @confirmed {
+    (old @confirmed).has(key)
+      or (answer is :value(value)
+        and shown.get(key) is some(field)
+        and suggestions.offers_only(field, value))
+  }
+
+  claim every key, field in shown {
+    if field is :filled(reading) { @confirmed.get(key) == Answer.value(reading.value) }
+  }
+
   accepted = suggestions.to_accept(matcher, @title, @confirmed)
   for attribute, value in accepted { @confirmed[attribute] = :value(value) }
 }

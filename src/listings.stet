@@ -104,6 +104,10 @@ fn retitle(caller: SignedIn<Text>, request: Request, id: Str, new: NewTitle) -> 
 }
 
 fn save(edit state: State, viewer: Viewer, id: Str, listing: Listing) -> Response {
+  claim before State.put_listing(_, _, stored) {
+    identical(stored, Private(viewer.seller(), listing))
+  }
+
   state.put_listing(viewer.key(id), Private(viewer.seller(), listing))
   http.json_of(200, view(state, id, listing))
 }
@@ -148,6 +152,19 @@ fn answer_to(matcher: Matcher, key: Str, given: GivenAnswer) -> Answer {
 }
 
 fn accept(caller: SignedIn<Text>, request: Request, id: Str) -> Response {
+  // It changes no listing but the one that the request names.
+  claim before State.put_listing(_, key, _) { key.1 == id }
+  claim never uses State.add_listing
+
+  // Each value that it saves is one that `GET` would have shown just before, letter for letter.
+  claim before save(state, viewer, _, saved) {
+    if own_view(state, viewer, id) returns shown {
+      every key, answer in saved.confirmed {
+        shown.fields.get(key) is some(it) and (it.is_confirmed(answer) or it.suggests(answer))
+      }
+    }
+  }
+
   database.write(request, caller, (state, tx) => {
     viewer = access.writer_for(tx)
     var listing = access.own_listing(state, viewer, id)

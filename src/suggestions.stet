@@ -9,6 +9,13 @@ import ./values { Answer, Value }
 // Returns the values by attribute. It leaves out suggestions that need each other's words, as the
 // brand and the color of "Mavi Çorap" do, since only the seller can choose between those.
 pub fn to_accept(matcher: Matcher, title: Title, confirmed: Map<Text, Answer>) -> Map<Text, Value> {
+  spec shown = fields.extract(matcher, title, confirmed)
+  claim every key, value in result { shown.get(key) is some(field) and offers_only(field, value) }
+  claim every key, _ in result { not confirmed.has(key) }
+  claim every key, field in shown {
+    if field is :filled(reading) { result.get(key) == reading.value }
+  }
+
   answers = matcher.attributes.map(it => confirmed.get(it.key))
   outcomes = Contest.new(matcher, title, answers).outcomes(answers.size)
   suggested = outcomes.map(it => suggestion(fields.unconfirmed(it)))
@@ -16,6 +23,12 @@ pub fn to_accept(matcher: Matcher, title: Title, confirmed: Map<Text, Answer>) -
 
   var accepted = Map<Text, Value>()
   for at, attribute in matcher.attributes {
+    invariant every i in 0..at {
+      if answers[i] is none and outcomes[i].is_certain and suggested[i] is some(it) {
+        accepted.get(matcher.attributes[i].key) == it
+      }
+    }
+
     if answers[at] is none
         and suggested[at] is some(value)
         and (outcomes[at].is_certain or with_room.has(at)) {
@@ -31,6 +44,11 @@ fn suggestion(field: Field) -> Value? {
     :filled(reading) | :tied([reading]) => reading.value
     :empty | :tied(_) | :confirmed(_, _) => none
   }
+}
+
+pub spec fn offers_only(field: Field, value: Value) -> Bool {
+  (field is :filled(it) and it.value == value)
+    or (field is :tied(options) and options.size == 1 and options[0].value == value)
 }
 
 // What the confirmed values would want if every suggestion joined them. These bids are for

@@ -91,6 +91,16 @@ pub spec fn FieldView.is_confirmed(self, answer: Answer) -> Bool {
   @status is :confirmed and @has_answer(answer)
 }
 
+// It's filled with this answer, or has it as its only option.
+pub spec fn FieldView.suggests(self, answer: Answer) -> Bool {
+  :value(it) = answer else return false
+  (@status is :filled and @has_answer(answer))
+    or (@status is :tied
+      and @options is some([option])
+      and option.value == it.text
+      and option.unit == it.unit)
+}
+
 spec fn FieldView.has_answer(self, answer: Answer) -> Bool {
   match answer {
     :value(it) => @value is some(some(text)) and text == it.text and @unit == it.unit
