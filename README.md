@@ -82,7 +82,30 @@ Once it's published, evidence says when it's loose:
 Any number of values may look alike, as "Kıl" and "Kil" do, but a title is refused if reading it takes
 more than a request's 256 MiB. That happens at about 750,000 readings, counting each value that each
 word could be. So a title of 29 words is read if each is a guess at 25,000 values, but not at 30,000.
-A request that has to read such a title gets 507, or 413 `over_memory` if it's a write, and saves nothing.
+A request that has to read such a title gets 507, or 413 `over_memory` if it's a write, and saves
+nothing. Near that size, a write may run out of time first, and get 422 `over_cpu`.
+
+## Accepting a listing's suggestions
+
+A seller who agrees with a listing needn't send back each value. One request, with no body, confirms
+its filled fields and its ties with one option, such as a guess or a doubtful amount:
+
+    id=$(curl -s $api/listings --oauth2-bearer $ann \
+      --json '{"category": "corap", "title": "Kirmizi Corap 3 - 4 çift"}' | cut -d'"' -f4)
+    curl -s -X POST $api/listings/$id/acceptance --oauth2-bearer $ann
+
+The reply is the listing, and these are now confirmed values like any other:
+
+    "fields": {
+      "brand": {"status": "empty"},
+      "color": {"status": "confirmed", "value": "Kırmızı",
+        "evidence": {"start": 0, "end": 7, "text": "Kirmizi", "loose": true}},
+      "pack": {"status": "confirmed", "value": "4", "unit": "çift",
+        "evidence": {"start": 18, "end": 24, "text": "4 çift"}}}
+
+Empty fields and ties with several options stay unconfirmed. So do suggestions that need the same
+words, like the brand and the color of "MAVİ Çorap", since one word can't support both. A suggestion
+that only appears as a result of accepting takes another request.
 
 ## Who may come and go
 
@@ -111,6 +134,7 @@ admin, who can't leave, add another first. The name has to be free, and never us
 | `POST /listings`, `GET /listings` | signed in | Adds a listing from `category` and `title`, or lists the caller's |
 | `GET`, `PATCH`, `DELETE /listings/:id` | its seller | Shows it, sets its `title`, or deletes it |
 | `POST /listings/:id/confirmations` | its seller | Confirms, chooses or corrects `fields`. A null `value` says that there's none |
+| `POST /listings/:id/acceptance` | its seller | Confirms its suggestions, and returns it |
 | `DELETE /listings/:id/confirmations/:attribute` | its seller | Withdraws a confirmed value |
 | `GET /healthz` | anyone | Says that the server is up |
 
@@ -166,7 +190,11 @@ Proved of the server, taking its library's sign-in and store on trust:
 - No route replaces a confirmed value with another. While its listing exists, only the route for
   withdrawing can drop one, and only the one that the request names. That the value which is first
   saved is the one that the seller sent is only tested.
-- Outside src/state.stet, only deleting a listing or an account can remove a listing, and the first
+- Accepting only adds values that the listing showed just before, filled or as a tie's one option,
+  with the same spelling and unit. It takes every filled field, and asks to save no listing but the
+  one that the request names. Which ties with one option it takes, and that it leaves those that
+  need the same words, are only tested.
+, only deleting a listing or an account can remove a listing, and the first
   only asks to remove the one that the request names.
 - No route but `POST /join` makes an account, and only once the join code's check has passed. With a
   code set, just that code passes. Reading the setting and the header, and that the code is never
