@@ -125,6 +125,7 @@ Accepting
   "Mavi Mavi", none is accepted.
 - If more than ten suggestions and confirmed values compete for overlapping words, none of those
   suggestions is accepted.
+- A body is ignored, so it can't narrow what's accepted.
 
 Trials
 - A listing is used once it has any confirmed value, and managers then see its title. Titles are
