@@ -158,64 +158,72 @@ An attribute has a `key`, and either `values` or a `quantity`.
 
 ## What's proved, and what's tested
 
+A *reading* is a phrase of the title taken as an attribute's value. A *best set* is a choice of readings
+that don't overlap, with at most one for each attribute, that no other choice outscores.
+
 Proved of reading a title, for every title and definition:
 - No two filled or confirmed fields cite the same character, even where a value is written twice.
-- A citation's text is exactly the title's characters from its `start` to its `end`. The words there,
-  and no others, spell one of the attribute's phrases for that value, or a number and a unit that
-  come to it, with at most one ending. They spell it exactly unless the citation is `loose`, and then
-  they only differ in the ways above. That goes for a tie's options and a confirmed value's citation
-  too. Where words begin and end, loading a definition's phrases, working out amounts, whether a
-  number is bare, and whether a reading is the same as a seller's answer are only tested.
-- No filled field cites words in which one I was taken for the other, and no field is filled if any
-  best set gives it a guess. That only attributes with `loose_letters` are read loosely, and that
-  nothing is called loose or a guess without need, are only tested.
-- An attribute reads nothing from within one of its phrases that was found to be canceled. No field,
-  tie's option or confirmed value cites just a part of any attribute's name that was found to be
-  canceled. Finding the phrases and the words that cancel them is only tested.
-- Each word is compared as its own characters in lower case, without apostrophes. Two words never
-  match exactly if one has a dotted I where the other has a dotless one. They always do if, with their
-  accents composed, they only differ in having I for ı, or İ for i.
-- A field is filled only if every best set of readings gives it that value. If any best set gives
-  an unconfirmed field a value, it's filled with that or offers it. Each phrase that was found
-  competes, unless it's ruled out by nearby words or the seller's answer, inside a longer one, on the
-  same words as a closer one, or a guess at a value that its attribute also reads without guessing.
-  Exact is closer than loose, and after that a shorter ending is closer. That every phrase is found,
-  that those which shouldn't compete are hidden, what each is worth, and that no field is tied
-  without need are only tested.
-- No filled amount cites a number that was found to be doubtful, and no field is filled if any best
-  set gives it such an amount. Which numbers are doubtful is only tested.
+- Every citation's text is exactly the title's characters from its `start` to its `end`.
+- The cited words spell one of the attribute's phrases for that value, or a number and a unit that
+  come to it, with at most one ending. The spelling is exact unless the citation is `loose`, and then
+  it only differs as "Titles without Turkish letters" allows.
+- Words are compared in Turkish lower case, without apostrophes. So I matches ı and İ matches i, but
+  a dotted I never exactly matches a dotless one.
+- A field is filled only if every best set gives it that value. Any value that a best set gives an
+  unconfirmed field is filled in or offered.
+- A field is never filled if a best set gives it a guess, or an amount with a doubtful number.
+- An attribute reads nothing from inside one of its own canceled phrases, and no attribute cites just
+  a part of a canceled name.
+- A phrase that was found is only kept out of the choice for one of these reasons:
+  - Nearby words or the seller's answer rule it out.
+  - It's inside a longer phrase.
+  - Its words have a closer reading: an exact one before a loose one, and then a shorter ending.
+  - It's a guess at a value that its attribute also reads without guessing.
 - Reading a title never panics, though it's still under the server's limits on time and memory.
+
+Those rules start from the words and phrases that were found, so a field can still be wrong if a phrase
+is missed. These parts are only tested:
+- Splitting a title into words, loading a definition, and finding every phrase.
+- Which phrases nearby words confirm or cancel.
+- Working out amounts, and which numbers are bare or doubtful.
+- That only attributes with `loose_letters` are read loosely.
+- That nothing is called loose, a guess or a tie without need.
+- What each reading scores, and that the phrases which should be kept out are.
+- Whether a reading is the same as a seller's answer.
 
 Proved of the server, taking its library's sign-in and store on trust:
 - No route replaces a confirmed value with another. While its listing exists, only the route for
-  withdrawing can drop one, and only the one that the request names. That the value which is first
-  saved is the one that the seller sent is only tested.
+  withdrawing can drop one, and only the one that the request names.
 - Accepting only adds values that the listing showed just before, filled or as a tie's one option,
-  with the same spelling and unit. It takes every filled field, and asks to save no listing but the
-  one that the request names. Which ties with one option it takes, and that it leaves those that
-  need the same words, are only tested.
-, only deleting a listing or an account can remove a listing, and the first
-  only asks to remove the one that the request names.
+  with the same spelling and unit. It asks to save no listing but the one that the request names.
+  Which ties it takes, and that it leaves those that need the same words, are only tested.
+- Outside src/state.stet, only deleting a listing or an account can remove a listing. Deleting a
+  listing only asks to remove the one that the request names.
+- Only its seller changes a listing, and only a manager or an admin changes a category.
+- Only its seller reads a listing, apart from a manager's trial once it has a confirmed value.
+- No route removes a category or moves a listing to another, and each change to a category raises
+  its version by one.
 - No route but `POST /join` makes an account, and only once the join code's check has passed. With a
   code set, just that code passes. Reading the setting and the header, and that the code is never
   logged, saved or shown, are only tested.
 - Only `DELETE /me` removes an account. That it keeps the last admin is only tested.
+
+These are proved of the functions that do the work. That the routes call them with the right listing
+and definition, and save or send what they return, is only tested:
+- Confirming a field that has no answer yet gives it that answer. Reading the answer from the request
+  is only tested.
+- Accepting takes every filled field.
 - Publishing a definition replaces the one that titles are read by. Reloading it after a restart is
   only tested.
-- The reply that's made for a listing has each of its confirmed values unchanged, whatever the title
-  and the definition are. Its fields have just the values and citations that were read. That each
-  route makes it from the listing as it's saved is only tested.
-- Only its seller changes a listing, and only a manager or an admin changes a category.
-- No route removes a category or moves a listing to another, and each change to a category raises
-  its version by one.
-- Only its seller reads a listing, apart from a manager's trial once it has a confirmed value.
+- A listing's reply has each of its confirmed values unchanged, whatever the title and the definition
+  are. Its fields have just the values and citations that were read.
 - What a seller gets for `GET /listings/:id`, even a refusal, doesn't depend on anyone else's
   listings. For the other routes, that's only tested.
 
 The compiler checks that a trial saves nothing. A seller's limit of 10,000 listings is checked on
 every change.
 
-Also only tested: nearby words; a trial's counts and guesses; appointing managers; requests that
-race; and surviving crashes and a failing disk. The generated access test can't make up a valid
+Also only tested: a trial's counts and guesses; appointing managers; requests that race; and
+surviving crashes and a failing disk. The generated access test can't make up a valid
 definition, so it notes that it didn't try a trial's `from` and `limit`, and a scene in
 src/main.tests tries those. test/run.stet runs the largest inputs through the built server.
