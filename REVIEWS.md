@@ -70,3 +70,78 @@ These follow README.md, NOTES.md or the library, but could hurt a user. Each was
   to start), and a second server on the same data (refused).
 - 10,000 listings with 100 accepted values each, through paging, a trial, a restart and deleting the
   account. With 40 categories of 60,000 brands each, a restart took 5 s.
+
+## 2027-01-07, a second review, at e9e889e
+
+This one looked at amounts, codes, trials and stored data. Four more bugs were seen, all in reading
+titles with numbers. The code hasn't changed since the review above, so its three still stand.
+
+### Bugs, worst first
+
+1. **A model that ends in X is read as another model when a number comes next.**
+   - Input: `model` with the values `Honor 8` and `Redmi Note 4`, a quantity in GB, and the title
+     "Honor 8X 64 GB".
+   - Right: no model, as for "Honor 8X Siyah" and "Honor 8A 64 GB". NOTES.md says that a phrase doesn't
+     end inside a code. It also says that an x between numbers splits one, but this X ends its code,
+     and the 64 belongs to the next phrase.
+   - Seen: the model is `filled` with `Honor 8`, with no warning, and accepting confirms that.
+     "Honor 8X (2018) Kılıf" is filled the same, and "Redmi Note 4X 32GB" with `Redmi Note 4`.
+2. **A named amount is filled though the number before it says otherwise.**
+   - Input: a quantity in adet, with the unit düzine at a factor of 12, and "düzine" also `named` as 12.
+     The title is "Kalem 1/2 düzine".
+   - Right: empty, or at least a tie. It says half a dozen, and NOTES.md reads no amount from a
+     fraction, so that a piece of one isn't filled. It doesn't say what a named amount does there.
+   - Seen: it's `filled` with 12 adet, and accepting confirms that. "3-4 düzine" and "1½ düzine" fill 12
+     too. With a `max` of 100, so does "10 düzine", though "2 düzine" is 24.
+3. **Minor: a bare number is lost before a code that begins like a unit.**
+   - Input: a `bare` quantity with the units cm and m, and the title "Kablo 150 M31" or "Vida 40 M8".
+   - Right: 150 cm and 40 cm, as "Kablo 150 A31" gives 150 cm. A phrase doesn't end inside a code such as
+     "M31", so the number has no unit, and README.md says that it's then read.
+   - Seen: the field is empty.
+4. **Minor: some rare slashes and dashes leave a piece of a number to be filled.**
+   - Input: "1⧸2 lt" (U+29F8), "1＼2 lt" (U+FF3C), "3⁃4 adet" (U+2043) or "3～4 adet" (U+FF5E).
+   - Right: empty. NOTES.md says that no amount is read from these "with any kind of dash or slash".
+   - Seen: they're `filled` with two liters, and with 4 adet.
+
+### For the owner to decide
+
+These follow README.md, NOTES.md or the library, but could hurt a user. Each was seen.
+
+- **More wrong amounts are filled with no doubt.** "Peynir 1,000 kg", as a Turkish scale prints one kilo,
+  is a ton, though "1,250 kg" is a tie. "3--4 adet" is 4. With "½ lt" named, "1 ½ lt" is 500 ml.
+- **Ordinary text can look like a value.** "%40 İndirim" fills a bare shoe size with 40. With `"` as a
+  unit, `Kılıf "iPhone 13"` has a 13 inch screen. "Galaxy S21 + Kılıf" fills `Galaxy S21+`, and not
+  `Galaxy S21`. Of `A Rh+` and `A Rh-`, "A Rh Pozitif" fills `A Rh-`.
+- **A closing double quote keeps a nearby word from canceling.** `"Nike" tarzı` and `“Nike” tarzı` fill
+  the brand, since the quote counts as a word. `'Nike' tarzı` and `(Nike) tarzı` don't.
+- **A trial can call a harmless change wrong.** When the sizes `41` and `42` become a bare quantity,
+  reading 42 is `wrong` for a seller who confirmed 42.
+- **After the first unit changes, the same amount can't be sent again.** Over a confirmed 1500 ml,
+  1.5 lt gets 409 "already has another confirmed value", and 1500 ml gets 400.
+- **An admin whose password has leaked can't be shut out by another.** A new `ADMIN_PASSWORD` is ignored,
+  no route changes a password, and a second admin gets 409 `is_admin` for demoting the first. All that's
+  left is to log in as that admin, and delete the account.
+- **One title that's too costly to read fails its seller's whole page.** After a manager published
+  32,767 lookalikes, one earlier listing made `GET /listings` get 507, which doesn't say which it was.
+- **A damaged cursor silently starts again.** `from=zz`, or a cursor without its last character, gets
+  the first page. So a client that adds up a trial's batches could count listings twice.
+- **An answer may have control characters.** "S" with a NUL, a line break and U+202E after it was saved
+  and shown as it was sent.
+
+### What else was tried
+
+- 8,000 random titles with amounts, against a brute-force model of NOTES.md. They had units on either
+  side, factors, limits, bare, named and doubtful numbers, endings and nearby words, but no loose
+  letters. Each was checked as listed, after random answers, and after another of the 800 definitions
+  was published. Every field agreed, and so did the counts of 400 trials, added up over their batches.
+- About 100 titles by hand, odd numbers and repeated or unknown members in JSON, and broken text.
+- Data saved by the program at 92bb189, which opened with the same listing.
+- A manager's token after a demotion, another seller's cursor, a cursor across a restart, and a
+  withdrawal that was repeated with its `Idempotency-Key` after a new answer (the answer stayed).
+- Three kills right after `DELETE /me`, each with 1,500 listings. None was left after the restart.
+- A data folder that's reached through a link (it works), and one replaced while in use (a write gets 503).
+- Ten 2 MB definitions of different shapes. Nine were published in at most 1.2 s. One that had only
+  80-symbol phrases and loose letters got 413 `over_memory`.
+- Publishing a large definition 40 times (memory stayed low), and adding categories until memory ran
+  short. Sellers could still write then, and a restart took under 2 s.
+- One seller accepting a hard title on 32 connections. Another's writes each took under a second.
