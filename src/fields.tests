@@ -1,7 +1,7 @@
 import json
 import random
 import ./definition { Definition }
-import ./samples { clothes, loose_goods, market, strict_goods }
+import ./samples { clothes, loose_goods, market, numbered_goods, strict_goods }
 
 fn matcher_of(definition: Str) -> Matcher {
   Matcher.new(json.decode_strict<Definition>(definition))
@@ -279,6 +279,35 @@ test "a guess is dropped if its attribute has the same value without one, after 
     == ("color?Gümüş|Siyah", "13-18 exact, 19-24 exact")
   expect read_loosely("NIKE Nike tarzı") == ("brand?Nike", "0-4 guess")
   expect read_loosely("MAVI renkli Açık Mavi") == ("color?Mavi", "0-4 guess")
+}
+
+fn read_numbered(title: Title, definition: Str = numbered_goods) -> (Text, Text) {
+  fields = extract(matcher_of(definition), title)
+  (shown(fields), citations(fields))
+}
+
+test "a name that's a range is read with any dash, spaced or not" {
+  expect read_numbered("Zıbın 3 - 6 Ay") == ("age=3-6 Ay", "6-14 exact")
+  expect read_numbered("Zıbın 3–6 Ay") == ("age=3-6 Ay", "6-12 exact")
+  expect read_numbered("Zıbın 3- 6 Ay") == ("age=3-6 Ay", "6-13 exact")
+  expect read_numbered("Zıbın 6-9 Ay") == ("age=6 - 9 Ay", "6-12 exact")
+  expect read_numbered("Çorap 39 - 42 - 3 adet") == ("size=39-42 pack?3", "6-13 exact, 16-22 exact")
+}
+
+test "a slash or a space isn't a range's dash, and no phrase begins inside a range" {
+  expect read_numbered(each("Çorap 39 42", "Çorap 39 / 42")).0 == "size?39|42"
+  expect read_numbered(each("Zıbın 1-6 Ay", "Zıbın 3/6 Ay")).0 == ""
+  expect read_numbered("Çorap 39-42 - 3 adet").0 == "size=39-42 pack?3"
+}
+
+test "a dash with a space beside it also separates words, in a title or in a name" {
+  expect read_numbered("Zıbın 1 - 6 Ay").0 == "age=6 Ay"
+  expect read_numbered(each("Zıbın 6 9 Ay", "Zıbın 6 / 9 Ay")).0 == "age=6 - 9 Ay"
+}
+
+test "two values that only differ in a range's dash are both read, and tie" {
+  twins = numbered_goods.replace("6 - 9 Ay", "3 - 6 Ay")
+  expect read_numbered("Zıbın 3-6 Ay", twins) == ("age?3 - 6 Ay|3-6 Ay", "6-12 exact, 6-12 exact")
 }
 
 fn read_with(title: Title, answers: [(Text, Text?)]) -> Text {

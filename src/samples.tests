@@ -53,3 +53,21 @@ pub const loose_goods = """
   """
 
 pub const strict_goods = loose_goods.replace(`"loose_letters": true,`, "")
+
+
+pub const numbered_goods = """
+  \{"name": "Karma", "attributes": [
+    \{"key": "age",
+      "values": [\{"name": "3-6 Ay"}, \{"name": "6 - 9 Ay"}, \{"name": "3 Ay"}, \{"name": "6 Ay"}]},
+    \{"key": "size", "values": [\{"name": "39-42"}, \{"name": "39"}, \{"name": "42"}]},
+    \{"key": "model",
+      "values": [\{"name": "Honor 8"}, \{"name": "Redmi Note 4"}, \{"name": "Redmi Note 4X"}]},
+    \{"key": "storage", "quantity": \{"units": [\{"name": "GB"}]}},
+    \{"key": "weight", "quantity": \{"units": [\{"name": "g"}, \{"name": "kg", "factor": 1000}]}},
+    \{"key": "volume",
+      "quantity": \{"max": 20000, "units": [\{"name": "ml"}, \{"name": "lt", "factor": 1000}]}},
+    \{"key": "pack", "endings": ["lik"], "loose_letters": true, "quantity": \{"max": 100, "whole": true,
+      "units": [\{"name": "adet"}, \{"name": "düzine", "factor": 12}],
+      "named": [\{"amount": 12, "phrases": ["düzine"]}, \{"amount": 2, "phrases": ["ikili"]}]}}
+  ]}
+  """
