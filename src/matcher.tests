@@ -1,6 +1,6 @@
 import json
 import unicode
-import ./definition { Term }
+import ./definition { Cue, NamedAmount, Term, Unit }
 import ./samples { clothes, loose_goods }
 
 // Shows each candidate, with the characters that it covers.
@@ -212,6 +212,98 @@ test "loose letters don't apply to a seller's name or unit" {
   dozen = Value { text: "12", unit: "çift" }
   expect pack.agrees(:value(Value { text: "1", unit: "düzine" }), dozen)
   expect not pack.agrees(:value(Value { text: "1", unit: "duzine" }), dozen)
+}
+
+type PhraseUse = value_name | synonym | named_amount | unit_after | unit_before | nearby_word
+
+// Returns an attribute that uses the phrase in this way, and a title in which it reads one thing if
+// `typed` is taken for the phrase, and otherwise nothing.
+fn PhraseUse.sample(self, phrase: Phrase, typed: Str) -> (Attribute, Text) {
+  var attribute = Attribute { key: "a", endings: ["lık"] }
+  var quantity = Quantity { units: [Unit { name: "g" }] }
+  match self {
+    :value_name => attribute.values = [Term { name: phrase }]
+    :synonym => attribute.values = [Term { name: "a", synonyms: [phrase] }]
+    :named_amount => quantity.named = [NamedAmount { amount: 5, phrases: [phrase] }]
+    :unit_after => quantity.units.push(Unit { name: phrase })
+    :unit_before => quantity.units.push(Unit { name: phrase, before_number: true })
+    :nearby_word => {
+      attribute.values = [Term { name: "5" }]
+      attribute.nearby = [Cue { effect: :confirm, words: [phrase] }]
+      attribute.only_if_confirmed = true
+    }
+  }
+
+  if attribute.values.is_empty() { attribute.quantity = quantity }
+  (attribute, if self is :unit_before | :nearby_word { "{typed} 5" } else { "5 {typed}'lık" })
+}
+
+fn candidates_of(attribute: Attribute, title: Str) -> List<Candidate> {
+  matcher = Matcher.new(Definition { name: "x", attributes: [attribute] })
+  matcher.candidates(words.split(title)).filter(it => it.standing is not :ignored)
+}
+
+fn spacings_of(mark: Char) -> List<Text> {
+  ["{mark}", " {mark}", "{mark} ", " {mark} ", "\u{a0}{mark}\t "]
+}
+
+fn every_dash() -> List<Text> { (chars_with("Dash") + ['~']).flat_map(spacings_of) }
+
+test "a range in any phrase is found with every dash, however it's spaced" {
+  (use, loose_letters) = (each(PhraseUse.all), each(false, true))
+  for one in every_dash() {
+    for other in spacings_of('-') {
+      for (defined, typed) in [(one, other), (other, one)] {
+        (attribute, title) = use.sample("1,5{defined}3 Yaş", "1,5{typed}3 YAŞ")
+        expect candidates_of(Attribute { ..attribute, loose_letters }, title) is [it]
+          and it.spelling is :exact
+      }
+    }
+  }
+}
+
+const dashes: List<Text> = ["-", "–", " - ", "− "]
+const separators: List<Text> = [" - ", "− ", " ", " / ", "--"]
+
+// The model of what may stand between two numbers, where a phrase has this between them.
+fn gaps_match(defined: Str, typed: Str) -> Bool {
+  defined == typed
+    or (dashes.has(defined) and dashes.has(typed))
+    or (separators.has(defined) and separators.has(typed))
+}
+
+test "a phrase with several numbers is found just if each gap between them matches" {
+  (use, loose_letters) = (each(PhraseUse.all), each(false, true))
+  gaps = Set.of(dashes + separators + ["/"]).keys()
+  pairs = gaps.flat_map(first => gaps.map(second => (copy first, copy second)))
+  for (a, b) in pairs {
+    for (c, d) in pairs {
+      (attribute, title) = use.sample("No 1{a}2{b}3", "No 1{c}2{d}3")
+      expected = if gaps_match(a, c) and gaps_match(b, d) { 1 } else { 0 }
+      expect candidates_of(Attribute { ..attribute, loose_letters }, title).size == expected
+    }
+  }
+}
+
+test "a range is found once, whichever other spellings of it are synonyms" {
+  spellings = ["3 6 Ay", "3-6 Ay", "3–6 Ay", "3 - 6 Ay"]
+  term = Term { name: each(spellings), synonyms: ["3 - 6 Ay"] }
+  attribute = Attribute { key: "a", values: [term], loose_letters: each(false, true) }
+  expect candidates_of(attribute, each(spellings)).size == 1
+}
+
+test "another dash doesn't change how a phrase's letters are compared" {
+  (unit, spelling) = each(("Yas", Spelling.loose), ("Yaşlik", Spelling.guess))
+  attribute = Attribute { key: "a", values: [Term { name: "3-6 Yaş" }], endings: ["lık"] }
+  title = "3{each(dashes)}6 {unit}"
+  expect candidates_of(attribute, title) == []
+  expect candidates_of(Attribute { ..attribute, loose_letters: true }, title) is [it]
+    and it.spelling == spelling
+}
+
+test "a number isn't bare after a unit that has a range, with any dash" {
+  ranged = bottles.replace("litre olarak hacmi", "0{each(dashes)}1 yaş hacmi")
+  expect found(ranged, "0{each(dashes)}1 yaş hacmi 5") == []
 }
 
 // What's saved when a seller types this, and the definition has that name.
