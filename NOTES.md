@@ -30,6 +30,7 @@
 14. Accepting saves only values that my listing was showing, each with the spelling and unit that it
     showed.
 15. Accepting changes no listing but the one that I name.
+16. A name that's a range is found whichever dash I type, and however I space it.
 
 ## Other rules
 
@@ -45,6 +46,15 @@ Words
 - A phrase doesn't begin or end inside a code such as "M31". An x between numbers splits one.
 - An ending is cited with its phrase. Nearby words take no endings, and count even inside a code.
 - One phrase can't mean two values of the same attribute.
+
+Ranges
+- Where any phrase of a definition has one dash between two numbers, any dash matches it, with or
+  without spaces, in the phrase or in the title. That makes no reading loose.
+- A slash or a space isn't a dash, so "3 6" doesn't match `3-6`, nor "3-6" `3 6`. But a dash with a
+  space beside it also separates words, so "6 9" and "6 / 9" match `6 - 9`, and "6 - 9" matches `6 9`.
+- "3-6" is one word, so no phrase begins or ends inside it. "3 - 6" is two.
+- `3-6 Ay`, `3–6 Ay` and `3 - 6 Ay` may be different values, which are then all read, and tie.
+  `3 - 6 Ay`, `3- 6 Ay` and `3 6 Ay` are one phrase, so they may not.
 
 Amounts
 - A comma or a dot may be the decimal point. "1.500" is a tie between 1500 and 1.5, unless the

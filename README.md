@@ -51,6 +51,9 @@ An amount whose number is doubtful, as in "1 / 2 lt", "3 - 4 adet" or ".5 lt", i
 has just one option. Other spaces in a number aren't noticed: "1 500 ml" is filled as 500 ml, and
 "1, 5 lt" as five liters.
 
+A name such as `3-6 Ay` is found with any dash, spaced or not. But a title can't settle everything:
+- "Zıbın 1 - 6 Ay" fills `6 Ay` if no value has that range.
+
 ## Titles without Turkish letters
 
 Give an attribute `"loose_letters": true`, and a title may have c, g, o, s or u for its ç, ğ, ö, ş or
@@ -83,7 +86,8 @@ Any number of values may look alike, as "Kıl" and "Kil" do, but a title is refu
 more than a request's 256 MiB. That happens at about 750,000 readings, counting each value that each
 word could be. So a title of 29 words is read if each is a guess at 25,000 values, but not at 30,000.
 A request that has to read such a title gets 507, or 413 `over_memory` if it's a write, and saves
-nothing. Near that size, a write may run out of time first, and get 422 `over_cpu`.
+nothing. Near that size, a write may run out of time first, and get 422 `over_cpu`. Values that only
+differ in their ranges' dashes look alike too, with or without `loose_letters`.
 
 ## Accepting a listing's suggestions
 
@@ -166,7 +170,8 @@ Proved of reading a title, for every title and definition:
 - Every citation's text is exactly the title's characters from its `start` to its `end`.
 - The cited words spell one of the attribute's phrases for that value, or a number and a unit that
   come to it, with at most one ending. The spelling is exact unless the citation is `loose`, and then
-  it only differs as "Titles without Turkish letters" allows.
+  it only differs as "Titles without Turkish letters" allows. Either way, a dash between two numbers
+  may be another dash, or be spaced in another way.
 - Words are compared in Turkish lower case, without apostrophes. So I matches ı and İ matches i, but
   a dotted I never exactly matches a dotless one.
 - A field is filled only if every best set gives it that value. Any value that a best set gives an
@@ -184,6 +189,7 @@ Proved of reading a title, for every title and definition:
 Those rules start from the words and phrases that were found, so a field can still be wrong if a phrase
 is missed. These parts are only tested:
 - Splitting a title into words, loading a definition, and finding every phrase.
+- Which numbers have a dash between them, and that a range is found with every dash and spacing.
 - Which phrases nearby words confirm or cancel.
 - Working out amounts, and which numbers are bare or doubtful.
 - That only attributes with `loose_letters` are read loosely.

@@ -304,6 +304,7 @@ test "another dash doesn't change how a phrase's letters are compared" {
 test "a number isn't bare after a unit that has a range, with any dash" {
   ranged = bottles.replace("litre olarak hacmi", "0{each(dashes)}1 yaş hacmi")
   expect found(ranged, "0{each(dashes)}1 yaş hacmi 5") == []
+  expect found(ranged, "0-1 yas hacmi 5") == ["volume=5 <5>"]
 }
 
 // What's saved when a seller types this, and the definition has that name.

@@ -1,20 +1,22 @@
 // Looks up phrases of one or more words in a title.
 import ./endings { EndingMatcher, no_endings }
 import ./spellings { Spelling }
+import ./wordings { Wording, spelled }
 import ./words { Span, Word }
 
-// A loose book also finds loose spellings, so it has its phrases by plain form in `lookalikes`.
-// `openings` has the first words of each longer phrase, so that a search knows when to stop. In a
-// loose book, those are in plain form too.
+// `lookalikes` has, by plain form, the phrases that may be typed with another key than their own.
+// Those are the ones with a range, and in a loose book, which finds loose spellings, all of them.
+// `openings` has the first words of each longer phrase, so that a search knows when to stop. A
+// lookalike's are in plain form too.
 pub type Phrasebook<T> {
   is_loose: Bool,
   meanings: Map<Text, T> = Map(),
-  lookalikes: Map<Text, List<Text>> = Map(),
+  lookalikes: Map<Text, List<Wording>> = Map(),
   openings: Set<Text> = Set(),
   most_words: Size = 0,
 }
   claim every _, phrases in @lookalikes {
-    every phrase in phrases { @meanings.has(phrase) }
+    every phrase in phrases { @meanings.has(phrase.key) }
   }
 
 pub type Refusal = no_word | other_meaning
@@ -29,15 +31,17 @@ pub fn Phrasebook.add<T: Equal + Copy + Owned>(edit self, phrase: Str, meaning: 
   split = words.split(phrase)
   if split.is_empty() { fail Refusal.no_word }
 
-  key = joined(split)
-  if @meanings.get(key) is some(earlier) {
+  wording = Wording.of(split)
+  if @meanings.get(wording.key) is some(earlier) {
     if earlier != meaning { fail Refusal.other_meaning }
-    return
+    if not wording.has_range() { return }  // "3 - 6" matches more than an earlier "3 6" does.
   }
 
-  parts = split.map(word => if @is_loose { word.plain } else { word.text })
-  if @is_loose { @lookalikes.get_or_insert(parts.join(" "), []).push(key) }
-  @meanings[key] = meaning
+  @meanings[wording.key] = meaning
+  is_lookalike = @is_loose or wording.has_range()
+  form = if is_lookalike { plain_form(split) } else { copy wording.key }
+  if is_lookalike { @lookalikes.get_or_insert(form, []).push(wording) }
+  parts = form.split(' ').list()
   for size in 1..parts.size { @openings.add(parts[..size].join(" ")) }
   @most_words = max(@most_words, parts.size)
 }
@@ -55,12 +59,15 @@ pub fn Phrasebook.matches_at<T: Key + Copy>(
   endings: EndingMatcher,
 ) -> List<Match<T>> {
   claim every it in result { @is_found(title, start, endings, it) }
+  claim @is_loose or every it in result { it.spelling is :exact }
 
-  if @is_loose {
-    @loose_matches_at(title, start, endings)
-  } else {
-    @exact_matches_at(title, start, endings)
-  }
+  if @is_loose { return @lookalike_matches_at(title, start, endings) }
+  exact = @exact_matches_at(title, start, endings)
+  if @lookalikes.is_empty() { return exact }
+
+  // Both searches may find a range that's typed just as it was defined.
+  ranges = @lookalike_matches_at(title, start, endings)
+  ranges + exact.filter(it => not ranges.has(it))
 }
 
 fn Phrasebook.exact_matches_at<T: Copy>(
@@ -70,6 +77,7 @@ fn Phrasebook.exact_matches_at<T: Copy>(
   endings: EndingMatcher,
 ) -> List<Match<T>> {
   claim every it in result { @is_found(title, start, endings, it) }
+  claim every it in result { it.spelling is :exact }
 
   var found = List<Match<T>>(), key = ""
   for at in start..title.size {
@@ -95,13 +103,14 @@ fn Phrasebook.exact_matches_at<T: Copy>(
 }
 
 // This finds the exact spellings too.
-fn Phrasebook.loose_matches_at<T: Key + Copy>(
+fn Phrasebook.lookalike_matches_at<T: Key + Copy>(
   self,
   title: [Word],
   start: Size,
   endings: EndingMatcher,
 ) -> List<Match<T>> {
   claim every it in result { @is_found(title, start, endings, it) }
+  claim @is_loose or every it in result { it.spelling is :exact }
 
   var found = List<Match<T>>(), key = ""
   for at in start..title.size {
@@ -132,12 +141,14 @@ fn Phrasebook.lookalike_matches<T: Key + Copy>(
 ) -> List<Match<T>> {
   proved require cited.end <= title.size
   claim every it in result { @is_found(title, cited.start, endings, it) }
+  claim @is_loose or every it in result { it.spelling is :exact }
 
   phrases = @lookalikes.get(plain) else return []
-  typed = joined(title[cited.start..cited.end])
-  stem = typed.first_chars(plain.char_count())
-  ending = typed[stem.size..]
-  prove typed.bytes == stem.bytes + ending.bytes
+  typed = Wording.of(title[cited.start..cited.end])
+  has_range = typed.has_range()
+  stem = typed.key.first_chars(plain.char_count())
+  ending = typed.key[stem.size..]
+  prove typed.key.bytes == stem.bytes + ending.bytes
   ending_spelling: Spelling = if ending.is_empty() {
     :exact
   } else {
@@ -149,8 +160,15 @@ fn Phrasebook.lookalike_matches<T: Key + Copy>(
   for phrase in phrases {
     invariant every it in found { @is_found(title, cited.start, endings, it) }
 
-    spelling = (Spelling.of(stem, phrase) else continue).joined_with(ending_spelling)
-    meaning = @meanings[phrase]
+    stem_spelling = if has_range {
+      Spelling.of(stem, phrase.with_dashes_of(typed))
+    } else {
+      Spelling.of(stem, phrase.key)
+    }
+
+    spelling = (stem_spelling else continue).joined_with(ending_spelling)
+    if not @is_loose and spelling is not :exact { continue }
+    meaning = @meanings[phrase.key]
     found.add(Match { meaning, end: cited.end, ending_size: ending.size, spelling })
   }
 
@@ -158,33 +176,25 @@ fn Phrasebook.lookalike_matches<T: Key + Copy>(
 }
 
 // Returns whether a phrase comes right before the word at `at`, and doesn't begin inside a code.
-pub fn Phrasebook.has_phrase_before<T>(self, title: [Word], at: Size) -> Bool {
-  var key = ""
-  for _, word in reverse title[..at].last_items(@most_words) {
+pub fn Phrasebook.has_phrase_before<T: Key + Copy>(self, title: [Word], at: Size) -> Bool {
+  require at <= title.size
+
+  var key = "", plain = ""
+  for start in reverse max(at - @most_words, 0)..at {
+    word = title[start]
     key = if key.is_empty() { word.text } else { "{word.text} {key}" }
-    if not word.is_glued and @has_phrase(key) { return true }
+    plain = if plain.is_empty() { word.plain } else { "{word.plain} {plain}" }
+    if word.is_glued { continue }
+    if @meanings.has(key)
+        or not @lookalike_matches(plain, title, Span { start, end: at }, no_endings).is_empty() {
+      return true
+    }
   }
 
   false
 }
 
-fn Phrasebook.has_phrase<T>(self, typed: Str) -> Bool {
-  if not @is_loose { return @meanings.has(typed) }
-  @lookalikes.get(spellings.plain_form(typed)) is some(phrases)
-    and phrases.any(phrase => Spelling.of(typed, phrase) is not none)
-}
-
-fn joined(cited: [Word]) -> Text {
-  claim result.bytes == spelled(cited)
-
-  var key = ""
-  for at, word in cited {
-    if at > 0 { key += " " }
-    key += word.text
-  }
-
-  key
-}
+fn plain_form(cited: [Word]) -> Text { cited.map(word => word.plain).join(" ") }
 
 pub spec fn Phrasebook.is_found<T: Copy>(
   self,
@@ -200,7 +210,7 @@ pub spec fn Phrasebook.is_found<T: Copy>(
 }
 
 // In this spelling, these words, and no more or fewer, are a phrase with this meaning. It may have
-// an ending.
+// an ending, and other dashes between its numbers.
 pub spec fn Phrasebook.says<T: Copy>(
   self,
   cited: [Word],
@@ -212,16 +222,28 @@ pub spec fn Phrasebook.says<T: Copy>(
     any ending: Text {
       spelled(cited) == stem.bytes + ending.bytes
         and (ending.is_empty() or endings.has(ending, spelling))
-        and any phrase, it in @meanings { identical(it, meaning) and spelling.allows(stem, phrase) }
+        and any key, it in @meanings {
+          identical(it, meaning)
+            and (spelling.allows(stem, key) or @allows_other_dashes(spelling, stem, key, cited))
+        }
     }
   }
 }
 
-spec fn spelled(cited: [Word]) -> [u8] {
-  last = cited.last() else return []
-  if cited.size == 1 {
-    last.text.bytes
-  } else {
-    spelled(cited[..cited.size - 1]) + " " + last.text.bytes
+// The stem spells the phrase with this key, once that has its dashes as the cited words do.
+spec fn Phrasebook.allows_other_dashes<T>(
+  self,
+  spelling: Spelling,
+  stem: Str,
+  key: Str,
+  cited: [Word],
+) -> Bool {
+  opaque
+  any _, phrases in @lookalikes {
+    any phrase in phrases {
+      phrase.key == key and any text: Text {
+        phrase.may_become(text, Wording.of(cited)) and spelling.allows(stem, text)
+      }
+    }
   }
 }

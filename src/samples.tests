@@ -54,7 +54,6 @@ pub const loose_goods = """
 
 pub const strict_goods = loose_goods.replace(`"loose_letters": true,`, "")
 
-
 pub const numbered_goods = """
   \{"name": "Karma", "attributes": [
     \{"key": "age",

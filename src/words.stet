@@ -15,13 +15,15 @@ pub type Kind = letters | number | symbol
 // `text` is folded, and `chars` counts the code points of the text that was split. A word is glued
 // if it continues the one before it with no space, as "ml" does in "500ml" and "lü" in "3'lü".
 // A number is doubtful if it may be only a piece of what the seller meant, as in "1 / 2" or ".5".
-// `plain` is the text without Turkish letters.
+// `plain` is the text without Turkish letters, and with a space for each dash. `follows_dash` marks
+// the second number of "3 - 6", which is two words where "3-6" is one.
 pub data Word {
   text: Text,
   plain: Text,
   kind: Kind,
   chars: Span,
   is_glued: Bool,
+  follows_dash: Bool,
   is_doubtful: Bool = false,
 }
 
@@ -42,12 +44,14 @@ pub fn split(text: Str) -> List<Word> {
     end = end_of_word(chars, start, kind)
     folded = turkish.fold(Text.from_chars(chars[start..end].filter(c => not is_apostrophe(c))))
     words.push(Word {
-      plain: spellings.plain_form(folded),
+      plain: if kind is :number { without_dashes(folded) } else { spellings.plain_form(folded) },
       text: folded,
       kind,
       chars: Span { start, end },
       is_glued: words.last() is some(last)
         and continues(last, chars[last.chars.end..start], chars[start]),
+      follows_dash: words.last() is some(last)
+        and is_range(last, chars[last.chars.end..start], chars[start]),
     })
 
     start = end
@@ -116,9 +120,13 @@ fn is_apostrophe(c: Char) -> Bool { c is '\'' | '’' | '‘' | 'ʼ' | '`' | '´
 fn is_slash(c: Char) -> Bool { c is '/' | '\\' | '\u{2044}' | '\u{2215}' | '\u{ff0f}' }
 
 // Tildes and minus signs count too, since they're typed in place of one.
-fn is_dash(c: Char) -> Bool {
+pub fn is_dash(c: Char) -> Bool {
   unicode.category(c) is :dash_punctuation
     or c is '~' | '\u{2053}' | '\u{207b}' | '\u{208b}' | '\u{2212}'
+}
+
+fn without_dashes(text: Str) -> Text {
+  Text.from_chars(text.chars.map(c => if is_dash(c) { ' ' } else { c }))
 }
 
 // Such as ½ or ².
@@ -166,6 +174,18 @@ fn continues(last: Word, gap: [Char], next: Char) -> Bool {
   last.kind != :symbol and kind_of(next) != :symbol and gap.all(is_apostrophe)
 }
 
+fn is_range(last: Word, gap: [Char], next: Char) -> Bool {
+  (next.is_digit() or is_number_sign(next))
+    and last.is_number()
+    and lone_mark(gap) is some(mark)
+    and is_dash(mark)
+}
+
+// Returns the gap's one mark, if the rest of it is spaces.
+fn lone_mark(gap: [Char]) -> Char? {
+  if gap.filter(c => not c.is_space()) is [mark] { mark } else { none }
+}
+
 // "6x200ml" is read as "6 x 200ml", and not as one code such as "M31".
 fn unglue_times_signs(edit words: List<Word>) {
   claim words.size == old words.size
@@ -195,7 +215,7 @@ fn mark_doubtful_numbers(edit words: List<Word>, chars: [Char]) {
 
 fn Word.has_leading_point(self, chars: [Char]) -> Bool {
   start = @chars.start
-  @is_number(chars)
+  @is_number()
     and chars.get(start - 1) is some('.' | ',')
     and (start == 1 or chars[start - 2].is_space())
 }
@@ -204,15 +224,15 @@ fn Word.has_leading_point(self, chars: [Char]) -> Bool {
 fn may_begin_range_or_fraction(words: [Word], at: Int, chars: [Char]) -> Bool {
   first = words.get(at) else return false
   second = words.get(at + 1) else return false
-  first.is_number(chars)
-    and second.is_number(chars)
+  first.is_number()
+    and second.is_number()
     and not first.ends_code(words[..at])
-    and chars[first.chars.end..second.chars.start].filter(c => not c.is_space()) is [mark]
+    and lone_mark(chars[first.chars.end..second.chars.start]) is some(mark)
     and (is_dash(mark) or is_slash(mark))
 }
 
-fn Word.is_number(self, chars: [Char]) -> Bool {
-  @kind is :number or (@kind is :symbol and is_number_sign(chars[@chars.start]))
+fn Word.is_number(self) -> Bool {
+  @kind is :number or (@kind is :symbol and @text.chars.any(is_number_sign))
 }
 
 // Returns whether this number ends a code, as in "S21" or "CO₂".
