@@ -310,6 +310,20 @@ test "two values that only differ in a range's dash are both read, and tie" {
   expect read_numbered("Zıbın 3-6 Ay", twins) == ("age?3 - 6 Ay|3-6 Ay", "6-12 exact, 6-12 exact")
 }
 
+test "a model that ends in X isn't read as another when a number comes next" {
+  expect read_numbered("Honor 8X 64 GB") == ("storage=64", "9-14 exact")
+  expect read_numbered(each("Honor 8X (2018) Kılıf", "Honor 8X Siyah")).0 == ""
+  expect read_numbered("Redmi Note 4X 32GB").0 == "model=Redmi Note 4X storage=32"
+}
+
+test "an x between numbers may still be a times sign" {
+  title = each("Süt 6x200ml", "Süt 6x 200ml", "Süt 6 x200ml", "Süt 6 x 200 ml")
+  with_x = numbered_goods.replace(`"adet"`, `"adet", "synonyms": ["x"]`)
+  expect read_numbered(title).0 == "volume=200"
+  expect read_numbered(title, with_x).0 == "volume=200 pack=6"
+  expect read_numbered("Honor 8X64GB").0 == "model=Honor 8 storage=64"
+}
+
 fn read_with(title: Title, answers: [(Text, Text?)]) -> Text {
   var confirmed = Map<Text, Answer>()
   for (key, given) in answers {
