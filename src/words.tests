@@ -14,6 +14,21 @@ test "digits and letters that touch are glued words" {
   expect shown("6x200ml X5") == "6 x 200 ~ml x ~5"
 }
 
+test "a code that ends in a letter is split in the same way whatever comes after a gap" {
+  (lead, gap) = (each("8", "A8", "1,5", "3-4", "2x8"), each(" ", " (", "-", "/", "🔥", ", "))
+  for letter in "ABCÇDEFGĞHIİJKLMNOÖPQRSŞTUÜVWXYZx".chars {
+    code = split("{lead}{letter}")
+    for rest in ["64", "64GB", "6,5", "2x3", "½", "Siyah"] {
+      whole = split("{lead}{letter}{gap}{rest}")
+      expect whole[..code.size] == code and not whole[code.size].is_glued
+    }
+  }
+}
+
+test "an x between numbers that doesn't end a code is a word of its own" {
+  expect shown(each("6x200", "6 x200", "6 x 200", "6X200")) == "6 x 200"
+}
+
 test "an apostrophe doesn't split letters" {
   expect shown("Levi's L’Oréal 'Nike'") == "levis loréal nike"
 }
