@@ -43,7 +43,8 @@ Words
 - An invisible character, such as a soft hyphen or a zero-width joiner, splits a word. So do ′ and
   digits other than 0 to 9.
 - An apostrophe between letters is ignored: "Levi's" is "Levis", and has no size S in it.
-- A phrase doesn't begin or end inside a code such as "M31". An x between numbers splits one.
+- A phrase doesn't begin or end inside a code such as "M31". An x between numbers splits one, unless
+  it touches just the number before it. Then it ends that code, as in "Honor 8X 64 GB".
 - An ending is cited with its phrase. Nearby words take no endings, and count even inside a code.
 - One phrase can't mean two values of the same attribute.
 

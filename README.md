@@ -53,6 +53,7 @@ has just one option. Other spaces in a number aren't noticed: "1 500 ml" is fill
 
 A name such as `3-6 Ay` is found with any dash, spaced or not. But a title can't settle everything:
 - "Zıbın 1 - 6 Ay" fills `6 Ay` if no value has that range.
+- "Honor 8X64GB" fills `Honor 8`, since its X is taken for the x of "6x200ml". "Honor 8X 64 GB" doesn't.
 
 ## Titles without Turkish letters
 

@@ -186,13 +186,14 @@ fn lone_mark(gap: [Char]) -> Char? {
   if gap.filter(c => not c.is_space()) is [mark] { mark } else { none }
 }
 
-// "6x200ml" is read as "6 x 200ml", and not as one code such as "M31".
+// "6x200ml" is read as "6 x 200ml", and not as one code such as "M31". But an x that only
+// touches the number before it ends a code, as in "Honor 8X 64 GB".
 fn unglue_times_signs(edit words: List<Word>) {
   claim words.size == old words.size
   claim every at, word in old words { words[at] == Word { ..word, is_glued: words[at].is_glued } }
 
   for at in 1..words.size - 1 {
-    if words[at].text == "x" and words[at - 1].kind == :number and words[at + 1].kind == :number {
+    if words[at].text == "x" and words[at - 1].kind == :number and words[at + 1].kind == :number and words[at + 1].is_glued {
       words[at].is_glued = false
       words[at + 1].is_glued = false
     }
