@@ -324,6 +324,14 @@ test "an x between numbers may still be a times sign" {
   expect read_numbered("Honor 8X64GB").0 == "model=Honor 8 storage=64"
 }
 
+test "a comma before a final 000 may be the decimal point" {
+  expect read_numbered("Peynir 1,000 kg") == ("weight?1000|1000000", "7-15 exact, 7-15 exact")
+  expect read_numbered("Süt 1,000 lt") == ("volume=1000", "4-12 exact")
+  expect read_numbered("Un 1.000,000 g").0 == "weight=1000"
+  expect read_numbered("Un 10.000 g").0 == "weight=10000"
+  expect read_numbered("Un 1,000,000 g").0 == "weight=1000000"
+}
+
 fn read_with(title: Title, answers: [(Text, Text?)]) -> Text {
   var confirmed = Map<Text, Answer>()
   for (key, given) in answers {
