@@ -42,6 +42,14 @@ test "a mark before three digits may group thousands" {
   expect shown("1.000.000") == "1000000" and shown("1234.567") == "1234.567"
 }
 
+test "whatever a Turkish scale prints can be read as that amount" {
+  (kilos, printed) = each((0, "0"), (1, "1"), (10, "10"), (999, "999"), (1234, "1234"), (1234, "1.234"))
+  for grams in 0..1000 {
+    places = grams.zero_pad(3)
+    expect readings("{printed},{places}").any(it => Number.read("{kilos}.{places}") == it)
+  }
+}
+
 test "codes, lists, ranges, fractions and huge numbers aren't amounts" {
   digits =
     each("007", "38,39,40", "1.2.3", "3-4", "1/2", "8691234567890", "0.0000001", "9".repeat(99))
