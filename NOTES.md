@@ -59,7 +59,8 @@ Ranges
 
 Amounts
 - A comma or a dot may be the decimal point. "1.500" is a tie between 1500 and 1.5, unless the
-  attribute allows only one of them. "10.000" is always ten thousand.
+  attribute allows only one of them. "1,000" and "10,000" go the same way, but "10.000" is always ten
+  thousand.
 - No amount is read from "1/2", "1½", "3-4", "38,39,40" or "007", with any kind of dash or slash.
   A minus sign isn't read.
 - A number is doubtful in just two cases. It's either of two numbers with only spaces and one dash or

@@ -20,7 +20,9 @@ fn read(digits: Str, thousands: u8, point: u8) -> Amount? {
   whole = groups.join("")
   if whole.size > 1 and whole.starts_with("0") { return none }  // It's a code, such as 007.
   if groups.size > 1 and (groups[0].size > 3 or groups[1..].any(it => it.size != 3)) { return none }
-  if fraction == "000" { return none }  // Nobody writes ten as 10.000.
+
+  // Nobody writes ten as 10.000, but a Turkish scale prints it as 10,000.
+  if point == '.' and fraction == "000" { return none }
 
   Amount.of(try Number.read(if fraction is some(places) { "{whole}.{places}" } else { whole }))
 }
@@ -38,7 +40,7 @@ test "either mark can be the decimal point" {
 
 test "a mark before three digits may group thousands" {
   expect shown("1.500") == "1500 or 1.5" and shown("1,500") == "1.5 or 1500"
-  expect shown("10.000") == "10000" and shown("10,000") == "10000"
+  expect shown("10.000") == "10000" and shown("10,000") == "10 or 10000"
   expect shown("1.000.000") == "1000000" and shown("1234.567") == "1234.567"
 }
 
