@@ -45,7 +45,8 @@ test "a mark before three digits may group thousands" {
 }
 
 test "whatever a Turkish scale prints can be read as that amount" {
-  (kilos, printed) = each((0, "0"), (1, "1"), (10, "10"), (999, "999"), (1234, "1234"), (1234, "1.234"))
+  (kilos, printed) =
+    each((0, "0"), (1, "1"), (10, "10"), (999, "999"), (1234, "1234"), (1234, "1.234"))
   for grams in 0..1000 {
     places = grams.zero_pad(3)
     expect readings("{printed},{places}").any(it => Number.read("{kilos}.{places}") == it)

@@ -193,7 +193,10 @@ fn unglue_times_signs(edit words: List<Word>) {
   claim every at, word in old words { words[at] == Word { ..word, is_glued: words[at].is_glued } }
 
   for at in 1..words.size - 1 {
-    if words[at].text == "x" and words[at - 1].kind == :number and words[at + 1].kind == :number and words[at + 1].is_glued {
+    if words[at].text == "x"
+        and words[at - 1].kind == :number
+        and words[at + 1].kind == :number
+        and words[at + 1].is_glued {
       words[at].is_glued = false
       words[at + 1].is_glued = false
     }
