@@ -8,7 +8,7 @@ import server/scenarios {
 }
 import server/two_worlds
 import ./definition { Definition }
-import ./samples { clothes, loose_goods, market, strict_goods }
+import ./samples { clothes, loose_goods, market, numbered_goods, strict_goods }
 
 fn with_server(scenario: fn()) {
   scenarios.run(main, settings: ["ADMIN_NAME=boss", "ADMIN_PASSWORD=boss password"], scenario)
@@ -272,6 +272,69 @@ test "a correction that only adds a sign is saved as the seller wrote it" with s
     path = listed(ann, "Gözlük -1.50")
     expect confirm(ann, path, `"size": {"value": "-1.50"}`).text_at("fields.size.value") == "-1.50"
     expect confirm(ann, path, `"size": {"value": "1.50"}`).status() == 409
+  })
+}
+
+fn confirm_age(seller: TestClient, path: Str, age: Str) -> Reply {
+  confirm(seller, path, `"age": ` + json.object().put("value", age).finish())
+}
+
+// How the age of "Zıbın 3-6 Ay" is shown, once it's confirmed in this spelling.
+fn cited_age(age: Str) -> Text {
+  `{"status":"confirmed","value":"` + age + `","evidence":{"start":6,"end":12,"text":"3-6 Ay"}}`
+}
+
+test "an answer is the same as a range, with any dash or a space between its numbers"
+    with scenarios {
+  with_server(() => {
+    ann = sign_up("ann")
+    expect log_in("boss").put("/categories/giyim", numbered_goods).status() == 201
+    for age in ["3 - 6 ay", "3–6 Ay", "3 6 Ay"] {
+      path = listed(ann, "Zıbın 3-6 Ay")
+      expect confirm_age(ann, path, age).json_at("fields.age") == cited_age("3-6 Ay")
+      expect confirm_age(ann, path, "3-6 Ay").status() == 200
+    }
+
+    for age in ["3/6 Ay", "36 Ay"] {
+      expect confirm_age(ann, listed(ann, "Zıbın 3-6 Ay"), age).json_at("fields.age")
+        == `{"status":"confirmed","value":"` + age + `"}`
+    }
+  })
+}
+
+test "a range that's already saved keeps its spelling, and is the same as the name" with scenarios {
+  with_server(() => {
+    (ann, boss) = (sign_up("ann"), log_in("boss"))
+    expect boss.put("/categories/giyim", numbered_goods.replace("3-6 Ay", "0 Ay")).status() == 201
+    path = listed(ann, "Zıbın 3-6 Ay")
+    expect confirm_age(ann, path, "3 - 6 Ay").status() == 200
+    expect boss.put("/categories/giyim?replaces=1", numbered_goods).status() == 200
+
+    kill()
+    start([])
+    expect ann.get(path).json_at("fields.age") == cited_age("3 - 6 Ay")
+    expect confirm_age(ann, path, "3-6 Ay").json_at("fields.age") == cited_age("3 - 6 Ay")
+    expect boss.post("/categories/giyim/trials", numbered_goods)
+        .json_at("report.attributes.age.proposed")
+      == `{"right":1,"tied":0,"missed":0,"wrong":0}`
+  })
+}
+
+test "two values may differ in just a range's dash, and the seller's choice is saved as sent"
+    with scenarios {
+  with_server(() => {
+    (ann, boss) = (sign_up("ann"), log_in("boss"))
+    twins = numbered_goods.replace("6 - 9 Ay", "3 - 6 Ay")
+    expect boss.put("/categories/giyim", twins).status() == 201
+
+    kill()
+    start([])
+    expect boss.put("/categories/giyim?replaces=1", twins).status() == 200
+    for age in ["3-6 Ay", "3 - 6 Ay"] {
+      path = listed(ann, "Zıbın 3-6 Ay")
+      expect ann.get(path).int_at("fields.age.options.size") == 2
+      expect confirm_age(ann, path, age).json_at("fields.age") == cited_age(age)
+    }
   })
 }
 
