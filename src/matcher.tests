@@ -338,6 +338,60 @@ test "a name that's only cased or spaced in another way gets the definition's sp
   expect saved_as(typed, name) == name
 }
 
+test "between two numbers of an answer, every dash counts as a space, however it's spaced" {
+  (opening, closing) =
+    each(("3", "6 Ay"), ("1,5", "2,5"), ("No 1-2", "3"), ("S21", "5G"), ("1½", "2"), ("1", "½"))
+  for one in every_dash() {
+    for other in spacings_of('-') + [" "] {
+      (a, b) = ("{opening}{one}{closing}", "{opening}{other}{closing}")
+      expect saved_as(a, b) == b and saved_as(b, a) == a
+      expect Value { text: a }.is_same(Value { text: b })
+    }
+  }
+}
+
+test "no other gap between two numbers does, nor a dash that touches just one of two other words" {
+  (a, b) = each(
+    ("3{each("", "/", " / ", "--", " - - ", "-/", ",", ".", "_", " -(")}6", "3{each("-", " ")}6"),
+    ("-3-6", "3-6"),
+    ("3-6-", "3-6"),
+    ("Tshirt", "T-shirt"),
+    ("Açık -Mavi", "Açık Mavi"),
+    ("3-6 -Ay", "3-6 Ay"),
+  )
+  expect saved_as(a, b) == a and saved_as(b, a) == b
+  expect not Value { text: a }.is_same(Value { text: b })
+}
+
+test "an answer that fits several names only takes the spelling of one that's written as it is" {
+  names = ["3-6 Ay", "3 - 6 Ay", "3~6 Ay"].map(name => Term { name })
+  attribute = Attribute {
+    key: "a",
+    values: each(names, names.reversed()),
+    loose_letters: each(false, true),
+  }
+
+  (typed, saved) = each(
+    ("3-6 ay", "3-6 Ay"),
+    ("3~6 ay", "3~6 Ay"),
+    ("3 – 6 ay", "3 - 6 Ay"),
+    ("3 6 ay", "3 - 6 Ay"),
+    ("3–6 ay", "3–6 ay"),
+    ("3- 6 ay", "3- 6 ay"),
+  )
+  expect AttributeMatcher.new(attribute, "a").value_from_seller(typed, none).text == saved
+}
+
+test "an answer that fits one name takes its spelling, whatever synonyms or lookalikes there are" {
+  terms: List<Term> = [
+    Term { name: "Çocuk", synonyms: ["3 6 Yaş"] },
+    Term { name: "3-6 Yas" },
+    Term { name: "3-6 Yaş", synonyms: ["3–6 Yaş"] },
+  ]
+  attribute = Attribute { key: "a", values: terms, loose_letters: each(false, true) }
+  expect AttributeMatcher.new(attribute, "a").value_from_seller("3 6 Yaş", none).text == "3-6 Yaş"
+}
+
 test "a flawed quantity is refused" {
   (quantity, place) = each(
     (`"units": []`, "units"),
