@@ -123,8 +123,15 @@ Listings
 - A seller may confirm a name that the definition doesn't have.
 - A confirmed synonym is kept as it was typed, and isn't its name. So a trial calls the reading Nike
   wrong for a seller who typed "NIKE", as it does for a confirmed value that a manager renames.
-- An answer is the same as a name, and takes its spelling, if they only differ in case, spaces,
-  apostrophes, a dot after a word or a dash that joins two. So "B-" isn't "B".
+- An answer is the same as a name or another answer if they have the same words, and only differ in
+  case, spaces, apostrophes, a dot after a word, or a dash between two words that has one space on
+  both sides or on neither. So "B-" isn't `B`, "Tshirt" isn't `T-shirt`, "US Polo" isn't `U.S. Polo`,
+  and "Açık -Mavi" isn't `Açık Mavi`.
+- There, one dash of any kind between two numbers counts as a space, however it's spaced. So "3 6 Ay"
+  and "3- 6 Ay" are `3-6 Ay`, but "3/6 Ay" and "36 Ay" aren't.
+- An answer that's the same as just one name takes its spelling. Of several, it takes the one that
+  it would fit without the rule above, and is otherwise saved as typed. A saved answer keeps its
+  spelling.
 - A seller's amount has to be allowed, in the first unit, and written as fields show it ("1.5").
 - If one answer in a request is refused, none is saved.
 

@@ -166,7 +166,11 @@ pub fn AttributeMatcher.value_from_seller(self, text: Str, unit: Text?) -> Value
   error.check(unit is none, "can't have a unit", code: "bad_value")
   error.check(not words.split(text).is_empty(), "has no word in it", code: "bad_value")
   typed = Value { text: unicode.trim(text) }
-  if @names.meaning_of(text) is some(defined) and defined.is_same(typed) { defined } else { typed }
+  fitting = @names.meanings_ignoring_dashes(text).keys().filter(name => name.is_same(typed))
+  if fitting is [name] { return name }
+
+  // A definition may have both "3-6 Ay" and "3 - 6 Ay", and the seller may choose either.
+  fitting.first_where(name => name.is_written_like(typed)) else typed
 }
 
 // Returns whether a value that was read is the one that the seller confirmed. They may have done

@@ -51,6 +51,19 @@ pub fn Phrasebook.meaning_of<T: Copy>(self, phrase: Str) -> T? {
   @meanings.get(words.key_of(phrase))
 }
 
+// Returns the meanings of the phrases that have exactly these words, if each dash is a space.
+pub fn Phrasebook.meanings_ignoring_dashes<T: Key + Copy>(self, phrase: Str) -> Set<T> {
+  key = words.without_dashes(words.key_of(phrase))
+  var found = Set<T>()
+  if @meanings.get(key) is some(meaning) { found.add(meaning) }
+  phrases = @lookalikes.get(plain_form(words.split(phrase))) else return found
+  for it in phrases {
+    if words.without_dashes(it.key) == key { found.add(@meanings[it.key]) }
+  }
+
+  found
+}
+
 // Returns each phrase that begins at the word `start`. Its last word may have one of the endings.
 pub fn Phrasebook.matches_at<T: Key + Copy>(
   self,

@@ -6,11 +6,20 @@ pub data Value { text: Text, unit: Text? = none }
 pub fn Value.is_amount(self) -> Bool { @unit is not none }
 
 // Case and spacing don't count, since a seller may have typed a name before a manager defined it.
+// A dash between two numbers counts as a space.
 pub fn Value.is_same(self, other: Value) -> Bool {
-  self == other
-    or (words.key_of(@text) == words.key_of(other.text)
-      and words.marks_of(@text) == words.marks_of(other.text)
-      and @unit.map(words.key_of) == other.unit.map(words.key_of))
+  self == other or @without_range_dashes().is_written_like(other.without_range_dashes())
+}
+
+// This is stricter than `is_same`, and tells "3-6" from "3 - 6".
+pub fn Value.is_written_like(self, other: Value) -> Bool {
+  words.key_of(@text) == words.key_of(other.text)
+    and words.marks_of(@text) == words.marks_of(other.text)
+    and @unit.map(words.key_of) == other.unit.map(words.key_of)
+}
+
+fn Value.without_range_dashes(self) -> Value {
+  Value { text: words.without_range_dashes(@text), unit: @unit.map(words.without_range_dashes) }
 }
 
 // What a seller has confirmed about an attribute.

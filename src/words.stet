@@ -105,6 +105,23 @@ fn marks_in(gap: [Char], follows_word: Bool, precedes_word: Bool) -> Text {
   Text.from_chars(rest.filter(c => not c.is_space() and not is_apostrophe(c)))
 }
 
+// Returns the phrase with a space for each dash that's alone between two numbers.
+pub fn without_range_dashes(phrase: Str) -> Text {
+  var chars = phrase.char_list(), last_end = 0
+  if not chars.any(is_dash) { return phrase }
+
+  for word in split(phrase) {
+    start = if word.follows_dash { last_end } else { word.chars.start }
+    for edit c in chars[start..word.chars.end] {
+      if is_dash(c) { c = ' ' }
+    }
+
+    last_end = word.chars.end
+  }
+
+  Text.from_chars(chars)
+}
+
 // Returns none for what only separates words. A symbol is a word of its own, so that "A++" isn't
 // "A+", "%" can be a unit, and a phrase isn't read across a comma.
 fn kind_of(c: Char) -> Kind? {
@@ -125,7 +142,7 @@ pub fn is_dash(c: Char) -> Bool {
     or c is '~' | '\u{2053}' | '\u{207b}' | '\u{208b}' | '\u{2212}'
 }
 
-fn without_dashes(text: Str) -> Text {
+pub fn without_dashes(text: Str) -> Text {
   Text.from_chars(text.chars.map(c => if is_dash(c) { ' ' } else { c }))
 }
 
