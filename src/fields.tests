@@ -332,6 +332,18 @@ test "a comma before a final 000 may be the decimal point" {
   expect read_numbered("Un 1,000,000 g").0 == "weight=1000000"
 }
 
+test "a named amount isn't read from the unit of a number that gives no amount" {
+  title = each("Kalem 1/2 düzine", "3-4 düzine", "1½ düzine", "½ duzinelik", "10 düzine")
+  expect read_numbered(title).0 == ""
+  expect read_numbered("Çorap 39-42 düzine").0 == "size=39-42"
+}
+
+test "a named amount is read if it follows no number, or isn't a unit" {
+  expect read_numbered("2 düzine").0 == "pack=24"
+  expect read_numbered(each("Kalem düzine", "Kağıt A4 düzine")).0 == "pack=12"
+  expect read_numbered("Çorap 39-42 ikili").0 == "size=39-42 pack=2"
+}
+
 fn read_with(title: Title, answers: [(Text, Text?)]) -> Text {
   var confirmed = Map<Text, Answer>()
   for (key, given) in answers {
