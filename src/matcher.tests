@@ -175,6 +175,38 @@ test "a number is bare unless a whole unit is right next to it" {
   expect found(bottles, "{lead}5") == ["volume=5 <5>"]
 }
 
+const packs = """
+  \{"name": "x", "attributes": [\{"key": "pack", "loose_letters": true, "endings": ["lik"], "quantity":
+    \{"min": 2, "max": 100, "whole": true,
+      "units": [\{"name": "adet"}, \{"name": "deste", "factor": 12, "before_number": true},
+        \{"name": "düzine", "synonyms": ["büyük koli", "dz12"], "factor": 12}],
+      "named": [\{"amount": 12, "phrases":
+        ["düzine", "büyük koli", "büyük", "koli", "dz12'lik", "deste", "onikili", "düzine paket"]}]}}]}
+  """
+
+// Only the last gives an amount that's allowed.
+const counts: List<Text> = [
+  "0", "10", "0,3", "1/2", "3-4", "3 - 40", "1½", "½", "007", "1,2,3", "2x10", "9999999999", "2",
+]
+
+test "a unit after a number is read with that number or not at all" {
+  (count, gap) = (each(counts), each(" ", "", " - ", " ("))
+  for unit in ["düzine", "DUZINE", "duzine'lik", "büyük koli", "buyuk kolilık", "dz12'lik"] {
+    expected: List<Text> = if count == "2" { ["pack=24"] } else { [] }
+    expect found(packs, "Kalem {count}{gap}{unit}").map(it => copy it.cut(' ').0) == expected
+  }
+}
+
+test "any other named amount is read after a number" {
+  phrase = each("onikili", "deste", "koli", "büyük", "düzine paket")
+  expect found(packs, "{each(counts)} {phrase}").has("pack=12 <{phrase}>")
+}
+
+test "a named amount that's also a unit is read after a code, or any word but a number" {
+  lead = each("", "Kalem", "A4", "A3-4", "CO₂", "5 m²", "10,", "10 yeni", "10 düzine", "8X")
+  expect found(packs, "{lead} düzine") == ["pack=12 <düzine>"]
+}
+
 const loose_lengths = """
   \{"name": "x", "attributes": [\{"key": "length", "loose_letters": true, "endings": ["lik", "lük"],
     "quantity": \{"bare": true, "max": 100, "named": [\{"amount": 20, "phrases": ["bir karış"]}],
