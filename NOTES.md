@@ -31,6 +31,7 @@
     showed.
 15. Accepting changes no listing but the one that I name.
 16. A name that's a range is found whichever dash I type, and however I space it.
+17. A named amount is never read from the unit of the number before it.
 
 ## Other rules
 
@@ -70,6 +71,10 @@ Amounts
   after it makes a code, so neither number in "x6 - 8" is doubtful, though both are in "x 6 - 8".
 - An amount with a doubtful number, even a `named` one, is read, scored and cited like any other. But
   a field with one among its best readings is tied. Names from `values` aren't affected.
+- A `named` amount isn't read right after a number if its words also spell one of its attribute's
+  units that follow numbers, even loosely or with an ending. Nor is one read from a part of such a
+  unit, as "koli" would be in "1/2 büyük koli". The number needn't give an amount. A sign such as ½
+  counts as one, but a number that ends a code, as in "A4 düzine", doesn't.
 - An amount is at most a billion, and is rounded to six places when it's converted.
 
 Choosing readings

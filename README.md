@@ -54,6 +54,8 @@ has just one option. Other spaces in a number aren't noticed: "1 500 ml" is fill
 A name such as `3-6 Ay` is found with any dash, spaced or not. But a title can't settle everything:
 - "Zıbın 1 - 6 Ay" fills `6 Ay` if no value has that range.
 - "Honor 8X64GB" fills `Honor 8`, since its X is taken for the x of "6x200ml". "Honor 8X 64 GB" doesn't.
+- "Çorap 39-42 düzine" has no pack where düzine is both a unit and a named amount, since it's taken
+  for the unit of 39-42.
 
 ## Titles without Turkish letters
 

@@ -192,11 +192,12 @@ pub fn Matcher.candidates(self, title: [Word]) -> List<Candidate> {
     invariant every it in found { @finds(it, title) }
 
     sightings = nearby.sightings(matcher.cues, title)
+    units = matcher.units_after_numbers(title)
     for start, first in title {
       invariant every it in found { @finds(it, title) }
 
       if first.is_glued { continue }
-      for opened in matcher.matches_at(title, start) {
+      for opened in matcher.matches_at(title, start, units) {
         invariant every it in found { @finds(it, title) }
 
         Match { meaning, end, ending_size, spelling } = matcher.close(title, opened) else continue
@@ -267,7 +268,27 @@ spec fn AttributeMatcher.says(
     or (@quantity is some(quantity) and quantity.says(cited, endings, value, spelling))
 }
 
-fn AttributeMatcher.matches_at(self, title: [Word], start: Size) -> List<Match<Value>> {
+// Returns where one of its units follows a number, whether or not that number gives an amount.
+fn AttributeMatcher.units_after_numbers(self, title: [Word]) -> List<Span> {
+  quantity = @quantity else return []
+  var found = List<Span>()
+  for start in 0..title.size {
+    if not words.follows_number(title, start) { continue }
+    for opened in quantity.after_number.matches_at(title, start, @endings) {
+      if @close(title, opened) is some(unit) { found.push_unique(Span { start, end: unit.end }) }
+    }
+  }
+
+  found
+}
+
+// A named amount isn't read from within one of `units`, or "1/2 düzine" would be a whole dozen.
+fn AttributeMatcher.matches_at(
+  self,
+  title: [Word],
+  start: Size,
+  units: [Span],
+) -> List<Match<Value>> {
   claim every it in result {
     start < it.end <= title.size
       and @says(title[start..it.end], @endings, it.meaning, it.spelling)
@@ -276,7 +297,8 @@ fn AttributeMatcher.matches_at(self, title: [Word], start: Size) -> List<Match<V
 
   named = @names.matches_at(title, start, @endings)
   if @quantity is some(quantity) {
-    named + quantity.matches_at(title, start, @endings)
+    named.filter(it => not units.any(unit => unit.start <= start and it.end <= unit.end))
+      + quantity.matches_at(title, start, @endings)
   } else {
     named
   }
@@ -284,7 +306,7 @@ fn AttributeMatcher.matches_at(self, title: [Word], start: Size) -> List<Match<V
 
 // A phrase can't stop partway through a code, as "M" would in "M31". But what's glued to it may be
 // an ending, as in "Forever 21'in".
-fn AttributeMatcher.close(self, title: [Word], opened: Match<Value>) -> Match<Value>? {
+fn AttributeMatcher.close<T: Copy>(self, title: [Word], opened: Match<T>) -> Match<T>? {
   if not is_glued(title, opened.end) { return opened }
 
   ending = title[opened.end].text

@@ -252,6 +252,11 @@ fn may_begin_range_or_fraction(words: [Word], at: Int, chars: [Char]) -> Bool {
     and (is_dash(mark) or is_slash(mark))
 }
 
+// Returns whether the word before `at` is a number that doesn't end a code.
+pub fn follows_number(words: [Word], at: Size) -> Bool {
+  words.get(at - 1) is some(last) and last.is_number() and not last.ends_code(words[..at - 1])
+}
+
 fn Word.is_number(self) -> Bool {
   @kind is :number or (@kind is :symbol and @text.chars.any(is_number_sign))
 }
