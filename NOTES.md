@@ -1,13 +1,5 @@
 # Notes
 
-## Open questions
-
-- **Should accepting settle suggestions that need the same words?** In "MAVİ Çorap", the brand and the
-  color are each a tie with one option, so the ticket would confirm both. That breaks rule 1, and
-  picking one breaks rule 5. Here both stay tied, and the listing's other suggestions are accepted.
-- **May a suggestion take its words from a tie with several options?** Here it does, as if the seller
-  had confirmed it by name. That tie loses the option, and stays unconfirmed even if just one is left.
-
 ## Rules that must always hold
 
 1. No part of my title supports two different attributes.
@@ -143,6 +135,10 @@ Listings
 Accepting
 - A *suggestion* is a filled field or a tie with one option, as the listing reads just before the
   request. That may differ from what the seller last fetched, if the title or the definition changed.
+- Suggestions that need the same words stay tied, as the brand and the color of "MAVİ Çorap" do. The
+  listing's other suggestions are accepted.
+- A suggestion may take its words from a tie with several options, as if the seller had confirmed it
+  by name. That tie loses the option, and stays unconfirmed even if just one is left.
 - A suggestion that every best set has is always accepted. Any other is left if it would crowd out
   another suggestion or a confirmed value. That is, some of those could each have a best reading on
   words of its own, but not together with this one. So of three attributes that all suggest Mavi for

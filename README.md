@@ -3,8 +3,7 @@
 An HTTP service that turns Turkish marketplace titles into structured listings. Managers define each
 category's attributes and the phrases that signal them. The service fills a listing's fields from
 its title, and cites the characters behind each. Sellers confirm or correct the fields, and managers
-test a changed definition against what they confirmed. NOTES.md has the open questions and the
-finer rules.
+test a changed definition against what they confirmed. NOTES.md has the finer rules.
 
 ## Running it
 
