@@ -31,10 +31,16 @@ Words
 - Without `loose_letters`, accents count, so "yesil" isn't "yeşil".
 - A changed stem, such as "pamuğu", has to be a synonym.
 - "NIKE" isn't "Nike", since Turkish casing makes it "nıke". It's only filled if it's a synonym.
-- Spaces, emoji and most punctuation only separate words. `% + " ° * × , ; |` and signs such as ½ are
-  words of their own, so a phrase isn't read across a comma.
+- Spaces, most emoji and most punctuation only separate words. `% + " ” ″ ° * × , ; |` and signs such
+  as ½ are words of their own. So a phrase isn't read across a comma, and in `"Nike" tarzı`, "tarzı"
+  is two words from Nike.
 - An invisible character, such as a soft hyphen or a zero-width joiner, splits a word. So do ′ and
   digits other than 0 to 9.
+- But a combining mark clings to the letters before it, even an invisible one such as the U+FE0F that
+  a stripped emoji leaves, and makes them another word. "ℹ️" is a letter, so "ℹ️Nike" isn't Nike
+  either. "1️⃣" is the number 1.
+- A *dash* is any that Unicode calls one, which takes in minus signs, or `~`. A *slash* is one of
+  `/ \ ⁄ ∕ ／`. Rarer ones, such as `⧸ ＼ ⁃ ～`, only separate words, so "1⧸2 lt" fills two liters.
 - An apostrophe between letters is ignored: "Levi's" is "Levis", and has no size S in it.
 - A phrase doesn't begin or end inside a code such as "M31". An x between numbers splits one, unless
   it touches just the number before it. Then it ends that code, as in "Honor 8X 64 GB".
@@ -54,8 +60,10 @@ Amounts
 - A comma or a dot may be the decimal point. "1.500" is a tie between 1500 and 1.5, unless the
   attribute allows only one of them. "1,000" and "10,000" go the same way, but "10.000" is always ten
   thousand.
-- No amount is read from "1/2", "1½", "3-4", "38,39,40" or "007", with any kind of dash or slash.
-  A minus sign isn't read.
+- No amount is read from "1/2", "1½", "3-4", "38,39,40" or "007", with any one dash or slash. But
+  "3--4 adet" fills 4. A minus sign isn't read.
+- A number isn't bare before a code that begins like one of its attribute's units. So with the unit
+  m, "Vida 40 M8" is empty.
 - A number is doubtful in just two cases. It's either of two numbers with only spaces and one dash or
   slash between them, as in "3 - 4", unless the first ends a code, as in "S21 - 128 GB". Or a dot or
   comma is directly before it, and that mark follows a space or begins the title, as in "Su .5 lt".
@@ -116,7 +124,8 @@ Listings
 - A confirmed value keeps its unit, and stays even if its attribute is removed. It cites the title
   only while it can be read from there.
 - If the first unit changes, a confirmed amount is compared by its old unit's `factor`, in listings
-  and in trials. So that unit has to stay in the definition, and 1500 ml is then 1.5 lt.
+  and in trials. So that unit has to stay in the definition, and 1500 ml is then 1.5 lt. They have to
+  agree to six places, which a rounded factor may prevent. Sending 1.5 lt over 1500 ml is refused.
 - A seller may confirm a name that the definition doesn't have.
 - A confirmed synonym is kept as it was typed, and isn't its name. So a trial calls the reading Nike
   wrong for a seller who typed "NIKE", as it does for a confirmed value that a manager renames.
@@ -153,7 +162,9 @@ Trials
 - From best to worst, a verdict is `right`, `tied` (the answer was a choice), `missed` or `wrong`
   (another value was filled in). A worse verdict doesn't stop a definition from being published.
 - A report covers up to 10,000 listings, and shows the first 100 worse and 100 better answers. If it
-  takes over 30 seconds it fails, and the manager has to ask for a lower `limit`.
+  takes over 30 seconds it fails, and the manager has to ask for a lower `limit`. It also fails if
+  either definition makes one of its titles too costly to read.
+- A deleted account's listings may still be in trials for a moment.
 - A report's `guesses` come from the options of its listings' confirmed fields, as the proposed
   definition reads them. Each guess at a name from `values` is accepted if the seller confirmed that
   value, and otherwise refused. A tie offers a value once, so a listing counts once for it.

@@ -48,7 +48,8 @@ from 0, in the title as it was sent, and `end` isn't included.
 
 An amount whose number is doubtful, as in "1 / 2 lt", "3 - 4 adet" or ".5 lt", is `tied` even if it
 has just one option. Other spaces in a number aren't noticed: "1 500 ml" is filled as 500 ml, and
-"1, 5 lt" as five liters.
+"1, 5 lt" as five liters. Nor are rare slashes and dashes, so "1⧸2 lt" is two liters. NOTES.md says
+which ones count.
 
 A name such as `3-6 Ay` is found with any dash, spaced or not. But a title can't settle everything:
 - "Zıbın 1 - 6 Ay" fills `6 Ay` if no value has that range.
@@ -89,7 +90,8 @@ more than a request's 256 MiB. That happens at about 750,000 readings, counting 
 word could be. So a title of 29 words is read if each is a guess at 25,000 values, but not at 30,000.
 A request that has to read such a title gets 507, or 413 `over_memory` if it's a write, and saves
 nothing. Near that size, a write may run out of time first, and get 422 `over_cpu`. Values that only
-differ in their ranges' dashes look alike too, with or without `loose_letters`.
+differ in their ranges' dashes look alike too, with or without `loose_letters`, and with long ones a
+write may run out of time at 150,000 readings. One such title fails its whole page of `GET /listings`.
 
 ## Accepting a listing's suggestions
 
@@ -125,6 +127,7 @@ with 100 attributes one account can take 500 MB, so a few dozen could stop every
 
 Each start with a new `ADMIN_NAME` adds an admin, and the earlier ones stay. So to replace the last
 admin, who can't leave, add another first. The name has to be free, and never used for an admin.
+No password can be changed, and one admin can't demote or remove another.
 
 ## Routes
 
@@ -156,7 +159,7 @@ An attribute has a `key`, and either `values` or a `quantity`.
 | `quantity.units` | Each has a `name`, `synonyms`, a `factor` that converts it to the first unit, and `before_number` for one such as the x in "x6" |
 | `quantity.named` | Each has an `amount`, and `phrases` that mean it, such as "ikili" |
 | `quantity.min`, `max`, `whole` | The amounts that are allowed, in the first unit |
-| `quantity.bare` | A number with no unit is read too |
+| `quantity.bare` | A number with no unit is read too, but not before a code that begins like a unit, as "M8" does like m |
 | `endings` | One of these may follow a phrase, with or without an apostrophe |
 | `nearby` | Each has an `effect` (`confirm` or `cancel`), its `words`, the `side` that they're on (`before`, `after` or by default `either`), and `within` how many words (1 by default) |
 | `only_if_confirmed` | A phrase is ignored unless a nearby word confirms it |
@@ -194,6 +197,7 @@ is missed. These parts are only tested:
 - Which numbers have a dash between them, and that a range is found with every dash and spacing.
 - Which phrases nearby words confirm or cancel.
 - Working out amounts, and which numbers are bare or doubtful.
+- That a named amount isn't read from the unit of the number before it.
 - That only attributes with `loose_letters` are read loosely.
 - That nothing is called loose, a guess or a tie without need.
 - What each reading scores, and that the phrases which should be kept out are.
