@@ -1,30 +1,11 @@
 import json
 import random
 import ./definition { Definition }
+import ./helpers { matcher_of, offered, read, shown, shown_in_full }
 import ./samples { clothes, loose_goods, market, numbered_goods, strict_goods }
 
-fn matcher_of(definition: Str) -> Matcher {
-  Matcher.new(json.decode_strict<Definition>(definition))
-}
-
-// Shows each field that isn't empty. A tie's options follow a question mark, and a confirmed
-// value follows an exclamation mark.
-fn shown(fields: Map<Text, Field>) -> Text {
-  parts = fields.filter_map((key, field) => match field {
-    :empty => none
-    :filled(reading) => some("{key}={reading.value.text}")
-    :tied(options) => some("{key}?{options.map(it => it.value.text).sorted().join("|")}")
-    :confirmed(:no_value, _) => some("{key}!")
-    :confirmed(:value(value), cited) => some("{key}!{value.text}<{cited?.text else ""}>")
-  })
-
-  parts.join(" ")
-}
-
-fn read(title: Title) -> Text { shown(extract(matcher_of(clothes), title)) }
-
 test "a crammed title fills its fields, each with the characters that were typed" {
-  fields = extract(matcher_of(clothes), "🔥NİKE'IN 3'lü AÇIK  MAVİ Çorap 2xl")
+  fields = read(clothes, "🔥NİKE'IN 3'lü AÇIK  MAVİ Çorap 2xl")
   expect shown(fields) == "brand=Nike color=Açık Mavi size=2XL pack=3"
   expect fields["color"] is :filled(color)
     and color.evidence.text == "AÇIK  MAVİ"
@@ -33,71 +14,69 @@ test "a crammed title fills its fields, each with the characters that were typed
 }
 
 test "a word that two attributes could use goes to the one that has no other" {
-  expect read("Nike Mavi Tişört") == "brand=Nike color=Mavi"
-  expect read("Mavi Siyah Tişört") == "brand=Mavi color=Siyah"
-  expect read("Mavi Tişört Mavi") == "brand=Mavi color=Mavi"
-  expect read("6 x 50 ml") == "pack=6 volume=50"
+  expect shown(read(clothes, "Nike Mavi Tişört")) == "brand=Nike color=Mavi"
+  expect shown(read(clothes, "Mavi Siyah Tişört")) == "brand=Mavi color=Siyah"
+  expect shown(read(clothes, "Mavi Tişört Mavi")) == "brand=Mavi color=Mavi"
+  expect shown(read(clothes, "6 x 50 ml")) == "pack=6 volume=50"
 }
 
 test "readings that are equally good are tied" {
-  expect read("Mavi Tişört") == "brand?Mavi color?Mavi"
-  expect read("Nike Siyah Beyaz") == "brand=Nike color?Beyaz|Siyah"
-  expect read("S M 2XL") == "size?2XL|M|S"
-  expect read("1.500 lt") == "volume?1500|1500000"
+  expect shown(read(clothes, "Mavi Tişört")) == "brand?Mavi color?Mavi"
+  expect shown(read(clothes, "Nike Siyah Beyaz")) == "brand=Nike color?Beyaz|Siyah"
+  expect shown(read(clothes, "S M 2XL")) == "size?2XL|M|S"
+  expect shown(read(clothes, "1.500 lt")) == "volume?1500|1500000"
 }
 
 test "the same value twice isn't a tie" {
-  expect read("Kırmızı al 0,5 lt 500ml") == "color=Kırmızı volume=500"
+  expect shown(read(clothes, "Kırmızı al 0,5 lt 500ml")) == "color=Kırmızı volume=500"
 }
 
 test "where a value is written twice, it's cited apart from the other fields' readings" {
   (title, brand_at, color_at) = each(("Mavi Siyah Mavi", 0, 11), ("Mavi Siyah Mavi Jeans", 11, 0))
-  fields = extract(matcher_of(clothes), title)
+  fields = read(clothes, title)
   expect fields["brand"] is :filled(brand) and brand.evidence.span.start == brand_at
   expect fields["color"] is :tied(options)
     and options.map(it => it.evidence.span.start).sorted() == [5, color_at].sorted()
 }
 
 test "nearby words break a tie, or cancel a reading" {
-  expect read("Mavi renk Tişört") == "color=Mavi"
-  expect read("Siyah logolu Mavi renk") == "color=Mavi"
-  expect read("Mavi marka") == "brand=Mavi"
-  expect read("Nike uyumlu kayış") == ""
+  expect shown(read(clothes, "Mavi renk Tişört")) == "color=Mavi"
+  expect shown(read(clothes, "Siyah logolu Mavi renk")) == "color=Mavi"
+  expect shown(read(clothes, "Mavi marka")) == "brand=Mavi"
+  expect shown(read(clothes, "Nike uyumlu kayış")) == ""
 }
 
 test "a longer phrase beats those inside it, unless it's canceled" {
-  expect read("Mavi Jeans H&M") == "brand?H&M|Mavi"
-  expect read("Siyah Açık Mavi") == "color?Açık Mavi|Siyah"
-  expect read("42 L") == "volume=42000"
-  expect read("42 L beden") == "size=L"
+  expect shown(read(clothes, "Mavi Jeans H&M")) == "brand?H&M|Mavi"
+  expect shown(read(clothes, "Siyah Açık Mavi")) == "color?Açık Mavi|Siyah"
+  expect shown(read(clothes, "42 L")) == "volume=42000"
+  expect shown(read(clothes, "42 L beden")) == "size=L"
 }
 
 test "a canceled phrase doesn't come back as a shorter one of the same attribute" {
-  expect read("Siyah Mavi Jeans ile uyumlu") == "color=Siyah"
+  expect shown(read(clothes, "Siyah Mavi Jeans ile uyumlu")) == "color=Siyah"
 
-  phones = matcher_of("""
+  phones = """
     \{"name": "x", "attributes": [\{"key": "model",
       "values": [\{"name": "iPhone 13"}, \{"name": "iPhone 13 Pro"}],
       "nearby": [\{"effect": "cancel", "words": ["uyumlu"], "side": "after"}]}]}
-    """)
-  expect shown(extract(phones, "iPhone 13 Pro uyumlu kılıf")) == ""
-  expect shown(extract(phones, "iPhone 13 Pro uyumlu kılıflı iPhone 13")) == "model=iPhone 13"
+    """
+  expect shown(read(phones, "iPhone 13 Pro uyumlu kılıf")) == ""
+  expect shown(read(phones, "iPhone 13 Pro uyumlu kılıflı iPhone 13")) == "model=iPhone 13"
 }
 
-fn in_market(title: Title) -> Map<Text, Field> { extract(matcher_of(market), title) }
-
 test "a canceled name hides the shorter phrases of other attributes" {
-  expect shown(in_market("H&M tarzı Elbise")) == ""
-  expect shown(in_market("Mavi Jeans tarzı Siyah")) == "color=Siyah"
+  expect shown(read(market, "H&M tarzı Elbise")) == ""
+  expect shown(read(market, "Mavi Jeans tarzı Siyah")) == "color=Siyah"
 
-  fields = in_market("H&M tarzı Elbise L")
+  fields = read(market, "H&M tarzı Elbise L")
   expect shown(fields) == "size=L"
   expect fields["size"] is :filled(size) and size.evidence.span == Span { start: 17, end: 18 }
 }
 
 test "another attribute may read all of a canceled name, or part of a canceled amount" {
-  expect shown(in_market("Mavi tarzı Elbise")) == "color=Mavi"
-  expect shown(in_market("42 L beden")) == "size=L"
+  expect shown(read(market, "Mavi tarzı Elbise")) == "color=Mavi"
+  expect shown(read(market, "42 L beden")) == "size=L"
 }
 
 test "a phrase is hidden just if it's inside a longer name that's canceled" {
@@ -106,36 +85,36 @@ test "a phrase is hidden just if it's inside a longer name that's canceled" {
   (longer, cue, start) = (each(name, amount), each("tarzı", "elbise"), each(0..5))
   end = each(start + 1..=5)
   phrase = ["a", "b", "c", "d", "e"][start..end].join(" ")
-  matcher = matcher_of("""
+  definition = """
     \{"name": "x", "attributes": [\{"key": "other", "values": [\{"name": "{phrase}"}]},
       \{"key": "longer", {longer}, "only_if_confirmed": true, "nearby": [
         \{"effect": "confirm", "words": ["marka"]}, \{"effect": "cancel", "words": ["tarzı"], "within": 3}]}]}
-    """)
+    """
   is_hidden = longer == name and cue == "tarzı" and phrase is "b" | "c" | "d" | "b c" | "c d"
-  expect shown(extract(matcher, "a b c d e {cue}")) == if is_hidden { "" } else { "other={phrase}" }
+  expect shown(read(definition, "a b c d e {cue}")) == if is_hidden { "" } else { "other={phrase}" }
 }
 
 test "a confirmed value doesn't cite part of a canceled name" {
-  expect read_with("H&M uyumlu", [("size", "M")]) == "size!M<>"
-  expect read_with("H&M uyumlu", [("brand", "Zara")]) == "brand!Zara<>"
+  expect shown(read(clothes, "H&M uyumlu", [("size", "M")])) == "size!M<>"
+  expect shown(read(clothes, "H&M uyumlu", [("brand", "Zara")])) == "brand!Zara<>"
 }
 
 test "a phrase that only lacks a confirming word doesn't cancel those inside it" {
-  sizes = matcher_of("""
+  sizes = """
     \{"name": "x", "attributes": [\{"key": "size", "only_if_confirmed": true,
       "values": [\{"name": "Büyük"}, \{"name": "Büyük Beden"}],
       "nearby": [\{"effect": "confirm", "words": ["beden"]}]}]}
-    """)
-  expect shown(extract(sizes, "büyük beden")) == "size=Büyük"
+    """
+  expect shown(read(sizes, "büyük beden")) == "size=Büyük"
 }
 
 test "a whole word beats a shorter one with an ending" {
-  fabrics = matcher_of("""
+  fabrics = """
     \{"name": "x", "attributes": [\{"key": "fabric", "endings": ["lu", "tan"],
       "values": [\{"name": "Pamuk"}, \{"name": "Pamuklu"}]}]}
-    """)
-  expect shown(extract(fabrics, "pamuklu")) == "fabric=Pamuklu"
-  expect shown(extract(fabrics, "pamuktan")) == "fabric=Pamuk"
+    """
+  expect shown(read(fabrics, "pamuklu")) == "fabric=Pamuklu"
+  expect shown(read(fabrics, "pamuktan")) == "fabric=Pamuk"
 }
 
 test "an amount with a doubtful number is a tie, with its usual citation" {
@@ -147,7 +126,7 @@ test "an amount with a doubtful number is a tie, with its usual citation" {
     ("Su .5 lt", "volume?5000", "5 lt", 4),
     (",5 lt", "volume?5000", "5 lt", 1),
   )
-  fields = in_market(title)
+  fields = read(market, title)
   expect shown(fields) == expected
   expect offered(fields["volume"]) + offered(fields["pack"]) is [option]
     and option.evidence.text == cited
@@ -155,24 +134,23 @@ test "an amount with a doubtful number is a tie, with its usual citation" {
 }
 
 test "a doubtful number only ties a field if it's among the best readings" {
-  expect shown(in_market(each("2 lt Su 1 / 2 lt", "1 / 2 lt Su 2000 ml"))) == "volume?2000"
-  expect shown(in_market("500 ml Su 1 / 2 lt 6 adet")) == "volume?2000|500 pack=6"
-  expect shown(in_market("500 ml 40 - 42 L beden")) == "size=L volume=500"
-  expect shown(in_market("Su 1 / 2 L")) == "volume?2000"
+  expect shown(read(market, each("2 lt Su 1 / 2 lt", "1 / 2 lt Su 2000 ml"))) == "volume?2000"
+  expect shown(read(market, "500 ml Su 1 / 2 lt 6 adet")) == "volume?2000|500 pack=6"
+  expect shown(read(market, "500 ml 40 - 42 L beden")) == "size=L volume=500"
+  expect shown(read(market, "Su 1 / 2 L")) == "volume?2000"
 
-  favoring =
-    matcher_of(market.replace(`"cancel", "words": ["beden"]`, `"confirm", "words": ["net"]`))
-  expect shown(extract(favoring, "1 / 2 lt 500 ml net")) == "volume=500"
-  expect shown(extract(favoring, "500 ml 1 / 2 lt net")) == "volume?2000"
+  favoring = market.replace(`"cancel", "words": ["beden"]`, `"confirm", "words": ["net"]`)
+  expect shown(read(favoring, "1 / 2 lt 500 ml net")) == "volume=500"
+  expect shown(read(favoring, "500 ml 1 / 2 lt net")) == "volume?2000"
 }
 
 test "every kind of amount can be doubtful, but a name can't" {
-  matcher = matcher_of("""
+  definition = """
     \{"name": "x", "attributes": [\{"key": "age", "values": [\{"name": "4 Yaş"}]},
       \{"key": "pack", "quantity": \{"bare": true, "min": 5,
         "units": [\{"name": "adet"}, \{"name": "paket", "before_number": true}],
         "named": [\{"amount": 12, "phrases": ["1 düzine"]}]}}]}
-    """)
+    """
   (title, expected) = each(
     ("6 - 8", "pack?6|8"),
     ("6 / 2", "pack?6"),
@@ -181,197 +159,171 @@ test "every kind of amount can be doubtful, but a name can't" {
     ("2 - 1 düzine", "pack?12"),
     ("3 - 4 yaş", "age=4 Yaş"),
   )
-  expect shown(extract(matcher, title)) == expected
+  expect shown(read(definition, title)) == expected
 }
 
 test "a mark beside a number doesn't always make it doubtful" {
-  expect shown(in_market("3-4 adet")) == ""
-  expect shown(in_market(each("Su,5 lt", "Su...5 lt", "1, 5 lt"))) == "volume=5000"
-  expect shown(in_market("1 500 ml")) == "volume=500"
-  expect shown(in_market("Su 500 ml - 6 adet")) == "volume=500 pack=6"
-  expect shown(in_market("Model S21 - 6 adet")) == "pack=6"
-}
-
-// Shows where each value or option is cited, and how it's spelled there.
-fn citations(fields: Map<Text, Field>) -> Text {
-  parts = fields.values().flat_map(field => offered(field)).map(it => {
-    "{it.evidence.span.start}-{it.evidence.span.end} {it.evidence.spelling.name}"
-  })
-
-  parts.join(", ")
-}
-
-fn read_loosely(title: Title) -> (Text, Text) {
-  fields = extract(matcher_of(loose_goods), title)
-  (shown(fields), citations(fields))
+  expect shown(read(market, "3-4 adet")) == ""
+  expect shown(read(market, each("Su,5 lt", "Su...5 lt", "1, 5 lt"))) == "volume=5000"
+  expect shown(read(market, "1 500 ml")) == "volume=500"
+  expect shown(read(market, "Su 500 ml - 6 adet")) == "volume=500 pack=6"
+  expect shown(read(market, "Model S21 - 6 adet")) == "pack=6"
 }
 
 test "a title without Turkish letters fills the attributes that allow that" {
   title = "Ulker yesil yunlu 2 duzine"
-  expect read_loosely(title)
-    == (
-      "brand=Ülker color=Yeşil material=Yün pack=24",
-      "0-5 loose, 6-11 loose, 12-17 loose, 18-26 loose",
-    )
-  expect read_loosely("Gümus") == ("color=Gümüş", "0-5 loose")
-  expect read_loosely("Şiyah") == ("", "")
+  expect shown_in_full(read(loose_goods, title))
+    == "brand=Ülker color=Yeşil material=Yün pack=24 at 0-5 loose, 6-11 loose, 12-17 loose, 18-26 loose"
+  expect shown_in_full(read(loose_goods, "Gümus")) == "color=Gümüş at 0-5 loose"
+  expect shown_in_full(read(loose_goods, "Şiyah")) == ""
 
   only_color = strict_goods.replace(`"color",`, `"color", "loose_letters": true,`)
-  expect shown(extract(matcher_of(only_color), title)) == "color=Yeşil"
-  expect shown(extract(matcher_of(strict_goods), title)) == ""
+  expect shown(read(only_color, title)) == "color=Yeşil"
+  expect shown(read(strict_goods, title)) == ""
 }
 
 test "a field with a guess among its best readings is tied" {
-  expect read_loosely("NIKE SIYAH 6 CIFT")
-    == ("brand?Nike color?Siyah pack?6", "0-4 guess, 5-10 guess, 11-17 guess")
-  expect read_loosely("kirmizi") == ("color?Kırmızı", "0-7 guess")
-  expect read_loosely("KIRMIZI") == ("color=Kırmızı", "0-7 exact")
-  expect read_loosely("KIRMIZI SIYAH") == ("color?Kırmızı|Siyah", "0-7 exact, 8-13 guess")
+  expect shown_in_full(read(loose_goods, "NIKE SIYAH 6 CIFT"))
+    == "brand?Nike color?Siyah pack?6 at 0-4 guess, 5-10 guess, 11-17 guess"
+  expect shown_in_full(read(loose_goods, "kirmizi")) == "color?Kırmızı at 0-7 guess"
+  expect shown_in_full(read(loose_goods, "KIRMIZI")) == "color=Kırmızı at 0-7 exact"
+  expect shown_in_full(read(loose_goods, "KIRMIZI SIYAH"))
+    == "color?Kırmızı|Siyah at 0-7 exact, 8-13 guess"
 }
 
 test "a loose reading competes, hides shorter phrases and is doubtful like any other" {
-  expect read_loosely("Nike Acik Mavi") == ("brand=Nike color?Açık Mavi", "0-4 exact, 5-14 guess")
-  expect read_loosely("MAVI Açık Mavi") == ("brand?Mavi color=Açık Mavi", "0-4 guess, 5-14 exact")
-  expect read_loosely("1 - 2 duzine") == ("pack?24", "4-12 loose")
+  expect shown_in_full(read(loose_goods, "Nike Acik Mavi"))
+    == "brand=Nike color?Açık Mavi at 0-4 exact, 5-14 guess"
+  expect shown_in_full(read(loose_goods, "MAVI Açık Mavi"))
+    == "brand?Mavi color=Açık Mavi at 0-4 guess, 5-14 exact"
+  expect shown_in_full(read(loose_goods, "1 - 2 duzine")) == "pack?24 at 4-12 loose"
 }
 
 test "a loosely spelled nearby word counts, and makes no reading loose" {
-  expect read_loosely("Nike tarzi Corap") == ("", "")
-  expect read_loosely("MAVİ RENKLI") == ("color=Mavi", "0-4 exact")
-  expect read_loosely("SIYAH yesil RENKLI") == ("color=Yeşil", "6-11 loose")
-  expect shown(extract(matcher_of(strict_goods), "Nike tarzi Corap")) == "brand=Nike"
+  expect shown_in_full(read(loose_goods, "Nike tarzi Corap")) == ""
+  expect shown_in_full(read(loose_goods, "MAVİ RENKLI")) == "color=Mavi at 0-4 exact"
+  expect shown_in_full(read(loose_goods, "SIYAH yesil RENKLI")) == "color=Yeşil at 6-11 loose"
+  expect shown(read(strict_goods, "Nike tarzi Corap")) == "brand=Nike"
 }
 
 test "an exact reading hides every loose one on the same words" {
-  expect read_loosely("Cam Vazo") == ("material=Cam", "0-3 exact")
-  expect read_loosely("Çam") == ("scent=Çam", "0-3 exact")
-  expect read_loosely("KIL") == ("material=Kıl", "0-3 exact")
-  expect read_loosely("KİL") == ("material=Kil", "0-3 exact")
+  expect shown_in_full(read(loose_goods, "Cam Vazo")) == "material=Cam at 0-3 exact"
+  expect shown_in_full(read(loose_goods, "Çam")) == "scent=Çam at 0-3 exact"
+  expect shown_in_full(read(loose_goods, "KIL")) == "material=Kıl at 0-3 exact"
+  expect shown_in_full(read(loose_goods, "KİL")) == "material=Kil at 0-3 exact"
 }
 
 test "an exact reading hides none if nearby words rule it out, but does if only the seller has" {
-  matcher = matcher_of("""
+  definition = """
     \{"name": "x", "attributes": [\{"key": "scent", "loose_letters": true, "values": [\{"name": "Çam"}]},
       \{"key": "material", "values": [\{"name": "Cam"}], "only_if_confirmed": true, "nearby": [
         \{"effect": "confirm", "words": ["vazo"]}, \{"effect": "cancel", "words": ["kokulu"]}]}]}
-    """)
-  expect shown(extract(matcher, "Cam vazo")) == "material=Cam"
-  expect shown(extract(matcher, each("Cam", "vazo Cam kokulu"))) == "scent=Çam"
-  expect shown(extract(matcher, "Cam vazo", Map.of_pairs([("material", Answer.no_value)])))
-    == "material!"
+    """
+  expect shown(read(definition, "Cam vazo")) == "material=Cam"
+  expect shown(read(definition, each("Cam", "vazo Cam kokulu"))) == "scent=Çam"
+  expect shown(read(definition, "Cam vazo", [("material", none)])) == "material!"
 }
 
 test "being exact comes before having the shorter ending, but not being a guess doesn't" {
-  fabrics = matcher_of("""
+  fabrics = """
     \{"name": "x", "attributes": [\{"key": "fabric", "loose_letters": true, "endings": ["lu", "lı"],
       "values": [\{"name": "Yün"}, \{"name": "Yünlü"}, \{"name": "Çizgi"}, \{"name": "Çizgili"}]}]}
-    """)
-  expect shown(extract(fabrics, "yünlu")) == "fabric=Yün"
-  expect shown(extract(fabrics, "yunlu")) == "fabric=Yünlü"
-  expect shown(extract(fabrics, "cizgilı")) == "fabric?Çizgili"
+    """
+  expect shown(read(fabrics, "yünlu")) == "fabric=Yün"
+  expect shown(read(fabrics, "yunlu")) == "fabric=Yünlü"
+  expect shown(read(fabrics, "cizgilı")) == "fabric?Çizgili"
 }
 
 test "a guess is dropped if its attribute has the same value without one, after all hiding" {
-  expect read_loosely("Nike NIKE Corap") == ("brand=Nike", "0-4 exact")
-  expect read_loosely("YESIL yesil") == ("color=Yeşil", "6-11 loose")
-  expect read_loosely("12 CIFT 1 duzine") == ("pack=12", "8-16 loose")
-  expect read_loosely("SIYAH renkli Siyah Gümüş")
-    == ("color?Gümüş|Siyah", "13-18 exact, 19-24 exact")
-  expect read_loosely("NIKE Nike tarzı") == ("brand?Nike", "0-4 guess")
-  expect read_loosely("MAVI renkli Açık Mavi") == ("color?Mavi", "0-4 guess")
-}
-
-fn read_numbered(title: Title, definition: Str = numbered_goods) -> (Text, Text) {
-  fields = extract(matcher_of(definition), title)
-  (shown(fields), citations(fields))
+  expect shown_in_full(read(loose_goods, "Nike NIKE Corap")) == "brand=Nike at 0-4 exact"
+  expect shown_in_full(read(loose_goods, "YESIL yesil")) == "color=Yeşil at 6-11 loose"
+  expect shown_in_full(read(loose_goods, "12 CIFT 1 duzine")) == "pack=12 at 8-16 loose"
+  expect shown_in_full(read(loose_goods, "SIYAH renkli Siyah Gümüş"))
+    == "color?Gümüş|Siyah at 13-18 exact, 19-24 exact"
+  expect shown_in_full(read(loose_goods, "NIKE Nike tarzı")) == "brand?Nike at 0-4 guess"
+  expect shown_in_full(read(loose_goods, "MAVI renkli Açık Mavi")) == "color?Mavi at 0-4 guess"
 }
 
 test "a name that's a range is read with any dash, spaced or not" {
-  expect read_numbered("Zıbın 3 - 6 Ay") == ("age=3-6 Ay", "6-14 exact")
-  expect read_numbered("Zıbın 3–6 Ay") == ("age=3-6 Ay", "6-12 exact")
-  expect read_numbered("Zıbın 3- 6 Ay") == ("age=3-6 Ay", "6-13 exact")
-  expect read_numbered("Zıbın 6-9 Ay") == ("age=6 - 9 Ay", "6-12 exact")
-  expect read_numbered("Çorap 39 - 42 - 3 adet") == ("size=39-42 pack?3", "6-13 exact, 16-22 exact")
+  expect shown_in_full(read(numbered_goods, "Zıbın 3 - 6 Ay")) == "age=3-6 Ay at 6-14 exact"
+  expect shown_in_full(read(numbered_goods, "Zıbın 3–6 Ay")) == "age=3-6 Ay at 6-12 exact"
+  expect shown_in_full(read(numbered_goods, "Zıbın 3- 6 Ay")) == "age=3-6 Ay at 6-13 exact"
+  expect shown_in_full(read(numbered_goods, "Zıbın 6-9 Ay")) == "age=6 - 9 Ay at 6-12 exact"
+  expect shown_in_full(read(numbered_goods, "Çorap 39 - 42 - 3 adet"))
+    == "size=39-42 pack?3 at 6-13 exact, 16-22 exact"
 }
 
 test "a slash or a space isn't a range's dash, and no phrase begins inside a range" {
-  expect read_numbered(each("Çorap 39 42", "Çorap 39 / 42")).0 == "size?39|42"
-  expect read_numbered(each("Zıbın 1-6 Ay", "Zıbın 3/6 Ay")).0 == ""
-  expect read_numbered("Çorap 39-42 - 3 adet").0 == "size=39-42 pack?3"
+  expect shown(read(numbered_goods, each("Çorap 39 42", "Çorap 39 / 42"))) == "size?39|42"
+  expect shown(read(numbered_goods, each("Zıbın 1-6 Ay", "Zıbın 3/6 Ay"))) == ""
+  expect shown(read(numbered_goods, "Çorap 39-42 - 3 adet")) == "size=39-42 pack?3"
 }
 
 test "a dash with a space beside it also separates words, in a title or in a name" {
-  expect read_numbered("Zıbın 1 - 6 Ay").0 == "age=6 Ay"
-  expect read_numbered(each("Zıbın 6 9 Ay", "Zıbın 6 / 9 Ay")).0 == "age=6 - 9 Ay"
+  expect shown(read(numbered_goods, "Zıbın 1 - 6 Ay")) == "age=6 Ay"
+  expect shown(read(numbered_goods, each("Zıbın 6 9 Ay", "Zıbın 6 / 9 Ay"))) == "age=6 - 9 Ay"
 }
 
 test "two values that only differ in a range's dash are both read, and tie" {
   twins = numbered_goods.replace("6 - 9 Ay", "3 - 6 Ay")
-  expect read_numbered("Zıbın 3-6 Ay", twins) == ("age?3 - 6 Ay|3-6 Ay", "6-12 exact, 6-12 exact")
+  expect shown_in_full(read(twins, "Zıbın 3-6 Ay"))
+    == "age?3 - 6 Ay|3-6 Ay at 6-12 exact, 6-12 exact"
 }
 
 test "a model that ends in X isn't read as another when a number comes next" {
-  expect read_numbered("Honor 8X 64 GB") == ("storage=64", "9-14 exact")
-  expect read_numbered(each("Honor 8X (2018) Kılıf", "Honor 8X Siyah")).0 == ""
-  expect read_numbered("Redmi Note 4X 32GB").0 == "model=Redmi Note 4X storage=32"
+  expect shown_in_full(read(numbered_goods, "Honor 8X 64 GB")) == "storage=64 at 9-14 exact"
+  expect shown(read(numbered_goods, each("Honor 8X (2018) Kılıf", "Honor 8X Siyah"))) == ""
+  expect shown(read(numbered_goods, "Redmi Note 4X 32GB")) == "model=Redmi Note 4X storage=32"
 }
 
 test "an x between numbers may still be a times sign" {
   title = each("Süt 6x200ml", "Süt 6x 200ml", "Süt 6 x200ml", "Süt 6 x 200 ml")
   with_x = numbered_goods.replace(`"adet"`, `"adet", "synonyms": ["x"]`)
-  expect read_numbered(title).0 == "volume=200"
-  expect read_numbered(title, with_x).0 == "volume=200 pack=6"
-  expect read_numbered("Honor 8X64GB").0 == "model=Honor 8 storage=64"
+  expect shown(read(numbered_goods, title)) == "volume=200"
+  expect shown(read(with_x, title)) == "volume=200 pack=6"
+  expect shown(read(numbered_goods, "Honor 8X64GB")) == "model=Honor 8 storage=64"
 }
 
 test "a comma before a final 000 may be the decimal point" {
-  expect read_numbered("Peynir 1,000 kg") == ("weight?1000|1000000", "7-15 exact, 7-15 exact")
-  expect read_numbered("Süt 1,000 lt") == ("volume=1000", "4-12 exact")
-  expect read_numbered("Un 1.000,000 g").0 == "weight=1000"
-  expect read_numbered("Un 10.000 g").0 == "weight=10000"
-  expect read_numbered("Un 1,000,000 g").0 == "weight=1000000"
+  expect shown_in_full(read(numbered_goods, "Peynir 1,000 kg"))
+    == "weight?1000|1000000 at 7-15 exact, 7-15 exact"
+  expect shown_in_full(read(numbered_goods, "Süt 1,000 lt")) == "volume=1000 at 4-12 exact"
+  expect shown(read(numbered_goods, "Un 1.000,000 g")) == "weight=1000"
+  expect shown(read(numbered_goods, "Un 10.000 g")) == "weight=10000"
+  expect shown(read(numbered_goods, "Un 1,000,000 g")) == "weight=1000000"
 }
 
 test "a named amount isn't read from the unit of a number that gives no amount" {
   title = each("Kalem 1/2 düzine", "3-4 düzine", "1½ düzine", "½ duzinelik", "10 düzine")
-  expect read_numbered(title).0 == ""
-  expect read_numbered("Çorap 39-42 düzine").0 == "size=39-42"
+  expect shown(read(numbered_goods, title)) == ""
+  expect shown(read(numbered_goods, "Çorap 39-42 düzine")) == "size=39-42"
 }
 
 test "a named amount is read if it follows no number, or isn't a unit" {
-  expect read_numbered("2 düzine").0 == "pack=24"
-  expect read_numbered(each("Kalem düzine", "Kağıt A4 düzine")).0 == "pack=12"
-  expect read_numbered("Çorap 39-42 ikili").0 == "size=39-42 pack=2"
-}
-
-fn read_with(title: Title, answers: [(Text, Text?)]) -> Text {
-  var confirmed = Map<Text, Answer>()
-  for (key, given) in answers {
-    confirmed[key] = if given is some(text) { :value(Value { text }) } else { :no_value }
-  }
-
-  shown(extract(matcher_of(clothes), title, confirmed))
+  expect shown(read(numbered_goods, "2 düzine")) == "pack=24"
+  expect shown(read(numbered_goods, each("Kalem düzine", "Kağıt A4 düzine"))) == "pack=12"
+  expect shown(read(numbered_goods, "Çorap 39-42 ikili")) == "size=39-42 pack=2"
 }
 
 test "the seller's choice settles a tie for the other attribute too" {
-  expect read_with("MAVİ Tişört", [("brand", "Mavi")]) == "brand!Mavi<MAVİ>"
-  expect read_with("MAVİ Tişört", [("brand", none)]) == "brand! color=Mavi"
-  expect read_with("MAVİ Tişört", [("color", "Siyah")]) == "brand=Mavi color!Siyah<>"
+  expect shown(read(clothes, "MAVİ Tişört", [("brand", "Mavi")])) == "brand!Mavi<MAVİ>"
+  expect shown(read(clothes, "MAVİ Tişört", [("brand", none)])) == "brand! color=Mavi"
+  expect shown(read(clothes, "MAVİ Tişört", [("color", "Siyah")])) == "brand=Mavi color!Siyah<>"
 }
 
 test "a confirmed value takes its words from any other reading" {
-  expect read_with("Mavi renk", [("brand", "mavi")]) == "brand!mavi<Mavi>"
-  expect read_with("Mavi", [("brand", "Mavi"), ("color", "Mavi")])
+  expect shown(read(clothes, "Mavi renk", [("brand", "mavi")])) == "brand!mavi<Mavi>"
+  expect shown(read(clothes, "Mavi", [("brand", "Mavi"), ("color", "Mavi")]))
     == "brand!Mavi<Mavi> color!Mavi<>"
 }
 
 test "a correction doesn't break up a longer phrase" {
-  expect read_with("H&M", [("brand", "Zara")]) == "brand!Zara<>"
-  expect read_with("H&M", [("size", "M")]) == "brand=H&M size!M<>"
+  expect shown(read(clothes, "H&M", [("brand", "Zara")])) == "brand!Zara<>"
+  expect shown(read(clothes, "H&M", [("size", "M")])) == "brand=H&M size!M<>"
 }
 
 test "a confirmed value outlasts its attribute" {
-  expect read_with("Nike", [("season", "Yaz")]) == "brand=Nike season!Yaz<>"
+  expect shown(read(clothes, "Nike", [("season", "Yaz")])) == "brand=Nike season!Yaz<>"
 }
 
 const pieces: List<Text> = [
@@ -520,14 +472,6 @@ test "without the option, a mistyped word is read like any unknown one" (seed: u
   }
 }
 
-fn offered(field: Field) -> List<Reading> {
-  match field {
-    :filled(reading) => List.filled(1, reading)
-    :tied(options) => options
-    :empty | :confirmed(_, _) => []
-  }
-}
-
 // The model: every way to give each attribute one of its candidates or none, with the most points.
 fn best_sets(candidates: [Candidate]) -> List<List<Candidate>> {
   var sets: List<List<Candidate>> = [[]]
@@ -574,8 +518,8 @@ test "a field is only tied if the best sets disagree or are in doubt, and only o
 
 test "when more than ten attributes want a word, none is filled or cites it" {
   attributes = List.filled_by(11, n => "\{\"key\": \"a{n}\", \"values\": [\{\"name\": \"Mavi\"}]}")
-  matcher = matcher_of(`{"name": "x", "attributes": [` + attributes.join(",") + "]}")
-  fields = extract(matcher, "Mavi", Map.of_pairs([("a0", Answer.value(Value { text: "Mavi" }))]))
+  definition = `{"name": "x", "attributes": [` + attributes.join(",") + "]}"
+  fields = read(definition, "Mavi", [("a0", "Mavi")])
   expect fields["a0"] is :confirmed(_, none)
   expect fields.count((_, field) => field is :tied(options) and options.size == 1) == 10
 }
@@ -598,6 +542,4 @@ test "any option can be chosen, and confirming a filled field changes no other" 
   }
 }
 
-test "any text can be a title" (title: Title) {
-  check_citations(title, extract(matcher_of(clothes), title))
-}
+test "any text can be a title" (title: Title) { check_citations(title, read(clothes, title)) }

@@ -1,11 +1,11 @@
-import json
 import unicode
 import ./definition { Cue, NamedAmount, Term, Unit }
+import ./helpers { matcher_of }
 import ./samples { clothes, loose_goods }
 
 // Shows each candidate, with the characters that it covers.
 fn found(definition: Str, title: Str) -> List<Text> {
-  matcher = Matcher.new(json.decode_strict<Definition>(definition))
+  matcher = matcher_of(definition)
   (chars, split) = (title.char_list(), words.split(title))
   matcher.candidates(split).map(it => {
     typed =
@@ -18,8 +18,8 @@ fn found(definition: Str, title: Str) -> List<Text> {
 
 // Returns where a definition with these attributes is flawed.
 fn flaw_in(attributes: Str) -> Text {
-  definition = json.decode_strict<Definition>(`{"name": "x", "attributes": [` + attributes + "]}")
-  _ = Matcher.new(definition) catch e { return error.field_of(e) }
+  definition = `{"name": "x", "attributes": [` + attributes + "]}"
+  _ = matcher_of(definition) catch error.Error(e) { return error.field_of(e) }
   "nowhere"
 }
 
@@ -236,7 +236,7 @@ test "a number isn't bare beside a loosely spelled unit, unless that's exactly a
 }
 
 test "loose letters don't apply to a seller's name or unit" {
-  matcher = Matcher.new(json.decode_strict<Definition>(loose_goods))
+  matcher = matcher_of(loose_goods)
   (color, pack) = (matcher.attributes[1], matcher.attributes[4])
   expect color.value_from_seller("yesil", none).text == "yesil"
   expect not color.agrees(:value(Value { text: "yesil" }), Value { text: "Yeşil" })

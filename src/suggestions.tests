@@ -1,11 +1,7 @@
-import json
 import random
 import ./definition { Attribute, Cue, Definition, Term }
+import ./helpers { matcher_of }
 import ./samples { clothes, loose_goods }
-
-fn matcher_of(definition: Str) -> Matcher {
-  Matcher.new(json.decode_strict<Definition>(definition))
-}
 
 // Each item lists one attribute's names, with commas between. The keys are a0, a1 and so on, and
 // "ok" confirms the phrase before it for a0.

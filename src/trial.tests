@@ -1,6 +1,7 @@
 import ./amounts { Number }
 import ./definition { Attribute, Definition, Quantity, Unit }
 import ./fields { Title }
+import ./helpers { matcher_of }
 import ./samples { clothes, loose_goods }
 import ./values { Value }
 
@@ -11,8 +12,7 @@ fn with_color(title: Title, color: Text?) -> (Text, Listing) {
 }
 
 fn try_out(proposed: Str, listings: [(Text, Listing)]) -> Report {
-  matchers = [clothes, proposed].map(it => Matcher.new(json.decode_strict<Definition>(it)))
-  compare(matchers[0], matchers[1], listings)
+  compare(matcher_of(clothes), matcher_of(proposed), listings)
 }
 
 test "each answer is judged by what the title alone gives" {

@@ -1,0 +1,52 @@
+// What tests use to read a title without a server.
+import json
+import ./contest { Reading }
+import ./definition { Definition }
+import ./fields { Field, Title }
+import ./matcher { Matcher }
+import ./values { Answer, Value }
+
+pub fn matcher_of(definition: Str) -> Matcher {
+  Matcher.new(json.decode_strict<Definition>(definition))
+}
+
+// `answers` has the names that the seller has confirmed, by attribute. None says that there's none.
+pub fn read(definition: Str, title: Title, answers: [(Text, Text?)] = []) -> Map<Text, Field> {
+  var confirmed = Map<Text, Answer>()
+  for (key, given) in answers {
+    confirmed[key] = if given is some(text) { :value(Value { text }) } else { :no_value }
+  }
+
+  fields.extract(matcher_of(definition), title, confirmed)
+}
+
+// Shows each field that isn't empty. A tie's options follow a question mark, and a confirmed
+// value follows an exclamation mark.
+pub fn shown(by_key: Map<Text, Field>) -> Text {
+  parts = by_key.filter_map((key, field) => match field {
+    :empty => none
+    :filled(reading) => some("{key}={reading.value.text}")
+    :tied(options) => some("{key}?{options.map(it => it.value.text).sorted().join("|")}")
+    :confirmed(:no_value, _) => some("{key}!")
+    :confirmed(:value(value), cited) => some("{key}!{value.text}<{cited?.text else ""}>")
+  })
+
+  parts.join(" ")
+}
+
+// Also shows where each value or option is cited, and how it's spelled there.
+pub fn shown_in_full(by_key: Map<Text, Field>) -> Text {
+  citations = by_key.values().flat_map(field => offered(field)).map(it => {
+    "{it.evidence.span.start}-{it.evidence.span.end} {it.evidence.spelling.name}"
+  })
+
+  if citations.is_empty() { shown(by_key) } else { "{shown(by_key)} at {citations.join(", ")}" }
+}
+
+pub fn offered(field: Field) -> List<Reading> {
+  match field {
+    :filled(reading) => List.filled(1, reading)
+    :tied(options) => options
+    :empty | :confirmed(_, _) => []
+  }
+}
