@@ -4,86 +4,66 @@ import tasks
 import server/access_test { Customer }
 import server/request_search
 import server/scenarios {
-  Reply, TestClient, anonymous, as_user, day, kill, power_loss, set_disk_fault, start, wait,
+  Reply, TestClient, anonymous, day, kill, power_loss, set_disk_fault, start, wait,
 }
 import server/two_worlds
 import ./definition { Definition }
-import ./samples { clothes, loose_goods, market, numbered_goods, strict_goods }
-
-fn with_server(scenario: fn()) {
-  scenarios.run(main, settings: ["ADMIN_NAME=boss", "ADMIN_PASSWORD=boss password"], scenario)
+import ./samples { clothes, loose_goods, market, numbered_goods, socks, strict_goods }
+import ./scenes/steps {
+  accept, add_listing, confirm, extract, listed, log_in, publish, role_path, send_sign_in, sign_up,
+  try_out, with_category,
 }
 
-fn sign_up(name: Str) -> TestClient {
-  as_user(name).with_login(anonymous().post("/join", "name={name}&password={name}+password", :form))
-}
-
-fn log_in(name: Str) -> TestClient {
-  as_user(name)
-    .with_login(anonymous().post("/login", "name={name}&password={name}+password", :form))
-}
-
-fn with_clothes(scenario: fn()) {
-  with_server(() => {
-    expect log_in("boss").put("/categories/giyim", clothes).status() == 201
-    scenario()
-  })
+pub fn with_server(scene: fn()) {
+  scenarios.run(main, settings: ["ADMIN_NAME=boss", "ADMIN_PASSWORD=boss password"], scene)
 }
 
 test "only staff publish a category, and it survives a crash" with scenarios {
   with_server(() => {
     boss = log_in("boss")
-    expect anonymous().put("/categories/giyim", clothes).status() == 401
-    expect sign_up("ann").put("/categories/giyim", clothes).status() == 403
-    expect boss.put("/categories/giyim", clothes).status() == 201
+    expect publish(anonymous(), "giyim", clothes).status() == 401
+    expect publish(sign_up("ann"), "giyim", clothes).status() == 403
+    expect publish(boss, "giyim", clothes).status() == 201
 
     kill()
     start([])
-    expect boss.put("/categories/giyim", clothes).status() == 409
-    expect boss.put("/categories/giyim?replaces=1", clothes).int_at("version") == 2
+    expect publish(boss, "giyim", clothes).status() == 409
+    expect publish(boss, "giyim", clothes, replaces: 1).int_at("version") == 2
   })
-}
-
-fn id_of(name: Str) -> Text {
-  anonymous().post("/login", "name={name}&password={name}+password", :form).text_at("id")
 }
 
 test "only an admin appoints and dismisses managers" with scenarios {
   with_server(() => {
     (boss, meral) = (log_in("boss"), sign_up("meral"))
-    path = "/members/{id_of("meral")}/role"
+    path = role_path("meral")
     (manager, seller) = (`{"role":"manager"}`, `{"role":"seller"}`)
     expect meral.put(path, manager).status() == 403
     expect boss.put(path, manager).status() == 204
-    expect meral.put("/categories/giyim", clothes).status() == 201
+    expect publish(meral, "giyim", clothes).status() == 201
     expect meral.put(path, manager).status() == 403
 
     expect boss.put(path, seller).status() == 204
-    expect meral.put("/categories/ev", clothes).status() == 403
-    expect meral.post("/categories/giyim/trials", clothes).status() == 403
+    expect publish(meral, "ev", clothes).status() == 403
+    expect try_out(meral, "giyim", clothes).status() == 403
 
     expect boss.put(path, `{"role":"admin"}`).status() == 400
     expect boss.put("/members/nobody/role", manager).status() == 404
-    expect boss.put("/members/{id_of("boss")}/role", seller).status() == 409
+    expect boss.put(role_path("boss"), seller).status() == 409
   })
 }
 
 test "a flawed definition is refused, with the place of the flaw" with scenarios {
   with_server(() => {
-    reply = log_in("boss").put("/categories/giyim", clothes.replace(`"Beyaz"`, `"SİYAH"`))
+    reply = publish(log_in("boss"), "giyim", clothes.replace(`"Beyaz"`, `"SİYAH"`))
     expect reply.status() == 400 and reply.text_at("field") == "attributes[1].values[1]"
   })
 }
 
-fn extract(client: TestClient, title: Str) -> Reply {
-  client.post("/categories/giyim/extractions", json.object().put("title", title).finish())
-}
-
 test "a title is read by the published definition, also after a restart" with scenarios {
-  with_clothes(() => {
+  with_category("giyim", clothes, () => {
     ann = sign_up("ann")
     for _ in 0..2 {
-      reply = extract(ann, "🔥MAVİ 1,5 LT'LİK")
+      reply = extract(ann, "giyim", "🔥MAVİ 1,5 LT'LİK")
       expect reply.json_at("fields.volume")
         == `{"status":"filled","value":"1500","unit":"ml","evidence":{"start":6,"end":16,"text":"1,5 LT'LİK"}}`
       expect reply.json_at("fields.color")
@@ -93,31 +73,31 @@ test "a title is read by the published definition, also after a restart" with sc
       start([])
     }
 
-    expect extract(ann, each("", "a".repeat(501))).status() == 400
+    expect extract(ann, "giyim", each("", "a".repeat(501))).status() == 400
     expect ann.post("/categories/yok/extractions", `{"title":"a"}`).status() == 404
   })
 }
 
 test "a definition can be read, edited and sent back, and a refused one has no effect"
     with scenarios {
-  with_clothes(() => {
+  with_category("giyim", clothes, () => {
     boss = log_in("boss")
     edited = boss.get("/categories/giyim").json_at("definition").replace("Beyaz", "Ekru")
-    expect boss.put("/categories/giyim?replaces=7", edited).status() == 409
+    expect publish(boss, "giyim", edited, replaces: 7).status() == 409
     set_disk_fault(:full)
-    expect boss.put("/categories/giyim?replaces=1", edited).status() == 507
+    expect publish(boss, "giyim", edited, replaces: 1).status() == 507
     set_disk_fault(:ok)
-    expect extract(boss, "ekru").text_at("fields.color.status") == "empty"
+    expect extract(boss, "giyim", "ekru").text_at("fields.color.status") == "empty"
 
-    expect boss.put("/categories/giyim?replaces=1", edited).status() == 200
-    expect extract(boss, "ekru").text_at("fields.color.value") == "Ekru"
+    expect publish(boss, "giyim", edited, replaces: 1).status() == 200
+    expect extract(boss, "giyim", "ekru").text_at("fields.color.value") == "Ekru"
     expect boss.get("/categories").body
       == `{"categories":[{"id":"giyim","name":"Giyim","version":2}],"next":null}`
   })
 }
 
 test "a definition is shown without its defaults, and with nothing else lost" with scenarios {
-  with_clothes(() => {
+  with_category("giyim", clothes, () => {
     shown = log_in("boss").get("/categories/giyim")
     expect shown.json_at("definition.attributes.2")
       == `{"key":"size","values":[{"name":"S"},{"name":"M"},{"name":"L"},{"name":"2XL"}]}`
@@ -132,50 +112,38 @@ test "a definition that would be too large to send back is refused" with scenari
     (count, status) = each((55_000, 201), (56_000, 413))
     named = List.filled(count, `{"amount":2,"phrases":["a"]}`).join(",")
     body = clothes.replace(`{"amount": 2, "phrases": ["ikili"]}`, named)
-    expect body.size < 2_000_000
-      and log_in("boss").put("/categories/giyim", body).status() == status
+    expect body.size < 2_000_000 and publish(log_in("boss"), "giyim", body).status() == status
   })
 }
 
 test "the server starts and reads titles on a full disk" with scenarios {
-  with_clothes(() => {
+  with_category("giyim", clothes, () => {
     ann = sign_up("ann")
     set_disk_fault(:full)
     kill()
     start([])
-    expect extract(ann, "Nike").text_at("fields.brand.value") == "Nike"
+    expect extract(ann, "giyim", "Nike").text_at("fields.brand.value") == "Nike"
   })
 }
 
 test "when two managers replace the same version, only one succeeds" with scenarios {
-  with_clothes(() => {
+  with_category("giyim", clothes, () => {
     boss = log_in("boss")
     statuses = simulate(only: [], () => {
-      tasks.map_index(2, _ => boss.put("/categories/giyim?replaces=1", clothes).status())
+      tasks.map_index(2, _ => publish(boss, "giyim", clothes, replaces: 1).status())
     })
 
     expect statuses.sorted() == [200, 409]
   })
 }
 
-fn add_listing(seller: TestClient, title: Str) -> Reply {
-  seller.post("/listings", json.object().put("category", "giyim").put("title", title).finish())
-}
-
-// Adds a listing, and returns its path.
-fn listed(seller: TestClient, title: Str) -> Text {
-  "/listings/{add_listing(seller, title).text_at("id")}"
-}
-
 test "a listing's fields follow its title and the current definition" with scenarios {
-  with_clothes(() => {
+  with_category("giyim", clothes, () => {
     ann = sign_up("ann")
-    path = listed(ann, "Nike Ekru")
+    path = listed(ann, "giyim", "Nike Ekru")
     expect ann.get(path).text_at("fields.color.status") == "empty"
 
-    expect log_in("boss")
-        .put("/categories/giyim?replaces=1", clothes.replace("Beyaz", "Ekru"))
-        .status()
+    expect publish(log_in("boss"), "giyim", clothes.replace("Beyaz", "Ekru"), replaces: 1).status()
       == 200
     expect ann.get(path).text_at("fields.color.value") == "Ekru"
     expect ann.patch(path, `{"title":"Siyah"}`).text_at("fields.color.value") == "Siyah"
@@ -187,9 +155,9 @@ test "a listing's fields follow its title and the current definition" with scena
 }
 
 test "a seller's listings come in pages, oldest first" with scenarios {
-  with_clothes(() => {
+  with_category("giyim", clothes, () => {
     ann = sign_up("ann")
-    for title in ["a", "b", "c"] { _ = listed(ann, title) }
+    for title in ["a", "b", "c"] { _ = listed(ann, "giyim", title) }
 
     first = ann.get("/listings?limit=2")
     second = ann.get("/listings?limit=2&from={first.text_at("next")}")
@@ -198,14 +166,10 @@ test "a seller's listings come in pages, oldest first" with scenarios {
   })
 }
 
-fn confirm(seller: TestClient, path: Str, fields: Str) -> Reply {
-  seller.post("{path}/confirmations", `{"fields": {` + fields + "}}")
-}
-
 test "a confirmed value outlasts a new title, a new definition and a power loss" with scenarios {
-  with_clothes(() => {
+  with_category("giyim", clothes, () => {
     ann = sign_up("ann")
-    path = listed(ann, "MAVİ 1.500 lt")
+    path = listed(ann, "giyim", "MAVİ 1.500 lt")
     _ = confirm(ann, path, `"brand": {"value": "mavi"}, "size": {"value": null}`)
     reply = confirm(ann, path, `"volume": {"value": "1500", "unit": "ml"}`)
     expect reply.json_at("fields.brand")
@@ -215,7 +179,7 @@ test "a confirmed value outlasts a new title, a new definition and a power loss"
 
     expect ann.patch(path, `{"title":"Nike M 2 lt"}`).status() == 200
     changed = clothes.replace(`"ml"`, `"cc"`).replace(`"brand"`, `"maker"`)
-    expect log_in("boss").put("/categories/giyim?replaces=1", changed).status() == 200
+    expect publish(log_in("boss"), "giyim", changed, replaces: 1).status() == 200
     power_loss()
     start([])
 
@@ -228,28 +192,28 @@ test "a confirmed value outlasts a new title, a new definition and a power loss"
 }
 
 test "a confirmed amount is still the same amount when the first unit changes" with scenarios {
-  with_clothes(() => {
+  with_category("giyim", clothes, () => {
     (ann, boss) = (sign_up("ann"), log_in("boss"))
-    path = listed(ann, "Süt 1,5 lt")
+    path = listed(ann, "giyim", "Süt 1,5 lt")
     _ = confirm(ann, path, `"volume": {"value": "1500", "unit": "ml"}`)
     in_liters = clothes
       .replace(`"min": 5`, `"min": 0`)
       .replace(`{"name": "ml"}, `, "")
       .replace(`, "factor": 1000}`, `}, {"name": "ml", "factor": 0.001}`)
 
-    trial = boss.post("/categories/giyim/trials", in_liters)
+    trial = try_out(boss, "giyim", in_liters)
     expect trial.json_at("report.attributes.volume.proposed")
       == `{"right":1,"tied":0,"missed":0,"wrong":0}`
-    expect boss.put("/categories/giyim?replaces=1", in_liters).status() == 200
+    expect publish(boss, "giyim", in_liters, replaces: 1).status() == 200
     expect ann.get(path).json_at("fields.volume")
       == `{"status":"confirmed","value":"1500","unit":"ml","evidence":{"start":4,"end":10,"text":"1,5 lt"}}`
   })
 }
 
 test "a seller has to withdraw a confirmed value before giving another" with scenarios {
-  with_clothes(() => {
+  with_category("giyim", clothes, () => {
     ann = sign_up("ann")
-    path = listed(ann, "Nike Kırmızı")
+    path = listed(ann, "giyim", "Nike Kırmızı")
     expect confirm(ann, path, `"color": {"value": "Al"}`).text_at("fields.color.value") == "Al"
     expect confirm(ann, path, `"color": {"value": "AL"}`).text_at("fields.color.value") == "Al"
     expect confirm(ann, path, `"brand": {"value": "Nike"}, "color": {"value": null}`).status()
@@ -263,13 +227,11 @@ test "a seller has to withdraw a confirmed value before giving another" with sce
 }
 
 test "a correction that only adds a sign is saved as the seller wrote it" with scenarios {
-  with_clothes(() => {
+  with_category("giyim", clothes, () => {
     ann = sign_up("ann")
-    expect log_in("boss")
-        .put("/categories/giyim?replaces=1", clothes.replace("2XL", "1.50"))
-        .status()
+    expect publish(log_in("boss"), "giyim", clothes.replace("2XL", "1.50"), replaces: 1).status()
       == 200
-    path = listed(ann, "Gözlük -1.50")
+    path = listed(ann, "giyim", "Gözlük -1.50")
     expect confirm(ann, path, `"size": {"value": "-1.50"}`).text_at("fields.size.value") == "-1.50"
     expect confirm(ann, path, `"size": {"value": "1.50"}`).status() == 409
   })
@@ -286,52 +248,47 @@ fn cited_age(age: Str) -> Text {
 
 test "an answer is the same as a range, with any dash or a space between its numbers"
     with scenarios {
-  with_server(() => {
+  with_category("karma", numbered_goods, () => {
     ann = sign_up("ann")
-    expect log_in("boss").put("/categories/giyim", numbered_goods).status() == 201
     for age in ["3 - 6 ay", "3–6 Ay", "3 6 Ay"] {
-      path = listed(ann, "Zıbın 3-6 Ay")
+      path = listed(ann, "karma", "Zıbın 3-6 Ay")
       expect confirm_age(ann, path, age).json_at("fields.age") == cited_age("3-6 Ay")
       expect confirm_age(ann, path, "3-6 Ay").status() == 200
     }
 
     for age in ["3/6 Ay", "36 Ay"] {
-      expect confirm_age(ann, listed(ann, "Zıbın 3-6 Ay"), age).json_at("fields.age")
+      expect confirm_age(ann, listed(ann, "karma", "Zıbın 3-6 Ay"), age).json_at("fields.age")
         == `{"status":"confirmed","value":"` + age + `"}`
     }
   })
 }
 
 test "a range that's already saved keeps its spelling, and is the same as the name" with scenarios {
-  with_server(() => {
+  with_category("karma", numbered_goods.replace("3-6 Ay", "0 Ay"), () => {
     (ann, boss) = (sign_up("ann"), log_in("boss"))
-    expect boss.put("/categories/giyim", numbered_goods.replace("3-6 Ay", "0 Ay")).status() == 201
-    path = listed(ann, "Zıbın 3-6 Ay")
+    path = listed(ann, "karma", "Zıbın 3-6 Ay")
     expect confirm_age(ann, path, "3 - 6 Ay").status() == 200
-    expect boss.put("/categories/giyim?replaces=1", numbered_goods).status() == 200
+    expect publish(boss, "karma", numbered_goods, replaces: 1).status() == 200
 
     kill()
     start([])
     expect ann.get(path).json_at("fields.age") == cited_age("3 - 6 Ay")
     expect confirm_age(ann, path, "3-6 Ay").json_at("fields.age") == cited_age("3 - 6 Ay")
-    expect boss.post("/categories/giyim/trials", numbered_goods)
-        .json_at("report.attributes.age.proposed")
+    expect try_out(boss, "karma", numbered_goods).json_at("report.attributes.age.proposed")
       == `{"right":1,"tied":0,"missed":0,"wrong":0}`
   })
 }
 
 test "two values may differ in just a range's dash, and the seller's choice is saved as sent"
     with scenarios {
-  with_server(() => {
+  twins = numbered_goods.replace("6 - 9 Ay", "3 - 6 Ay")
+  with_category("karma", twins, () => {
     (ann, boss) = (sign_up("ann"), log_in("boss"))
-    twins = numbered_goods.replace("6 - 9 Ay", "3 - 6 Ay")
-    expect boss.put("/categories/giyim", twins).status() == 201
-
     kill()
     start([])
-    expect boss.put("/categories/giyim?replaces=1", twins).status() == 200
+    expect publish(boss, "karma", twins, replaces: 1).status() == 200
     for age in ["3-6 Ay", "3 - 6 Ay"] {
-      path = listed(ann, "Zıbın 3-6 Ay")
+      path = listed(ann, "karma", "Zıbın 3-6 Ay")
       expect ann.get(path).int_at("fields.age.options.size") == 2
       expect confirm_age(ann, path, age).json_at("fields.age") == cited_age(age)
     }
@@ -339,9 +296,9 @@ test "two values may differ in just a range's dash, and the seller's choice is s
 }
 
 test "a value can be withdrawn again and again, also after a failed try or a crash" with scenarios {
-  with_clothes(() => {
+  with_category("giyim", clothes, () => {
     ann = sign_up("ann")
-    path = listed(ann, "Nike Kırmızı")
+    path = listed(ann, "giyim", "Nike Kırmızı")
     for round in 0..3 {
       expect confirm(ann, path, `"color": {"value": "Al"}, "size": {"value": null}`).status() == 200
       if round == 2 {
@@ -358,9 +315,9 @@ test "a value can be withdrawn again and again, also after a failed try or a cra
 }
 
 test "withdrawals that are sent at once each drop their own value" with scenarios {
-  with_clothes(() => {
+  with_category("giyim", clothes, () => {
     ann = sign_up("ann")
-    path = listed(ann, "Çorap")
+    path = listed(ann, "giyim", "Çorap")
     _ = confirm(
       ann,
       path,
@@ -380,9 +337,9 @@ test "withdrawals that are sent at once each drop their own value" with scenario
 }
 
 test "an answer that doesn't suit its attribute is refused" with scenarios {
-  with_clothes(() => {
+  with_category("giyim", clothes, () => {
     ann = sign_up("ann")
-    path = listed(ann, "Nike")
+    path = listed(ann, "giyim", "Nike")
     for fields in [
       "",
       `"season": {"value": "Yaz"}`,
@@ -404,14 +361,14 @@ test "an answer that doesn't suit its attribute is refused" with scenarios {
 
 test "of two answers sent at once, the accepted one stays while the title and definition change"
     with scenarios {
-  with_clothes(() => {
+  with_category("giyim", clothes, () => {
     (ann, boss) = (sign_up("ann"), log_in("boss"))
-    path = listed(ann, "Siyah Beyaz")
+    path = listed(ann, "giyim", "Siyah Beyaz")
     statuses = simulate(only: [], () => tasks.map_index(4, i => match i {
       0 => confirm(ann, path, `"color": {"value": "Siyah"}`).status()
       1 => confirm(ann, path, `"color": {"value": "Beyaz"}`).status()
       2 => ann.patch(path, `{"title":"Kırmızı"}`).status()
-      else => boss.put("/categories/giyim?replaces=1", clothes.replace("Siyah", "Kara")).status()
+      else => publish(boss, "giyim", clothes.replace("Siyah", "Kara"), replaces: 1).status()
     }))
 
     expect statuses[..2].sorted() == [200, 409] and statuses[2..] == [200, 200]
@@ -423,18 +380,19 @@ test "of two answers sent at once, the accepted one stays while the title and de
 
 test "a trial uses every seller's confirmed listings in the category, and changes nothing"
     with scenarios {
-  with_clothes(() => {
+  with_category("giyim", clothes, () => {
     (ann, bo, boss) = (sign_up("ann"), sign_up("bo"), log_in("boss"))
-    (gray, white, draft) = (listed(ann, "Gri"), listed(bo, "Beyaz"), listed(bo, "Gri taslak"))
+    (gray, white, draft) =
+      (listed(ann, "giyim", "Gri"), listed(bo, "giyim", "Beyaz"), listed(bo, "giyim", "Gri taslak"))
     _ = confirm(ann, gray, `"color": {"value": "Gri"}`)
     _ = confirm(bo, white, `"color": {"value": "Beyaz"}`)
     _ = confirm(bo, draft, `"color": {"value": "Gri"}`)
     _ = bo.delete("{draft}/confirmations/color")
 
     proposed = clothes.replace("Beyaz", "Gri")
-    expect anonymous().post("/categories/giyim/trials", proposed).status() == 401
-    expect ann.post("/categories/giyim/trials", proposed).status() == 403
-    reply = boss.post("/categories/giyim/trials", proposed)
+    expect try_out(anonymous(), "giyim", proposed).status() == 401
+    expect try_out(ann, "giyim", proposed).status() == 403
+    reply = try_out(boss, "giyim", proposed)
     expect reply.int_at("confirmed_listings") == 2 and reply.json_at("next") == "null"
     expect reply.text_at("report.better.examples.0.title") == "Gri"
     expect reply.json_at("report.worse.examples.0.proposed")
@@ -444,24 +402,24 @@ test "a trial uses every seller's confirmed listings in the category, and change
     expect boss.get("/categories/giyim").int_at("version") == 1
     expect bo.get(draft).text_at("fields.color.status") == "empty"
 
-    first = boss.post("/categories/giyim/trials?limit=1", proposed)
-    second = boss.post("/categories/giyim/trials?limit=1&from={first.text_at("next")}", proposed)
+    first = try_out(boss, "giyim", proposed, "?limit=1")
+    second = try_out(boss, "giyim", proposed, "?limit=1&from={first.text_at("next")}")
     expect first.int_at("report.worse.count") + second.int_at("report.worse.count") == 1
     expect second.int_at("report.listings") == 1 and second.json_at("next") == "null"
 
-    expect boss.put("/categories/ev", clothes).status() == 201
-    expect boss.post("/categories/ev/trials", proposed).int_at("report.listings") == 0
-    expect boss.post("/categories/yok/trials", proposed).status() == 404
-    expect boss.post("/categories/giyim/trials", clothes.replace("Beyaz", "SİYAH")).status() == 400
+    expect publish(boss, "ev", clothes).status() == 201
+    expect try_out(boss, "ev", proposed).int_at("report.listings") == 0
+    expect try_out(boss, "yok", proposed).status() == 404
+    expect try_out(boss, "giyim", clothes.replace("Beyaz", "SİYAH")).status() == 400
   })
 }
 
 test "a seller chooses or corrects a doubtful amount, and a trial judges it as a tie"
     with scenarios {
-  with_server(() => {
+  with_category("pazar", market, () => {
     (ann, boss) = (sign_up("ann"), log_in("boss"))
-    expect boss.put("/categories/giyim", market).status() == 201
-    (diapers, water) = (listed(ann, "Bez No 4 - 60 adet"), listed(ann, "Su 1 / 2 lt"))
+    (diapers, water) =
+      (listed(ann, "pazar", "Bez No 4 - 60 adet"), listed(ann, "pazar", "Su 1 / 2 lt"))
     sixty = `"value":"60","unit":"adet","evidence":{"start":11,"end":18,"text":"60 adet"}`
     expect ann.get(diapers).json_at("fields.pack")
       == `{"status":"tied","options":[{` + sixty + "}]}"
@@ -470,7 +428,7 @@ test "a seller chooses or corrects a doubtful amount, and a trial judges it as a
     expect confirm(ann, water, `"volume": {"value": "500", "unit": "ml"}`).json_at("fields.volume")
       == `{"status":"confirmed","value":"500","unit":"ml"}`
 
-    trial = boss.post("/categories/giyim/trials", market)
+    trial = try_out(boss, "pazar", market)
     for side in ["current", "proposed"] {
       expect trial.json_at("report.attributes.pack.{side}")
         == `{"right":0,"tied":1,"missed":0,"wrong":0}`
@@ -481,15 +439,14 @@ test "a seller chooses or corrects a doubtful amount, and a trial judges it as a
 }
 
 test "a reply says which evidence is loose, and a confirmed value may cite a guess" with scenarios {
-  with_server(() => {
+  with_category("carsi", loose_goods, () => {
     ann = sign_up("ann")
-    expect log_in("boss").put("/categories/giyim", loose_goods).status() == 201
-    expect extract(ann, "Ulker yesil yunlu 2 duzine").json_at("fields.color")
+    expect extract(ann, "carsi", "Ulker yesil yunlu 2 duzine").json_at("fields.color")
       == `{"status":"filled","value":"Yeşil","evidence":{"start":6,"end":11,"text":"yesil","loose":true}}`
-    expect extract(ann, "KIRMIZI").json_at("fields.color.evidence")
+    expect extract(ann, "carsi", "KIRMIZI").json_at("fields.color.evidence")
       == `{"start":0,"end":7,"text":"KIRMIZI"}`
 
-    path = listed(ann, "NIKE yesil")
+    path = listed(ann, "carsi", "NIKE yesil")
     nike = `"value":"Nike","evidence":{"start":0,"end":4,"text":"NIKE","loose":true}`
     expect ann.get(path).json_at("fields.brand") == `{"status":"tied","options":[{` + nike + "}]}"
     reply = confirm(ann, path, `"brand": {"value": "Nike"}, "color": {"value": "yesil"}`)
@@ -501,16 +458,15 @@ test "a reply says which evidence is loose, and a confirmed value may cite a gue
 
 test "a manager tries loose letters, and makes a synonym of the guess that sellers accept"
     with scenarios {
-  with_server(() => {
+  with_category("carsi", strict_goods, () => {
     (ann, boss) = (sign_up("ann"), log_in("boss"))
-    expect boss.put("/categories/giyim", strict_goods).status() == 201
-    (green, silver) = (listed(ann, "NIKE yesil"), listed(ann, "Nıke SIYAH"))
+    (green, silver) = (listed(ann, "carsi", "NIKE yesil"), listed(ann, "carsi", "Nıke SIYAH"))
     expect ann.get(green).body.count(`{"status":"empty"}`) == 5
     _ = confirm(ann, green, `"brand": {"value": "Nike"}, "color": {"value": "Yeşil"}`)
     _ = confirm(ann, silver, `"brand": {"value": "Nike"}, "color": {"value": "Gümüş"}`)
-    expect boss.post("/categories/giyim/trials", strict_goods).json_at("report.guesses") == "[]"
+    expect try_out(boss, "carsi", strict_goods).json_at("report.guesses") == "[]"
 
-    first = boss.post("/categories/giyim/trials", loose_goods)
+    first = try_out(boss, "carsi", loose_goods)
     missed = `{"current":{"right":0,"tied":0,"missed":2,"wrong":0},`
     expect first.json_at("report.attributes.brand")
       == missed + `"proposed":{"right":0,"tied":2,"missed":0,"wrong":0}}`
@@ -522,15 +478,15 @@ test "a manager tries loose letters, and makes a synonym of the guess that selle
     expect first.json_at("report.guesses") == "[{nike},{black}]"
 
     with_synonym = loose_goods.replace(`"Nike"`, `"Nike", "synonyms": ["NIKE"]`)
-    second = boss.post("/categories/giyim/trials", with_synonym)
+    second = try_out(boss, "carsi", with_synonym)
     expect second.int_at("report.attributes.brand.proposed.right") == 2
     expect second.json_at("report.guesses") == "[{black}]"
-    expect boss.put("/categories/giyim?replaces=1", with_synonym).status() == 200
+    expect publish(boss, "carsi", with_synonym, replaces: 1).status() == 200
     kill()
     start([])
 
-    expect boss.get("/categories/giyim").body.count(`"loose_letters":true`) == 5
-    expect extract(ann, "NIKE Corap").json_at("fields.brand")
+    expect boss.get("/categories/carsi").body.count(`"loose_letters":true`) == 5
+    expect extract(ann, "carsi", "NIKE Corap").json_at("fields.brand")
       == `{"status":"filled","value":"Nike","evidence":{"start":0,"end":4,"text":"NIKE"}}`
     expect ann.get(green).json_at("fields.color")
       == `{"status":"confirmed","value":"Yeşil","evidence":{"start":5,"end":10,"text":"yesil","loose":true}}`
@@ -538,29 +494,10 @@ test "a manager tries loose letters, and makes a synonym of the guess that selle
   })
 }
 
-const socks = """
-  \{"name": "Çorap", "attributes": [
-    \{"key": "brand", "loose_letters": true, "values": [\{"name": "Nike"}, \{"name": "Ülker"}]},
-    \{"key": "color", "loose_letters": true,
-      "values": [\{"name": "Siyah"}, \{"name": "Kırmızı"}, \{"name": "Yeşil"}]},
-    \{"key": "material", "loose_letters": true, "values": [\{"name": "Yün"}]},
-    \{"key": "pack", "loose_letters": true, "quantity": \{"whole": true, "units": [\{"name": "çift"}]}}
-  ]}
-  """
-
-fn with_socks(scenario: fn()) {
-  with_server(() => {
-    expect log_in("boss").put("/categories/giyim", socks).status() == 201
-    scenario()
-  })
-}
-
-fn accept(seller: TestClient, path: Str) -> Reply { seller.post("{path}/acceptance", "") }
-
 test "accepting confirms a listing's suggestions, which then count in trials" with scenarios {
-  with_socks(() => {
+  with_category("corap", socks, () => {
     ann = sign_up("ann")
-    path = listed(ann, "NIKE yesil 6 CIFT")
+    path = listed(ann, "corap", "NIKE yesil 6 CIFT")
     reply = accept(ann, path)
     expect reply.status() == 200
     expect reply.json_at("fields.brand")
@@ -575,10 +512,10 @@ test "accepting confirms a listing's suggestions, which then count in trials" wi
     start([])
     expect ann.get(path).body == reply.body
 
-    nothing = accept(ann, listed(ann, "Çorap"))
+    nothing = accept(ann, listed(ann, "corap", "Çorap"))
     expect nothing.status() == 200 and nothing.body.count(`{"status":"empty"}`) == 4
 
-    trial = log_in("boss").post("/categories/giyim/trials", socks)
+    trial = try_out(log_in("boss"), "corap", socks)
     expect trial.int_at("confirmed_listings") == 1 and trial.int_at("report.listings") == 1
     for (key, verdict) in [("color", "right"), ("brand", "tied"), ("pack", "tied")] {
       expect trial.int_at("report.attributes.{key}.proposed.{verdict}") == 1
@@ -590,9 +527,9 @@ test "accepting confirms a listing's suggestions, which then count in trials" wi
 }
 
 test "an accepted value outlasts a new title and definition, until it's withdrawn" with scenarios {
-  with_socks(() => {
+  with_category("corap", socks, () => {
     ann = sign_up("ann")
-    path = listed(ann, "NIKE yesil 6 CIFT")
+    path = listed(ann, "corap", "NIKE yesil 6 CIFT")
     _ = accept(ann, path)
     nike = `{"status":"confirmed","value":"Nike"}`
     retitled = ann.patch(path, `{"title":"Ülker Siyah"}`)
@@ -609,15 +546,15 @@ test "an accepted value outlasts a new title and definition, until it's withdraw
     expect reply.json_at("fields.brand") == nike
 
     changed = socks.replace("Nike", "Puma").replace("çift", "adet")
-    expect log_in("boss").put("/categories/giyim?replaces=1", changed).status() == 200
+    expect publish(log_in("boss"), "corap", changed, replaces: 1).status() == 200
     expect accept(ann, path).body == reply.body
   })
 }
 
 test "accepting takes a doubtful amount, and leaves a tie with two options" with scenarios {
-  with_socks(() => {
+  with_category("corap", socks, () => {
     ann = sign_up("ann")
-    reply = accept(ann, listed(ann, "Nike KIRMIZI SIYAH 3 - 4 çift"))
+    reply = accept(ann, listed(ann, "corap", "Nike KIRMIZI SIYAH 3 - 4 çift"))
     expect reply.json_at("fields.brand")
       == `{"status":"confirmed","value":"Nike","evidence":{"start":0,"end":4,"text":"Nike"}}`
     expect reply.json_at("fields.pack")
@@ -629,10 +566,10 @@ test "accepting takes a doubtful amount, and leaves a tie with two options" with
 }
 
 test "only its seller accepts a listing, and her earlier answers stay" with scenarios {
-  with_socks(() => {
+  with_category("corap", socks, () => {
     (ann, meral, boss) = (sign_up("ann"), sign_up("meral"), log_in("boss"))
-    expect boss.put("/members/{id_of("meral")}/role", `{"role":"manager"}`).status() == 204
-    path = listed(ann, "NIKE Siyah 2 çift")
+    expect boss.put(role_path("meral"), `{"role":"manager"}`).status() == 204
+    path = listed(ann, "corap", "NIKE Siyah 2 çift")
     _ = confirm(ann, path, `"color": {"value": "Yeşil"}, "pack": {"value": null}`)
     for other in [sign_up("bo"), meral, boss] { expect accept(other, path).status() == 404 }
     expect accept(anonymous(), path).status() == 401
@@ -649,9 +586,9 @@ test "only its seller accepts a listing, and her earlier answers stay" with scen
 
 test "accepting leaves a word that two attributes suggest, until the seller answers one"
     with scenarios {
-  with_clothes(() => {
+  with_category("giyim", clothes, () => {
     ann = sign_up("ann")
-    path = listed(ann, "MAVİ Çorap 3lü")
+    path = listed(ann, "giyim", "MAVİ Çorap 3lü")
     reply = accept(ann, path)
     expect ["brand", "color", "pack"].map(key => reply.text_at("fields.{key}.status"))
       == ["tied", "tied", "confirmed"]
@@ -664,14 +601,13 @@ test "accepting leaves a word that two attributes suggest, until the seller answ
 }
 
 test "a suggestion that only appears by accepting waits for the next request" with scenarios {
-  with_server(() => {
+  rivals = socks
+    .replace("Ülker", "Siyah")
+    .replace("Kırmızı", "Gümüş")
+    .replace(`"Yün"}`, `"Gümüs"}, {"name": "Gümüş"}`)
+  with_category("corap", rivals, () => {
     ann = sign_up("ann")
-    rivals = socks
-      .replace("Ülker", "Siyah")
-      .replace("Kırmızı", "Gümüş")
-      .replace(`"Yün"}`, `"Gümüs"}, {"name": "Gümüş"}`)
-    expect log_in("boss").put("/categories/giyim", rivals).status() == 201
-    path = listed(ann, "Siyah gumus")
+    path = listed(ann, "corap", "Siyah gumus")
     expect ann.get(path).int_at("fields.color.options.size") == 2
 
     first = accept(ann, path)
@@ -683,12 +619,11 @@ test "a suggestion that only appears by accepting waits for the next request" wi
 
 test "accepting saves the spelling and unit that were shown, in just the listing that's named"
     with scenarios {
-  with_server(() => {
+  with_category("giyim", clothes.replace(`"Nike"`, `" NiKE. "`), () => {
     (ann, bo) = (sign_up("ann"), sign_up("bo"))
-    expect log_in("boss").put("/categories/giyim", clothes.replace(`"Nike"`, `" NiKE. "`)).status()
-      == 201
     title = "nike'ın al 1,5 lt"
-    (path, twin, his) = (listed(ann, title), listed(ann, title), listed(bo, title))
+    (path, twin, his) =
+      (listed(ann, "giyim", title), listed(ann, "giyim", title), listed(bo, "giyim", title))
     shown = ann.get(path)
     expect shown.body.count(`"filled"`) == 3
     expect accept(ann, path).body == shown.body.replace(`"filled"`, `"confirmed"`)
@@ -699,14 +634,14 @@ test "accepting saves the spelling and unit that were shown, in just the listing
 
 test "accepting goes by one title, and loses no answer that's sent at the same time"
     with scenarios {
-  with_socks(() => {
+  with_category("corap", socks, () => {
     (ann, boss) = (sign_up("ann"), log_in("boss"))
-    path = listed(ann, "Nike Siyah 2 çift")
+    path = listed(ann, "corap", "Nike Siyah 2 çift")
     statuses = simulate(only: [], () => tasks.map_index(4, i => match i {
       0 => confirm(ann, path, `"color": {"value": "Gri"}`).status()
       1 => accept(ann, path).status()
       2 => ann.patch(path, `{"title":"Ülker Siyah 3 çift"}`).status()
-      else => boss.put("/categories/giyim?replaces=1", socks.replace("Yün", "Keten")).status()
+      else => publish(boss, "corap", socks.replace("Yün", "Keten"), replaces: 1).status()
     }))
 
     expect statuses[1..] == [200, 200, 200]
@@ -724,38 +659,42 @@ test "accepting goes by one title, and loses no answer that's sent at the same t
 // failed sync.
 test "whatever fails, an acknowledged listing is kept and a retry doesn't save it twice"
     with scenarios {
-  with_clothes(() => {
+  with_category("giyim", clothes, () => {
     ann = sign_up("ann")
     clients = [0, 1].map(i => ann.with_header("idempotency-key", "key-{i}"))
-    replies = simulate(() => tasks.map_index(2, i => add_listing(clients[i], "Nike")))
+    replies = simulate(() => tasks.map_index(2, i => add_listing(clients[i], "giyim", "Nike")))
 
     saved = ann.get("/listings")
     for reply in replies {
       if reply.end is :status(201) { expect saved.contains(reply.text_at("id")) }
     }
 
-    for client in clients { expect add_listing(client, "Nike").status() == 201 }
+    for client in clients { expect add_listing(client, "giyim", "Nike").status() == 201 }
     expect ann.get("/listings").int_at("listings.size") == 2
   })
 }
 
+fn set_up_server(scene: fn()) { with_category("giyim", clothes, scene) }
+
 // The tests that use this find each route by themselves.
 fn set_up_customer(name: Str) -> Customer {
   (seller, spare, boss) = (sign_up(name), log_in(name), log_in("boss"))
-  path = listed(seller, "{name} Mavi Çorap")
+  path = listed(seller, "giyim", "{name} Mavi Çorap")
   _ = confirm(seller, path, `"size": {"value": null}, "pack": {"value": "3", "unit": "adet"}`)
   _ = seller.delete("{path}/confirmations/size")
-  _ = confirm(seller, listed(seller, "{name} 500 ml"), `"volume": {"value": "500", "unit": "ml"}`)
-  _ = accept(seller, listed(seller, "{name} Nike"))
+  _ = confirm(
+    seller,
+    listed(seller, "giyim", "{name} 500 ml"),
+    `"volume": {"value": "500", "unit": "ml"}`,
+  )
+  _ = accept(seller, listed(seller, "giyim", "{name} Nike"))
   _ = seller.get("/listings?limit=1&from={seller.get("/listings?limit=1").text_at("next")}")
   proposed = clothes.replace(
     `"key": "color",`,
     `"key": "color", "only_if_confirmed": true, "loose_letters": true,`,
   )
-  first = boss.post("/categories/giyim/trials?limit=1", proposed)
-  expect boss.post("/categories/giyim/trials?limit=1&from={first.text_at("next")}", proposed)
-      .status()
-    == 200
+  first = try_out(boss, "giyim", proposed, "?limit=1")
+  expect try_out(boss, "giyim", proposed, "?limit=1&from={first.text_at("next")}").status() == 200
   Customer {
     people: [seller],
     staff: [boss],
@@ -766,7 +705,7 @@ fn set_up_customer(name: Str) -> Customer {
 
 test "each route keeps sellers apart" with scenarios {
   set_time_limit(5m)
-  access_test.run(with_clothes, set_up_customer, [
+  access_test.run(set_up_server, set_up_customer, [
     :shared("GET /categories/*"),
     :shared("POST /categories/:id/extractions"),
   ])
@@ -776,7 +715,7 @@ test "each route keeps sellers apart" with scenarios {
 // a panic or gets a 500.
 test "no sequence of requests breaks a rule" (seed: request_search.Seed) with scenarios {
   set_time_limit(5m)
-  request_search.run(with_clothes, seed, set_up_customer)
+  request_search.run(set_up_server, seed, set_up_customer)
 }
 
 // It has rival attributes, an ending, a nearby word and a quantity, but few different words, since
@@ -794,47 +733,47 @@ const few_words = """
 test "no other seller can tell that Ann has a listing" with scenarios {
   set_time_limit(5m)
   two_worlds.run(with_server, worlds => {
-    expect log_in("boss").put("/categories/giyim", few_words).status() == 201
+    expect publish(log_in("boss"), "mavi", few_words).status() == 201
     (ann, bo) = (sign_up("ann"), sign_up("bo"))
-    _ = listed(bo, "Mavi 1li")
+    _ = listed(bo, "mavi", "Mavi 1li")
     _ = worlds.secretly(owner: ann, outsiders: [bo, anonymous()], () => {
       confirm(
         ann,
-        listed(ann, "Mavi 1li"),
+        listed(ann, "mavi", "Mavi 1li"),
         `"brand": {"value": "Mavi"}, "pack": {"value": "1", "unit": "li"}`,
       )
     })
 
     // Her choice mustn't settle the same tie for him.
-    expect add_listing(bo, "Mavi 1li").text_at("fields.color.status") == "tied"
+    expect add_listing(bo, "mavi", "Mavi 1li").text_at("fields.color.status") == "tied"
   })
 }
 
 // The access test can't make up a valid definition, so it never tries a trial's `from` or `limit`.
 test "no cursor or limit shows a listing to the wrong person" with scenarios {
-  with_clothes(() => {
+  with_category("giyim", clothes, () => {
     (ann, bo, boss) = (sign_up("ann"), sign_up("bo"), log_in("boss"))
-    expect boss.put("/categories/ev", clothes).status() == 201
+    expect publish(boss, "ev", clothes).status() == 201
     for title in ["ann Gri", "ann taslak", "ann Gri 2", "ann taslak 2"] {
-      path = listed(ann, title)
+      path = listed(ann, "giyim", title)
       if not title.contains("taslak") { _ = confirm(ann, path, `"color": {"value": "Gri"}`) }
     }
 
-    _ = listed(bo, "bo taslak")
+    _ = listed(bo, "giyim", "bo taslak")
     proposed = clothes.replace("Beyaz", "Gri")
     in_list = ann.get("/listings?limit=1").text_at("next")
-    in_trial = boss.post("/categories/giyim/trials?limit=1", proposed).text_at("next")
+    in_trial = try_out(boss, "giyim", proposed, "?limit=1").text_at("next")
     for limit in [1, 200] {
       for from in ["", in_list, in_trial] {
         query = "?limit={limit}&from={from}"
-        expect anonymous().post("/categories/giyim/trials{query}", proposed).status() == 401
-        expect ann.post("/categories/giyim/trials{query}", proposed).status() == 403
+        expect try_out(anonymous(), "giyim", proposed, query).status() == 401
+        expect try_out(ann, "giyim", proposed, query).status() == 403
         expect not bo.get("/listings{query}").contains("ann ")
         expect not boss.get("/listings{query}").contains("ann ")
-        expect not boss.post("/categories/ev/trials{query}", proposed).contains("ann ")
+        expect not try_out(boss, "ev", proposed, query).contains("ann ")
 
         // A cursor is only a position, and one from a seller's list comes before all of a trial's.
-        trial = boss.post("/categories/giyim/trials{query}", proposed)
+        trial = try_out(boss, "giyim", proposed, query)
         titles =
           ["ann Gri", "ann Gri 2"][(if from == in_trial { 1 } else { 0 })..].first_items(limit)
         expect trial.int_at("report.listings") == titles.size
@@ -849,14 +788,14 @@ test "no cursor or limit shows a listing to the wrong person" with scenarios {
 // This covers what the two-worlds test is too slow for: the whole sample definition, and a manager.
 test "Ann's listing changes no other seller's replies, and no manager's until she confirms"
     with scenarios {
-  with_clothes(() => {
+  with_category("giyim", clothes, () => {
     (ann, bo, boss) = (sign_up("ann"), sign_up("bo"), log_in("boss"))
     title = "MAVİ Açık Mavi 3'lü 1.500 lt M"
-    paths = [listed(bo, title), listed(bo, title)]
+    paths = [listed(bo, "giyim", title), listed(bo, "giyim", title)]
     for path in paths { _ = confirm(bo, path, `"size": {"value": "M"}`) }
 
     (to_bo, to_boss) = (reads_by(bo, paths[0], title), reads_by(boss, paths[0], title))
-    secret = listed(ann, title)
+    secret = listed(ann, "giyim", title)
     expect reads_by(bo, paths[0], title) == to_bo and reads_by(boss, paths[0], title) == to_boss
 
     _ = confirm(
@@ -883,9 +822,9 @@ fn reads_by(client: TestClient, path: Str, title: Str) -> List<(Int, Text)> {
     client.get("/listings?limit=1"),
     client.get("/categories"),
     client.get("/categories/giyim"),
-    extract(client, title),
-    client.post("/categories/giyim/trials", proposed),
-    client.post("/categories/giyim/trials?limit=2", proposed),
+    extract(client, "giyim", title),
+    try_out(client, "giyim", proposed),
+    try_out(client, "giyim", proposed, "?limit=2"),
   ]
 
   replies.map(it => (it.status(), copy it.body))
@@ -901,13 +840,13 @@ test "an old session needs the password to delete the account" with scenarios {
 }
 
 test "the only admin can't leave, but a manager can" with scenarios {
-  with_clothes(() => {
+  with_category("giyim", clothes, () => {
     (boss, meral) = (log_in("boss"), sign_up("meral"))
-    path = listed(boss, "Nike")
+    path = listed(boss, "giyim", "Nike")
     refusal = boss.delete("/me")
     expect refusal.status() == 409 and refusal.text_at("error") == "last_admin"
 
-    expect boss.put("/members/{id_of("meral")}/role", `{"role":"manager"}`).status() == 204
+    expect boss.put(role_path("meral"), `{"role":"manager"}`).status() == 204
     expect boss.delete("/me").status() == 409
     expect meral.delete("/me").status() == 204
 
@@ -950,9 +889,7 @@ const shared_code = "pazar-yeri-2027"
 
 // An empty code sends no header.
 fn join_with(code: Str, name: Str) -> Reply {
-  anonymous()
-    .with_header("Join-Code", code)
-    .post("/join", "name={name}&password={name}+password", :form)
+  send_sign_in("/join", name, anonymous().with_header("Join-Code", code))
 }
 
 fn is_bad_join_code(reply: Reply) -> Bool {
@@ -960,13 +897,13 @@ fn is_bad_join_code(reply: Reply) -> Bool {
 }
 
 test "once there's a join code, joining needs it and logging in doesn't" with scenarios {
-  with_clothes(() => {
+  with_category("giyim", clothes, () => {
     ann = sign_up("ann")
-    for title in ["Bez No 4 - 60 adet", "Su 1 / 2 lt"] { _ = listed(ann, title) }
+    for title in ["Bez No 4 - 60 adet", "Su 1 / 2 lt"] { _ = listed(ann, "giyim", title) }
 
     start(["JOIN_CODE={shared_code}"])
     for code in ["", "PAZAR-YERI-2027"] { expect is_bad_join_code(join_with(code, "bob")) }
-    expect anonymous().post("/login", "name=bob&password=bob+password", :form).status() == 401
+    expect send_sign_in("/login", "bob").status() == 401
 
     expect join_with(shared_code, "bob").int_at("role") == Role.seller.rank
     expect log_in("bob").get("/listings").int_at("listings.size") == 0
@@ -1009,7 +946,7 @@ test "the join code is never logged, saved or shown" with scenarios {
     start(["JOIN_CODE={shared_code}"])
     client = anonymous().with_header("Join-Code", shared_code).with_header("idempotency-key", "k")
     replies: List<Reply> = [
-      client.post("/join", "name=bob&password=bob+password", :form),
+      send_sign_in("/join", "bob", client),
       join_with(shared_code, "bob"),
       join_with(shared_code, ""),
       join_with("{shared_code}!", "eve"),

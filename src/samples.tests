@@ -70,3 +70,13 @@ pub const numbered_goods = """
       "named": [\{"amount": 12, "phrases": ["düzine"]}, \{"amount": 2, "phrases": ["ikili"]}]}}
   ]}
   """
+
+pub const socks = """
+  \{"name": "Çorap", "attributes": [
+    \{"key": "brand", "loose_letters": true, "values": [\{"name": "Nike"}, \{"name": "Ülker"}]},
+    \{"key": "color", "loose_letters": true,
+      "values": [\{"name": "Siyah"}, \{"name": "Kırmızı"}, \{"name": "Yeşil"}]},
+    \{"key": "material", "loose_letters": true, "values": [\{"name": "Yün"}]},
+    \{"key": "pack", "loose_letters": true, "quantity": \{"whole": true, "units": [\{"name": "çift"}]}}
+  ]}
+  """
