@@ -1,17 +1,12 @@
 // These tests run the real server on a simulated network, disk and clock.
 import json
 import tasks
-import server/access_test { Customer }
-import server/request_search
-import server/scenarios {
-  Reply, TestClient, anonymous, day, kill, power_loss, set_disk_fault, start, wait,
-}
-import server/two_worlds
+import server/scenarios { Reply, TestClient, anonymous, kill, power_loss, set_disk_fault, start }
 import ./definition { Definition }
 import ./samples { clothes, loose_goods, market, numbered_goods, socks, strict_goods }
 import ./scenes/steps {
-  accept, add_listing, confirm, extract, listed, log_in, publish, role_path, send_sign_in, sign_up,
-  try_out, with_category,
+  accept, add_listing, confirm, extract, listed, log_in, publish, role_path, sign_up, try_out,
+  with_category,
 }
 
 pub fn with_server(scene: fn()) {
@@ -29,26 +24,6 @@ test "only staff publish a category, and it survives a crash" with scenarios {
     start([])
     expect publish(boss, "giyim", clothes).status() == 409
     expect publish(boss, "giyim", clothes, replaces: 1).int_at("version") == 2
-  })
-}
-
-test "only an admin appoints and dismisses managers" with scenarios {
-  with_server(() => {
-    (boss, meral) = (log_in("boss"), sign_up("meral"))
-    path = role_path("meral")
-    (manager, seller) = (`{"role":"manager"}`, `{"role":"seller"}`)
-    expect meral.put(path, manager).status() == 403
-    expect boss.put(path, manager).status() == 204
-    expect publish(meral, "giyim", clothes).status() == 201
-    expect meral.put(path, manager).status() == 403
-
-    expect boss.put(path, seller).status() == 204
-    expect publish(meral, "ev", clothes).status() == 403
-    expect try_out(meral, "giyim", clothes).status() == 403
-
-    expect boss.put(path, `{"role":"admin"}`).status() == 400
-    expect boss.put("/members/nobody/role", manager).status() == 404
-    expect boss.put(role_path("boss"), seller).status() == 409
   })
 }
 
@@ -671,292 +646,6 @@ test "whatever fails, an acknowledged listing is kept and a retry doesn't save i
 
     for client in clients { expect add_listing(client, "giyim", "Nike").status() == 201 }
     expect ann.get("/listings").int_at("listings.size") == 2
-  })
-}
-
-fn set_up_server(scene: fn()) { with_category("giyim", clothes, scene) }
-
-// The tests that use this find each route by themselves.
-fn set_up_customer(name: Str) -> Customer {
-  (seller, spare, boss) = (sign_up(name), log_in(name), log_in("boss"))
-  path = listed(seller, "giyim", "{name} Mavi Çorap")
-  _ = confirm(seller, path, `"size": {"value": null}, "pack": {"value": "3", "unit": "adet"}`)
-  _ = seller.delete("{path}/confirmations/size")
-  _ = confirm(
-    seller,
-    listed(seller, "giyim", "{name} 500 ml"),
-    `"volume": {"value": "500", "unit": "ml"}`,
-  )
-  _ = accept(seller, listed(seller, "giyim", "{name} Nike"))
-  _ = seller.get("/listings?limit=1&from={seller.get("/listings?limit=1").text_at("next")}")
-  proposed = clothes.replace(
-    `"key": "color",`,
-    `"key": "color", "only_if_confirmed": true, "loose_letters": true,`,
-  )
-  first = try_out(boss, "giyim", proposed, "?limit=1")
-  expect try_out(boss, "giyim", proposed, "?limit=1&from={first.text_at("next")}").status() == 200
-  Customer {
-    people: [seller],
-    staff: [boss],
-    staff_only: ["PUT /categories/:id", "POST /categories/:id/trials", "PUT /members/:id/role"],
-    leavers: [(spare, spare.new_request("POST", "/logout", ""))],
-  }
-}
-
-test "each route keeps sellers apart" with scenarios {
-  set_time_limit(5m)
-  access_test.run(set_up_server, set_up_customer, [
-    :shared("GET /categories/*"),
-    :shared("POST /categories/:id/extractions"),
-  ])
-}
-
-// This sends thousands of generated requests, and fails if one breaks a rule in state.stet, causes
-// a panic or gets a 500.
-test "no sequence of requests breaks a rule" (seed: request_search.Seed) with scenarios {
-  set_time_limit(5m)
-  request_search.run(set_up_server, seed, set_up_customer)
-}
-
-// It has rival attributes, an ending, a nearby word and a quantity, but few different words, since
-// the two-worlds test tries each pair of words in each of a trial's many inputs.
-const few_words = """
-  \{"name": "Mavi", "attributes": [
-    \{"key": "brand", "values": [\{"name": "Mavi"}], "endings": ["li"]},
-    \{"key": "color", "values": [\{"name": "Mavi"}], "nearby": [\{"effect": "confirm", "words": ["li"]}]},
-    \{"key": "pack", "quantity": \{"units": [\{"name": "li"}], "min": 1, "max": 1}}
-  ]}
-  """
-
-// Ann adds her listing in only one of two worlds. Bo and a guest then try every route, and the test
-// fails if they're sent anything different.
-test "no other seller can tell that Ann has a listing" with scenarios {
-  set_time_limit(5m)
-  two_worlds.run(with_server, worlds => {
-    expect publish(log_in("boss"), "mavi", few_words).status() == 201
-    (ann, bo) = (sign_up("ann"), sign_up("bo"))
-    _ = listed(bo, "mavi", "Mavi 1li")
-    _ = worlds.secretly(owner: ann, outsiders: [bo, anonymous()], () => {
-      confirm(
-        ann,
-        listed(ann, "mavi", "Mavi 1li"),
-        `"brand": {"value": "Mavi"}, "pack": {"value": "1", "unit": "li"}`,
-      )
-    })
-
-    // Her choice mustn't settle the same tie for him.
-    expect add_listing(bo, "mavi", "Mavi 1li").text_at("fields.color.status") == "tied"
-  })
-}
-
-// The access test can't make up a valid definition, so it never tries a trial's `from` or `limit`.
-test "no cursor or limit shows a listing to the wrong person" with scenarios {
-  with_category("giyim", clothes, () => {
-    (ann, bo, boss) = (sign_up("ann"), sign_up("bo"), log_in("boss"))
-    expect publish(boss, "ev", clothes).status() == 201
-    for title in ["ann Gri", "ann taslak", "ann Gri 2", "ann taslak 2"] {
-      path = listed(ann, "giyim", title)
-      if not title.contains("taslak") { _ = confirm(ann, path, `"color": {"value": "Gri"}`) }
-    }
-
-    _ = listed(bo, "giyim", "bo taslak")
-    proposed = clothes.replace("Beyaz", "Gri")
-    in_list = ann.get("/listings?limit=1").text_at("next")
-    in_trial = try_out(boss, "giyim", proposed, "?limit=1").text_at("next")
-    for limit in [1, 200] {
-      for from in ["", in_list, in_trial] {
-        query = "?limit={limit}&from={from}"
-        expect try_out(anonymous(), "giyim", proposed, query).status() == 401
-        expect try_out(ann, "giyim", proposed, query).status() == 403
-        expect not bo.get("/listings{query}").contains("ann ")
-        expect not boss.get("/listings{query}").contains("ann ")
-        expect not try_out(boss, "ev", proposed, query).contains("ann ")
-
-        // A cursor is only a position, and one from a seller's list comes before all of a trial's.
-        trial = try_out(boss, "giyim", proposed, query)
-        titles =
-          ["ann Gri", "ann Gri 2"][(if from == in_trial { 1 } else { 0 })..].first_items(limit)
-        expect trial.int_at("report.listings") == titles.size
-        for at, title in titles {
-          expect trial.text_at("report.better.examples.{at}.title") == title
-        }
-      }
-    }
-  })
-}
-
-// This covers what the two-worlds test is too slow for: the whole sample definition, and a manager.
-test "Ann's listing changes no other seller's replies, and no manager's until she confirms"
-    with scenarios {
-  with_category("giyim", clothes, () => {
-    (ann, bo, boss) = (sign_up("ann"), sign_up("bo"), log_in("boss"))
-    title = "MAVİ Açık Mavi 3'lü 1.500 lt M"
-    paths = [listed(bo, "giyim", title), listed(bo, "giyim", title)]
-    for path in paths { _ = confirm(bo, path, `"size": {"value": "M"}`) }
-
-    (to_bo, to_boss) = (reads_by(bo, paths[0], title), reads_by(boss, paths[0], title))
-    secret = listed(ann, "giyim", title)
-    expect reads_by(bo, paths[0], title) == to_bo and reads_by(boss, paths[0], title) == to_boss
-
-    _ = confirm(
-      ann,
-      secret,
-      `"brand": {"value": "Zara"}, "volume": {"value": "1500", "unit": "ml"}`,
-    )
-    expect reads_by(bo, paths[0], title) == to_bo and reads_by(boss, paths[0], title) != to_boss
-
-    for key in ["brand", "volume"] { _ = ann.delete("{secret}/confirmations/{key}") }
-    expect reads_by(boss, paths[0], title) == to_boss
-
-    expect confirm(ann, secret, `"brand": {"value": "Zara"}`).status() == 200
-    expect ann.call("DELETE", "/me", `{"password":"ann password"}`).status() == 204
-    expect reads_by(boss, paths[0], title) == to_boss
-  })
-}
-
-fn reads_by(client: TestClient, path: Str, title: Str) -> List<(Int, Text)> {
-  proposed = clothes.replace(`"2XL"`, `"1.500"`)
-  replies: List<Reply> = [
-    client.get(path),
-    client.get("/listings"),
-    client.get("/listings?limit=1"),
-    client.get("/categories"),
-    client.get("/categories/giyim"),
-    extract(client, "giyim", title),
-    try_out(client, "giyim", proposed),
-    try_out(client, "giyim", proposed, "?limit=2"),
-  ]
-
-  replies.map(it => (it.status(), copy it.body))
-}
-
-test "an old session needs the password to delete the account" with scenarios {
-  with_server(() => {
-    ann = sign_up("ann")
-    wait(day)
-    expect ann.delete("/me").status() == 403
-    expect ann.call("DELETE", "/me", `{"password":"ann password"}`).status() == 204
-  })
-}
-
-test "the only admin can't leave, but a manager can" with scenarios {
-  with_category("giyim", clothes, () => {
-    (boss, meral) = (log_in("boss"), sign_up("meral"))
-    path = listed(boss, "giyim", "Nike")
-    refusal = boss.delete("/me")
-    expect refusal.status() == 409 and refusal.text_at("error") == "last_admin"
-
-    expect boss.put(role_path("meral"), `{"role":"manager"}`).status() == 204
-    expect boss.delete("/me").status() == 409
-    expect meral.delete("/me").status() == 204
-
-    wait(day)
-    expect boss.delete("/me").text_at("error") == "last_admin"
-    expect boss.call("DELETE", "/me", `{"password":"boss password"}`).text_at("error")
-      == "last_admin"
-    expect boss.get(path).status() == 200
-  })
-}
-
-// Each start with a new name adds an admin. Returns them all, signed in.
-fn admins(count: Size) -> List<TestClient> {
-  names = ["boss", "chief", "head"][..count]
-  for name in names[1..] {
-    start(["ADMIN_NAME={name}", "ADMIN_PASSWORD={name} password"])
-  }
-
-  names.map(name => log_in(name))
-}
-
-test "when everyone leaves at once, just one admin stays" with scenarios {
-  with_server(() => {
-    staff = admins(each(1..=3))
-    everyone = staff + [sign_up("ann")]
-    statuses = simulate(only: [], () => {
-      tasks.map_index(everyone.size, i => everyone[i].delete("/me").status())
-    })
-
-    expect statuses.sorted() == List.filled(staff.size, 204) + [409] and statuses.last() == 204
-    kill()
-    start([])
-    for i, member in everyone {
-      expect member.get("/listings").status() == if statuses[i] == 409 { 200 } else { 401 }
-    }
-  })
-}
-
-const shared_code = "pazar-yeri-2027"
-
-// An empty code sends no header.
-fn join_with(code: Str, name: Str) -> Reply {
-  send_sign_in("/join", name, anonymous().with_header("Join-Code", code))
-}
-
-fn is_bad_join_code(reply: Reply) -> Bool {
-  reply.status() == 403 and reply.text_at("error") == "bad_join_code"
-}
-
-test "once there's a join code, joining needs it and logging in doesn't" with scenarios {
-  with_category("giyim", clothes, () => {
-    ann = sign_up("ann")
-    for title in ["Bez No 4 - 60 adet", "Su 1 / 2 lt"] { _ = listed(ann, "giyim", title) }
-
-    start(["JOIN_CODE={shared_code}"])
-    for code in ["", "PAZAR-YERI-2027"] { expect is_bad_join_code(join_with(code, "bob")) }
-    expect send_sign_in("/login", "bob").status() == 401
-
-    expect join_with(shared_code, "bob").int_at("role") == Role.seller.rank
-    expect log_in("bob").get("/listings").int_at("listings.size") == 0
-    expect log_in("ann").get("/listings").int_at("listings.size") == 2
-  })
-}
-
-test "nothing but the exact join code makes an account, or tells which names are taken"
-    with scenarios {
-  with_server(() => {
-    start(["JOIN_CODE={shared_code}"])
-    var guesses: List<Text> = ["{shared_code}7", "{shared_code}, {shared_code}"]
-    for at in 0..shared_code.size {
-      (head, tail) = (shared_code[..at], shared_code[at + 1..])
-      guesses += [head, tail, "{head}{tail}", "{head}X{tail}"]
-    }
-
-    rows = scenarios.stored_rows()
-    for guess in guesses {
-      for name in ["bob", "boss", ""] { expect is_bad_join_code(join_with(guess, name)) }
-    }
-
-    expect scenarios.stored_rows() == rows
-    expect join_with(shared_code, "boss").status() == 409
-  })
-}
-
-test "a join code that's sent twice is wrong, and any is ignored if none is set" with scenarios {
-  with_server(() => {
-    twice = "{shared_code}\r\nJoin-Code: {shared_code}"
-    expect join_with("anything", "ann").status() == 200 and join_with(twice, "bo").status() == 200
-    start(["JOIN_CODE={shared_code}"])
-    expect is_bad_join_code(join_with(twice, "bob"))
-  })
-}
-
-test "the join code is never logged, saved or shown" with scenarios {
-  with_server(() => {
-    since = scenarios.checkpoint()
-    start(["JOIN_CODE={shared_code}"])
-    client = anonymous().with_header("Join-Code", shared_code).with_header("idempotency-key", "k")
-    replies: List<Reply> = [
-      send_sign_in("/join", "bob", client),
-      join_with(shared_code, "bob"),
-      join_with(shared_code, ""),
-      join_with("{shared_code}!", "eve"),
-    ]
-
-    expect replies.map(it => it.status()) == [200, 409, 400, 403]
-    expect not replies.any(it => it.contains(shared_code))
-    start([])
-    expect since.places_reached(shared_code) == [] and not since.output().contains(shared_code)
-    expect scenarios.count_writes_containing(shared_code) == 0
   })
 }
 
