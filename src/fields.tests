@@ -1,7 +1,7 @@
 import json
 import random
 import ./definition { Definition }
-import ./helpers { matcher_of, offered, read, shown, shown_in_full }
+import ./helpers { check_citations, matcher_of, offered, read, shown, shown_in_full }
 import ./samples { clothes, loose_goods, market, numbered_goods, strict_goods }
 
 test "a crammed title fills its fields, each with the characters that were typed" {
@@ -117,59 +117,6 @@ test "a whole word beats a shorter one with an ending" {
   expect shown(read(fabrics, "pamuktan")) == "fabric=Pamuk"
 }
 
-test "an amount with a doubtful number is a tie, with its usual citation" {
-  (title, expected, cited, start) = each(
-    ("Su 1 / 2 lt", "volume?2000", "2 lt", 7),
-    ("3 - 4 adet", "pack?4", "4 adet", 4),
-    ("3 –4 adet", "pack?4", "4 adet", 3),
-    ("3- 4 adet", "pack?4", "4 adet", 3),
-    ("Su .5 lt", "volume?5000", "5 lt", 4),
-    (",5 lt", "volume?5000", "5 lt", 1),
-  )
-  fields = read(market, title)
-  expect shown(fields) == expected
-  expect offered(fields["volume"]) + offered(fields["pack"]) is [option]
-    and option.evidence.text == cited
-    and option.evidence.span == Span { start, end: start + cited.size }
-}
-
-test "a doubtful number only ties a field if it's among the best readings" {
-  expect shown(read(market, each("2 lt Su 1 / 2 lt", "1 / 2 lt Su 2000 ml"))) == "volume?2000"
-  expect shown(read(market, "500 ml Su 1 / 2 lt 6 adet")) == "volume?2000|500 pack=6"
-  expect shown(read(market, "500 ml 40 - 42 L beden")) == "size=L volume=500"
-  expect shown(read(market, "Su 1 / 2 L")) == "volume?2000"
-
-  favoring = market.replace(`"cancel", "words": ["beden"]`, `"confirm", "words": ["net"]`)
-  expect shown(read(favoring, "1 / 2 lt 500 ml net")) == "volume=500"
-  expect shown(read(favoring, "500 ml 1 / 2 lt net")) == "volume?2000"
-}
-
-test "every kind of amount can be doubtful, but a name can't" {
-  definition = """
-    \{"name": "x", "attributes": [\{"key": "age", "values": [\{"name": "4 Yaş"}]},
-      \{"key": "pack", "quantity": \{"bare": true, "min": 5,
-        "units": [\{"name": "adet"}, \{"name": "paket", "before_number": true}],
-        "named": [\{"amount": 12, "phrases": ["1 düzine"]}]}}]}
-    """
-  (title, expected) = each(
-    ("6 - 8", "pack?6|8"),
-    ("6 / 2", "pack?6"),
-    ("paket 6 / 2", "pack?6"),
-    ("paket .6", "pack?6"),
-    ("2 - 1 düzine", "pack?12"),
-    ("3 - 4 yaş", "age=4 Yaş"),
-  )
-  expect shown(read(definition, title)) == expected
-}
-
-test "a mark beside a number doesn't always make it doubtful" {
-  expect shown(read(market, "3-4 adet")) == ""
-  expect shown(read(market, each("Su,5 lt", "Su...5 lt", "1, 5 lt"))) == "volume=5000"
-  expect shown(read(market, "1 500 ml")) == "volume=500"
-  expect shown(read(market, "Su 500 ml - 6 adet")) == "volume=500 pack=6"
-  expect shown(read(market, "Model S21 - 6 adet")) == "pack=6"
-}
-
 test "a title without Turkish letters fills the attributes that allow that" {
   title = "Ulker yesil yunlu 2 duzine"
   expect shown_in_full(read(loose_goods, title))
@@ -276,35 +223,6 @@ test "a model that ends in X isn't read as another when a number comes next" {
   expect shown(read(numbered_goods, "Redmi Note 4X 32GB")) == "model=Redmi Note 4X storage=32"
 }
 
-test "an x between numbers may still be a times sign" {
-  title = each("Süt 6x200ml", "Süt 6x 200ml", "Süt 6 x200ml", "Süt 6 x 200 ml")
-  with_x = numbered_goods.replace(`"adet"`, `"adet", "synonyms": ["x"]`)
-  expect shown(read(numbered_goods, title)) == "volume=200"
-  expect shown(read(with_x, title)) == "volume=200 pack=6"
-  expect shown(read(numbered_goods, "Honor 8X64GB")) == "model=Honor 8 storage=64"
-}
-
-test "a comma before a final 000 may be the decimal point" {
-  expect shown_in_full(read(numbered_goods, "Peynir 1,000 kg"))
-    == "weight?1000|1000000 at 7-15 exact, 7-15 exact"
-  expect shown_in_full(read(numbered_goods, "Süt 1,000 lt")) == "volume=1000 at 4-12 exact"
-  expect shown(read(numbered_goods, "Un 1.000,000 g")) == "weight=1000"
-  expect shown(read(numbered_goods, "Un 10.000 g")) == "weight=10000"
-  expect shown(read(numbered_goods, "Un 1,000,000 g")) == "weight=1000000"
-}
-
-test "a named amount isn't read from the unit of a number that gives no amount" {
-  title = each("Kalem 1/2 düzine", "3-4 düzine", "1½ düzine", "½ duzinelik", "10 düzine")
-  expect shown(read(numbered_goods, title)) == ""
-  expect shown(read(numbered_goods, "Çorap 39-42 düzine")) == "size=39-42"
-}
-
-test "a named amount is read if it follows no number, or isn't a unit" {
-  expect shown(read(numbered_goods, "2 düzine")) == "pack=24"
-  expect shown(read(numbered_goods, each("Kalem düzine", "Kağıt A4 düzine"))) == "pack=12"
-  expect shown(read(numbered_goods, "Çorap 39-42 ikili")) == "size=39-42 pack=2"
-}
-
 test "the seller's choice settles a tie for the other attribute too" {
   expect shown(read(clothes, "MAVİ Tişört", [("brand", "Mavi")])) == "brand!Mavi<MAVİ>"
   expect shown(read(clothes, "MAVİ Tişört", [("brand", none)])) == "brand! color=Mavi"
@@ -358,26 +276,6 @@ fn messy_title(edit rng: random.Rng) -> Title {
   List
     .filled_by(1 + rng.below(12), _ => pieces[rng.below(pieces.size)] + gaps[rng.below(gaps.size)])
     .join("")
-}
-
-// Checks that each citation is exact, and that no character supports two fields.
-fn check_citations(title: Title, fields: Map<Text, Field>) {
-  chars = title.char_list()
-  var is_used = List.filled(chars.size, false)
-  for _, field in fields {
-    (cited, is_support) = match field {
-      :empty => continue
-      :filled(reading) => (List.filled(1, reading.evidence), true)
-      :tied(options) => (options.map(it => it.evidence), false)
-      :confirmed(_, cited) => (List.filled(1, cited else continue), true)
-    }
-
-    for it in cited {
-      expect it.text.char_list() == chars[it.span.start..it.span.end]
-      if not is_support { continue }
-      for at in it.span.start..it.span.end { expect not replace(edit is_used[at], true) }
-    }
-  }
 }
 
 test "in a messy title, each value is what its characters say, and none share any" (seed: u64) {

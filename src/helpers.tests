@@ -5,6 +5,7 @@ import ./definition { Definition }
 import ./fields { Field, Title }
 import ./matcher { Matcher }
 import ./values { Answer, Value }
+import ./words
 
 pub fn matcher_of(definition: Str) -> Matcher {
   Matcher.new(json.decode_strict<Definition>(definition))
@@ -49,4 +50,37 @@ pub fn offered(field: Field) -> List<Reading> {
     :tied(options) => options
     :empty | :confirmed(_, _) => []
   }
+}
+
+// Checks that each citation is exact, and that no character supports two fields.
+pub fn check_citations(title: Title, fields: Map<Text, Field>) {
+  chars = title.char_list()
+  var is_used = List.filled(chars.size, false)
+  for _, field in fields {
+    (cited, is_support) = match field {
+      :empty => continue
+      :filled(reading) => (List.filled(1, reading.evidence), true)
+      :tied(options) => (options.map(it => it.evidence), false)
+      :confirmed(_, cited) => (List.filled(1, cited else continue), true)
+    }
+
+    for it in cited {
+      expect it.text.char_list() == chars[it.span.start..it.span.end]
+      if not is_support { continue }
+      for at in it.span.start..it.span.end { expect not replace(edit is_used[at], true) }
+    }
+  }
+}
+
+// Shows each candidate, with the characters that it covers.
+pub fn found(definition: Str, title: Str) -> List<Text> {
+  matcher = matcher_of(definition)
+  (chars, split) = (title.char_list(), words.split(title))
+  matcher.candidates(split).map(it => {
+    typed =
+      Text.from_chars(chars[split[it.words.start].chars.start..split[it.words.end - 1].chars.end])
+    standing = if it.standing is :plain { "" } else { " {it.standing.name}" }
+    spelling = if it.spelling is :exact { "" } else { " {it.spelling.name}" }
+    "{matcher.attributes[it.attribute].key}={it.value.text} <{typed}>{spelling}{standing}"
+  })
 }

@@ -1,20 +1,6 @@
-import unicode
 import ./definition { Cue, NamedAmount, Term, Unit }
-import ./helpers { matcher_of }
-import ./samples { clothes, loose_goods }
-
-// Shows each candidate, with the characters that it covers.
-fn found(definition: Str, title: Str) -> List<Text> {
-  matcher = matcher_of(definition)
-  (chars, split) = (title.char_list(), words.split(title))
-  matcher.candidates(split).map(it => {
-    typed =
-      Text.from_chars(chars[split[it.words.start].chars.start..split[it.words.end - 1].chars.end])
-    standing = if it.standing is :plain { "" } else { " {it.standing.name}" }
-    spelling = if it.spelling is :exact { "" } else { " {it.spelling.name}" }
-    "{matcher.attributes[it.attribute].key}={it.value.text} <{typed}>{spelling}{standing}"
-  })
-}
+import ./helpers { found, matcher_of }
+import ./samples { bottles, chars_with, clothes, every_dash, loose_goods, spacings_of }
 
 // Returns where a definition with these attributes is flawed.
 fn flaw_in(attributes: Str) -> Text {
@@ -54,157 +40,6 @@ test "only the attribute's own endings are allowed, and they're part of what's c
 test "a phrase takes only one ending" {
   expect found(clothes, "Nike''ın") == ["brand=Nike <Nike''ın>"]
   expect found(clothes, each("Nikeın''in", "5 litrelik''lik")).is_empty()
-}
-
-test "a nearby word counts only on its side, within its reach, and for its attribute" {
-  expect found(clothes, "Mavi RENK") == ["brand=Mavi <Mavi>", "color=Mavi <Mavi> favored"]
-  expect found(clothes, "renk Siyah düz renk") == ["color=Siyah <Siyah>"]
-  expect found(clothes, "Marka: Nike") == ["brand=Nike <Nike> favored"]
-  expect found(clothes, "Nike marka") == ["brand=Nike <Nike> favored"]
-  expect found(clothes, "marka yeni Nike, marka") == ["brand=Nike <Nike>"]
-  expect found(clothes, "Nike Air ile aynı") == ["brand=Nike <Nike> canceled"]
-  expect found(clothes, "uyumlu Nike Air Max uyumlu") == ["brand=Nike <Nike>"]
-}
-
-test "a word that cancels beats one that confirms" {
-  expect found(clothes, "marka Nike uyumlu") == ["brand=Nike <Nike> canceled"]
-}
-
-test "an attribute can need a confirming word, which can't be part of the phrase itself" {
-  sizes = """
-    \{"name": "x", "attributes": [\{"key": "size", "only_if_confirmed": true,
-      "values": [\{"name": "L"}, \{"name": "Tek Beden"}],
-      "nearby": [\{"effect": "confirm", "words": ["beden"]}]}]}
-    """
-  expect found(sizes, "L beden") == ["size=L <L> favored"]
-  expect found(sizes, "L koltuk") == ["size=L <L> ignored"]
-  expect found(sizes, "tek beden") == ["size=Tek Beden <tek beden> ignored"]
-}
-
-test "an amount is converted to the first unit" {
-  expect found(clothes, "500ML 1,5 LİTRELİK 250 ml'lik")
-    == ["volume=500 <500ML>", "volume=1500 <1,5 LİTRELİK>", "volume=250 <250 ml'lik>"]
-  expect found(clothes, "3'lü 2 düzine İKİLİ x6")
-    == ["pack=3 <3'lü>", "pack=24 <2 düzine>", "pack=2 <İKİLİ>", "pack=6 <x6>"]
-  expect found(clothes, "6x200ml") == ["pack=6 <6x>", "volume=200 <200ml>"]
-}
-
-test "an amount has to be one that the attribute allows" {
-  expect found(clothes, "0 adet 101 adet 2,5 adet 4 ml 999999999 lt").is_empty()
-  expect found(clothes, "100 adet 0,5 düzine 5 ml")
-    == ["pack=100 <100 adet>", "pack=6 <0,5 düzine>", "volume=5 <5 ml>"]
-  expect found(clothes, "1.500 ml") == ["volume=1500 <1.500 ml>"]
-  expect found(clothes, "1.500 lt") == ["volume=1500000 <1.500 lt>", "volume=1500 <1.500 lt>"]
-}
-
-test "part of a code, a fraction or a range isn't an amount" {
-  expect found(clothes, "A52 ml 1/2 lt 3-4 adet 500ml2 500, ml 42").is_empty()
-}
-
-test "nor is part of a range or a fraction that's written with another mark" {
-  expect found(clothes, each("3–4 adet", "3~4 adet", "1\u{2044}2 lt", "1\\2 lt")).is_empty()
-}
-
-// Any number is an amount here, and so is half a liter.
-const volumes = """
-  \{"name": "x", "attributes": [\{"key": "volume", "quantity": \{"bare": true,
-    "units": [\{"name": "lt"}], "named": [\{"amount": 0.5, "phrases": ["½ lt"]}]}}]}
-  """
-
-test "a fraction's sign is part of the number that it touches" {
-  expect found(volumes, "1½ lt").is_empty()
-  expect found(volumes, "Süt ½ lt") == ["volume=0.5 <½ lt>"]
-}
-
-fn chars_with(property: Str) -> List<Char> {
-  ranges = unicode.property_ranges(property) else panic("no such property")
-  var chars = List<Char>()
-  for range in ranges.chunks(2) {
-    for code in range[0]..=range[1] { chars.push(Char.of(u32(code)) else panic("not a character")) }
-  }
-
-  chars
-}
-
-test "no dash or fraction in Unicode leaves a piece of a number to be read" {
-  var numbers = chars_with("Dash").map(dash => "3{dash}4")
-  for sign in chars_with("Other_Number") {
-    spelled_out = unicode.nfkc("{sign}")
-    if spelled_out.contains("\u{2044}") { numbers += ["1{sign}", "{spelled_out}0"] }
-  }
-
-  expect numbers.has("3−4") and numbers.has("1¾")
-  for number in numbers { expect found(volumes, "{number} lt") == [] }
-}
-
-test "a bare number is read only if it has no unit of the attribute's after it" {
-  screens = """
-    \{"name": "x", "attributes": [\{"key": "screen", "endings": ["lik"], "quantity":
-      \{"bare": true, "max": 100, "units": [\{"name": "cm"}, \{"name": "inç", "factor": 2.54}]}}]}
-    """
-  expect found(screens, "42 55'lik 10 inç 50 inç 4K")
-    == ["screen=42 <42>", "screen=55 <55'lik>", "screen=25.4 <10 inç>"]
-}
-
-// A liter may be named on either side of its number.
-const bottles = """
-  \{"name": "x", "attributes": [\{"key": "volume", "quantity":
-    \{"bare": true, "min": 2, "max": 3000, "units": [\{"name": "ml"}, \{"name": "litre", "factor": 1000},
-      \{"name": "litre", "synonyms": ["litre olarak hacmi"], "factor": 1000, "before_number": true}]}}]}
-  """
-
-test "nor is a number bare if its unit comes before it" {
-  expect found(bottles, "Litre: 5").is_empty()
-}
-
-test "a number with a unit is read in that unit or not at all" {
-  (liters, lead) = (each(0..7), each("", "Süt ", "A1 "))
-  amount = each(
-    "{liters} litre",
-    "{liters}litre",
-    "litre {liters}",
-    "litre{liters}",
-    "litre olarak hacmi: {liters}",
-  )
-  expected: List<Text> = if 1 <= liters <= 3 { ["volume={liters * 1000} <{amount}>"] } else { [] }
-  expect found(bottles, "{lead}{amount}") == expected
-}
-
-test "a number is bare unless a whole unit is right next to it" {
-  lead = each("", "litre, ", "litre olarak ", "olarak hacmi ", "litre şişe ", "A1litre ")
-  expect found(bottles, "{lead}5") == ["volume=5 <5>"]
-}
-
-const packs = """
-  \{"name": "x", "attributes": [\{"key": "pack", "loose_letters": true, "endings": ["lik"], "quantity":
-    \{"min": 2, "max": 100, "whole": true,
-      "units": [\{"name": "adet"}, \{"name": "deste", "factor": 12, "before_number": true},
-        \{"name": "düzine", "synonyms": ["büyük koli", "dz12"], "factor": 12}],
-      "named": [\{"amount": 12, "phrases":
-        ["düzine", "büyük koli", "büyük", "koli", "dz12'lik", "deste", "onikili", "düzine paket"]}]}}]}
-  """
-
-// Only the last gives an amount that's allowed.
-const counts: List<Text> = [
-  "0", "10", "0,3", "1/2", "3-4", "3 - 40", "1½", "½", "007", "1,2,3", "2x10", "9999999999", "2",
-]
-
-test "a unit after a number is read with that number or not at all" {
-  (count, gap) = (each(counts), each(" ", "", " - ", " ("))
-  for unit in ["düzine", "DUZINE", "duzine'lik", "büyük koli", "buyuk kolilık", "dz12'lik"] {
-    expected: List<Text> = if count == "2" { ["pack=24"] } else { [] }
-    expect found(packs, "Kalem {count}{gap}{unit}").map(it => copy it.cut(' ').0) == expected
-  }
-}
-
-test "any other named amount is read after a number" {
-  phrase = each("onikili", "deste", "koli", "büyük", "düzine paket")
-  expect found(packs, "{each(counts)} {phrase}").has("pack=12 <{phrase}>")
-}
-
-test "a named amount that's also a unit is read after a code, or any word but a number" {
-  lead = each("", "Kalem", "A4", "A3-4", "CO₂", "5 m²", "10,", "10 yeni", "10 düzine", "8X")
-  expect found(packs, "{lead} düzine") == ["pack=12 <düzine>"]
 }
 
 const loose_lengths = """
@@ -274,12 +109,6 @@ fn candidates_of(attribute: Attribute, title: Str) -> List<Candidate> {
   matcher = Matcher.new(Definition { name: "x", attributes: [attribute] })
   matcher.candidates(words.split(title)).filter(it => it.standing is not :ignored)
 }
-
-fn spacings_of(mark: Char) -> List<Text> {
-  ["{mark}", " {mark}", "{mark} ", " {mark} ", "\u{a0}{mark}\t "]
-}
-
-fn every_dash() -> List<Text> { (chars_with("Dash") + ['~']).flat_map(spacings_of) }
 
 test "a range in any phrase is found with every dash, however it's spaced" {
   (use, loose_letters) = (each(PhraseUse.all), each(false, true))

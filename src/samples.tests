@@ -1,4 +1,6 @@
-// Definitions that several files' tests share.
+// Definitions and characters that several files' tests share.
+import unicode
+
 pub const clothes = """
   \{"name": "Giyim", "attributes": [
     \{"key": "brand", "endings": ["ın", "in"], "values": [
@@ -80,3 +82,26 @@ pub const socks = """
     \{"key": "pack", "loose_letters": true, "quantity": \{"whole": true, "units": [\{"name": "çift"}]}}
   ]}
   """
+
+// A liter may be named on either side of its number.
+pub const bottles = """
+  \{"name": "x", "attributes": [\{"key": "volume", "quantity":
+    \{"bare": true, "min": 2, "max": 3000, "units": [\{"name": "ml"}, \{"name": "litre", "factor": 1000},
+      \{"name": "litre", "synonyms": ["litre olarak hacmi"], "factor": 1000, "before_number": true}]}}]}
+  """
+
+pub fn chars_with(property: Str) -> List<Char> {
+  ranges = unicode.property_ranges(property) else panic("no such property")
+  var chars = List<Char>()
+  for range in ranges.chunks(2) {
+    for code in range[0]..=range[1] { chars.push(Char.of(u32(code)) else panic("not a character")) }
+  }
+
+  chars
+}
+
+pub fn spacings_of(mark: Char) -> List<Text> {
+  ["{mark}", " {mark}", "{mark} ", " {mark} ", "\u{a0}{mark}\t "]
+}
+
+pub fn every_dash() -> List<Text> { (chars_with("Dash") + ['~']).flat_map(spacings_of) }
