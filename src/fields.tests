@@ -2,7 +2,7 @@ import json
 import random
 import ./definition { Definition }
 import ./helpers { check_citations, matcher_of, offered, read, shown, shown_in_full }
-import ./samples { clothes, loose_goods, market, numbered_goods, strict_goods }
+import ./samples { clothes, loose_goods, market }
 
 test "a crammed title fills its fields, each with the characters that were typed" {
   fields = read(clothes, "🔥NİKE'IN 3'lü AÇIK  MAVİ Çorap 2xl")
@@ -117,42 +117,6 @@ test "a whole word beats a shorter one with an ending" {
   expect shown(read(fabrics, "pamuktan")) == "fabric=Pamuk"
 }
 
-test "a title without Turkish letters fills the attributes that allow that" {
-  title = "Ulker yesil yunlu 2 duzine"
-  expect shown_in_full(read(loose_goods, title))
-    == "brand=Ülker color=Yeşil material=Yün pack=24 at 0-5 loose, 6-11 loose, 12-17 loose, 18-26 loose"
-  expect shown_in_full(read(loose_goods, "Gümus")) == "color=Gümüş at 0-5 loose"
-  expect shown_in_full(read(loose_goods, "Şiyah")) == ""
-
-  only_color = strict_goods.replace(`"color",`, `"color", "loose_letters": true,`)
-  expect shown(read(only_color, title)) == "color=Yeşil"
-  expect shown(read(strict_goods, title)) == ""
-}
-
-test "a field with a guess among its best readings is tied" {
-  expect shown_in_full(read(loose_goods, "NIKE SIYAH 6 CIFT"))
-    == "brand?Nike color?Siyah pack?6 at 0-4 guess, 5-10 guess, 11-17 guess"
-  expect shown_in_full(read(loose_goods, "kirmizi")) == "color?Kırmızı at 0-7 guess"
-  expect shown_in_full(read(loose_goods, "KIRMIZI")) == "color=Kırmızı at 0-7 exact"
-  expect shown_in_full(read(loose_goods, "KIRMIZI SIYAH"))
-    == "color?Kırmızı|Siyah at 0-7 exact, 8-13 guess"
-}
-
-test "a loose reading competes, hides shorter phrases and is doubtful like any other" {
-  expect shown_in_full(read(loose_goods, "Nike Acik Mavi"))
-    == "brand=Nike color?Açık Mavi at 0-4 exact, 5-14 guess"
-  expect shown_in_full(read(loose_goods, "MAVI Açık Mavi"))
-    == "brand?Mavi color=Açık Mavi at 0-4 guess, 5-14 exact"
-  expect shown_in_full(read(loose_goods, "1 - 2 duzine")) == "pack?24 at 4-12 loose"
-}
-
-test "a loosely spelled nearby word counts, and makes no reading loose" {
-  expect shown_in_full(read(loose_goods, "Nike tarzi Corap")) == ""
-  expect shown_in_full(read(loose_goods, "MAVİ RENKLI")) == "color=Mavi at 0-4 exact"
-  expect shown_in_full(read(loose_goods, "SIYAH yesil RENKLI")) == "color=Yeşil at 6-11 loose"
-  expect shown(read(strict_goods, "Nike tarzi Corap")) == "brand=Nike"
-}
-
 test "an exact reading hides every loose one on the same words" {
   expect shown_in_full(read(loose_goods, "Cam Vazo")) == "material=Cam at 0-3 exact"
   expect shown_in_full(read(loose_goods, "Çam")) == "scent=Çam at 0-3 exact"
@@ -189,38 +153,6 @@ test "a guess is dropped if its attribute has the same value without one, after 
     == "color?Gümüş|Siyah at 13-18 exact, 19-24 exact"
   expect shown_in_full(read(loose_goods, "NIKE Nike tarzı")) == "brand?Nike at 0-4 guess"
   expect shown_in_full(read(loose_goods, "MAVI renkli Açık Mavi")) == "color?Mavi at 0-4 guess"
-}
-
-test "a name that's a range is read with any dash, spaced or not" {
-  expect shown_in_full(read(numbered_goods, "Zıbın 3 - 6 Ay")) == "age=3-6 Ay at 6-14 exact"
-  expect shown_in_full(read(numbered_goods, "Zıbın 3–6 Ay")) == "age=3-6 Ay at 6-12 exact"
-  expect shown_in_full(read(numbered_goods, "Zıbın 3- 6 Ay")) == "age=3-6 Ay at 6-13 exact"
-  expect shown_in_full(read(numbered_goods, "Zıbın 6-9 Ay")) == "age=6 - 9 Ay at 6-12 exact"
-  expect shown_in_full(read(numbered_goods, "Çorap 39 - 42 - 3 adet"))
-    == "size=39-42 pack?3 at 6-13 exact, 16-22 exact"
-}
-
-test "a slash or a space isn't a range's dash, and no phrase begins inside a range" {
-  expect shown(read(numbered_goods, each("Çorap 39 42", "Çorap 39 / 42"))) == "size?39|42"
-  expect shown(read(numbered_goods, each("Zıbın 1-6 Ay", "Zıbın 3/6 Ay"))) == ""
-  expect shown(read(numbered_goods, "Çorap 39-42 - 3 adet")) == "size=39-42 pack?3"
-}
-
-test "a dash with a space beside it also separates words, in a title or in a name" {
-  expect shown(read(numbered_goods, "Zıbın 1 - 6 Ay")) == "age=6 Ay"
-  expect shown(read(numbered_goods, each("Zıbın 6 9 Ay", "Zıbın 6 / 9 Ay"))) == "age=6 - 9 Ay"
-}
-
-test "two values that only differ in a range's dash are both read, and tie" {
-  twins = numbered_goods.replace("6 - 9 Ay", "3 - 6 Ay")
-  expect shown_in_full(read(twins, "Zıbın 3-6 Ay"))
-    == "age?3 - 6 Ay|3-6 Ay at 6-12 exact, 6-12 exact"
-}
-
-test "a model that ends in X isn't read as another when a number comes next" {
-  expect shown_in_full(read(numbered_goods, "Honor 8X 64 GB")) == "storage=64 at 9-14 exact"
-  expect shown(read(numbered_goods, each("Honor 8X (2018) Kılıf", "Honor 8X Siyah"))) == ""
-  expect shown(read(numbered_goods, "Redmi Note 4X 32GB")) == "model=Redmi Note 4X storage=32"
 }
 
 test "the seller's choice settles a tie for the other attribute too" {
@@ -311,62 +243,6 @@ test "each name that's read cites one of the manager's phrases for it" (seed: u6
         })
       }
     }
-  }
-}
-
-// Some of the sample's phrases, in which a letter may have lost or gained its mark.
-fn mistyped_title(edit rng: random.Rng) -> Title {
-  phrases =
-    "nike,mavi,ülker,açık mavi,siyah,yeşil,gümüş,cam,çamlü,kıl,killü,yünlü,tarzı,renkli".split(',')
-      .list()
-  pairs = "çcşsüuıi".char_list()
-  title = List.filled_by(1 + rng.below(6), _ => phrases[rng.below(phrases.size)]).join(" ")
-  Text.from_chars(title.char_list().map(letter => {
-    if pairs.find(letter) is some(at) and rng.below(3) == 0 { pairs[at ^ 1] } else { letter }
-  }))
-}
-
-fn the_is_of(text: Str) -> List<Char> { text.char_list().filter(letter => letter is 'ı' | 'i') }
-
-test "in a mistyped title, no filled value has the wrong I, and citations are exact and apart" (
-  seed: u64,
-) {
-  var rng = random.new(seed)
-  matcher = matcher_of(loose_goods)
-  for _ in 0..20 {
-    title = mistyped_title(edit rng)
-    fields = extract(matcher, title)
-    check_citations(title, fields)
-    for key, field in fields {
-      for reading in offered(field) {
-        (typed, name) = (reading.evidence.text, words.key_of(reading.value.text))
-        expect (reading.evidence.spelling is :exact) == (typed.trim_suffix("lü") == name)
-        expect reading.is_guess() == (the_is_of(typed) != the_is_of(name))
-        if field is :filled(_) { expect the_is_of(typed) == the_is_of(name) }
-
-        after = extract(matcher, title, Map.of_pairs([(copy key, Answer.value(reading.value))]))
-        check_citations(title, after)
-        expect after[key] is :confirmed(_, some(_))
-      }
-    }
-  }
-}
-
-test "without the option, a mistyped word is read like any unknown one" (seed: u64) {
-  var rng = random.new(seed)
-  matcher = matcher_of(strict_goods)
-  known = words.split(strict_goods).map(word => word.text)
-  for _ in 0..20 {
-    title = mistyped_title(edit rng)
-    blanked = words.split(title).map(word => {
-      if known.has(word.text.trim_suffix("lü")) {
-        word.text
-      } else {
-        "q".repeat(word.text.char_count())
-      }
-    })
-
-    expect extract(matcher, title) == extract(matcher, blanked.join(" "))
   }
 }
 

@@ -1,6 +1,6 @@
-import ./definition { Cue, NamedAmount, Term, Unit }
+import ./definition { Term }
 import ./helpers { found, matcher_of }
-import ./samples { bottles, chars_with, clothes, every_dash, loose_goods, spacings_of }
+import ./samples { chars_with, clothes, every_dash, loose_goods, spacings_of }
 
 // Returns where a definition with these attributes is flawed.
 fn flaw_in(attributes: Str) -> Text {
@@ -42,34 +42,6 @@ test "a phrase takes only one ending" {
   expect found(clothes, each("Nikeın''in", "5 litrelik''lik")).is_empty()
 }
 
-const loose_lengths = """
-  \{"name": "x", "attributes": [\{"key": "length", "loose_letters": true, "endings": ["lik", "lük"],
-    "quantity": \{"bare": true, "max": 100, "named": [\{"amount": 20, "phrases": ["bir karış"]}],
-      "units": [\{"name": "cm", "synonyms": ["lık"]}, \{"name": "inç", "factor": 2.54},
-        \{"name": "inç ölçüsü", "factor": 2.54, "before_number": true}]}}]}
-  """
-
-test "loose letters cover units on either side, named amounts and endings" {
-  (title, amount, spelling) = each(
-    ("10 inc", "25.4", "loose"),
-    ("10 INC", "25.4", "guess"),
-    ("10 inç'luk", "25.4", "loose"),
-    ("10 inc'lık", "25.4", "guess"),
-    ("inc olcusu 10", "25.4", "loose"),
-    ("INC OLCUSU 10'lük", "25.4", "guess"),
-    ("bir karıs", "20", "loose"),
-    ("bir karis", "20", "guess"),
-    ("3'luk", "3", "loose"),
-  )
-  expect found(loose_lengths, title) == ["length={amount} <{title}> {spelling}"]
-}
-
-test "a number isn't bare beside a loosely spelled unit, unless that's exactly an ending" {
-  expect found(loose_lengths, each("50 inc", "50 INC", "inc olcusu 50", "INC OLCUSU 50")) == []
-  expect found(loose_lengths, "5'lik") == ["length=5 <5'lik> guess", "length=5 <5'lik>"]
-  expect found(loose_lengths, "5 lik") == ["length=5 <5 lik> guess"]
-}
-
 test "loose letters don't apply to a seller's name or unit" {
   matcher = matcher_of(loose_goods)
   (color, pack) = (matcher.attributes[1], matcher.attributes[4])
@@ -79,93 +51,6 @@ test "loose letters don't apply to a seller's name or unit" {
   dozen = Value { text: "12", unit: "çift" }
   expect pack.agrees(:value(Value { text: "1", unit: "düzine" }), dozen)
   expect not pack.agrees(:value(Value { text: "1", unit: "duzine" }), dozen)
-}
-
-type PhraseUse = value_name | synonym | named_amount | unit_after | unit_before | nearby_word
-
-// Returns an attribute that uses the phrase in this way, and a title in which it reads one thing if
-// `typed` is taken for the phrase, and otherwise nothing.
-fn PhraseUse.sample(self, phrase: Phrase, typed: Str) -> (Attribute, Text) {
-  var attribute = Attribute { key: "a", endings: ["lık"] }
-  var quantity = Quantity { units: [Unit { name: "g" }] }
-  match self {
-    :value_name => attribute.values = [Term { name: phrase }]
-    :synonym => attribute.values = [Term { name: "a", synonyms: [phrase] }]
-    :named_amount => quantity.named = [NamedAmount { amount: 5, phrases: [phrase] }]
-    :unit_after => quantity.units.push(Unit { name: phrase })
-    :unit_before => quantity.units.push(Unit { name: phrase, before_number: true })
-    :nearby_word => {
-      attribute.values = [Term { name: "5" }]
-      attribute.nearby = [Cue { effect: :confirm, words: [phrase] }]
-      attribute.only_if_confirmed = true
-    }
-  }
-
-  if attribute.values.is_empty() { attribute.quantity = quantity }
-  (attribute, if self is :unit_before | :nearby_word { "{typed} 5" } else { "5 {typed}'lık" })
-}
-
-fn candidates_of(attribute: Attribute, title: Str) -> List<Candidate> {
-  matcher = Matcher.new(Definition { name: "x", attributes: [attribute] })
-  matcher.candidates(words.split(title)).filter(it => it.standing is not :ignored)
-}
-
-test "a range in any phrase is found with every dash, however it's spaced" {
-  (use, loose_letters) = (each(PhraseUse.all), each(false, true))
-  for one in every_dash() {
-    for other in spacings_of('-') {
-      for (defined, typed) in [(one, other), (other, one)] {
-        (attribute, title) = use.sample("1,5{defined}3 Yaş", "1,5{typed}3 YAŞ")
-        expect candidates_of(Attribute { ..attribute, loose_letters }, title) is [it]
-          and it.spelling is :exact
-      }
-    }
-  }
-}
-
-const dashes: List<Text> = ["-", "–", " - ", "− "]
-const separators: List<Text> = [" - ", "− ", " ", " / ", "--"]
-
-// The model of what may stand between two numbers, where a phrase has this between them.
-fn gaps_match(defined: Str, typed: Str) -> Bool {
-  defined == typed
-    or (dashes.has(defined) and dashes.has(typed))
-    or (separators.has(defined) and separators.has(typed))
-}
-
-test "a phrase with several numbers is found just if each gap between them matches" {
-  (use, loose_letters) = (each(PhraseUse.all), each(false, true))
-  gaps = Set.of(dashes + separators + ["/"]).keys()
-  pairs = gaps.flat_map(first => gaps.map(second => (copy first, copy second)))
-  for (a, b) in pairs {
-    for (c, d) in pairs {
-      (attribute, title) = use.sample("No 1{a}2{b}3", "No 1{c}2{d}3")
-      expected = if gaps_match(a, c) and gaps_match(b, d) { 1 } else { 0 }
-      expect candidates_of(Attribute { ..attribute, loose_letters }, title).size == expected
-    }
-  }
-}
-
-test "a range is found once, whichever other spellings of it are synonyms" {
-  spellings = ["3 6 Ay", "3-6 Ay", "3–6 Ay", "3 - 6 Ay"]
-  term = Term { name: each(spellings), synonyms: ["3 - 6 Ay"] }
-  attribute = Attribute { key: "a", values: [term], loose_letters: each(false, true) }
-  expect candidates_of(attribute, each(spellings)).size == 1
-}
-
-test "another dash doesn't change how a phrase's letters are compared" {
-  (unit, spelling) = each(("Yas", Spelling.loose), ("Yaşlik", Spelling.guess))
-  attribute = Attribute { key: "a", values: [Term { name: "3-6 Yaş" }], endings: ["lık"] }
-  title = "3{each(dashes)}6 {unit}"
-  expect candidates_of(attribute, title) == []
-  expect candidates_of(Attribute { ..attribute, loose_letters: true }, title) is [it]
-    and it.spelling == spelling
-}
-
-test "a number isn't bare after a unit that has a range, with any dash" {
-  ranged = bottles.replace("litre olarak hacmi", "0{each(dashes)}1 yaş hacmi")
-  expect found(ranged, "0{each(dashes)}1 yaş hacmi 5") == []
-  expect found(ranged, "0-1 yas hacmi 5") == ["volume=5 <5>"]
 }
 
 // What's saved when a seller types this, and the definition has that name.

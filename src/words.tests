@@ -1,17 +1,20 @@
+import ./helpers { read, shown, shown_in_full }
+import ./samples { numbered_goods }
+
 // Shows the words, with a ~ before each that's glued.
-fn shown(text: Str) -> Text {
+fn split_up(text: Str) -> Text {
   split(text).map(word => if word.is_glued { "~{word.text}" } else { word.text }).join(" ")
 }
 
 test "case, spacing and most punctuation don't count" {
-  expect shown("  AÇIK-Mavi/(İpek)!! ❤️Şal") == "açık mavi ipek şal"
+  expect split_up("  AÇIK-Mavi/(İpek)!! ❤️Şal") == "açık mavi ipek şal"
   expect key_of("H&M") == key_of("h & m")
   expect split(" -!? ").is_empty()
 }
 
 test "digits and letters that touch are glued words" {
-  expect shown("500ml 3'lü 2XL M31 500 ml") == "500 ~ml 3 ~lü 2 ~xl m ~31 500 ml"
-  expect shown("6x200ml X5") == "6 x 200 ~ml x ~5"
+  expect split_up("500ml 3'lü 2XL M31 500 ml") == "500 ~ml 3 ~lü 2 ~xl m ~31 500 ml"
+  expect split_up("6x200ml X5") == "6 x 200 ~ml x ~5"
 }
 
 test "a code that ends in a letter is split in the same way whatever comes after a gap" {
@@ -26,20 +29,20 @@ test "a code that ends in a letter is split in the same way whatever comes after
 }
 
 test "an x between numbers that doesn't end a code is a word of its own" {
-  expect shown(each("6x200", "6 x200", "6 x 200", "6X200")) == "6 x 200"
+  expect split_up(each("6x200", "6 x200", "6 x 200", "6X200")) == "6 x 200"
 }
 
 test "an apostrophe doesn't split letters" {
-  expect shown("Levi's L’Oréal 'Nike'") == "levis loréal nike"
+  expect split_up("Levi's L’Oréal 'Nike'") == "levis loréal nike"
 }
 
 test "a number keeps what's between its digits" {
-  expect shown("1,5 1.000 1/2 3-4 5. 6, 7") == "1,5 1.000 1/2 3-4 5 6 , 7"
+  expect split_up("1,5 1.000 1/2 3-4 5. 6, 7") == "1,5 1.000 1/2 3-4 5 6 , 7"
 }
 
-test "a symbol is a word of its own" { expect shown(`A++ %100 55"`) == `a + + % 100 55 "` }
+test "a symbol is a word of its own" { expect split_up(`A++ %100 55"`) == `a + + % 100 55 "` }
 
-test "a power or a fraction isn't dropped" { expect shown("5 M² 1½ lt") == "5 m² 1 ~½ lt" }
+test "a power or a fraction isn't dropped" { expect split_up("5 M² 1½ lt") == "5 m² 1 ~½ lt" }
 
 fn doubtful(text: Str) -> Text {
   split(text).filter(it => it.is_doubtful).map(it => it.text).join(" ")
@@ -93,4 +96,10 @@ test "words are in order, and each is what its characters say" (text: Text) {
     expect key_of(Text.from_chars(chars[word.chars.start..word.chars.end])) == word.text
     done = word.chars.end
   }
+}
+
+test "a model that ends in X isn't read as another when a number comes next" {
+  expect shown_in_full(read(numbered_goods, "Honor 8X 64 GB")) == "storage=64 at 9-14 exact"
+  expect shown(read(numbered_goods, each("Honor 8X (2018) Kılıf", "Honor 8X Siyah"))) == ""
+  expect shown(read(numbered_goods, "Redmi Note 4X 32GB")) == "model=Redmi Note 4X storage=32"
 }
