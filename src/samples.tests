@@ -83,6 +83,17 @@ pub const socks = """
   ]}
   """
 
+pub const baby = """
+  \{"name": "Bebek", "attributes": [
+    \{"key": "age", "values": [\{"name": "3-6 Ay"}], "endings": ["lık"], "loose_letters": true,
+      "nearby": [\{"effect": "cancel", "words": ["değil"], "side": "after"}]},
+    \{"key": "size", "values": [\{"name": "6"}]},
+    \{"key": "model", "values": [\{"name": "S21-5G"}]},
+    \{"key": "weight", "quantity": \{"units": [\{"name": "g"}, \{"name": "kg", "factor": 1000}]}},
+    \{"key": "pack", "quantity": \{"units": [\{"name": "paket", "before_number": true}]}}
+  ]}
+  """
+
 // A liter may be named on either side of its number.
 pub const bottles = """
   \{"name": "x", "attributes": [\{"key": "volume", "quantity":

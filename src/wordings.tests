@@ -1,8 +1,9 @@
 // Phrases with a range, whose dash a title may type in another way.
+import json
 import ./definition { Attribute, Cue, Definition, NamedAmount, Phrase, Quantity, Term, Unit }
-import ./helpers { found, read, shown, shown_in_full }
+import ./helpers { found, offered, read, shown, shown_in_full }
 import ./matcher { Candidate, Matcher }
-import ./samples { bottles, every_dash, numbered_goods, spacings_of }
+import ./samples { baby, bottles, every_dash, numbered_goods, spacings_of }
 import ./spellings { Spelling }
 
 test "a name that's a range is read with any dash, spaced or not" {
@@ -29,6 +30,32 @@ test "two values that only differ in a range's dash are both read, and tie" {
   twins = numbered_goods.replace("6 - 9 Ay", "3 - 6 Ay")
   expect shown_in_full(read(twins, "Zıbın 3-6 Ay"))
     == "age?3 - 6 Ay|3-6 Ay at 6-12 exact, 6-12 exact"
+}
+
+test "a range that's typed with another dash takes an ending, and can be canceled" {
+  expect shown_in_full(read(baby, "Zıbın 3 – 6 Aylık")) == "age=3-6 Ay at 6-17 exact"
+  expect shown(read(baby, "Zıbın 3 - 6 Ay değil")) == ""
+  expect shown_in_full(read(baby, "Zıbın 3 - 6")) == "size=6 at 10-11 exact"
+}
+
+test "a dash after a code can be part of a name, but makes no amount doubtful" {
+  expect shown_in_full(read(baby, "Kılıf S21 - 5G")) == "model=S21-5G at 6-14 exact"
+  expect shown_in_full(read(baby, "Kılıf S21 5G")) == "weight=5 at 10-12 exact"
+  expect shown_in_full(read(baby, "Kılıf S21 - 6 kg")) == "weight=6000 at 12-16 exact"
+  expect shown_in_full(read(baby, "Kılıf 21 - 6 kg")) == "weight?6000 at 11-15 exact"
+}
+
+test "a tie has ranges before a name with no dash, unless its letters are loose" {
+  (loose_letters, expected) =
+    each((false, "3~6 Ay, 3-6 Ay, 3 6 Ay"), (true, "3 6 Ay, 3~6 Ay, 3-6 Ay"))
+  terms = ["3 6 Ay", "3~6 Ay", "3-6 Ay"].map(name => Term { name })
+  definition = Definition {
+    name: "x",
+    attributes: [Attribute { key: "a", values: terms, loose_letters }],
+  }
+
+  options = offered(read(json.encode(definition), "3 - 6 Ay")["a"])
+  expect options.map(it => it.value.text).join(", ") == expected
 }
 
 type PhraseUse = value_name | synonym | named_amount | unit_after | unit_before | nearby_word

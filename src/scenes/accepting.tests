@@ -1,7 +1,7 @@
 // Accepting a listing's suggestions.
 import tasks
 import server/scenarios { anonymous, power_loss, start }
-import ../samples { clothes, socks }
+import ../samples { baby, clothes, socks }
 import ./steps {
   accept, confirm, listed, log_in, publish, role_path, sign_up, try_out, with_category,
 }
@@ -74,6 +74,32 @@ test "accepting takes a doubtful amount, and leaves a tie with two options" with
     expect reply.text_at("fields.color.status") == "tied"
     expect [0, 1].map(at => reply.text_at("fields.color.options.{at}.value"))
       == ["Kırmızı", "Siyah"]
+  })
+}
+
+test "accepting takes a guess at a range, and leaves an amount with two readings" with scenarios {
+  with_category("bebek", baby, () => {
+    ann = sign_up("ann")
+    reply = accept(ann, listed(ann, "bebek", "🔥 Zıbın 3 - 6 Aylik 1,000 kg"))
+    expect reply.json_at("fields.age")
+      == `{"status":"confirmed","value":"3-6 Ay","evidence":{"start":8,"end":19,"text":"3 - 6 Aylik","loose":true}}`
+    cited = `"unit":"g","evidence":{"start":20,"end":28,"text":"1,000 kg"}`
+    expect reply.json_at("fields.weight")
+      == `{"status":"tied","options":[{"value":"1000",`
+        + cited
+        + `},{"value":"1000000",`
+        + cited
+        + "}]}"
+    expect reply.body.count(`{"status":"empty"}`) == 3
+
+    trial = try_out(log_in("boss"), "bebek", baby)
+    for side in ["current", "proposed"] {
+      expect trial.json_at("report.attributes.age.{side}")
+        == `{"right":0,"tied":1,"missed":0,"wrong":0}`
+    }
+
+    expect trial.json_at("report.guesses")
+      == `[{"attribute":"age","text":"3 - 6 aylik","value":"3-6 Ay","accepted":1,"refused":0}]`
   })
 }
 

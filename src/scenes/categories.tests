@@ -4,7 +4,7 @@ import tasks
 import server/scenarios { anonymous, kill, set_disk_fault, start }
 import ../definition { Definition }
 import ../main { with_server }
-import ../samples { clothes }
+import ../samples { baby, clothes }
 import ./steps { extract, log_in, publish, sign_up, with_category }
 
 test "only staff publish a category, and it survives a crash" with scenarios {
@@ -72,6 +72,22 @@ test "a definition is shown without its defaults, and with nothing else lost" wi
       == `{"key":"size","values":[{"name":"S"},{"name":"M"},{"name":"L"},{"name":"2XL"}]}`
     expect json.decode_strict<Definition>(shown.json_at("definition"))
       == json.decode_strict<Definition>(clothes)
+  })
+}
+
+test "categories come in pages of up to 200, by id" with scenarios {
+  with_category("bebek", baby, () => {
+    expect publish(log_in("boss"), "ayakkabi", baby).status() == 201
+    ann = sign_up("ann")
+    first = ann.get("/categories?limit=1")
+    expect first.int_at("categories.size") == 1 and first.text_at("categories.0.id") == "ayakkabi"
+
+    second = ann.get("/categories?limit=1&from={first.text_at("next")}")
+    expect second.int_at("categories.size") == 1 and second.text_at("categories.0.id") == "bebek"
+    expect second.json_at("next") == "null"
+
+    expect ann.get("/categories?limit=200").int_at("categories.size") == 2
+    for limit in [0, 201] { expect ann.get("/categories?limit={limit}").status() == 400 }
   })
 }
 

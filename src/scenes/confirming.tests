@@ -2,8 +2,8 @@
 import json
 import tasks
 import server/scenarios { Reply, TestClient, kill, power_loss, start }
-import ../samples { clothes, numbered_goods }
-import ./steps { confirm, listed, log_in, publish, sign_up, try_out, with_category }
+import ../samples { baby, clothes, numbered_goods }
+import ./steps { confirm, extract, listed, log_in, publish, sign_up, try_out, with_category }
 
 test "a confirmed value outlasts a new title, a new definition and a power loss" with scenarios {
   with_category("giyim", clothes, () => {
@@ -46,6 +46,47 @@ test "a confirmed amount is still the same amount when the first unit changes" w
     expect publish(boss, "giyim", in_liters, replaces: 1).status() == 200
     expect ann.get(path).json_at("fields.volume")
       == `{"status":"confirmed","value":"1500","unit":"ml","evidence":{"start":4,"end":10,"text":"1,5 lt"}}`
+  })
+}
+
+test "a confirmed amount is also converted from a unit that comes before its number"
+    with scenarios {
+  with_category("bebek", baby, () => {
+    (ann, boss) = (sign_up("ann"), log_in("boss"))
+    path = listed(ann, "bebek", "Mendil paket 3")
+    _ = confirm(ann, path, `"pack": {"value": "3", "unit": "paket"}`)
+    in_pieces =
+      baby.replace(`{"name": "paket",`, `{"name": "adet"}, {"name": "paket", "factor": 10,`)
+
+    trial = try_out(boss, "bebek", in_pieces)
+    for side in ["current", "proposed"] {
+      expect trial.json_at("report.attributes.pack.{side}")
+        == `{"right":1,"tied":0,"missed":0,"wrong":0}`
+    }
+
+    expect publish(boss, "bebek", in_pieces, replaces: 1).status() == 200
+    cited = `"evidence":{"start":7,"end":14,"text":"paket 3"}}`
+    expect ann.get(path).json_at("fields.pack")
+      == `{"status":"confirmed","value":"3","unit":"paket",` + cited
+    expect extract(ann, "bebek", "Mendil paket 3").json_at("fields.pack")
+      == `{"status":"filled","value":"30","unit":"adet",` + cited
+  })
+}
+
+test "once its attribute is removed, a confirmed value can be withdrawn but not sent again"
+    with scenarios {
+  with_category("bebek", baby, () => {
+    ann = sign_up("ann")
+    path = listed(ann, "bebek", "Patik 6")
+    _ = confirm(ann, path, `"size": {"value": "6"}`)
+    without_size = baby.replace(`{"key": "size", "values": [{"name": "6"}]},`, "")
+    expect publish(log_in("boss"), "bebek", without_size, replaces: 1).status() == 200
+    expect ann.get(path).json_at("fields.size") == `{"status":"confirmed","value":"6"}`
+
+    refusal = confirm(ann, path, `"size": {"value": "6"}`)
+    expect refusal.status() == 400 and refusal.text_at("error") == "no_attribute"
+    reply = ann.delete("{path}/confirmations/size")
+    expect reply.status() == 200 and not reply.body.contains(`"size"`)
   })
 }
 
