@@ -1,5 +1,6 @@
 // Looks up phrases of one or more words in a title.
 import ./endings { EndingMatcher, no_endings }
+import ./punctuation
 import ./spellings { Spelling }
 import ./wordings { Wording, spelled }
 import ./words { Span, Word }
@@ -53,12 +54,12 @@ pub fn Phrasebook.meaning_of<T: Copy>(self, phrase: Str) -> T? {
 
 // Returns the meanings of the phrases that have exactly these words, if each dash is a space.
 pub fn Phrasebook.meanings_ignoring_dashes<T: Key + Copy>(self, phrase: Str) -> Set<T> {
-  key = words.without_dashes(words.key_of(phrase))
+  key = punctuation.with_spaces_for_dashes(words.key_of(phrase))
   var found = Set<T>()
   if @meanings.get(key) is some(meaning) { found.add(meaning) }
   phrases = @lookalikes.get(plain_form(words.split(phrase))) else return found
   for it in phrases {
-    if words.without_dashes(it.key) == key { found.add(@meanings[it.key]) }
+    if punctuation.with_spaces_for_dashes(it.key) == key { found.add(@meanings[it.key]) }
   }
 
   found

@@ -1,6 +1,7 @@
 // A run of words as it's compared with another, in which any dash between two numbers matches any
 // other.
-import ./words { Word, is_dash }
+import ./punctuation { is_dash }
+import ./words { Word }
 
 // `key` is the words with a space between each two. "3 - 6" has the key of "3 6", so
 // `spaced_dashes` says which of its characters are spaces that were typed as such a dash.

@@ -1,5 +1,6 @@
 // Splits a title, or a phrase of a definition, into the words that are compared.
 import unicode
+import ./punctuation { is_apostrophe, is_dash, is_slash, with_spaces_for_dashes }
 import ./spellings
 import ./turkish
 
@@ -23,7 +24,7 @@ pub data Word {
   kind: Kind,
   chars: Span,
   is_glued: Bool,
-  follows_dash: Bool,
+  follows_dash: Bool = false,
   is_doubtful: Bool = false,
 }
 
@@ -44,21 +45,23 @@ pub fn split(text: Str) -> List<Word> {
     end = end_of_word(chars, start, kind)
     folded = turkish.fold(Text.from_chars(chars[start..end].filter(c => not is_apostrophe(c))))
     words.push(Word {
-      plain: if kind is :number { without_dashes(folded) } else { spellings.plain_form(folded) },
+      plain: if kind is :number {
+        with_spaces_for_dashes(folded)
+      } else {
+        spellings.plain_form(folded)
+      },
       text: folded,
       kind,
       chars: Span { start, end },
       is_glued: words.last() is some(last)
         and continues(last, chars[last.chars.end..start], chars[start]),
-      follows_dash: words.last() is some(last)
-        and is_range(last, chars[last.chars.end..start], chars[start]),
     })
 
     start = end
   }
 
   unglue_times_signs(edit words)
-  mark_doubtful_numbers(edit words, chars)
+  note_marks_beside_numbers(edit words, chars)
   words
 }
 
@@ -132,20 +135,6 @@ fn kind_of(c: Char) -> Kind? {
   if is_number_sign(c) { :symbol } else { none }
 }
 
-fn is_apostrophe(c: Char) -> Bool { c is '\'' | '’' | '‘' | 'ʼ' | '`' | '´' }
-
-fn is_slash(c: Char) -> Bool { c is '/' | '\\' | '\u{2044}' | '\u{2215}' | '\u{ff0f}' }
-
-// Tildes and minus signs count too, since they're typed in place of one.
-pub fn is_dash(c: Char) -> Bool {
-  unicode.category(c) is :dash_punctuation
-    or c is '~' | '\u{2053}' | '\u{207b}' | '\u{208b}' | '\u{2212}'
-}
-
-pub fn without_dashes(text: Str) -> Text {
-  Text.from_chars(text.chars.map(c => if is_dash(c) { ' ' } else { c }))
-}
-
 // Such as ½ or ².
 fn is_number_sign(c: Char) -> Bool { unicode.category(c) is :other_number }
 
@@ -191,18 +180,6 @@ fn continues(last: Word, gap: [Char], next: Char) -> Bool {
   last.kind != :symbol and kind_of(next) != :symbol and gap.all(is_apostrophe)
 }
 
-fn is_range(last: Word, gap: [Char], next: Char) -> Bool {
-  (next.is_digit() or is_number_sign(next))
-    and last.is_number()
-    and lone_mark(gap) is some(mark)
-    and is_dash(mark)
-}
-
-// Returns the gap's one mark, if the rest of it is spaces.
-fn lone_mark(gap: [Char]) -> Char? {
-  if gap.filter(c => not c.is_space()) is [mark] { mark } else { none }
-}
-
 // "6x200ml" is read as "6 x 200ml", and not as one code such as "M31". But an x that only
 // touches the number before it ends a code, as in "Honor 8X 64 GB".
 fn unglue_times_signs(edit words: List<Word>) {
@@ -220,17 +197,26 @@ fn unglue_times_signs(edit words: List<Word>) {
   }
 }
 
-fn mark_doubtful_numbers(edit words: List<Word>, chars: [Char]) {
+// Sets `follows_dash` and `is_doubtful`.
+fn note_marks_beside_numbers(edit words: List<Word>, chars: [Char]) {
   proved require are_in_order(words) and every word in words { word.chars.end <= chars.size }
   claim words.size == old words.size
   claim every at, word in old words {
-    words[at] == Word { ..word, is_doubtful: words[at].is_doubtful }
+    words[at]
+      == Word { ..word, follows_dash: words[at].follows_dash, is_doubtful: words[at].is_doubtful }
   }
 
   for at in 0..words.size {
     words[at].is_doubtful = words[at].has_leading_point(chars)
-      or may_begin_range_or_fraction(words, at - 1, chars)
-      or may_begin_range_or_fraction(words, at, chars)
+    mark = mark_between_numbers(words, at, chars) else continue
+    words[at].follows_dash = is_dash(mark)
+
+    // A dash after a code may still be part of a name, as in "S21 - 5G". But a code can't begin a
+    // range or a fraction of amounts, so there's no doubt about "S21 - 128 GB".
+    if (is_dash(mark) or is_slash(mark)) and follows_number(words, at) {
+      words[at - 1].is_doubtful = true
+      words[at].is_doubtful = true
+    }
   }
 }
 
@@ -241,15 +227,13 @@ fn Word.has_leading_point(self, chars: [Char]) -> Bool {
     and (start == 1 or chars[start - 2].is_space())
 }
 
-// Returns whether the word at `at` and the next are numbers as in "3 - 4" or "1 / 2".
-fn may_begin_range_or_fraction(words: [Word], at: Int, chars: [Char]) -> Bool {
-  first = words.get(at) else return false
-  second = words.get(at + 1) else return false
-  first.is_number()
-    and second.is_number()
-    and not first.ends_code(words[..at])
-    and lone_mark(chars[first.chars.end..second.chars.start]) is some(mark)
-    and (is_dash(mark) or is_slash(mark))
+// If the word at `at` and the one before it are numbers with only spaces and one mark between them,
+// returns that mark.
+fn mark_between_numbers(words: [Word], at: Size, chars: [Char]) -> Char? {
+  (first, second) = (try words.get(at - 1), words[at])
+  if not (first.is_number() and second.is_number()) { return none }
+  marks = chars[first.chars.end..second.chars.start].filter(c => not c.is_space())
+  if marks is [mark] { mark } else { none }
 }
 
 // Returns whether the word before `at` is a number that doesn't end a code.
