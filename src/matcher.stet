@@ -86,16 +86,17 @@ pub fn Matcher.candidates(self, title: [Word]) -> List<Candidate> {
       invariant every it in found { @finds(it, title) }
 
       if first.is_glued { continue }
-      for opened in matcher.matches_at(title, start, units) {
+      for phrase in matcher.matches_at(title, start, units) {
         invariant every it in found { @finds(it, title) }
 
-        Match { meaning, end, ending_size, spelling } = matcher.close(title, opened) else continue
-        proof if end != opened.end {
-          reads_glued_ending(matcher, title[start..end], meaning, opened.spelling, spelling)
+        Match { meaning, words: span, ending_size, spelling } =
+          phrase.to_end_of_code(title, matcher.endings) else continue
+        spec cited = title[span.start..span.end]
+        proof if span != phrase.words {
+          reads_glued_ending(matcher, cited, meaning, phrase.spelling, spelling)
         }
 
-        prove matcher.reads(title[start..end], meaning, spelling)
-        span = Span { start, end }
+        prove matcher.reads(cited, meaning, spelling)
         standing = nearby.standing(span, sightings, matcher.only_if_confirmed)
         found.push(Candidate {
           attribute,
@@ -163,8 +164,8 @@ fn AttributeMatcher.units_after_numbers(self, title: [Word]) -> List<Span> {
   var found = List<Span>()
   for start in 0..title.size {
     if not words.follows_number(title, start) { continue }
-    for opened in quantity.after_number.matches_at(title, start, @endings) {
-      if @close(title, opened) is some(unit) { found.push_unique(Span { start, end: unit.end }) }
+    for unit in quantity.after_number.matches_at(title, start, @endings) {
+      if unit.to_end_of_code(title, @endings) is some(whole) { found.push_unique(whole.words) }
     }
   }
 
@@ -179,29 +180,18 @@ fn AttributeMatcher.matches_at(
   units: [Span],
 ) -> List<Match<Value>> {
   claim every it in result {
-    start < it.end <= title.size
-      and @says(title[start..it.end], @endings, it.meaning, it.spelling)
-      and (it.ending_size > 0 or @says(title[start..it.end], no_endings, it.meaning, it.spelling))
+    it.words.start == start
+      and it.words.end <= title.size
+      and @says(title[start..it.words.end], @endings, it.meaning, it.spelling)
+      and (it.ending_size > 0
+        or @says(title[start..it.words.end], no_endings, it.meaning, it.spelling))
   }
 
   named = @names.matches_at(title, start, @endings)
   if @quantity is some(quantity) {
-    named.filter(it => not units.any(unit => unit.start <= start and it.end <= unit.end))
+    named.filter(it => not units.any(unit => unit.start <= start and it.words.end <= unit.end))
       + quantity.matches_at(title, start, @endings)
   } else {
     named
   }
 }
-
-// A phrase can't stop partway through a code, as "M" would in "M31". But what's glued to it may be
-// an ending, as in "Forever 21'in".
-fn AttributeMatcher.close<T: Copy>(self, title: [Word], opened: Match<T>) -> Match<T>? {
-  if not is_glued(title, opened.end) { return opened }
-
-  ending = title[opened.end].text
-  if opened.ending_size > 0 or is_glued(title, opened.end + 1) { return none }
-  spelling = opened.spelling.joined_with(try @endings.spelling_of(ending))
-  Match { ..opened, end: opened.end + 1, ending_size: ending.size, spelling }
-}
-
-fn is_glued(title: [Word], at: Int) -> Bool { title.get(at) is some(word) and word.is_glued }

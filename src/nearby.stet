@@ -19,8 +19,12 @@ pub fn sightings(cues: [CueMatcher], title: [Word]) -> List<Sighting> {
   for cue in cues {
     for start in 0..title.size {
       for phrase in cue.phrases.matches_at(title, start, no_endings) {
-        span = Span { start, end: phrase.end }
-        found.push(Sighting { effect: cue.effect, side: cue.side, within: cue.within, words: span })
+        found.push(Sighting {
+          effect: cue.effect,
+          side: cue.side,
+          within: cue.within,
+          words: phrase.words,
+        })
       }
     }
   }

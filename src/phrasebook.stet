@@ -22,9 +22,23 @@ pub type Phrasebook<T> {
 
 pub type Refusal = no_word | other_meaning
 
-// `end` is the position after the phrase's last word, and `ending_size` is how many bytes of that
-// word were an ending. `spelling` covers both the phrase and the ending.
-pub data Match<T> { meaning: T, end: Size, ending_size: Size, spelling: Spelling }
+// A phrase that's been found in a title. `ending_size` is how many bytes of its last word were an
+// ending, and `spelling` covers both the phrase and the ending.
+pub data Match<T> { meaning: T, words: Span, ending_size: Size, spelling: Spelling }
+
+// A phrase can't stop partway through a code, as "M" would in "M31", so this returns none if it
+// does. But what's glued to it may be an ending, as in "Forever 21'in", which is then taken in.
+pub fn Match.to_end_of_code<T>(take self, title: [Word], endings: EndingMatcher) -> Match<T>? {
+  Span { start, end } = @words
+  if not is_glued(title, end) { return self }
+
+  ending = title[end].text
+  if @ending_size > 0 or is_glued(title, end + 1) { return none }
+  spelling = @spelling.joined_with(try endings.spelling_of(ending))
+  Match { ..self, words: Span { start, end: end + 1 }, ending_size: ending.size, spelling }
+}
+
+fn is_glued(title: [Word], at: Int) -> Bool { title.get(at) is some(word) and word.is_glued }
 
 pub fn Phrasebook.new<T>(is_loose: Bool) -> Phrasebook<T> { Phrasebook { is_loose } }
 
@@ -99,13 +113,14 @@ fn Phrasebook.exact_matches_at<T: Copy>(
     invariant if at > start { key.bytes == spelled(title[start..at]) + " " } else { key == "" }
 
     key += title[at].text
+    cited = Span { start, end: at + 1 }
     if @meanings.get(key) is some(meaning) {
-      found.push(Match { meaning, end: at + 1, ending_size: 0, spelling: :exact })
+      found.push(Match { meaning, words: cited, ending_size: 0, spelling: :exact })
     }
 
     for ending in endings.texts {
       if key.strip_suffix(ending) is some(stem) and @meanings.get(stem) is some(meaning) {
-        found.push(Match { meaning, end: at + 1, ending_size: ending.size, spelling: :exact })
+        found.push(Match { meaning, words: cited, ending_size: ending.size, spelling: :exact })
       }
     }
 
@@ -183,7 +198,7 @@ fn Phrasebook.lookalike_matches<T: Key + Copy>(
     spelling = (stem_spelling else continue).joined_with(ending_spelling)
     if not @is_loose and spelling is not :exact { continue }
     meaning = @meanings[phrase.key]
-    found.add(Match { meaning, end: cited.end, ending_size: ending.size, spelling })
+    found.add(Match { meaning, words: cited, ending_size: ending.size, spelling })
   }
 
   found.keys()
@@ -217,10 +232,12 @@ pub spec fn Phrasebook.is_found<T: Copy>(
   endings: EndingMatcher,
   found: Match<T>,
 ) -> Bool {
-  0 <= start < found.end <= title.size
-    and @says(title[start..found.end], endings, found.meaning, found.spelling)
+  end = found.words.end
+  found.words.start == start
+    and end <= title.size
+    and @says(title[start..end], endings, found.meaning, found.spelling)
     and (found.ending_size > 0
-      or @says(title[start..found.end], no_endings, found.meaning, found.spelling))
+      or @says(title[start..end], no_endings, found.meaning, found.spelling))
 }
 
 // In this spelling, these words, and no more or fewer, are a phrase with this meaning. It may have

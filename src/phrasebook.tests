@@ -55,12 +55,12 @@ test "a book finds just what trying every phrase and ending would" (seed: u64, i
     for start in 0..end {
       typed = title[start..end].map(it => it.text).join(" ")
       expected = spelled_by(typed, phrases, endings, is_loose)
-      found =
-        book.matches_at(title, start, endings_of(endings, is_loose)).filter(it => it.end == end)
+      found = book.matches_at(title, start, endings_of(endings, is_loose))
+        .filter(it => it.words.end == end)
       expect found.size == expected.size
       for (meaning, spelling) in expected {
         ending_size = Text.from_chars(typed.char_list()[meaning.char_count()..]).size
-        expect found.has(Match { meaning, end, ending_size, spelling })
+        expect found.has(Match { meaning, words: Span { start, end }, ending_size, spelling })
       }
 
       if not spelled_by(typed, phrases, [], is_loose).is_empty() { has_phrase = true }

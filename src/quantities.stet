@@ -6,7 +6,7 @@ import ./endings { EndingMatcher, no_endings }
 import ./phrasebook { Match, Phrasebook }
 import ./spellings { Spelling }
 import ./values { Value }
-import ./words { Word }
+import ./words { Span, Word }
 
 // Values are given in `unit`. Each phrasebook says how many of those another unit is.
 pub data QuantityMatcher {
@@ -63,7 +63,7 @@ pub fn QuantityMatcher.matches_at(
       meaning = @value_of(count, unit.meaning) else continue
       found.push(Match {
         meaning,
-        end: unit.end,
+        words: Span { start, end: unit.words.end },
         ending_size: unit.ending_size,
         spelling: unit.spelling,
       })
@@ -74,16 +74,26 @@ pub fn QuantityMatcher.matches_at(
       and units.all(it => it.spelling is not :exact and is_exact_ending(title[start + 1], endings))
       and not @before_number.has_phrase_before(title, start)
     if is_bare and @value_of(count, 1) is some(meaning) {
-      found.push(Match { meaning, end: start + 1, ending_size: 0, spelling: :exact })
+      found.push(Match {
+        meaning,
+        words: Span { start, end: start + 1 },
+        ending_size: 0,
+        spelling: :exact,
+      })
     }
   }
 
   for unit in @before_number.matches_at(title, start, no_endings) {
-    for count in counts_at(title, unit.end) {
+    for count in counts_at(title, unit.words.end) {
       invariant every it in found { @is_found(title, start, endings, it) }
 
       meaning = @value_of(count, unit.meaning) else continue
-      found.push(Match { meaning, end: unit.end + 1, ending_size: 0, spelling: unit.spelling })
+      found.push(Match {
+        meaning,
+        words: Span { start, end: unit.words.end + 1 },
+        ending_size: 0,
+        spelling: unit.spelling,
+      })
     }
   }
 
@@ -97,10 +107,12 @@ pub spec fn QuantityMatcher.is_found(
   endings: EndingMatcher,
   found: Match<Value>,
 ) -> Bool {
-  0 <= start < found.end <= title.size
-    and @says(title[start..found.end], endings, found.meaning, found.spelling)
+  end = found.words.end
+  found.words.start == start
+    and end <= title.size
+    and @says(title[start..end], endings, found.meaning, found.spelling)
     and (found.ending_size > 0
-      or @says(title[start..found.end], no_endings, found.meaning, found.spelling))
+      or @says(title[start..end], no_endings, found.meaning, found.spelling))
 }
 
 // These words are a number and a unit, or a bare number, that come to this value.
