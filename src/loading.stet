@@ -2,7 +2,7 @@
 part of matcher
 
 import error
-import ./definition { Attribute, Definition, Factor, Phrase, Quantity }
+import ./definition { Attribute, Definition, Factor, Phrase, Quantity, Term }
 
 // Fails with a 400 that says where the definition is flawed.
 pub fn Matcher.new(definition: Definition) -> Matcher {
@@ -30,14 +30,9 @@ fn AttributeMatcher.new(attribute: Attribute, field: Str) -> AttributeMatcher {
   }
 
   is_loose = attribute.loose_letters
-  var names = Phrasebook<Value>.new(is_loose)
-  for at, term in attribute.values {
-    add_all(edit names, term.phrases(), Value { text: term.name }, "{field}.values[{at}]")
-  }
-
-  quantity: QuantityMatcher? = match attribute.quantity {
-    some(given) => quantity_matcher(given, is_loose, edit names, "{field}.quantity")
-    none => none
+  values: ValueMatcher = match attribute.quantity {
+    some(quantity) => :amounts(quantity_matcher(quantity, is_loose, "{field}.quantity"))
+    none => :names(book_of_names(attribute.values, is_loose, "{field}.values"))
   }
 
   var endings = EndingMatcher.new(is_loose)
@@ -59,21 +54,23 @@ fn AttributeMatcher.new(attribute: Attribute, field: Str) -> AttributeMatcher {
 
   AttributeMatcher {
     key: attribute.key,
-    names,
-    quantity,
+    values,
     endings,
     cues,
     only_if_confirmed: attribute.only_if_confirmed,
   }
 }
 
-// Adds the named amounts to `names`.
-fn quantity_matcher(
-  quantity: Quantity,
-  is_loose: Bool,
-  edit names: Phrasebook<Value>,
-  field: Str,
-) -> QuantityMatcher {
+fn book_of_names(terms: [Term], is_loose: Bool, field: Str) -> Phrasebook<Value> {
+  var names = Phrasebook<Value>.new(is_loose)
+  for at, term in terms {
+    add_all(edit names, term.phrases(), Value { text: term.name }, "{field}[{at}]")
+  }
+
+  names
+}
+
+fn quantity_matcher(quantity: Quantity, is_loose: Bool, field: Str) -> QuantityMatcher {
   Quantity { units, named, min, max, whole, bare } = quantity
   first = units.first() else fail flaw("{field}.units", "can't be empty")
   if first.factor != 1 { fail flaw("{field}.units[0].factor", "must be 1") }
@@ -86,11 +83,21 @@ fn quantity_matcher(
     add_all(edit book, unit.phrases(), unit.factor, "{field}.units[{at}]")
   }
 
-  matcher = QuantityMatcher { unit: first.name, after_number, before_number, min, max, whole, bare }
+  var matcher = QuantityMatcher {
+    unit: first.name,
+    after_number,
+    before_number,
+    named: Phrasebook<Value>.new(is_loose),
+    min,
+    max,
+    whole,
+    bare,
+  }
+
   for at, entry in named {
     value = matcher.value_of(entry.amount, 1)
       else fail flaw("{field}.named[{at}].amount", "isn't allowed by min, max and whole")
-    add_all(edit names, entry.phrases, value, "{field}.named[{at}]")
+    add_all(edit matcher.named, entry.phrases, value, "{field}.named[{at}]")
   }
 
   matcher

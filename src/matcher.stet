@@ -19,12 +19,13 @@ pub type Matcher { pub readonly attributes: List<AttributeMatcher> }
 
 pub type AttributeMatcher {
   pub readonly key: Text,
-  names: Phrasebook<Value>,
-  quantity: QuantityMatcher?,
+  values: ValueMatcher,
   endings: EndingMatcher,
   cues: List<CueMatcher>,
   only_if_confirmed: Bool,
 }
+
+pub type ValueMatcher = names(Phrasebook<Value>) | amounts(QuantityMatcher)
 
 // One way to read some of a title. `attribute` is a position in the definition, and `words` counts
 // the title's words.
@@ -50,12 +51,15 @@ pub fn Candidate.is_doubtful(self, title: [Word]) -> Bool {
 // definition, and one that is gets its spelling from there. A synonym isn't replaced, or a seller
 // couldn't correct "Kırmızı" to "Bordo".
 pub fn AttributeMatcher.value_from_seller(self, text: Str, unit: Text?) -> Value {
-  if @quantity is some(quantity) { return quantity.value_from_seller(text, unit) }
+  names = match @values {
+    :names(names) => names
+    :amounts(quantity) => return quantity.value_from_seller(text, unit)
+  }
 
   error.check(unit is none, "can't have a unit", code: "bad_value")
   error.check(not words.split(text).is_empty(), "has no word in it", code: "bad_value")
   typed = Value { text: unicode.trim(text) }
-  fitting = @names.meanings_ignoring_dashes(text).keys().filter(name => name.is_same(typed))
+  fitting = names.meanings_ignoring_dashes(text).keys().filter(name => name.is_same(typed))
   if fitting is [name] { return name }
 
   // A definition may have both "3-6 Ay" and "3 - 6 Ay", and the seller may choose either.
@@ -66,7 +70,9 @@ pub fn AttributeMatcher.value_from_seller(self, text: Str, unit: Text?) -> Value
 // that when another unit came first.
 pub fn AttributeMatcher.agrees(self, answer: Answer, value: Value) -> Bool {
   answer.is_same(:value(value))
-    or (answer is :value(own) and @quantity is some(quantity) and quantity.converted(own) == value)
+    or (answer is :value(own)
+      and @values is :amounts(quantity)
+      and quantity.converted(own) == value)
 }
 
 pub fn Matcher.attribute(self, key: Str) -> read AttributeMatcher? {
@@ -81,36 +87,53 @@ pub fn Matcher.candidates(self, title: [Word]) -> List<Candidate> {
     invariant every it in found { @finds(it, title) }
 
     sightings = nearby.sightings(matcher.cues, title)
-    units = matcher.units_after_numbers(title)
-    for start, first in title {
+    for phrase in take matcher.matches(title) {
       invariant every it in found { @finds(it, title) }
 
-      if first.is_glued { continue }
-      for phrase in matcher.matches_at(title, start, units) {
-        invariant every it in found { @finds(it, title) }
-
-        Match { meaning, words: span, ending_size, spelling } =
-          phrase.to_end_of_code(title, matcher.endings) else continue
-        spec cited = title[span.start..span.end]
-        proof if span != phrase.words {
-          reads_glued_ending(matcher, cited, meaning, phrase.spelling, spelling)
-        }
-
-        prove matcher.reads(cited, meaning, spelling)
-        standing = nearby.standing(span, sightings, matcher.only_if_confirmed)
-        found.push(Candidate {
-          attribute,
-          value: meaning,
-          words: span,
-          ending_size,
-          spelling,
-          standing,
-        })
+      spec before = phrase
+      Match { meaning, words: span, ending_size, spelling } =
+        take phrase.to_end_of_code(title, matcher.endings) else continue
+      spec cited = title[span.start..span.end]
+      proof if span != before.words {
+        reads_glued_ending(matcher, cited, meaning, before.spelling, spelling)
       }
+
+      prove matcher.reads(cited, meaning, spelling)
+      standing = nearby.standing(span, sightings, matcher.only_if_confirmed)
+      found.push(Candidate {
+        attribute,
+        value: meaning,
+        words: span,
+        ending_size,
+        spelling,
+        standing,
+      })
     }
   }
 
   found
+}
+
+// Returns each of its names or amounts that doesn't begin inside a code, from left to right.
+fn AttributeMatcher.matches(self, title: [Word]) -> List<Match<Value>> {
+  claim every it in result {
+    it.words.end <= title.size
+      and @says(title[it.words.start..it.words.end], @endings, it.meaning, it.spelling)
+      and (it.ending_size > 0
+        or @says(title[it.words.start..it.words.end], no_endings, it.meaning, it.spelling))
+  }
+
+  match @values {
+    :amounts(quantity) => quantity.matches(title, @endings)
+    :names(names) => {
+      var found = List<Match<Value>>()
+      for start, first in title {
+        if not first.is_glued { found += names.matches_at(title, start, @endings) }
+      }
+
+      found
+    }
+  }
 }
 
 // The candidate's value is what its words say.
@@ -154,44 +177,8 @@ spec fn AttributeMatcher.says(
   value: Value,
   spelling: Spelling,
 ) -> Bool {
-  @names.says(cited, endings, value, spelling)
-    or (@quantity is some(quantity) and quantity.says(cited, endings, value, spelling))
-}
-
-// Returns where one of its units follows a number, whether or not that number gives an amount.
-fn AttributeMatcher.units_after_numbers(self, title: [Word]) -> List<Span> {
-  quantity = @quantity else return []
-  var found = List<Span>()
-  for start in 0..title.size {
-    if not words.follows_number(title, start) { continue }
-    for unit in quantity.after_number.matches_at(title, start, @endings) {
-      if unit.to_end_of_code(title, @endings) is some(whole) { found.push_unique(whole.words) }
-    }
-  }
-
-  found
-}
-
-// A named amount isn't read from within one of `units`, or "1/2 düzine" would be a whole dozen.
-fn AttributeMatcher.matches_at(
-  self,
-  title: [Word],
-  start: Size,
-  units: [Span],
-) -> List<Match<Value>> {
-  claim every it in result {
-    it.words.start == start
-      and it.words.end <= title.size
-      and @says(title[start..it.words.end], @endings, it.meaning, it.spelling)
-      and (it.ending_size > 0
-        or @says(title[start..it.words.end], no_endings, it.meaning, it.spelling))
-  }
-
-  named = @names.matches_at(title, start, @endings)
-  if @quantity is some(quantity) {
-    named.filter(it => not units.any(unit => unit.start <= start and it.words.end <= unit.end))
-      + quantity.matches_at(title, start, @endings)
-  } else {
-    named
+  match @values {
+    :names(names) => names.says(cited, endings, value, spelling)
+    :amounts(quantity) => quantity.says(cited, endings, value, spelling)
   }
 }

@@ -14,7 +14,6 @@ pub type Phrasebook<T> {
   meanings: Map<Text, T> = Map(),
   lookalikes: Map<Text, List<Wording>> = Map(),
   openings: Set<Text> = Set(),
-  most_words: Size = 0,
 }
   claim every _, phrases in @lookalikes {
     every phrase in phrases { @meanings.has(phrase.key) }
@@ -58,7 +57,6 @@ pub fn Phrasebook.add<T: Equal + Copy + Owned>(edit self, phrase: Str, meaning: 
   if is_lookalike { @lookalikes.get_or_insert(form, []).push(wording) }
   parts = form.split(' ').list()
   for size in 1..parts.size { @openings.add(parts[..size].join(" ")) }
-  @most_words = max(@most_words, parts.size)
 }
 
 // The phrase has to be spelled exactly, even in a loose book.
@@ -86,7 +84,7 @@ pub fn Phrasebook.matches_at<T: Key + Copy>(
   start: Size,
   endings: EndingMatcher,
 ) -> List<Match<T>> {
-  claim every it in result { @is_found(title, start, endings, it) }
+  claim every it in result { @is_found(title, endings, it) and it.words.start == start }
   claim @is_loose or every it in result { it.spelling is :exact }
 
   if @is_loose { return @lookalike_matches_at(title, start, endings) }
@@ -104,12 +102,12 @@ fn Phrasebook.exact_matches_at<T: Copy>(
   start: Size,
   endings: EndingMatcher,
 ) -> List<Match<T>> {
-  claim every it in result { @is_found(title, start, endings, it) }
+  claim every it in result { @is_found(title, endings, it) and it.words.start == start }
   claim every it in result { it.spelling is :exact }
 
   var found = List<Match<T>>(), key = ""
   for at in start..title.size {
-    invariant every it in found { @is_found(title, start, endings, it) }
+    invariant every it in found { @is_found(title, endings, it) and it.words.start == start }
     invariant if at > start { key.bytes == spelled(title[start..at]) + " " } else { key == "" }
 
     key += title[at].text
@@ -138,7 +136,7 @@ fn Phrasebook.lookalike_matches_at<T: Key + Copy>(
   start: Size,
   endings: EndingMatcher,
 ) -> List<Match<T>> {
-  claim every it in result { @is_found(title, start, endings, it) }
+  claim every it in result { @is_found(title, endings, it) and it.words.start == start }
   claim @is_loose or every it in result { it.spelling is :exact }
 
   var found = List<Match<T>>(), key = ""
@@ -169,7 +167,7 @@ fn Phrasebook.lookalike_matches<T: Key + Copy>(
   endings: EndingMatcher,
 ) -> List<Match<T>> {
   proved require cited.end <= title.size
-  claim every it in result { @is_found(title, cited.start, endings, it) }
+  claim every it in result { @is_found(title, endings, it) and it.words == cited }
   claim @is_loose or every it in result { it.spelling is :exact }
 
   phrases = @lookalikes.get(plain) else return []
@@ -187,7 +185,7 @@ fn Phrasebook.lookalike_matches<T: Key + Copy>(
   // Thousands of synonyms may look alike, and they'd all make the same few matches.
   var found = Set<Match<T>>()
   for phrase in phrases {
-    invariant every it in found { @is_found(title, cited.start, endings, it) }
+    invariant every it in found { @is_found(title, endings, it) and it.words == cited }
 
     stem_spelling = if has_range {
       Spelling.of(stem, phrase.with_dashes_of(typed))
@@ -204,37 +202,16 @@ fn Phrasebook.lookalike_matches<T: Key + Copy>(
   found.keys()
 }
 
-// Returns whether a phrase comes right before the word at `at`, and doesn't begin inside a code.
-pub fn Phrasebook.has_phrase_before<T: Key + Copy>(self, title: [Word], at: Size) -> Bool {
-  require at <= title.size
-
-  var key = "", plain = ""
-  for start in reverse max(at - @most_words, 0)..at {
-    word = title[start]
-    key = if key.is_empty() { word.text } else { "{word.text} {key}" }
-    plain = if plain.is_empty() { word.plain } else { "{word.plain} {plain}" }
-    if word.is_glued { continue }
-    if @meanings.has(key)
-        or not @lookalike_matches(plain, title, Span { start, end: at }, no_endings).is_empty() {
-      return true
-    }
-  }
-
-  false
-}
-
 fn plain_form(cited: [Word]) -> Text { cited.map(word => word.plain).join(" ") }
 
 pub spec fn Phrasebook.is_found<T: Copy>(
   self,
   title: [Word],
-  start: Int,
   endings: EndingMatcher,
   found: Match<T>,
 ) -> Bool {
-  end = found.words.end
-  found.words.start == start
-    and end <= title.size
+  Span { start, end } = found.words
+  end <= title.size
     and @says(title[start..end], endings, found.meaning, found.spelling)
     and (found.ending_size > 0
       or @says(title[start..end], no_endings, found.meaning, found.spelling))

@@ -21,7 +21,7 @@ test "a loose book finds every phrase that the words may stand for" {
 }
 
 // With so few letters, many words look alike.
-fn some_words(edit rng: random.Rng, most_words: Int, most_letters: Int) -> Text {
+pub fn some_words(edit rng: random.Rng, most_words: Int, most_letters: Int) -> Text {
   letters = ["ı", "i", "u", "ü"]
   List
     .filled_by(1 + rng.below(most_words), _ => {
@@ -31,7 +31,7 @@ fn some_words(edit rng: random.Rng, most_words: Int, most_letters: Int) -> Text 
 }
 
 // The model: the closest spelling of each phrase with an ending of each length, by trying them all.
-fn spelled_by(
+pub fn spelled_by(
   typed: Str,
   phrases: [Text],
   endings: [Text],
@@ -51,7 +51,6 @@ test "a book finds just what trying every phrase and ending would" (seed: u64, i
   title = words.split(some_words(edit rng, 12, 3))
   book = book_of(phrases, is_loose)
   for end in 1..=title.size {
-    var has_phrase = false
     for start in 0..end {
       typed = title[start..end].map(it => it.text).join(" ")
       expected = spelled_by(typed, phrases, endings, is_loose)
@@ -62,10 +61,6 @@ test "a book finds just what trying every phrase and ending would" (seed: u64, i
         ending_size = Text.from_chars(typed.char_list()[meaning.char_count()..]).size
         expect found.has(Match { meaning, words: Span { start, end }, ending_size, spelling })
       }
-
-      if not spelled_by(typed, phrases, [], is_loose).is_empty() { has_phrase = true }
     }
-
-    expect book.has_phrase_before(title, end) == has_phrase
   }
 }

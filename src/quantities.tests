@@ -1,8 +1,11 @@
 // Reading amounts: their units, and numbers that are bare, named or doubtful.
+import json
+import random
 import unicode
+import ./definition { Attribute, Definition, Quantity, Unit }
 import ./helpers { found, offered, read, shown, shown_in_full }
+import ./phrasebook { some_words, spelled_by }
 import ./samples { bottles, chars_with, clothes, market, numbered_goods }
-import ./words { Span }
 
 test "an amount is converted to the first unit" {
   expect found(clothes, "500ML 1,5 LİTRELİK 250 ml'lik")
@@ -96,6 +99,22 @@ test "a number with a unit is read in that unit or not at all" {
 test "a number is bare unless a whole unit is right next to it" {
   lead = each("", "litre, ", "litre olarak ", "olarak hacmi ", "litre şişe ", "A1litre ")
   expect found(bottles, "{lead}5") == ["volume=5 <5>"]
+}
+
+test "a number is bare just if trying every unit finds none before it" (seed: u64, is_loose: Bool) {
+  var rng = random.new(seed)
+  phrases = List.filled_by(12, _ => some_words(edit rng, 3, 2))
+  quantity = Quantity { bare: true, units: phrases.map(name => Unit { name, before_number: true }) }
+  attribute = Attribute { key: "a", quantity, loose_letters: is_loose }
+  definition = json.encode(Definition { name: "x", attributes: [attribute] })
+  lead = words.split(some_words(edit rng, 12, 3)).map(it => it.text)
+  for end in 1..=lead.size {
+    has_unit = any start in 0..end {
+      not spelled_by(lead[start..end].join(" "), phrases, [], is_loose).is_empty()
+    }
+
+    expect found(definition, "{lead[..end].join(" ")} 5").has("a=5 <5>") == not has_unit
+  }
 }
 
 const packs = """
