@@ -5,7 +5,8 @@ import ./words { Word }
 pub type EndingMatcher {
   is_loose: Bool,
   pub readonly texts: List<Text> = [],
-  pub readonly plain_forms: List<Text> = [],
+  // What a search may take off a phrase's form: nothing, or the form of an ending.
+  pub readonly forms: List<Text> = [""],
 }
 
 pub const no_endings = EndingMatcher { is_loose: false }
@@ -14,7 +15,7 @@ pub fn EndingMatcher.new(is_loose: Bool) -> EndingMatcher { EndingMatcher { is_l
 
 pub fn EndingMatcher.add(edit self, ending: Word) {
   @texts.push_unique(ending.text)
-  @plain_forms.push_unique(ending.plain)
+  @forms.push_unique(ending.form(@is_loose))
 }
 
 // Returns the closest spelling by which this is one of the endings, or none if it isn't one.
@@ -26,6 +27,11 @@ pub fn EndingMatcher.spelling_of(self, typed: Str) -> Spelling? {
   if @texts.has(typed) { return :exact }
   if not @is_loose { return none }
   @texts.filter_map(ending => Spelling.of(typed, ending)).min_by(it => it.distance)
+}
+
+// The same, for what a word has left after a phrase, which may be nothing.
+pub fn EndingMatcher.spelling_of_leftover(self, typed: Str) -> Spelling? {
+  if typed.is_empty() { :exact } else { @spelling_of(typed) }
 }
 
 pub spec fn EndingMatcher.has(self, typed: Str, spelling: Spelling) -> Bool {

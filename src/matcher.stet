@@ -128,7 +128,8 @@ fn AttributeMatcher.matches(self, title: [Word]) -> List<Match<Value>> {
     :names(names) => {
       var found = List<Match<Value>>()
       for start, first in title {
-        if not first.is_glued { found += names.matches_at(title, start, @endings) }
+        if first.is_glued { continue }
+        for it in take names.matches_at(title, start, @endings) { found.push(it) }
       }
 
       found

@@ -1,21 +1,24 @@
 // Looks up phrases of one or more words in a title.
+//
+// A phrase is *flexible* if it can be typed in more than one way, as one with a range can, and any
+// in a loose book. Otherwise it's *fixed*. Both are looked up by their form (see `Word.form`),
+// which is the same however they're typed. A fixed phrase's form is just its key.
 import ./endings { EndingMatcher, no_endings }
 import ./punctuation
 import ./spellings { Spelling }
 import ./wordings { Wording, spelled }
 import ./words { Span, Word }
 
-// `lookalikes` has, by plain form, the phrases that may be typed with another key than their own.
-// Those are the ones with a range, and in a loose book, which finds loose spellings, all of them.
-// `openings` has the first words of each longer phrase, so that a search knows when to stop. A
-// lookalike's are in plain form too.
 pub type Phrasebook<T> {
   is_loose: Bool,
+  // Every phrase, by its key.
   meanings: Map<Text, T> = Map(),
-  lookalikes: Map<Text, List<Wording>> = Map(),
+  // The flexible phrases, by their form.
+  flexible: Map<Text, List<Wording>> = Map(),
+  // The form of each longer phrase's first words, so that a search knows when to stop.
   openings: Set<Text> = Set(),
 }
-  claim every _, phrases in @lookalikes {
+  claim every _, phrases in @flexible {
     every phrase in phrases { @meanings.has(phrase.key) }
   }
 
@@ -23,21 +26,7 @@ pub type Refusal = no_word | other_meaning
 
 // A phrase that's been found in a title. `ending_size` is how many bytes of its last word were an
 // ending, and `spelling` covers both the phrase and the ending.
-pub data Match<T> { meaning: T, words: Span, ending_size: Size, spelling: Spelling }
-
-// A phrase can't stop partway through a code, as "M" would in "M31", so this returns none if it
-// does. But what's glued to it may be an ending, as in "Forever 21'in", which is then taken in.
-pub fn Match.to_end_of_code<T>(take self, title: [Word], endings: EndingMatcher) -> Match<T>? {
-  Span { start, end } = @words
-  if not is_glued(title, end) { return self }
-
-  ending = title[end].text
-  if @ending_size > 0 or is_glued(title, end + 1) { return none }
-  spelling = @spelling.joined_with(try endings.spelling_of(ending))
-  Match { ..self, words: Span { start, end: end + 1 }, ending_size: ending.size, spelling }
-}
-
-fn is_glued(title: [Word], at: Int) -> Bool { title.get(at) is some(word) and word.is_glued }
+pub data Match<T> { words: Span, meaning: T, ending_size: Size, spelling: Spelling }
 
 pub fn Phrasebook.new<T>(is_loose: Bool) -> Phrasebook<T> { Phrasebook { is_loose } }
 
@@ -52,11 +41,12 @@ pub fn Phrasebook.add<T: Equal + Copy + Owned>(edit self, phrase: Str, meaning: 
   }
 
   @meanings[wording.key] = meaning
-  is_lookalike = @is_loose or wording.has_range()
-  form = if is_lookalike { plain_form(split) } else { copy wording.key }
-  if is_lookalike { @lookalikes.get_or_insert(form, []).push(wording) }
-  parts = form.split(' ').list()
-  for size in 1..parts.size { @openings.add(parts[..size].join(" ")) }
+  form = words.form_of(split, @is_loose)
+  for at, byte in form.bytes {
+    if byte == ' ' { @openings.add(form[..at]) }
+  }
+
+  if @is_loose or wording.has_range() { @flexible.get_or_insert(form, []).push(wording) }
 }
 
 // The phrase has to be spelled exactly, even in a loose book.
@@ -69,7 +59,7 @@ pub fn Phrasebook.meanings_ignoring_dashes<T: Key + Copy>(self, phrase: Str) -> 
   key = punctuation.with_spaces_for_dashes(words.key_of(phrase))
   var found = Set<T>()
   if @meanings.get(key) is some(meaning) { found.add(meaning) }
-  phrases = @lookalikes.get(plain_form(words.split(phrase))) else return found
+  phrases = @flexible.get(words.form_of(words.split(phrase), @is_loose)) else return found
   for it in phrases {
     if punctuation.with_spaces_for_dashes(it.key) == key { found.add(@meanings[it.key]) }
   }
@@ -87,81 +77,47 @@ pub fn Phrasebook.matches_at<T: Key + Copy>(
   claim every it in result { @is_found(title, endings, it) and it.words.start == start }
   claim @is_loose or every it in result { it.spelling is :exact }
 
-  if @is_loose { return @lookalike_matches_at(title, start, endings) }
-  exact = @exact_matches_at(title, start, endings)
-  if @lookalikes.is_empty() { return exact }
-
-  // Both searches may find a range that's typed just as it was defined.
-  ranges = @lookalike_matches_at(title, start, endings)
-  ranges + exact.filter(it => not ranges.has(it))
-}
-
-fn Phrasebook.exact_matches_at<T: Copy>(
-  self,
-  title: [Word],
-  start: Size,
-  endings: EndingMatcher,
-) -> List<Match<T>> {
-  claim every it in result { @is_found(title, endings, it) and it.words.start == start }
-  claim every it in result { it.spelling is :exact }
-
-  var found = List<Match<T>>(), key = ""
+  var found = List<Match<T>>(), joined = "", may_be_fixed = not @is_loose
   for at in start..title.size {
     invariant every it in found { @is_found(title, endings, it) and it.words.start == start }
-    invariant if at > start { key.bytes == spelled(title[start..at]) + " " } else { key == "" }
+    invariant if at == start { joined == "" }
+    invariant if at > start and may_be_fixed { joined.bytes == spelled(title[start..at]) + " " }
 
-    key += title[at].text
+    word = title[at]
+    if at > start { joined += word.form(@is_loose) }
+    form: Str = if at > start { joined } else { word.form(@is_loose) }
+
+    // "3-6" has the form of the fixed phrase "3 6", but doesn't spell it.
+    if word.has_dash() { may_be_fixed = false }
+
     cited = Span { start, end: at + 1 }
-    if @meanings.get(key) is some(meaning) {
-      found.push(Match { meaning, words: cited, ending_size: 0, spelling: :exact })
-    }
-
-    for ending in endings.texts {
-      if key.strip_suffix(ending) is some(stem) and @meanings.get(stem) is some(meaning) {
-        found.push(Match { meaning, words: cited, ending_size: ending.size, spelling: :exact })
+    for ending in endings.forms {
+      stem = form.strip_suffix(ending) else continue
+      if @flexible.has(stem) { found += @flexible_matches(stem, title, cited, endings) }
+      if may_be_fixed
+          and @meanings.get(stem) is some(meaning)
+          and endings.spelling_of_leftover(ending) == :exact {
+        // A synonym with a range may have made this match already.
+        fixed = Match { words: cited, meaning, ending_size: ending.size, spelling: :exact }
+        found.push_unique(fixed)
       }
     }
 
-    if not @openings.has(key) { break }
-    key += " "
+    if not @openings.has(form) { break }
+
+    // Most searches have ended by now, so the first word isn't copied any earlier.
+    if at == start { joined += word.form(@is_loose) }
+    joined += " "
   }
 
   found
 }
 
-// This finds the exact spellings too.
-fn Phrasebook.lookalike_matches_at<T: Key + Copy>(
+// Of the flexible phrases with this form, returns those that the cited words spell. Any letters
+// that are left over have to be an ending.
+fn Phrasebook.flexible_matches<T: Key + Copy>(
   self,
-  title: [Word],
-  start: Size,
-  endings: EndingMatcher,
-) -> List<Match<T>> {
-  claim every it in result { @is_found(title, endings, it) and it.words.start == start }
-  claim @is_loose or every it in result { it.spelling is :exact }
-
-  var found = List<Match<T>>(), key = ""
-  for at in start..title.size {
-    key += title[at].plain
-    cited = Span { start, end: at + 1 }
-    found += @lookalike_matches(key, title, cited, endings)
-    for ending in endings.plain_forms {
-      if key.strip_suffix(ending) is some(stem) {
-        found += @lookalike_matches(stem, title, cited, endings)
-      }
-    }
-
-    if not @openings.has(key) { break }
-    key += " "
-  }
-
-  found
-}
-
-// Of the phrases with this plain form, returns those that the cited words spell. Any letters that
-// are left over have to be an ending.
-fn Phrasebook.lookalike_matches<T: Key + Copy>(
-  self,
-  plain: Str,
+  form: Str,
   title: [Word],
   cited: Span,
   endings: EndingMatcher,
@@ -170,23 +126,20 @@ fn Phrasebook.lookalike_matches<T: Key + Copy>(
   claim every it in result { @is_found(title, endings, it) and it.words == cited }
   claim @is_loose or every it in result { it.spelling is :exact }
 
-  phrases = @lookalikes.get(plain) else return []
+  phrases = @flexible.get(form) else return []
   typed = Wording.of(title[cited.start..cited.end])
   has_range = typed.has_range()
-  stem = typed.key.first_chars(plain.char_count())
+  stem = typed.key.first_chars(form.char_count())
   ending = typed.key[stem.size..]
   prove typed.key.bytes == stem.bytes + ending.bytes
-  ending_spelling: Spelling = if ending.is_empty() {
-    :exact
-  } else {
-    endings.spelling_of(ending) else return []
-  }
+  ending_spelling = endings.spelling_of_leftover(ending) else return []
 
   // Thousands of synonyms may look alike, and they'd all make the same few matches.
   var found = Set<Match<T>>()
   for phrase in phrases {
     invariant every it in found { @is_found(title, endings, it) and it.words == cited }
 
+    // If no range was typed, no dash can differ, so the phrase needn't be copied to change one.
     stem_spelling = if has_range {
       Spelling.of(stem, phrase.with_dashes_of(typed))
     } else {
@@ -196,13 +149,25 @@ fn Phrasebook.lookalike_matches<T: Key + Copy>(
     spelling = (stem_spelling else continue).joined_with(ending_spelling)
     if not @is_loose and spelling is not :exact { continue }
     meaning = @meanings[phrase.key]
-    found.add(Match { meaning, words: cited, ending_size: ending.size, spelling })
+    found.add(Match { words: cited, meaning, ending_size: ending.size, spelling })
   }
 
   found.keys()
 }
 
-fn plain_form(cited: [Word]) -> Text { cited.map(word => word.plain).join(" ") }
+// A phrase can't stop partway through a code, as "M" would in "M31", so this returns none if it
+// does. But what's glued to it may be an ending, as in "Forever 21'in", which is then taken in.
+pub fn Match.to_end_of_code<T>(take self, title: [Word], endings: EndingMatcher) -> Match<T>? {
+  Span { start, end } = @words
+  if not is_glued(title, end) { return self }
+
+  ending = title[end].text
+  if @ending_size > 0 or is_glued(title, end + 1) { return none }
+  spelling = @spelling.joined_with(try endings.spelling_of(ending))
+  Match { ..self, words: Span { start, end: end + 1 }, ending_size: ending.size, spelling }
+}
+
+fn is_glued(title: [Word], at: Int) -> Bool { title.get(at) is some(word) and word.is_glued }
 
 pub spec fn Phrasebook.is_found<T: Copy>(
   self,
@@ -247,7 +212,7 @@ spec fn Phrasebook.allows_other_dashes<T>(
   cited: [Word],
 ) -> Bool {
   opaque
-  any _, phrases in @lookalikes {
+  any _, phrases in @flexible {
     any phrase in phrases {
       phrase.key == key and any text: Text {
         phrase.may_become(text, Wording.of(cited)) and spelling.allows(stem, text)

@@ -28,6 +28,18 @@ pub data Word {
   is_doubtful: Bool = false,
 }
 
+// A word's form is the same for every way in which it may be typed. It has a space for each dash,
+// and if letters are loose, no Turkish ones.
+pub fn Word.form(self, is_loose: Bool) -> Str {
+  if is_loose or @kind is :number { @plain } else { @text }
+}
+
+pub fn Word.has_dash(self) -> Bool { @kind is :number and @plain != @text }
+
+pub fn form_of(phrase: [Word], is_loose: Bool) -> Text {
+  phrase.map(word => word.form(is_loose)).join(" ")
+}
+
 pub fn split(text: Str) -> List<Word> {
   claim every word in result { word.is_written_in(text.char_list()) }
   claim are_in_order(result)
