@@ -1,11 +1,12 @@
 // Lets the readings of a title compete, and cites the characters of those that aren't beaten.
+import ./answers { Answer }
 import ./bidding { Bid, BidSet, Score }
 import ./definition { max_attributes }
 import ./evidence { Evidence }
 import ./matcher { Candidate, Matcher }
 import ./nearby { Standing }
 import ./selection { Selection }
-import ./values { Answer, Value }
+import ./values { Value }
 import ./words { Span, Word }
 
 pub data Reading { value: Value, evidence: Evidence, is_doubtful: Bool }
@@ -36,7 +37,7 @@ pub fn Contest.new(matcher: Matcher, title: Str, answers: [Answer?]) -> Contest 
   claim every it in result.candidates { matcher.finds(it, result.split) }
   claim every it in result.candidates {
     if answers[it.attribute] is some(answer) {
-      matcher.attributes[it.attribute].agrees(answer, it.value)
+      answer.agrees(matcher.attributes[it.attribute], it.value)
     }
   }
 
@@ -54,7 +55,7 @@ pub fn Contest.new(matcher: Matcher, title: Str, answers: [Answer?]) -> Contest 
           stands(other, found) and (hides(other, it) or settles(other, it))
         })
         or (answers.get(it.attribute) is some(some(answer))
-          and not matcher.attributes[it.attribute].agrees(answer, it.value))
+          and not answer.agrees(matcher.attributes[it.attribute], it.value))
     }
   }
 
@@ -79,7 +80,7 @@ pub fn Contest.new(matcher: Matcher, title: Str, answers: [Answer?]) -> Contest 
   // brand of "H&M" would fill in the size M.
   candidates = left.filter(it => {
     answer = answers[it.attribute] else return true
-    matcher.attributes[it.attribute].agrees(answer, it.value)
+    answer.agrees(matcher.attributes[it.attribute], it.value)
   })
 
   bids = candidates.map(it => {

@@ -1,9 +1,10 @@
 // Turns a title into a field for each attribute.
+import ./answers { Answer }
 import ./bidding { BidSet }
 import ./contest { Contest, Outcome, Reading }
 import ./evidence { Evidence }
 import ./matcher { AttributeMatcher, Candidate, Matcher }
-import ./values { Answer, Value }
+import ./values { Value }
 import ./words { Span, Word }
 
 pub type Title = Text where 1 <= it.char_count() <= 500
@@ -270,7 +271,7 @@ spec fn Field.is_read_by(self, attribute: AttributeMatcher, split: [Word]) -> Bo
     :filled(it) => is_read(it.value, it.evidence, attribute, split)
     :tied(options) => every it in options { is_read(it.value, it.evidence, attribute, split) }
     :confirmed(answer, some(cited)) => any value: Value {
-      attribute.agrees(answer, value) and is_read(value, cited, attribute, split)
+      answer.agrees(attribute, value) and is_read(value, cited, attribute, split)
     }
   }
 }

@@ -1,9 +1,9 @@
 // Counts how sellers answered the guesses in their titles, so that a manager can tell which of them
 // deserve to become synonyms.
+import ./answers { Answer }
 import ./fields { Field }
 import ./matcher { AttributeMatcher }
 import ./turkish
-import ./values { Answer }
 
 // `text` is the citation in Turkish lower case. Guesses are sorted by these fields, in this order.
 data Guess { attribute: Text, text: Text, value: Text }
@@ -24,7 +24,7 @@ pub fn GuessCounts.add(edit self, attribute: AttributeMatcher, field: Field, ans
     text = turkish.fold(option.evidence.text)
     guess = Guess { attribute: attribute.key, text, value: option.value.text }
     edit counts = @answers.get_or_insert(guess, Answers {})
-    if attribute.agrees(answer, option.value) { counts.accepted += 1 } else { counts.refused += 1 }
+    if answer.agrees(attribute, option.value) { counts.accepted += 1 } else { counts.refused += 1 }
   }
 }
 

@@ -1,14 +1,19 @@
 // What tests use to read a title without a server.
 import json
+import ./answers { Answer }
 import ./contest { Reading }
-import ./definition { Definition }
+import ./definition { Attribute, Definition }
 import ./fields { Field, Title }
 import ./matcher { Matcher }
-import ./values { Answer, Value }
+import ./values { Value }
 import ./words
 
 pub fn matcher_of(definition: Str) -> Matcher {
   Matcher.new(json.decode_strict<Definition>(definition))
+}
+
+pub fn matcher_for(attribute: Attribute) -> Matcher {
+  Matcher.new(Definition { name: "x", attributes: [attribute] })
 }
 
 // `answers` has the names that the seller has confirmed, by attribute. None says that there's none.

@@ -1,9 +1,9 @@
 // A listing, and the ways in which it can change.
 import server/store
+import ./answers { Answer }
 import ./fields { Title }
 import ./matcher { Matcher }
 import ./suggestions
-import ./values { Answer }
 
 // Only what the seller has said is stored. The other fields are read from the title each time, by
 // the category's current definition, so no reading is ever saved over a confirmed value.

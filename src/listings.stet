@@ -5,13 +5,13 @@ import server/http { Request, Response, SignedIn }
 import server/private_rows { Private }
 import server/verbs { Verbs }
 import ./access { Viewer }
+import ./answers { Answer }
 import ./definition { Phrase, Slug }
 import ./fields { Title }
 import ./listing { Listing }
 import ./matcher { Matcher }
 import ./paging { Paging }
 import ./state { database, State }
-import ./values { Answer }
 import ./views { FieldView }
 
 pub fn add_routes(edit router: http.Router<Text>) {
@@ -148,7 +148,7 @@ fn answer_to(matcher: Matcher, key: Str, given: GivenAnswer) -> Answer {
     else fail error.bad_request("isn't an attribute of this category", code: "no_attribute")
   value = given.value else fail error.bad_request("needs a value, or null", code: "bad_value")
   text = value else return :no_value
-  :value(attribute.value_from_seller(text, given.unit))
+  :value(answers.value_from_seller(attribute, text, given.unit))
 }
 
 fn accept(caller: SignedIn<Text>, request: Request, id: Str) -> Response {

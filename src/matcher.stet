@@ -1,14 +1,12 @@
 // Finds every phrase of a title that could be read as an attribute's value.
 part loading
 
-import error
-import unicode
 import ./endings { EndingMatcher, no_endings }
 import ./nearby { CueMatcher, Standing }
 import ./phrasebook { Match, Phrasebook }
 import ./quantities { QuantityMatcher }
 import ./spellings { Spelling }
-import ./values { Answer, Value }
+import ./values { Value }
 import ./words { Span, Word }
 
 // A definition that has been checked, with its phrases ready to look up.
@@ -19,7 +17,7 @@ pub type Matcher { pub readonly attributes: List<AttributeMatcher> }
 
 pub type AttributeMatcher {
   pub readonly key: Text,
-  values: ValueMatcher,
+  pub readonly values: ValueMatcher,
   endings: EndingMatcher,
   cues: List<CueMatcher>,
   only_if_confirmed: Bool,
@@ -45,34 +43,6 @@ pub fn Candidate.is_canceled_name(self) -> Bool {
 // Returns whether it's an amount with a doubtful number. A name is never in doubt.
 pub fn Candidate.is_doubtful(self, title: [Word]) -> Bool {
   @value.is_amount() and title[@words.start..@words.end].any(word => word.is_doubtful)
-}
-
-// Returns the value that a seller means by this, or fails with a 400. A name needn't be in the
-// definition, and one that is gets its spelling from there. A synonym isn't replaced, or a seller
-// couldn't correct "Kırmızı" to "Bordo".
-pub fn AttributeMatcher.value_from_seller(self, text: Str, unit: Text?) -> Value {
-  names = match @values {
-    :names(names) => names
-    :amounts(quantity) => return quantity.value_from_seller(text, unit)
-  }
-
-  error.check(unit is none, "can't have a unit", code: "bad_value")
-  error.check(not words.split(text).is_empty(), "has no word in it", code: "bad_value")
-  typed = Value { text: unicode.trim(text) }
-  fitting = names.meanings_ignoring_dashes(text).keys().filter(name => name.is_same(typed))
-  if fitting is [name] { return name }
-
-  // A definition may have both "3-6 Ay" and "3 - 6 Ay", and the seller may choose either.
-  fitting.first_where(name => name.is_written_like(typed)) else typed
-}
-
-// Returns whether a value that was read is the one that the seller confirmed. They may have done
-// that when another unit came first.
-pub fn AttributeMatcher.agrees(self, answer: Answer, value: Value) -> Bool {
-  answer.is_same(:value(value))
-    or (answer is :value(own)
-      and @values is :amounts(quantity)
-      and quantity.converted(own) == value)
 }
 
 pub fn Matcher.attribute(self, key: Str) -> read AttributeMatcher? {

@@ -4,7 +4,6 @@
 // in a loose book. Otherwise it's *fixed*. Both are looked up by their form (see `Word.form`),
 // which is the same however they're typed. A fixed phrase's form is just its key.
 import ./endings { EndingMatcher, no_endings }
-import ./punctuation
 import ./spellings { Spelling }
 import ./wordings { Wording, spelled }
 import ./words { Span, Word }
@@ -54,14 +53,14 @@ pub fn Phrasebook.meaning_of<T: Copy>(self, phrase: Str) -> T? {
   @meanings.get(words.key_of(phrase))
 }
 
-// Returns the meanings of the phrases that have exactly these words, if each dash is a space.
-pub fn Phrasebook.meanings_ignoring_dashes<T: Key + Copy>(self, phrase: Str) -> Set<T> {
-  key = punctuation.with_spaces_for_dashes(words.key_of(phrase))
+// Returns the meanings of the phrases that have this one's form, with exactly its letters.
+pub fn Phrasebook.meanings_with_form_of<T: Key + Copy>(self, phrase: [Word]) -> Set<T> {
+  strict_form = words.form_of(phrase, is_loose: false)
   var found = Set<T>()
-  if @meanings.get(key) is some(meaning) { found.add(meaning) }
-  phrases = @flexible.get(words.form_of(words.split(phrase), @is_loose)) else return found
+  if @meanings.get(strict_form) is some(meaning) { found.add(meaning) }
+  phrases = @flexible.get(words.form_of(phrase, @is_loose)) else return found
   for it in phrases {
-    if punctuation.with_spaces_for_dashes(it.key) == key { found.add(@meanings[it.key]) }
+    if it.strict_form() == strict_form { found.add(@meanings[it.key]) }
   }
 
   found

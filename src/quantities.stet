@@ -1,6 +1,5 @@
 // Finds the amounts in a title, such as "1,5 lt", "3'lü", "x6" or "ikili".
-import error
-import ./amounts { Amount, Number }
+import ./amounts { Amount }
 import ./definition { Factor }
 import ./endings { EndingMatcher, no_endings }
 import ./phrasebook { Match, Phrasebook }
@@ -26,27 +25,6 @@ pub fn QuantityMatcher.value_of(self, count: Amount, factor: Factor) -> Value? {
   amount = try Amount.of(try count.mul(factor, :half_even))
   if not (@min <= amount <= @max) or (@whole and amount.round(0, :down) != amount) { return none }
   Value { text: amounts.text(amount), unit: @unit }
-}
-
-// The amount has to be written as a field shows it, so that "1.500" can't be misread. The unit is
-// needed because a manager may have changed it since the seller looked.
-pub fn QuantityMatcher.value_from_seller(self, text: Str, unit: Text?) -> Value {
-  error.check(unit == @unit, "needs the attribute's first unit", code: "bad_value")
-  amount = plain_amount(text)
-    else fail error.bad_request("must be written like 1500 or 1.5", code: "bad_value")
-  @value_of(amount, 1) else fail error.bad_request("isn't an allowed amount", code: "bad_value")
-}
-
-// Returns the same amount in the first unit, or none if the attribute doesn't know or allow it.
-pub fn QuantityMatcher.converted(self, value: Value) -> Value? {
-  unit = try value.unit
-  factor = try (@after_number.meaning_of(unit) else @before_number.meaning_of(unit))
-  @value_of(try plain_amount(value.text), factor)
-}
-
-fn plain_amount(text: Str) -> Amount? {
-  amount = try Amount.of(try Number.read(text))
-  if amounts.text(amount) == text { amount } else { none }
 }
 
 // Returns each amount that doesn't begin inside a code, from left to right.

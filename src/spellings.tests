@@ -1,9 +1,9 @@
 // Reading titles with `loose_letters`.
 import random
+import ./answers { Answer }
 import ./fields { Title }
 import ./helpers { check_citations, found, matcher_of, offered, read, shown, shown_in_full }
 import ./samples { loose_goods, strict_goods }
-import ./values { Answer }
 import ./words
 
 test "a title without Turkish letters fills the attributes that allow that" {

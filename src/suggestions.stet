@@ -1,10 +1,11 @@
 // Decides what's confirmed when a seller accepts a listing's suggestions.
+import ./answers { Answer }
 import ./bidding { Bid }
 import ./contest { Contest, Outcome }
 import ./fields { Field, Title }
 import ./matcher { Matcher }
 import ./selection
-import ./values { Answer, Value }
+import ./values { Value }
 
 // Returns the values by attribute. It leaves out suggestions that need each other's words, as the
 // brand and the color of "Mavi Çorap" do, since only the seller can choose between those.

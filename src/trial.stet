@@ -1,10 +1,10 @@
 // Compares two definitions by how well each reads the listings that sellers have confirmed.
 import json { Json }
+import ./answers { Answer }
 import ./fields { Field }
 import ./guesses { GuessCounts, GuessEntry }
 import ./listing { Listing }
 import ./matcher { Matcher }
-import ./values { Answer }
 import ./views { FieldView }
 
 // A wrong value is worse than none, since a seller may not notice it.
@@ -20,10 +20,10 @@ fn judge(matcher: Matcher, read: Map<Text, Field>, key: Str, answer: Answer) -> 
   if_empty: Verdict = if answer is :no_value { :right } else { :missed }
   attribute = matcher.attribute(key) else return if_empty
   match read[key] {
-    :filled(reading) => if attribute.agrees(answer, reading.value) { :right } else { :wrong }
+    :filled(reading) => if answer.agrees(attribute, reading.value) { :right } else { :wrong }
     :empty => if_empty
     :tied(options) => {
-      is_offered = answer is :no_value or options.any(it => attribute.agrees(answer, it.value))
+      is_offered = answer is :no_value or options.any(it => answer.agrees(attribute, it.value))
       if is_offered { :tied } else { :missed }
     }
     :confirmed(_, _) => panic("a trial reads titles without their answers")

@@ -1,9 +1,9 @@
 // Fields as they're sent to clients.
 import json { Json }
+import ./answers { Answer }
 import ./contest { Reading }
 import ./evidence { Evidence }
 import ./fields { Field }
-import ./values { Answer }
 
 data EvidenceView { start: Int, end: Int, text: Text, loose: Bool = false }
 EvidenceView is Json { omits_defaults = true }

@@ -25,6 +25,9 @@ pub fn Wording.of(cited: [Word]) -> Wording {
 
 pub fn Wording.has_range(self) -> Bool { not @spaced_dashes.is_empty() or @key.chars.any(is_dash) }
 
+// The form that its words have if letters aren't loose.
+pub fn Wording.strict_form(self) -> Text { punctuation.with_spaces_for_dashes(@key) }
+
 // Returns the key, with each dash that both have written as it is in `typed`.
 pub fn Wording.with_dashes_of(self, typed: Wording) -> Text {
   claim @may_become(result, typed)

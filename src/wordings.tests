@@ -1,8 +1,8 @@
 // Phrases with a range, whose dash a title may type in another way.
 import json
 import ./definition { Attribute, Cue, Definition, NamedAmount, Phrase, Quantity, Term, Unit }
-import ./helpers { found, offered, read, shown, shown_in_full }
-import ./matcher { Candidate, Matcher }
+import ./helpers { found, matcher_for, offered, read, shown, shown_in_full }
+import ./matcher { Candidate }
 import ./samples { baby, bottles, every_dash, numbered_goods, spacings_of }
 import ./spellings { Spelling }
 
@@ -83,8 +83,7 @@ fn PhraseUse.sample(self, phrase: Phrase, typed: Str) -> (Attribute, Text) {
 }
 
 fn candidates_of(attribute: Attribute, title: Str) -> List<Candidate> {
-  matcher = Matcher.new(Definition { name: "x", attributes: [attribute] })
-  matcher.candidates(words.split(title)).filter(it => it.standing is not :ignored)
+  matcher_for(attribute).candidates(words.split(title)).filter(it => it.standing is not :ignored)
 }
 
 test "a range in any phrase is found with every dash, however it's spaced" {

@@ -94,49 +94,6 @@ pub spec fn are_in_order(words: [Word]) -> Bool {
 // Two phrases are the same if they have the same key.
 pub fn key_of(phrase: Str) -> Text { split(phrase).map(word => word.text).join(" ") }
 
-// Returns the marks that a key leaves out, before each word and after the last. They tell "B-" from
-// "B". Spaces, apostrophes, an abbreviation's dot and a dash that joins two words don't count.
-pub fn marks_of(phrase: Str) -> List<Text> {
-  chars = phrase.char_list()
-  var marks = List<Text>(), start = 0
-  for word in split(phrase) {
-    marks.push(
-      marks_in(chars[start..word.chars.start], follows_word: start > 0, precedes_word: true)
-    )
-    start = word.chars.end
-  }
-
-  marks + [marks_in(chars[start..], follows_word: start > 0, precedes_word: false)]
-}
-
-fn marks_in(gap: [Char], follows_word: Bool, precedes_word: Bool) -> Text {
-  is_lone_dash = match gap {
-    [c] | [' ', c, ' '] => is_dash(c)
-    else => false
-  }
-
-  if is_lone_dash and follows_word and precedes_word { return "" }
-  rest = if follows_word and gap.first() == '.' { gap[1..] } else { gap }
-  Text.from_chars(rest.filter(c => not c.is_space() and not is_apostrophe(c)))
-}
-
-// Returns the phrase with a space for each dash that's alone between two numbers.
-pub fn without_range_dashes(phrase: Str) -> Text {
-  var chars = phrase.char_list(), last_end = 0
-  if not chars.any(is_dash) { return phrase }
-
-  for word in split(phrase) {
-    start = if word.follows_dash { last_end } else { word.chars.start }
-    for edit c in chars[start..word.chars.end] {
-      if is_dash(c) { c = ' ' }
-    }
-
-    last_end = word.chars.end
-  }
-
-  Text.from_chars(chars)
-}
-
 // Returns none for what only separates words. A symbol is a word of its own, so that "A++" isn't
 // "A+", "%" can be a unit, and a phrase isn't read across a comma.
 fn kind_of(c: Char) -> Kind? {
