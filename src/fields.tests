@@ -3,6 +3,7 @@ import random
 import ./definition { Definition }
 import ./helpers { check_citations, matcher_of, offered, read, shown, shown_in_full }
 import ./samples { clothes, loose_goods, market }
+import ./wordings
 
 test "a crammed title fills its fields, each with the characters that were typed" {
   fields = read(clothes, "🔥NİKE'IN 3'lü AÇIK  MAVİ Çorap 2xl")
@@ -237,8 +238,8 @@ test "each name that's read cites one of the manager's phrases for it" (seed: u6
       for reading in offered(fields[attribute.key]) {
         term = attribute.values.first_where(it => it.name == reading.value.text)
           else panic("no such name")
-        cited = words.key_of(reading.evidence.text)
-        expect term.phrases().map(words.key_of).any(phrase => {
+        cited = wordings.key_of(reading.evidence.text)
+        expect term.phrases().map(wordings.key_of).any(phrase => {
           cited == phrase or attribute.endings.any(ending => cited == phrase + ending)
         })
       }

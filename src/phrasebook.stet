@@ -50,7 +50,7 @@ pub fn Phrasebook.add<T: Equal + Copy + Owned>(edit self, phrase: Str, meaning: 
 
 // The phrase has to be spelled exactly, even in a loose book.
 pub fn Phrasebook.meaning_of<T: Copy>(self, phrase: Str) -> T? {
-  @meanings.get(words.key_of(phrase))
+  @meanings.get(wordings.key_of(phrase))
 }
 
 // Returns the meanings of the phrases that have this one's form, with exactly its letters.

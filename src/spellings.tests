@@ -4,6 +4,7 @@ import ./answers { Answer }
 import ./fields { Title }
 import ./helpers { check_citations, found, matcher_of, offered, read, shown, shown_in_full }
 import ./samples { loose_goods, strict_goods }
+import ./wordings
 import ./words
 
 test "a title without Turkish letters fills the attributes that allow that" {
@@ -95,7 +96,7 @@ test "in a mistyped title, no filled value has the wrong I, and citations are ex
     check_citations(title, before)
     for key, field in before {
       for reading in offered(field) {
-        (typed, name) = (reading.evidence.text, words.key_of(reading.value.text))
+        (typed, name) = (reading.evidence.text, wordings.key_of(reading.value.text))
         expect (reading.evidence.spelling is :exact) == (typed.trim_suffix("lü") == name)
         expect reading.is_guess() == (the_is_of(typed) != the_is_of(name))
         if field is :filled(_) { expect the_is_of(typed) == the_is_of(name) }

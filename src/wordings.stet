@@ -23,6 +23,10 @@ pub fn Wording.of(cited: [Word]) -> Wording {
   Wording { key, spaced_dashes }
 }
 
+// A key has one meaning in a phrasebook. But phrases that share one needn't match the same titles:
+// "3 - 6" matches "3-6", and "3 6" doesn't.
+pub fn key_of(phrase: Str) -> Text { Wording.of(words.split(phrase)).key }
+
 pub fn Wording.has_range(self) -> Bool { not @spaced_dashes.is_empty() or @key.chars.any(is_dash) }
 
 // The form that its words have if letters aren't loose.

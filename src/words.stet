@@ -91,9 +91,6 @@ pub spec fn are_in_order(words: [Word]) -> Bool {
   }
 }
 
-// Two phrases are the same if they have the same key.
-pub fn key_of(phrase: Str) -> Text { split(phrase).map(word => word.text).join(" ") }
-
 // Returns none for what only separates words. A symbol is a word of its own, so that "A++" isn't
 // "A+", "%" can be a unit, and a phrase isn't read across a comma.
 fn kind_of(c: Char) -> Kind? {

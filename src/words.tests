@@ -1,5 +1,6 @@
 import ./helpers { read, shown, shown_in_full }
 import ./samples { numbered_goods }
+import ./wordings { key_of }
 
 // Shows the words, with a ~ before each that's glued.
 fn split_up(text: Str) -> Text {
