@@ -18,9 +18,11 @@ pub fn Reading.is_guess(self) -> Bool { @evidence.spelling is :guess }
 pub fn Reading.needs_seller(self) -> Bool { @is_doubtful or @is_guess() }
 
 // A title's characters and words, the candidates that compete for them, and the bid of each.
+// `answers` has what the seller has confirmed, if anything, for each attribute.
 pub type Contest {
   pub readonly chars: List<Char>,
   pub readonly split: List<Word>,
+  pub readonly answers: List<Answer?>,
   pub readonly candidates: List<Candidate>,
   pub readonly bids: List<Bid>,
 }
@@ -31,13 +33,13 @@ pub type Contest {
     @bids[at].attribute == it.attribute and @bids[at].words == it.words
   }
 
-// `answers` has an item for each attribute.
-pub fn Contest.new(matcher: Matcher, title: Str, answers: [Answer?]) -> Contest {
-  require answers.size == matcher.attributes.size
+pub fn Contest.new(matcher: Matcher, title: Str, confirmed: Map<Text, Answer>) -> Contest {
+  claim result.answers.size == matcher.attributes.size
+  claim every at, it in matcher.attributes { result.answers[at] == confirmed.get(it.key) }
   claim result.chars == title.char_list() and result.split == words.split(title)
   claim every it in result.candidates { matcher.finds(it, result.split) }
   claim every it in result.candidates {
-    if answers[it.attribute] is some(answer) {
+    if result.answers[it.attribute] is some(answer) {
       answer.agrees(matcher.attributes[it.attribute], it.value)
     }
   }
@@ -55,17 +57,18 @@ pub fn Contest.new(matcher: Matcher, title: Str, answers: [Answer?]) -> Contest 
         or (any other in found {
           stands(other, found) and (hides(other, it) or settles(other, it))
         })
-        or (answers.get(it.attribute) is some(some(answer))
+        or (result.answers.get(it.attribute) is some(some(answer))
           and not answer.agrees(matcher.attributes[it.attribute], it.value))
     }
   }
 
   // Only the nearby words and the seller's answers make one count for more than another.
   claim every at, it in result.candidates {
-    result.bids[at].score == score(it.standing, answers[it.attribute] is not none)
+    result.bids[at].score == score(it.standing, result.answers[it.attribute] is not none)
   }
 
   split = words.split(title)
+  answers: List<Answer?> = matcher.attributes.map(it => confirmed.get(it.key))
   survivors = weeding.survivors(matcher.candidates(split))
 
   // A phrase that the seller has ruled out still hides those inside it. Otherwise, correcting the
@@ -80,17 +83,23 @@ pub fn Contest.new(matcher: Matcher, title: Str, answers: [Answer?]) -> Contest 
     Bid { attribute: it.attribute, words: it.words, score: score(it.standing, is_confirmed) }
   })
 
-  Contest { chars: title.char_list(), split, candidates, bids }
+  Contest { chars: title.char_list(), split, answers, candidates, bids }
 }
 
 // How one attribute's readings did. `best` has each that's in some best set, and the attribute is
 // certain if every best set has one. All attributes' `chosen` values come from the same set, and
-// their evidence doesn't overlap.
-pub data Outcome { best: List<Reading> = [], chosen: Reading? = none, is_certain: Bool }
+// their evidence doesn't overlap. `answer` is the seller's.
+pub data Outcome {
+  answer: Answer?,
+  best: List<Reading> = [],
+  chosen: Reading? = none,
+  is_certain: Bool,
+}
 
 // Returns an outcome for each attribute.
-pub fn Contest.outcomes(self, attribute_count: Size) -> List<Outcome> {
-  claim result.size == attribute_count
+pub fn Contest.outcomes(self) -> List<Outcome> {
+  claim result.size == @answers.size
+  claim every attribute, outcome in result { outcome.answer == @answers[attribute] }
   claim every attribute, outcome in result {
     (every reading in outcome.best { @has(attribute, reading) })
       and if outcome.chosen is some(reading) { outcome.best.has(reading) }
@@ -110,13 +119,14 @@ pub fn Contest.outcomes(self, attribute_count: Size) -> List<Outcome> {
     }
   }
 
-  @hand_out(attribute_count, selection.select(@bids))
+  @hand_out(selection.select(@bids))
 }
 
 // Gives each attribute its unbeaten candidates, with their evidence.
-fn Contest.hand_out(self, attribute_count: Size, picked: Selection) -> List<Outcome> {
+fn Contest.hand_out(self, picked: Selection) -> List<Outcome> {
   proved require picked.places.size == @bids.size
-  claim result.size == attribute_count
+  claim result.size == @answers.size
+  claim every attribute, outcome in result { outcome.answer == @answers[attribute] }
   claim every attribute, outcome in result {
     every reading in outcome.best { @has(attribute, reading) }
   }
@@ -139,8 +149,10 @@ fn Contest.hand_out(self, attribute_count: Size, picked: Selection) -> List<Outc
       or (result.get(it.attribute) is some(outcome) and outcome.offers(it, @split))
   }
 
-  var outcomes =
-    List.filled_by(attribute_count, at => Outcome { is_certain: picked.certain.has(at) })
+  var outcomes = List.filled_by(@answers.size, at => {
+    Outcome { answer: @answers[at], is_certain: picked.certain.has(at) }
+  })
+
   order = picked.in_citing_order(@bids)
   for done, at in order {
     invariant every attribute, outcome in outcomes {

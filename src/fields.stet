@@ -56,8 +56,7 @@ pub fn extract(
 
   // A field is only confirmed by the seller, and any other takes no side between the best sets.
   claim every key, field in result { (field is :confirmed(_, _)) == confirmed.has(key) }
-  spec competition =
-    Contest.new(matcher, title, matcher.attributes.map(it => confirmed.get(it.key)))
+  spec competition = Contest.new(matcher, title, confirmed)
   claim every set: BidSet {
     if set.is_best(competition.bids) {
       every at, it in matcher.attributes {
@@ -68,20 +67,19 @@ pub fn extract(
 
   // So code that needs the outcomes too can tell what's shown, without reading the title again.
   claim every at, it in matcher.attributes {
-    confirmed.has(it.key)
-      or result.get(it.key) == unconfirmed(competition.outcomes(matcher.attributes.size)[at])
+    result.get(it.key) == of_outcome(competition.outcomes()[at])
   }
 
-  answers = matcher.attributes.map(it => confirmed.get(it.key))
-  by_key(matcher, read_fields(matcher, title, answers), confirmed)
+  by_key(matcher, read_fields(matcher, title, confirmed), confirmed)
 }
 
-// `answers` and the result have an item for each attribute.
-fn read_fields(matcher: Matcher, title: Title, answers: [Answer?]) -> List<Field> {
-  require answers.size == matcher.attributes.size
-  claim result.size == answers.size
+// Returns a field for each attribute.
+fn read_fields(matcher: Matcher, title: Title, confirmed: Map<Text, Answer>) -> List<Field> {
+  claim result.size == matcher.attributes.size
   claim every at, field in result {
-    if answers[at] is some(answer) { field is :confirmed(shown, _) and shown == answer }
+    if confirmed.get(matcher.attributes[at].key) is some(answer) {
+      field is :confirmed(shown, _) and shown == answer
+    }
   }
 
   claim every field in result { field.cites_exactly(title.char_list()) }
@@ -97,23 +95,19 @@ fn read_fields(matcher: Matcher, title: Title, answers: [Answer?]) -> List<Field
   }
 
   claim every at, field in result {
-    if field is :confirmed(_, _) { answers[at] is not none }
+    if field is :confirmed(_, _) { confirmed.has(matcher.attributes[at].key) }
   }
 
+  spec competition = Contest.new(matcher, title, confirmed)
   claim every set: BidSet {
-    if set.is_best(Contest.new(matcher, title, answers).bids) {
-      every at, field in result {
-        field.is_open_to(set, Contest.new(matcher, title, answers), at)
-      }
+    if set.is_best(competition.bids) {
+      every at, field in result { field.is_open_to(set, competition, at) }
     }
   }
 
-  claim every at, outcome in Contest.new(matcher, title, answers).outcomes(answers.size) {
-    answers[at] is not none or result[at] == unconfirmed(outcome)
-  }
+  claim every at, outcome in competition.outcomes() { result[at] == of_outcome(outcome) }
 
-  competition = Contest.new(matcher, title, answers)
-  outcomes = competition.outcomes(answers.size)
+  outcomes = Contest.new(matcher, title, confirmed).outcomes()
   var fields = List<Field>()
   for at, outcome in outcomes {
     invariant fields.size == at
@@ -121,13 +115,7 @@ fn read_fields(matcher: Matcher, title: Title, answers: [Answer?]) -> List<Field
       field.support() is none or field.support() == outcomes[i].chosen?.evidence.span
     }
 
-    fields.push(
-      if answers[at] is some(answer) {
-        :confirmed(answer, outcome.chosen?.evidence)
-      } else {
-        unconfirmed(outcome)
-      }
-    )
+    fields.push(of_outcome(outcome))
   }
 
   fields
@@ -164,8 +152,13 @@ fn by_key(matcher: Matcher, fields: [Field], confirmed: Map<Text, Answer>) -> Ma
   keyed
 }
 
+pub fn of_outcome(outcome: Outcome) -> Field {
+  answer = outcome.answer else return unconfirmed(outcome)
+  :confirmed(answer, outcome.chosen?.evidence)
+}
+
 // A field is filled only if every best set gives it the same value, and none needs the seller.
-pub fn unconfirmed(outcome: Outcome) -> Field {
+fn unconfirmed(outcome: Outcome) -> Field {
   claim (result is :filled(_))
     == (outcome.is_certain
       and outcome.chosen is some(chosen)

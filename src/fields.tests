@@ -168,7 +168,7 @@ test "a field is only tied if the best sets disagree or are in doubt, and only o
   for _ in 0..20 {
     title = messy_title(edit rng)
     fields = extract(matcher, title)
-    competition = Contest.new(matcher, title, matcher.attributes.map(_ => none))
+    competition = Contest.new(matcher, title, Map())
     best = best_sets(competition.candidates)
     for at, attribute in matcher.attributes {
       given = Set.of(best.map(set => set.first_where(it => it.attribute == at)?.value))

@@ -17,22 +17,19 @@ pub fn to_accept(matcher: Matcher, title: Title, confirmed: Map<Text, Answer>) -
     if field is :filled(reading) { result.get(key) == reading.value }
   }
 
-  answers = matcher.attributes.map(it => confirmed.get(it.key))
-  outcomes = Contest.new(matcher, title, answers).outcomes(answers.size)
-  suggested = outcomes.map(it => suggestion(fields.unconfirmed(it)))
-  with_room = selection.with_room(bids_after_accepting(outcomes, answers, suggested))
+  outcomes = Contest.new(matcher, title, confirmed).outcomes()
+  suggested = outcomes.map(it => suggestion(fields.of_outcome(it)))
+  with_room = selection.with_room(bids_after_accepting(outcomes, suggested))
 
   var accepted = Map<Text, Value>()
   for at, attribute in matcher.attributes {
     invariant every i in 0..at {
-      if answers[i] is none and outcomes[i].is_certain and suggested[i] is some(it) {
+      if outcomes[i].is_certain and suggested[i] is some(it) {
         accepted.get(matcher.attributes[i].key) == it
       }
     }
 
-    if answers[at] is none
-        and suggested[at] is some(value)
-        and (outcomes[at].is_certain or with_room.has(at)) {
+    if suggested[at] is some(value) and (outcomes[at].is_certain or with_room.has(at)) {
       accepted[attribute.key] = value
     }
   }
@@ -54,10 +51,10 @@ pub spec fn offers_only(field: Field, value: Value) -> Bool {
 
 // What the confirmed values would want if every suggestion joined them. These bids are for
 // characters, which overlap just where words do. Each list has an item for each attribute.
-fn bids_after_accepting(outcomes: [Outcome], answers: [Answer?], suggested: [Value?]) -> List<Bid> {
+fn bids_after_accepting(outcomes: [Outcome], suggested: [Value?]) -> List<Bid> {
   var bids = List<Bid>()
   for attribute, outcome in outcomes {
-    if answers[attribute] is none and suggested[attribute] is none { continue }
+    if outcome.answer is none and suggested[attribute] is none { continue }
     bids += outcome.best.map(it => Bid { attribute, words: it.evidence.span, score: 1 })
   }
 
