@@ -88,10 +88,12 @@ pub fn Contest.new(matcher: Matcher, title: Str, confirmed: Map<Text, Answer>) -
 
 // How one attribute's readings did. `best` has each that's in some best set, and the attribute is
 // certain if every best set has one. All attributes' `chosen` values come from the same set, and
-// their evidence doesn't overlap. `answer` is the seller's.
+// their evidence doesn't overlap. `answer` is the seller's, and `spans` says which words the
+// readings in `best` are on.
 pub data Outcome {
   answer: Answer?,
   best: List<Reading> = [],
+  spans: List<Span> = [],
   chosen: Reading? = none,
   is_certain: Bool,
 }
@@ -180,6 +182,7 @@ fn Contest.hand_out(self, picked: Selection) -> List<Outcome> {
     cited = evidence.cite(@chars, chars_of(@split, candidate.words), candidate.spelling)
     is_doubtful = candidate.is_doubtful(@split)
     outcome.best.push(Reading { value: candidate.value, evidence: cited, is_doubtful })
+    outcome.spans.push_unique(candidate.words)
     if picked.places[at] is :chosen {
       outcome.chosen = outcome.best.first_where(it => it.value == candidate.value)
     }

@@ -49,13 +49,13 @@ pub spec fn offers_only(field: Field, value: Value) -> Bool {
     or (field is :tied(options) and options.size == 1 and options[0].value == value)
 }
 
-// What the confirmed values would want if every suggestion joined them. These bids are for
-// characters, which overlap just where words do. Each list has an item for each attribute.
+// What the confirmed values would want if every suggestion joined them. Each list has an item for
+// each attribute.
 fn bids_after_accepting(outcomes: [Outcome], suggested: [Value?]) -> List<Bid> {
   var bids = List<Bid>()
   for attribute, outcome in outcomes {
     if outcome.answer is none and suggested[attribute] is none { continue }
-    bids += outcome.best.map(it => Bid { attribute, words: it.evidence.span, score: 1 })
+    bids += outcome.spans.map(span => Bid { attribute, words: span, score: 1 })
   }
 
   bids
