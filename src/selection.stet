@@ -154,9 +154,17 @@ pub spec fn Selection.is_apart(self, bids: [Bid]) -> Bool {
   }
 }
 
+// What makes a bid worse to cite, from the most important reason to the least.
+data CitingRank {
+  is_disputed: Bool,   // Another attribute could use one of its words.
+  is_contender: Bool,  // It isn't chosen.
+  is_taken: Bool,      // Another attribute's chosen bid has one of its words.
+  position: Size,
+}
+
+CitingRank is Ordered
+
 // Returns the positions of the bids that aren't beaten, in the order in which they're best cited.
-// First come those whose words no other attribute could use, then the chosen ones, and then those
-// that are clear of other attributes' chosen bids.
 pub fn Selection.in_citing_order(self, bids: [Bid]) -> List<Size> {
   proved require @places.size == bids.size
   claim every at in result { at < bids.size and @places[at] is not :beaten }
@@ -168,17 +176,17 @@ pub fn Selection.in_citing_order(self, bids: [Bid]) -> List<Size> {
   }
 
   (wanted_by, given_to) = @uses_of_words(bids)
-  var ranked = List<(Bool, Bool, Bool, Size)>()
+  var ranked = List<CitingRank>()
   for at, bid in bids {
     invariant every i in 0..at {
-      @places[i] is :beaten or any rank in ranked { rank.3 == i }
+      @places[i] is :beaten or any rank in ranked { rank.position == i }
     }
 
     invariant every rank in ranked {
-      rank.3 < bids.size
-        and @places[rank.3] is not :beaten
-        and rank.1 == (@places[rank.3] is not :chosen)
-        and (rank.0 or @is_undisputed(bids, rank.3))
+      rank.position < bids.size
+        and @places[rank.position] is not :beaten
+        and rank.is_contender == (@places[rank.position] is not :chosen)
+        and (rank.is_disputed or @is_undisputed(bids, rank.position))
     }
 
     if @places[at] is :beaten { continue }
@@ -186,10 +194,15 @@ pub fn Selection.in_citing_order(self, bids: [Bid]) -> List<Size> {
       given_to.get(word) is some(it) and it != bid.attribute
     }
 
-    ranked.push((@is_disputed(bids, wanted_by, at), @places[at] is not :chosen, is_taken, at))
+    ranked.push(CitingRank {
+      is_disputed: @is_disputed(bids, wanted_by, at),
+      is_contender: @places[at] is not :chosen,
+      is_taken,
+      position: at,
+    })
   }
 
-  ranked.sorted().map(it => it.3)
+  ranked.sorted().map(it => it.position)
 }
 
 // Returns which attributes have an unbeaten bid for each word, and which has a chosen one.
