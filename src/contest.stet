@@ -182,7 +182,7 @@ fn Contest.hand_out(self, picked: Selection) -> List<Outcome> {
     cited = evidence.cite(@chars, chars_of(@split, candidate.words), candidate.spelling)
     is_doubtful = candidate.is_doubtful(@split)
     outcome.best.push(Reading { value: candidate.value, evidence: cited, is_doubtful })
-    outcome.spans.push_unique(candidate.words)
+    if outcome.spans.last() != candidate.words { outcome.spans.push(candidate.words) }
     if picked.places[at] is :chosen {
       outcome.chosen = outcome.best.first_where(it => it.value == candidate.value)
     }

@@ -34,6 +34,12 @@ pub fn EndingMatcher.spelling_of_leftover(self, typed: Str) -> Spelling? {
   if typed.is_empty() { :exact } else { @spelling_of(typed) }
 }
 
+// This runs for every word and ending, and the last byte rules most of them out sooner.
+pub fn without_ending(form: Str, ending: Str) -> Str? {
+  if ending.bytes.last() is some(last) and form.bytes.last() != last { return none }
+  form.strip_suffix(ending)
+}
+
 pub spec fn EndingMatcher.has(self, typed: Str, spelling: Spelling) -> Bool {
   any ending in @texts { spelling.allows(typed, ending) }
 }

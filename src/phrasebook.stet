@@ -3,7 +3,7 @@
 // A phrase is *flexible* if it can be typed in more than one way, as one with a range can, and any
 // in a loose book. Otherwise it's *fixed*. Both are looked up by their form (see `Word.form`),
 // which is the same however they're typed. A fixed phrase's form is just its key.
-import ./endings { EndingMatcher, no_endings }
+import ./endings { EndingMatcher, no_endings, without_ending }
 import ./spellings { Spelling }
 import ./wordings { Wording, spelled }
 import ./words { Span, Word }
@@ -79,6 +79,7 @@ pub fn Phrasebook.matches_at<T: Key + Copy>(
   var found = List<Match<T>>(), joined = "", may_be_fixed = not @is_loose
   for at in start..title.size {
     invariant every it in found { @is_found(title, endings, it) and it.words.start == start }
+    invariant if may_be_fixed { not @is_loose }
     invariant if at == start { joined == "" }
     invariant if at > start and may_be_fixed { joined.bytes == spelled(title[start..at]) + " " }
 
@@ -91,13 +92,11 @@ pub fn Phrasebook.matches_at<T: Key + Copy>(
 
     cited = Span { start, end: at + 1 }
     for ending in endings.forms {
-      stem = form.strip_suffix(ending) else continue
+      stem = without_ending(form, ending) else continue
       if @flexible.has(stem) { found += @flexible_matches(stem, title, cited, endings) }
-      if may_be_fixed
-          and @meanings.get(stem) is some(meaning)
-          and endings.spelling_of_leftover(ending) == :exact {
-        // A synonym with a range may have made this match already.
-        fixed = Match { words: cited, meaning, ending_size: ending.size, spelling: :exact }
+
+      // A synonym with a range may have made the same match.
+      if may_be_fixed and @fixed_match(stem, ending, cited, endings) is some(fixed) {
         found.push_unique(fixed)
       }
     }
@@ -110,6 +109,19 @@ pub fn Phrasebook.matches_at<T: Key + Copy>(
   }
 
   found
+}
+
+// Returns the phrase with this key, if there's one and the ending is spelled exactly.
+inline fn Phrasebook.fixed_match<T: Copy>(
+  self,
+  key: Str,
+  ending: Str,
+  cited: Span,
+  endings: EndingMatcher,
+) -> Match<T>? {
+  meaning = try @meanings.get(key)
+  if endings.spelling_of_leftover(ending) != :exact { return none }
+  Match { words: cited, meaning, ending_size: ending.size, spelling: :exact }
 }
 
 // Of the flexible phrases with this form, returns those that the cited words spell. Any letters

@@ -80,10 +80,10 @@ fn longest_canceled_names(found: [Candidate]) -> Map<Size, Span> {
 // Leaves out each phrase that's inside a longer one, as "Mavi" is in "Açık Mavi", and each whose
 // words have a closer reading, as "Pamuklu" is closer than "Pamuk" with an ending. Length isn't
 // part of the score, or "S M 2XL" wouldn't be a tie.
-fn without_hidden(candidates: [Candidate]) -> List<Candidate> {
-  claim every it in result { candidates.has(it) }
-  claim every it in candidates {
-    result.has(it) or any other in candidates { hides(other, it) }
+fn without_hidden(take candidates: List<Candidate>) -> List<Candidate> {
+  claim every it in result { (old candidates).has(it) }
+  claim every it in old candidates {
+    result.has(it) or any other in old candidates { hides(other, it) }
   }
 
   // `closest` has the least distance of any reading of each span, and `furthest` the end of the
@@ -122,12 +122,14 @@ fn without_hidden(candidates: [Candidate]) -> List<Candidate> {
     furthest[word] = max(furthest[word], furthest[word - 1])
   }
 
-  candidates.filter(it => {
+  candidates.retain(it => {
     Span { start, end } = it.words
     furthest[start] == end
       and (start == 0 or furthest[start - 1] < end)
       and distance(it) == closest[it.words]
   })
+
+  candidates
 }
 
 // How far a reading is from its words. Exact ones are closest, and then those with a shorter
