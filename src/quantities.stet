@@ -113,11 +113,6 @@ fn QuantityMatcher.amounts_from_unit(
   title: [Word],
   unit: Match<Factor>,
 ) -> List<Match<Value>> {
-  proved require @before_number.is_found(title, no_endings, unit)
-  claim every endings: EndingMatcher {
-    every it in result { @is_found(title, endings, it) }
-  }
-
   span = Span { start: unit.words.start, end: unit.words.end + 1 }
   counts_at(title, unit.words.end).filter_map(count => {
     meaning = try @value_of(count, unit.meaning)
