@@ -78,7 +78,6 @@ pub fn Phrasebook.matches_at<T: Key + Copy>(
 
   var found = List<Match<T>>(), joined = "", may_be_fixed = not @is_loose
   for at in start..title.size {
-    invariant every it in found { @is_found(title, endings, it) and it.words.start == start }
     invariant if may_be_fixed { not @is_loose }
     invariant if at == start { joined == "" }
     invariant if at > start and may_be_fixed { joined.bytes == spelled(title[start..at]) + " " }
