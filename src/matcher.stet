@@ -1,4 +1,5 @@
-// Finds every phrase of a title that could be read as an attribute's value.
+// Finds every phrase of a title that could be read as an attribute's value. The part in
+// loading.stet makes the matchers.
 part loading
 
 import ./endings { EndingMatcher, no_endings }

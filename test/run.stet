@@ -1,5 +1,5 @@
 // Runs the largest inputs through the built server, with real sockets and files. Tests of behavior,
-// races and failures are in src/main.tests.
+// races and failures are in src/scenes/.
 //
 // It runs in an empty folder, with the program's path in PROGRAM, a free port in PORT, and its
 // address in URL.
