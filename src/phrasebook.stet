@@ -76,6 +76,8 @@ pub fn Phrasebook.matches_at<T: Key + Copy>(
   claim every it in result { @is_found(title, endings, it) and it.words.start == start }
   claim @is_loose or every it in result { it.spelling is :exact }
 
+  // This takes in one word at a time, for as long as some phrase begins that way. `joined` builds
+  // the form of the words so far, which is looked up as it is and without each ending.
   var found = List<Match<T>>(), joined = "", may_be_fixed = not @is_loose
   for at in start..title.size {
     invariant if may_be_fixed { not @is_loose }
